@@ -1,0 +1,93 @@
+// Gives each phone number one spelling, so that numbers can be compared.
+import unicode
+
+// How numbers are dialed in a country. `trunk` comes before a national number and `exit` before a
+// foreign one. A number with fewer than `min_digits` after the trunk lacks its area code.
+pub table Country | code: Str | trunk: Str | exit: Str | min_digits: Int {
+  at              | "43"      | "0"        | "00"      | 7
+  au              | "61"      | "0"        | "0011"    | 9
+  be              | "32"      | "0"        | "00"      | 8
+  ca              | "1"       | "1"        | "011"     | 10
+  ch              | "41"      | "0"        | "00"      | 9
+  de              | "49"      | "0"        | "00"      | 6
+  dk              | "45"      | ""         | "00"      | 8
+  es              | "34"      | ""         | "00"      | 9
+  fr              | "33"      | "0"        | "00"      | 9
+  gb              | "44"      | "0"        | "00"      | 9
+  ie              | "353"     | "0"        | "00"      | 7
+  it              | "39"      | ""         | "00"      | 8
+  nl              | "31"      | "0"        | "00"      | 9
+  no              | "47"      | ""         | "00"      | 8
+  nz              | "64"      | "0"        | "00"      | 8
+  pl              | "48"      | ""         | "00"      | 9
+  pt              | "351"     | ""         | "00"      | 9
+  se              | "46"      | "0"        | "00"      | 7
+  us              | "1"       | "1"        | "011"     | 10
+  za              | "27"      | "0"        | "00"      | 9
+}
+
+// A longer mark has to come before any shorter one that it contains.
+const extension_marks: List<Text> = [";ext=", "extension", "ext.", "ext", "x", "#", ",", ";"]
+
+// Returns a number such as "+442079460000 x12", or none if the text isn't just one phone number.
+// Without a country, a national number stays national.
+pub fn normalize(written: Str, country: Country?) -> Text? {
+  plain = unicode.nfkc(written).lower_ascii()
+  (main, extension) = split_extension(plain.trim().trim_prefix("tel:"))
+  number = try without_punctuation(main)
+  full = if country is some(home) { home.international(number) } else { number }
+  if extension is some(digits) { "{full} x{digits}" } else { full }
+}
+
+fn split_extension(text: Str) -> (Str, Str?) {
+  for mark in extension_marks {
+    if text.cut_text(mark) is (main, some(rest)) and is_extension(rest.trim()) {
+      return (main.trim().trim_suffix(","), rest.trim())
+    }
+  }
+
+  (text, none)
+}
+
+// Any more digits would be a second number.
+fn is_extension(text: Str) -> Bool { is_digits(text) and text.size <= 6 }
+
+fn without_punctuation(text: Str) -> Text? {
+  // The 0 in "+44 (0)20" is only dialed from inside the country.
+  dialed: Text = if text.has('+') or text.starts_with("00") {
+    text.replace("(0)", "")
+  } else {
+    text
+  }
+
+  var number = ""
+  for c in dialed.chars {
+    if not is_punctuation(c) { number.push_char(c) }
+  }
+
+  if is_digits(number.trim_prefix("+")) { number } else { none }
+}
+
+// Phones put invisible direction marks around a number that's copied from them.
+fn is_punctuation(c: Char) -> Bool {
+  c is ' ' | '-' | '.' | '/' | '(' | ')' | '\u{2010}'..='\u{2015}'
+    or unicode.is_default_ignorable(c)
+}
+
+fn is_digits(text: Str) -> Bool { not text.is_empty() and text.bytes.all(b => b.is_digit()) }
+
+// Returns the number with its country code, or as it is if there's no telling what that would be.
+fn Country.international(self, number: Str) -> Text {
+  if number.starts_with("+") or number.size < @min_digits { return number }
+  if number.strip_prefix(@exit) is some(foreign) { return "+{foreign}" }
+
+  // North Americans usually leave their trunk prefix out, and their numbers have one length.
+  national = number.trim_prefix(@trunk)
+  is_whole = if @code == "1" {
+    national.size == @min_digits and not national.starts_with("0")
+  } else {
+    national.size >= @min_digits and number.starts_with(@trunk)
+  }
+
+  if is_whole { "+{@code}{national}" } else { number }
+}

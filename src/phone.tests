@@ -1,0 +1,41 @@
+test "a number has one spelling, however it's written" {
+  written = each(
+    "+44 20 7946 0000",
+    "+44 (0)20 7946-0000",
+    "(020) 7946.0000",
+    "0044 (0)20 7946 0000",
+    "tel:+44-20-7946-0000",
+    "\u{202a}+44\u{a0}20\u{2011}7946 0000\u{202c}",
+  )
+  expect normalize(written, :gb) == "+442079460000"
+}
+
+test "an extension is part of the number" {
+  written = each(" x12", " Ext. 12", ", ext 12", ";ext=12", " extension 12", ",12", " #12")
+  expect normalize("+1 202 555 0100{written}", none) == "+12025550100 x12"
+}
+
+test "each country has its own prefixes" {
+  expect normalize(each("(202) 555-0100", "1-202-555-0100"), :us) == "+12025550100"
+  expect normalize("011 44 20 7946 0000", :us) == "+442079460000"
+  expect normalize("0011 44 20 7946 0000", :au) == "+442079460000"
+  expect normalize("06 1234 5678", :it) == "+390612345678"
+}
+
+test "a country code is never guessed" {
+  expect normalize("020 7946 0000", none) == "02079460000"
+  expect normalize("020 7946 0000", :us) == "02079460000"
+  expect normalize("555-0100", :us) == "5550100"
+  expect normalize("202 555 0100", :gb) == "2025550100"
+  expect normalize("007", :gb) == "007"
+}
+
+test "anything but one number is refused" {
+  written = each("", "+", "x12", "ask Sam", "1-800-FLOWERS", "5550100, 5550101", "12+34")
+  expect normalize(written, :us) is none
+}
+
+test "normalizing twice changes nothing" (number: u64, zeros: u8, country: Country?) {
+  once = normalize("{"0".repeat(zeros % 3)}{number}", country) else panic("digits are a number")
+  expect normalize(once, country) == once
+}
