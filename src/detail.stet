@@ -1,0 +1,83 @@
+// A detail is a phone, an email or an address: the three things that compete for slots.
+import unicode
+import ./phone { Country }
+
+pub table Kind | slots: Size | title: Str {
+  phone        | 3           | "Phone"
+  email        | 2           | "Email"
+  address      | 1           | "Address"
+}
+
+pub type Label = mobile | work | home | unlabeled | custom(Text) | main | pager | fax
+
+pub fn Label.caption(self) -> Text {
+  match self {
+    :unlabeled => ""
+    :custom(caption) => caption
+    :mobile | :work | :home | :main | :pager | :fax => "{self}"
+  }
+}
+
+// Two details are the same one if their ids are equal, however they were written and labeled.
+pub data Id { kind: Kind, key: Text }
+
+// A value that isn't valid, such as the phone "ask Sam", is kept for the notes as it was written.
+pub data Detail { id: Id, value: Text, label: Label, is_valid: Bool }
+
+pub fn Detail.new(kind: Kind, written: Str, label: Label, country: Country? = none) -> Detail {
+  normalized = match kind {
+    :phone => phone.normalize(written, country)
+    :email => normalize_email(written)
+    :address => normalize_address(written)
+  }
+
+  value: Text = normalized else single_spaced(written)
+  key: Text = if kind is :address { address_key(value) } else { value }
+  Detail { id: Id { kind, key }, value, label, is_valid: normalized is not none }
+}
+
+// Puts text on one line, with one space between its words.
+pub fn single_spaced(text: Str) -> Text { unicode.nfc(unicode.words(text).join(" ")) }
+
+const not_in_email = ascii_set(" ,;:<>()")
+
+// Dots and +tags are kept, since only some providers ignore them.
+fn normalize_email(written: Str) -> Text? {
+  lower = unicode.lower(single_spaced(written))
+  address = without_display_name(lower).trim_prefix("mailto:")
+  (user, some(domain)) = address.cut('@') else return none
+  if user.is_empty() or domain.is_empty() or domain.has('@') { return none }
+  if address.find_in(not_in_email) is none { address } else { none }
+}
+
+// Takes the address out of "Ann <ann@example.com>", unless that would drop another address.
+fn without_display_name(text: Str) -> Str {
+  (name, some(rest)) = text.cut('<') else return text
+  if name.has('@') { text } else { rest.strip_suffix(">") else text }
+}
+
+const address_breaks = ascii_set(",\r\n")
+
+fn normalize_address(written: Str) -> Text? {
+  parts = written.split_in(address_breaks).map(single_spaced).filter(part => not part.is_empty())
+  if parts.is_empty() { none } else { parts.join(", ") }
+}
+
+fn address_key(address: Str) -> Text {
+  lower = unicode.name_key(address).replace(",", " ")
+  lower.words().map(word => abbreviated(word.trim_suffix("."))).join(" ")
+}
+
+fn abbreviated(word: Str) -> Str {
+  match word {
+    "street" => "st"
+    "road" => "rd"
+    "avenue" => "ave"
+    "boulevard" => "blvd"
+    "drive" => "dr"
+    "lane" => "ln"
+    "apartment" => "apt"
+    "suite" => "ste"
+    else => word
+  }
+}

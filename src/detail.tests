@@ -1,0 +1,43 @@
+fn unlabeled(kind: Kind, written: Str) -> Detail { Detail(kind, written, :unlabeled) }
+
+test "an email has one spelling" {
+  written = each(" Ann@Example.COM ", "mailto:ann@example.com", "Lee, Ann <ann@example.com>")
+  email = unlabeled(:email, written)
+  expect email.is_valid and email.value == "ann@example.com" and email.id.key == email.value
+}
+
+test "dots and tags make a different email" {
+  expect unlabeled(:email, each("a.nn@x.test", "ann+hr@x.test")).id
+    != unlabeled(:email, "ann@x.test").id
+}
+
+test "what isn't one email is kept as it was written" {
+  written =
+    each("None", "@x.test", "ann@", "a@x.test, b@x.test", "a@x.test <b@x.test>", "a b@x.test")
+  email = unlabeled(:email, written)
+  expect not email.is_valid and email.value == written
+}
+
+test "what isn't a phone number is kept as it was written" {
+  number = unlabeled(:phone, "ask Sam")
+  expect not number.is_valid and number.value == "ask Sam"
+}
+
+test "an address goes on one line" {
+  expect unlabeled(:address, ",,1  High Street\r\nLeeds,").value == "1 High Street, Leeds"
+}
+
+test "case, commas and abbreviations don't make a different address" {
+  expect unlabeled(:address, "1 High Street, Leeds").id
+    == unlabeled(:address, "1 HIGH ST. Leeds").id
+}
+
+test "a different house number makes a different address" {
+  other = unlabeled(:address, "{each("1-3", "1/3", "1.3", "1, 3")} High St")
+  expect other.id != unlabeled(:address, "13 High St").id
+}
+
+test "a normalized value is the same detail when it's read again" (kind: Kind, written: Text) {
+  once = unlabeled(kind, written)
+  expect not once.is_valid or unlabeled(kind, once.value).id == once.id
+}
