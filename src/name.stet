@@ -1,0 +1,116 @@
+// Decides whether two names could be one person's.
+import text_search
+import unicode
+import ./nicknames
+
+// Each part is in lower case without accents, and is empty if the name leaves it out.
+pub data Name {
+  given: Text = "",
+  middle: List<Text> = [],
+  family: Text = "",
+  generation: Text = "",  // as in "jr"
+  courtesy: Text = "",    // "mr" or "ms"
+  remark: Text = "",      // the "sales" in "John Smith (Sales)"
+}
+
+Name is Ordered
+
+// Returns none if there's no name. Address books fill that gap with a number or an email.
+pub fn Name.parse(written: Str) -> Name? {
+  folded = text_search.fold(written).replace("'", "").replace("’", "")
+  (text, remark) = split_remark(folded)
+  if text.has('@') or not text.chars.any(unicode.is_letter) { return none }
+
+  all_words = words_in_order(text)
+  words = all_words.filter(word => not is_title(word) and not is_suffix(word))
+  var name = Name {
+    generation: all_words.filter(is_generation).join(" "),
+    courtesy: courtesy(all_words),
+    remark: words_of(remark).join(" "),
+  }
+
+  match words {
+    [] | ["unknown"] | ["no", "name"] => return none
+    [only] if all_words.any(is_title) => name.family = only
+    [only] => name.given = only
+    else => {
+      name.given = words[0]
+      name.middle = copy words[1..words.size - 1]
+      name.family = words[words.size - 1]
+    }
+  }
+
+  name
+}
+
+// Returns true if nothing in the two names tells them apart. This isn't transitive: "J. Smith"
+// agrees with both "John Smith" and "Jane Smith".
+pub fn agree(a: Name, b: Name) -> Bool {
+  a.generation == b.generation
+    and same_or_missing(a.courtesy, b.courtesy)
+    and same_or_missing(a.remark, b.remark)
+    and middles_agree(a.middle, b.middle)
+    and (parts_agree(a, b) or is_reversed(a, b))
+}
+
+// Sorts names that say more before those that say less.
+pub fn Name.fullest_first(self) -> (Bool, Int) {
+  (@given.size <= 1 or @family.size <= 1, -(@given.size + @family.size + @middle.join("").size))
+}
+
+fn parts_agree(a: Name, b: Name) -> Bool {
+  (same_or_initial(a.given, b.given) or nicknames.are_one_name(a.given, b.given))
+    and (same_or_initial(a.family, b.family) or same_or_missing(a.family, b.family))
+}
+
+// As in "Wang Wei" and "Wei Wang".
+fn is_reversed(a: Name, b: Name) -> Bool {
+  a.given == b.family and a.family == b.given and a.given != "" and a.family != ""
+}
+
+fn middles_agree(a: [Text], b: [Text]) -> Bool {
+  every at in 0..min(a.size, b.size) { same_or_initial(a[at], b[at]) }
+}
+
+fn same_or_missing(a: Str, b: Str) -> Bool { a == b or a == "" or b == "" }
+
+fn same_or_initial(a: Str, b: Str) -> Bool { a == b or is_initial_of(a, b) or is_initial_of(b, a) }
+
+fn is_initial_of(initial: Str, word: Str) -> Bool {
+  initial.size == 1 and initial[0].is_letter() and word.starts_with(initial)
+}
+
+fn split_remark(text: Str) -> (Text, Text) {
+  (before, some(rest)) = text.cut('(') else return (text, "")
+  (remark, after) = rest.cut_last(')')
+  ("{before} {after else ""}", remark)
+}
+
+// Turns "Smith, John" around. That's harmless for "John Smith, Jr", as a suffix can be anywhere.
+fn words_in_order(text: Str) -> List<Text> {
+  (before, after) = text.cut(',')
+  words_of(after else "") + words_of(before)
+}
+
+fn words_of(text: Str) -> List<Text> {
+  var words = List<Text>()
+  for word in unicode.split_where(text, c => c.is_space() or unicode.is_punctuation_or_symbol(c)) {
+    if not word.is_empty() { words.push(word) }
+  }
+
+  words
+}
+
+fn courtesy(words: [Text]) -> Text {
+  if words.has("mr") { return "mr" }
+  if words.any(word => word is "mrs" | "ms" | "miss") { "ms" } else { "" }
+}
+
+fn is_title(word: Str) -> Bool { word is "mr" | "mrs" | "ms" | "miss" | "mx" | "dr" | "prof" }
+fn is_generation(word: Str) -> Bool { word is "jr" | "sr" | "ii" | "iii" | "iv" }
+fn is_suffix(word: Str) -> Bool { is_generation(word) or word is "phd" | "esq" }
+
+pub proof fn agreement_is_mutual(a: Name, b: Name) {
+  claim agree(a, a)
+  claim agree(a, b) == agree(b, a)
+}
