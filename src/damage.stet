@@ -1,7 +1,9 @@
 // Why an export can't be read. Carrying on past any of these could lose someone's details.
 
-pub table Reason | message: Str {
-  bad_encoding   | "the text is damaged, or isn't in UTF-8, UTF-16 or Windows-1252"
+pub table Reason  | message: Str {
+  bad_encoding    | "the text is damaged, or isn't in UTF-8, UTF-16 or Windows-1252"
+  outside_card    | "expected BEGIN:VCARD"
+  unfinished_card | "this card has no END:VCARD"
 }
 
 pub data Damage { line: Int, reason: Reason }

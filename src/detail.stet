@@ -10,6 +10,23 @@ pub table Kind | slots: Size | title: Str {
 
 pub type Label = mobile | work | home | unlabeled | custom(Text) | main | pager | fax
 
+// Chooses a label for lower-case words such as "work" and "fax". The device outranks the place.
+pub fn Label.from_words(words: [Text]) -> Label {
+  if words.any(word => word.ends_with("fax")) { return :fax }
+  if words.has("pager") { return :pager }
+  if words.any(word => word is "cell" | "mobile" | "iphone") { return :mobile }
+  if words.any(word => word is "main" | "main-number") { return :main }
+  if words.any(word => word is "work" | "business" | "office") { return :work }
+  if words.any(word => word is "home" | "personal") { :home } else { :unlabeled }
+}
+
+// Reads a label that someone may have typed. "Old mobile" stays as it is, and isn't a mobile.
+pub fn Label.from_caption(written: Str) -> Label {
+  caption = unicode.lower(single_spaced(written))
+  label = Label.from_words([caption])
+  if label is :unlabeled and caption is not "" | "other" { :custom(caption) } else { label }
+}
+
 pub fn Label.caption(self) -> Text {
   match self {
     :unlabeled => ""

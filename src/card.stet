@@ -1,0 +1,50 @@
+// A card is one entry in one address book, whatever format it came in.
+import unicode
+import ./detail { Detail, Kind, Label, single_spaced }
+import ./phone { Country }
+
+// Where a card starts.
+pub data Source { file: Text, line: Int }
+
+Source is Ordered
+
+// Something that the directory has no column for, such as a birthday.
+pub data Extra { field: Text, value: Text }
+
+pub data Card {
+  source: Source,
+  revised: Moment? = none,
+  name: Text = "",
+  organization: Text = "",
+  job_title: Text = "",
+  details: List<Detail> = [],
+  notes: List<Text> = [],
+  extras: List<Extra> = [],
+  attachments: List<Text> = [],  // what they are, as in "Photo", since notes can't hold them
+}
+
+// A card with no date counts as older than any that has one.
+pub fn Card.newest_first(self) -> Int {
+  if @revised is some(moment) { -moment.micros() } else { Int.max_value() }
+}
+
+// Exports are full of blank fields, which these methods skip.
+
+pub fn Card.add_detail(edit self, kind: Kind, written: Str, label: Label, country: Country?) {
+  if unicode.trim(written) != "" { @details.push(Detail(kind, written, label, country)) }
+}
+
+pub fn Card.add_note(edit self, written: Str) {
+  note = unicode.trim(written).replace("\r\n", "\n")
+  if note != "" { @notes.push(note) }
+}
+
+pub fn Card.add_extra(edit self, field: Str, written: Str) {
+  value = single_spaced(written)
+  if value != "" { @extras.push(Extra { field, value }) }
+}
+
+// Joins the parts of a name or an address, leaving out the blank ones.
+pub fn join_parts(parts: [Text], separator: Str) -> Text {
+  parts.filter(part => unicode.trim(part) != "").join(separator)
+}

@@ -1,0 +1,143 @@
+// Turns a vCard file's properties into cards.
+import time
+import ./card { Card, Source, join_parts }
+import ./damage { Damage }
+import ./detail { Label, single_spaced }
+import ./phone { Country }
+import ./property { Property, read_all }
+
+pub fn read_cards(file: Str, bytes: [u8], country: Country?) -> List<Card> {
+  var cards = List<Card>()
+
+  // Version 2.1 puts an assistant's card inside another, after AGENT, so several can be open.
+  var open = List<List<Property>>()
+  for entry in read_all(bytes) {
+    if is_marker(entry, "begin") {
+      if open.last() is some(outer) and outer.last()?.name != "agent" { fail unfinished(outer) }
+      open.push([entry])
+      continue
+    }
+
+    var entries = open.pop() else fail Damage { line: entry.line, reason: :outside_card }
+    if is_marker(entry, "end") {
+      cards.push(build_card(Source { file, line: entries[0].line }, entries[1..], country))
+    } else {
+      entries.push(entry)
+      open.push(entries)
+    }
+  }
+
+  if open.last() is some(entries) { fail unfinished(entries) }
+  cards
+}
+
+fn is_marker(entry: Property, name: Str) -> Bool {
+  entry.name == name and entry.value.trim().equals_no_case_ascii("vcard")
+}
+
+fn unfinished(entries: [Property]) -> Damage {
+  Damage { line: entries[0].line, reason: :unfinished_card }
+}
+
+fn build_card(source: Source, entries: [Property], country: Country?) -> Card {
+  // Apple and Google label a property with another one in the same group.
+  labels = entries.filter(entry => entry.name == "x-ablabel" and entry.group != "")
+  captions = Map.of(labels, entry => (entry.group, caption_of(entry)))
+
+  var built = Card { source }, name_from_parts = ""
+  for entry in entries {
+    label = if captions.get(entry.group) is some(caption) and caption != "" {
+      Label.from_caption(caption)
+    } else {
+      Label.from_words(entry.types())
+    }
+
+    match entry.name {
+      "fn" if built.name == "" => built.name = single_spaced(entry.text())
+      "n" => name_from_parts = full_name(entry.parts())
+      "org" if built.organization == "" =>
+        built.organization = single_spaced(join_parts(entry.parts(), ", "))
+      "title" if built.job_title == "" => built.job_title = single_spaced(entry.text())
+      "rev" if parse_revision(entry.text()) is some(moment) => built.revised = moment
+      "tel" | "x-ms-tel" => built.add_detail(:phone, entry.text(), label, country)
+      "email" => built.add_detail(:email, entry.text(), label, country)
+      "adr" | "label" => for written in addresses(entry) {
+        built.add_detail(:address, written, label, country)
+      }
+      "note" => built.add_note(entry.text())
+      else => add_other(edit built, entry, label)
+    }
+  }
+
+  if built.name == "" { built.name = name_from_parts }
+  built
+}
+
+fn add_other(edit built: Card, entry: Property, label: Label) {
+  if is_bookkeeping(entry.name) { return }
+  title = field_title(entry.name)
+  if entry.name is "photo" | "logo" | "sound" | "key" | "x-ms-cardpicture" {
+    built.attachments.push(title)
+  } else {
+    built.add_extra(
+      if label is :unlabeled { title } else { "{title} ({label.caption()})" },
+      entry.text(),
+    )
+  }
+}
+
+// These describe the card, and not the person.
+fn is_bookkeeping(name: Str) -> Bool {
+  name is "version" | "prodid" | "uid" | "x-abuid" | "x-ablabel" | "x-abadr" | "x-abshowas"
+    or name.starts_with("x-ms-ol-")
+}
+
+fn field_title(name: Str) -> Text {
+  match name {
+    "" => "Unreadable line"
+    "fn" => "Name"
+    "org" => "Organization"
+    "title" => "Job title"
+    "rev" => "Revised"
+    "bday" => "Birthday"
+    "nickname" => "Nickname"
+    "photo" => "Photo"
+    else => name.upper_ascii()
+  }
+}
+
+// Apple writes its built-in labels as _$!<Home>!$_.
+fn caption_of(entry: Property) -> Text { entry.text().trim_prefix("_$!<").trim_suffix(">!$_") }
+
+// The parts are the family name, given name, middle names, prefix and suffix.
+fn full_name(parts: [Text]) -> Text {
+  in_spoken_order: List<Text> = [3, 1, 2, 0, 4].filter_map(at => parts.get(at))
+  single_spaced(in_spoken_order.join(" ").replace(",", " "))
+}
+
+// An address may come with a printable form, which can say more than its parts do.
+fn addresses(entry: Property) -> List<Text> {
+  printable = (entry.parameter("label") else "").replace("\\n", "\n").replace("^n", "\n")
+  [join_parts(entry.parts(), ", "), printable]
+}
+
+// Reads a date or a time, with or without its dashes and colons. One with no zone is in UTC.
+fn parse_revision(written: Str) -> Moment? {
+  compact = written.trim().upper_ascii().replace(":", "")
+  (day, clock) = compact.cut('T')
+  date = day.replace("-", "")
+  rest = clock else "000000"
+  if not compact.is_ascii() or date.size != 8 or rest.size < 6 { return none }
+
+  zone = rest[rest.skip(6, fraction_chars)..]
+  offset: Text = match zone.size {
+    0 => "Z"
+    3 => "{zone}:00"
+    5 => "{zone[..3]}:{zone[3..]}"
+    else => zone
+  }
+
+  time.parse("{date[..4]}-{date[4..6]}-{date[6..]}T{rest[..2]}:{rest[2..4]}:{rest[4..6]}{offset}")
+}
+
+const fraction_chars = ascii_set(".,0123456789")
