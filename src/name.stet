@@ -59,8 +59,16 @@ pub fn Name.fullest_first(self) -> (Bool, Int) {
 }
 
 fn parts_agree(a: Name, b: Name) -> Bool {
-  (same_or_initial(a.given, b.given) or nicknames.are_one_name(a.given, b.given))
+  given_names_agree(a.given, b.given)
     and (same_or_initial(a.family, b.family) or same_or_missing(a.family, b.family))
+}
+
+// "R." agrees with "Bob", who may be a Robert.
+fn given_names_agree(a: Str, b: Str) -> Bool {
+  same_or_initial(a, b)
+    or nicknames.are_one_name(a, b)
+    or nicknames.is_form_of(a, formal => is_initial_of(b, formal))
+    or nicknames.is_form_of(b, formal => is_initial_of(a, formal))
 }
 
 // As in "Wang Wei" and "Wei Wang".

@@ -1,6 +1,6 @@
 // Common English nicknames.
 
-// Each line has the forms of one name. A short form may be on several lines.
+// Each line has a formal name and then its short forms. A short form may be on several lines.
 const families: List<Text> = [
   "alexander alex",
   "alexandra alex",
@@ -49,20 +49,22 @@ const families: List<Text> = [
   "william will bill billy",
 ]
 
-const families_by_form: Map<Text, List<Size>> = index_families()
+const formal_names: Map<Text, List<Text>> = index_by_form()
 
-fn index_families() -> Map<Text, List<Size>> {
-  var index = Map<Text, List<Size>>()
-  for family, forms in families {
-    for form in forms.words() { index.get_or_insert(form, []).push(family) }
+fn index_by_form() -> Map<Text, List<Text>> {
+  var index = Map<Text, List<Text>>()
+  for forms in families {
+    for form in forms.words() { index.get_or_insert(form, []).push(forms.cut(' ').0) }
   }
 
   index
 }
 
-// Both names have to be in lower case.
+// Returns true if `given`, in lower case, is a form of a formal name that passes the test.
+pub fn is_form_of(given: Str, is_wanted: fn(Str) -> Bool) -> Bool {
+  formal_names.get(given) is some(names) and names.any(formal => is_wanted(formal))
+}
+
 pub fn are_one_name(a: Str, b: Str) -> Bool {
-  of_a = families_by_form.get(a) else return false
-  of_b = families_by_form.get(b) else return false
-  of_a.any(family => of_b.has(family))
+  is_form_of(a, formal => is_form_of(b, other => other == formal))
 }

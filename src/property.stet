@@ -114,7 +114,12 @@ fn parse(whole: [u8], line: Int) -> Property {
   }
 
   if rest is some(list) { property.parameters = parse_parameters(list) }
-  bytes: List<u8> = if is_quoted_printable(head) { decode_quoted_printable(body) } else { body }
+  bytes: List<u8> = if is_quoted_printable(head) {
+    decode_quoted_printable(body)
+  } else {
+    copy body
+  }
+
   charset = (property.parameter("charset") else "").lower_ascii()
   property.value = encoding.decode(bytes, charset) else fail Damage { line, reason: :bad_encoding }
   property

@@ -1,0 +1,134 @@
+// Tells personal phones and emails from switchboards and team mailboxes, by how many different
+// names use them, and finds the pairs of cards that the personal ones link.
+import ./card { Card }
+import ./detail { Id }
+import ./name { Name, agree }
+
+// The number of different names that makes a phone or an email shared.
+pub type Threshold = Int where it >= 2
+
+// Two cards, by position, and the personal detail that they have in common.
+pub data Link { a: Size, b: Size, through: Id }
+
+pub data Survey { shared: Set<Id>, links: List<Link> }
+
+// `names` has the name of each card.
+pub fn survey(cards: [Card], names: [Name?], shared_at: Threshold) -> Survey {
+  require names.size == cards.size
+
+  claim every link in result.links {
+    joins_users(link, cards) and not result.shared.has(link.through)
+  }
+
+  usage = users_by_detail(cards)
+  var shared = Set<Id>(), links = List<Link>()
+  for id, users in usage {
+    invariant every link in links {
+      joins_users(link, cards) and not shared.has(link.through) and not _rest.has(link.through)
+    }
+
+    invariant every done in shared { not _rest.has(done) }
+
+    spellings = different_names(users.filter_map(at => names[at]), shared_at)
+    if spellings.size >= shared_at {
+      shared.add(id)
+      continue
+    }
+
+    links += link_users(id, users, cards, names, spellings)
+  }
+
+  Survey { shared, links }
+}
+
+pub spec fn joins_users(link: Link, cards: [Card]) -> Bool {
+  lists(cards, link.a, link.through) and lists(cards, link.b, link.through)
+}
+
+pub spec fn lists(cards: [Card], at: Int, id: Id) -> Bool {
+  0 <= at < cards.size and cards[at].details.any(listed => listed.id == id)
+}
+
+// Addresses are left out, since living or working in one place doesn't make two cards one person.
+fn users_by_detail(cards: [Card]) -> Map<Id, List<Size>> {
+  claim every id, users in result {
+    every at in users { lists(cards, at, id) }
+  }
+
+  var users = Map<Id, List<Size>>()
+  for at, one in cards {
+    for listed in one.details {
+      if listed.is_valid and listed.id.kind is not :address {
+        users.get_or_insert(listed.id, []).push(at)
+      }
+    }
+  }
+
+  users
+}
+
+// Returns the spellings of each different name, fullest first. It stops at `limit` names, so that a
+// switchboard's thousands aren't all compared with each other.
+fn different_names(names: [Name], limit: Threshold) -> List<List<Name>> {
+  var distinct = names.sorted_by(spelling => (spelling.fullest_first(), spelling))
+  distinct.dedup()
+
+  var groups = List<List<Name>>()
+  for spelling in distinct {
+    if groups.find_where(group => group.all(other => agree(other, spelling))) is some(at) {
+      groups[at].push(spelling)
+    } else {
+      groups.push([spelling])
+      if groups.size == limit { break }
+    }
+  }
+
+  groups
+}
+
+// Links each user of a detail to the most fully named user who seems to be the same person.
+fn link_users(
+  id: Id,
+  users: [Size],
+  cards: [Card],
+  names: [Name?],
+  spellings: [List<Name>],
+) -> List<Link> {
+  claim every link in result {
+    users.has(link.a) and users.has(link.b) and link.through == id
+  }
+
+  var first_users = Map<Owner, Size>(), links = List<Link>()
+  for at in users.sorted_by(at => (names[at] else Name {}).fullest_first()) {
+    invariant every _, first in first_users { users.has(first) }
+    invariant every link in links {
+      users.has(link.a) and users.has(link.b) and link.through == id
+    }
+
+    owner = owner_of(cards[at], names[at], spellings) else continue
+    if first_users.get(owner) is some(first) {
+      links.push(Link { a: first, b: at, through: id })
+    } else {
+      first_users[owner] = at
+    }
+  }
+
+  links
+}
+
+type Owner = sole | spelled(Name)
+
+// Says which of a detail's owners a card is for, or returns none if that's in doubt.
+fn owner_of(user: Card, user_name: Name?, spellings: [List<Name>]) -> Owner? {
+  // Nameless cards aren't counted, so any number of people could be behind them. One may only join
+  // if it brings no other details along.
+  spelling = user_name else {
+    return if spellings.size <= 1 and user.details.size == 1 { :sole } else { none }
+  }
+
+  if spellings.size == 1 { return :sole }
+
+  // Someone else uses it too, so it takes the very same name, and one that can't be theirs.
+  possible_owners = spellings.count(group => agree(group[0], spelling))
+  if possible_owners == 1 { :spelled(spelling) } else { none }
+}
