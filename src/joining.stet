@@ -1,0 +1,111 @@
+// Decides which cards are one person.
+import graph { UnionFind }
+import ./card { Card }
+import ./detail { Id }
+import ./name { Name, agree }
+import ./sharing { Link, Threshold, lists }
+
+// `person` has a number for each card, which is the same for cards that were joined.
+pub data Joined { person: List<Size>, shared: Set<Id> }
+
+pub fn join(cards: [Card], shared_at: Threshold) -> Joined {
+  claim result.person.size == cards.size
+
+  // Split the cards into two sides in any way. If all that the sides have in common is shared, then
+  // no person has cards on both.
+  claim every side: Set<Int> {
+    if have_only_shared_details(side, cards, result.shared) { stay_apart(side, result.person) }
+  }
+
+  // People with different names are never joined, even through other cards.
+  claim names_agree_within(result.person, cards.map(one => Name.parse(one.name)))
+
+  names = cards.map(one => Name.parse(one.name))
+  found = sharing.survey(cards, names, shared_at)
+
+  // A card that could be either of two people goes by its email, which is the better evidence.
+  links = found.links.sorted_by(link => (link.through.kind is not :email, link.through.key[..]))
+  Joined { person: follow(links, names), shared: found.shared }
+}
+
+pub spec fn have_only_shared_details(side: Set<Int>, cards: [Card], shared: Set<Id>) -> Bool {
+  every link: Link {
+    if sharing.joins_users(link, cards) and crosses(link, side) { shared.has(link.through) }
+  }
+}
+
+pub spec fn crosses(link: Link, side: Set<Int>) -> Bool { side.has(link.a) != side.has(link.b) }
+
+pub spec fn stay_apart(side: Set<Int>, person: [Size]) -> Bool {
+  every a in 0..person.size {
+    every b in 0..person.size {
+      if person[a] == person[b] { side.has(a) == side.has(b) }
+    }
+  }
+}
+
+pub spec fn names_agree_within(person: [Size], names: [Name?]) -> Bool {
+  person.size == names.size and every a in 0..names.size {
+    every b in 0..names.size {
+      if a != b and person[a] == person[b] and names[a] is some(one) and names[b] is some(other) {
+        agree(one, other)
+      }
+    }
+  }
+}
+
+// Follows each link in turn, unless that would give one person two names that disagree.
+fn follow(links: [Link], names: [Name?]) -> List<Size> {
+  claim names_agree_within(result, names)
+  claim every side: Set<Int> {
+    if links.all(link => not crosses(link, side)) { stay_apart(side, result) }
+  }
+
+  prove every one: Name {
+    every other: Name { agree(one, one) and agree(one, other) == agree(other, one) }
+  } by {
+    name.agreement_is_mutual(one, other)
+  }
+
+  // A person is numbered by their first card, where `known_as` keeps all of their names.
+  var people = UnionFind.new(), known_as = names.map(as_list)
+  for link in links {
+    invariant known_as.size == names.size
+    invariant every at in 0..names.size { 0 <= people.smallest_in_set(at) < names.size }
+    invariant every at in 0..names.size {
+      if names[at] is some(own) { known_as[people.smallest_in_set(at)].has(own) }
+    }
+
+    invariant every known in known_as {
+      every one in known {
+        every other in known { agree(one, other) }
+      }
+    }
+
+    invariant every side: Set<Int> {
+      if links.all(each => not crosses(each, side)) {
+        every at: Int { side.has(people.smallest_in_set(at)) == side.has(at) }
+      }
+    }
+
+    (a, b) = (people.find(link.a), people.find(link.b))
+    if a == b or not all_agree(known_as[a], known_as[b]) { continue }
+
+    _ = people.union(a, b)
+    known_as[min(a, b)] = union(known_as[a], known_as[b])
+  }
+
+  people.labels(names.size)
+}
+
+fn as_list(spelling: Name?) -> List<Name> {
+  if spelling is some(known) { [known] } else { [] }
+}
+
+fn all_agree(ours: [Name], theirs: [Name]) -> Bool {
+  ours.all(one => theirs.all(other => agree(one, other)))
+}
+
+fn union(ours: [Name], theirs: [Name]) -> List<Name> {
+  ours + theirs.filter(other => not ours.has(other))
+}
