@@ -23,9 +23,9 @@ pub data Card {
   attachments: List<Text> = [],  // what they are, as in "Photo", since notes can't hold them
 }
 
-// A card with no date counts as older than any that has one.
-pub fn Card.newest_first(self) -> Int {
-  if @revised is some(moment) { -moment.micros() } else { Int.max_value() }
+// A sort key for revision dates. A card with no date counts as older than any that has one.
+pub fn newest_first(revised: Moment?) -> Int {
+  if revised is some(moment) { -moment.micros() } else { Int.max_value() }
 }
 
 // Exports are full of blank fields, which these methods skip.

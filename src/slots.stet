@@ -1,0 +1,133 @@
+// Chooses which of a person's details get the slots.
+import ./card { Card, Source, newest_first }
+import ./detail { Detail, Id, Kind, Label }
+
+// One distinct detail of a person. `revised` is the date of the newest card that lists it.
+pub data Candidate {
+  detail: Detail,
+  revised: Moment?,
+  sources: List<Source>,
+  is_shared: Bool,
+  leads_its_label: Bool = false,  // it's the person's best mobile, work or home one
+}
+
+// Both lists have the best first.
+pub data Filled { slots: List<Candidate>, overflow: List<Candidate> }
+
+pub spec fn holds(list: [Candidate], id: Id) -> Bool { list.any(each => each.detail.id == id) }
+
+// Returns the distinct details on one person's cards.
+pub fn candidates(cards: [Card], shared: Set<Id>) -> List<Candidate> {
+  claim every one in cards {
+    every listed in one.details { holds(result, listed.id) }
+  }
+
+  with_leaders(index_by_id(cards, shared).values())
+}
+
+fn index_by_id(cards: [Card], shared: Set<Id>) -> Map<Id, Candidate> {
+  claim every one in cards {
+    every listed in one.details { result.has(listed.id) }
+  }
+
+  claim every id, found in result { found.detail.id == id }
+
+  by_age = cards.sorted_by(one => newest_first(one.revised))
+  var by_id = Map<Id, Candidate>()
+  for done, one in by_age {
+    invariant every newer in by_age[..done] {
+      every listed in newer.details { by_id.has(listed.id) }
+    }
+
+    for at, listed in one.details {
+      invariant every newer in by_age[..done] {
+        every seen in newer.details { by_id.has(seen.id) }
+      }
+
+      invariant every seen in one.details[..at] { by_id.has(seen.id) }
+
+      fresh = Candidate {
+        detail: listed,
+        revised: one.revised,
+        sources: [],
+        is_shared: shared.has(listed.id),
+      }
+
+      by_id.get_or_insert(listed.id, fresh).add_listing(listed.label, one.source)
+    }
+  }
+
+  by_id
+}
+
+// Listings come newest first, so the newest label stays.
+fn Candidate.add_listing(edit self, label: Label, source: Source) {
+  if @detail.label is :unlabeled { @detail.label = label }
+  if @sources.last() != source { @sources.push(source) }
+}
+
+// Each main label gets a slot before any gets two, so old mobiles can't crowd out a desk phone.
+fn with_leaders(all: [Candidate]) -> List<Candidate> {
+  claim result.size == all.size and every at in 0..all.size { result[at].detail == all[at].detail }
+
+  var leaders = Map<(Kind, Label), Id>()
+  for each in all.sorted_by(each => each.rank()) {
+    if each.detail.is_valid and each.detail.label is :mobile | :work | :home {
+      _ = leaders.get_or_insert((each.detail.id.kind, each.detail.label), each.detail.id)
+    }
+  }
+
+  ids = leaders.values()
+  all.map(each => Candidate { ..each, leads_its_label: ids.has(each.detail.id) })
+}
+
+// Lower is better.
+pub fn Candidate.rank(self) -> (Int, Bool, Int, Int, Int) {
+  (
+    tier(@detail.label, @is_shared),
+    not @leads_its_label,
+    label_rank(@detail.label),
+    newest_first(@revised),
+    -@sources.size,
+  )
+}
+
+// What reaches the person comes before what reaches their team, and that before a machine.
+table tier(label: Label, is_shared: Bool) -> Int {
+  :pager or :fax | _     => 2
+  _              | true  => 1
+  _              | false => 0
+}
+
+table label_rank(label: Label) -> Int {
+  :mobile    => 0
+  :work      => 1
+  :home      => 2
+  :main      => 3
+  :unlabeled => 4
+  :custom(_) => 5
+  :pager     => 6
+  :fax       => 7
+}
+
+pub fn fill(all: [Candidate], kind: Kind) -> Filled {
+  // Nothing is lost or repeated.
+  claim is_permutation(
+    result.slots + result.overflow,
+    all.filter(each => each.detail.id.kind == kind),
+  )
+  claim result.slots.size <= kind.slots and result.slots.all(kept => kept.detail.is_valid)
+
+  // A valid detail misses out only if every slot holds one that ranks at least as well.
+  claim every pushed in result.overflow {
+    if pushed.detail.is_valid {
+      result.slots.size == kind.slots and result.slots.all(kept => kept.rank() <= pushed.rank())
+    }
+  }
+
+  of_kind = all.filter(each => each.detail.id.kind == kind)
+  ranked = of_kind.filter(each => each.detail.is_valid).sorted_by(each => each.rank())
+  invalid = of_kind.filter(each => not each.detail.is_valid)
+  taken = min(ranked.size, kind.slots)
+  Filled { slots: copy ranked[..taken], overflow: ranked[taken..] + invalid }
+}
