@@ -1,0 +1,95 @@
+// Merges one person's cards into their entry in the directory.
+import unicode
+import ./card { Card, Extra, Source, newest_first }
+import ./detail { Id, Kind }
+import ./name { Name }
+import ./slots { Candidate, candidates, fill, holds }
+
+pub type Contact {
+  pub readonly heading: Heading,
+  pub readonly phones: List<Candidate>,
+  pub readonly emails: List<Candidate>,
+  pub readonly addresses: List<Candidate>,
+  pub readonly overflow: List<Candidate>,
+  pub readonly notes: List<Text>,
+  pub readonly extras: Map<Extra, List<Source>>,
+  pub readonly attachments: Map<Text, List<Source>>,
+}
+  claim @phones.size <= 3 and @emails.size <= 2 and @addresses.size <= 1
+
+pub data Heading { name: Text, organization: Text, job_title: Text }
+
+pub spec fn Contact.keeps(self, id: Id) -> Bool {
+  holds(@phones, id) or holds(@emails, id) or holds(@addresses, id) or holds(@overflow, id)
+}
+
+pub fn Contact.new(cards: [Card], shared: Set<Id>) -> Contact {
+  claim every one in cards {
+    every listed in one.details { result.keeps(listed.id) }
+  }
+
+  all = candidates(cards, shared)
+  (phones, emails, addresses) = (fill(all, :phone), fill(all, :email), fill(all, :address))
+  by_age = cards.sorted_by(one => newest_first(one.revised))
+  heading = choose_heading(by_age)
+  Contact {
+    heading,
+    phones: phones.slots,
+    emails: emails.slots,
+    addresses: addresses.slots,
+    overflow: phones.overflow + emails.overflow + addresses.overflow,
+    notes: Set.of(by_age.flat_map(one => one.notes)).keys(),
+    extras: with_sources(by_age, one => displaced(one, heading) + one.extras),
+    attachments: with_sources(by_age, one => one.attachments),
+  }
+}
+
+pub fn Contact.slots(self, kind: Kind) -> [Candidate] {
+  match kind {
+    :phone => @phones
+    :email => @emails
+    :address => @addresses
+  }
+}
+
+// Takes the fullest name, the newest organization, and the newest job title held there.
+fn choose_heading(by_age: [Card]) -> Heading {
+  names = by_age.map(one => one.name).filter(written => written != "")
+  organization = by_age.first_where(one => one.organization != "")?.organization else ""
+  titled =
+    by_age.first_where(one => one.job_title != "" and not differs(one.organization, organization))
+  Heading {
+    name: names.min_by(written => (Name.parse(written) else Name {}).fullest_first()) else "",
+    organization,
+    job_title: titled?.job_title else "",
+  }
+}
+
+// Returns the parts of a card's heading that lost to another card's.
+fn displaced(one: Card, chosen: Heading) -> List<Extra> {
+  var extras = List<Extra>()
+  if differs(one.name, chosen.name) { extras.push(Extra { field: "Name", value: one.name }) }
+  if differs(one.organization, chosen.organization) {
+    extras.push(Extra { field: "Organization", value: one.organization })
+  }
+
+  if differs(one.job_title, chosen.job_title) {
+    extras.push(Extra { field: "Job title", value: one.job_title })
+  }
+
+  extras
+}
+
+fn differs(written: Str, chosen: Str) -> Bool {
+  written != "" and unicode.name_key(written) != unicode.name_key(chosen)
+}
+
+// Returns each distinct item, with the cards that have it.
+fn with_sources<T: Key + Copy>(cards: [Card], items: fn(Card) -> List<T>) -> Map<T, List<Source>> {
+  var sources = Map<T, List<Source>>()
+  for one in cards {
+    for item in items(one) { sources.get_or_insert(item, []).push(one.source) }
+  }
+
+  sources
+}
