@@ -1,0 +1,61 @@
+// The whole job, from the exports' bytes to the directory's contacts.
+import text_search
+import ./card { Card }
+import ./contact { Contact }
+import ./damage { Damage }
+import ./encoding
+import ./joining
+import ./phone { Country }
+import ./sharing { Threshold }
+import ./vcard
+
+// The contents come first, so that what a file is called can't settle a tie between cards.
+pub data Export { contents: List<u8>, file: Text }
+
+Export is Ordered
+
+pub data Settings { country: Country?, shared_at: Threshold }
+pub data Directory { contacts: List<Contact>, card_count: Size, shared_count: Size }
+pub data BadExport { file: Text, damage: Damage }
+
+pub fn pool(take exports: List<Export>, settings: Settings) -> Directory {
+  exports.sort()
+  combine(exports.flat_map(export => read_export(export, settings.country)), settings.shared_at)
+}
+
+pub proof fn order_changes_nothing(one: List<Export>, other: List<Export>, settings: Settings) {
+  require is_permutation(one, other)
+
+  claim if pool(one, settings) returns directory { identical(pool(other, settings), directory) }
+}
+
+fn read_export(export: Export, country: Country?) -> List<Card> {
+  read_cards(export, country) catch damage { fail BadExport { file: export.file, damage } }
+}
+
+fn read_cards(export: Export, country: Country?) -> List<Card> {
+  bytes = encoding.without_byte_order_mark(export.contents)
+    else fail Damage { line: 1, reason: :bad_encoding }
+  vcard.read_cards(export.file, bytes, country)
+}
+
+fn combine(cards: [Card], shared_at: Threshold) -> Directory {
+  // Every phone, email and address is in some contact's slots or overflow.
+  claim every one in cards {
+    every listed in one.details { result.contacts.any(person => person.keeps(listed.id)) }
+  }
+
+  joined = joining.join(cards, shared_at)
+  var contacts = List<Contact>()
+  for own in cards_by_person(cards, joined.person) { contacts.push(Contact(own, joined.shared)) }
+  contacts.sort_by(person => (person.heading.name == "", text_search.fold(person.heading.name)))
+  Directory { contacts, card_count: cards.size, shared_count: joined.shared.size }
+}
+
+fn cards_by_person(cards: [Card], person: [Size]) -> List<List<Card>> {
+  claim every one in cards { result.any(own => own.has(one)) }
+
+  var groups = Map<Size, List<Card>>()
+  for at, one in cards { groups.get_or_insert(person[at], []).push(one) }
+  groups.values()
+}

@@ -1,0 +1,117 @@
+import csv
+import random
+import tasks
+import ./samples { vcards }
+import ./sheets
+
+const usual = Settings { country: :us, shared_at: 3 }
+
+fn export_of(file: Str, bodies: [Text]) -> Export {
+  Export { contents: vcards(bodies).into_bytes(), file }
+}
+
+test "cards are joined across files, and contacts are sorted by name" {
+  pooled = pool(
+    [
+      export_of("a", ["TEL:9", "FN:Zoe Ek|TEL:202 555 0101"]),
+      export_of("b", ["FN:Z. Ek|TEL:+12025550101", "FN:émile Roy"]),
+    ],
+    usual,
+  )
+  expect pooled.contacts.map(person => person.heading.name) == ["émile Roy", "Zoe Ek", ""]
+  expect pooled.card_count == 4
+}
+
+// A small world, so that generated cards often have something in common, and often tie.
+table Who  | text: Str {
+  john     | "John Smith"
+  jane     | "Jane Smith"
+  initial  | "J. Smith"
+  ann      | "Ann Lee"
+  nameless | ""
+}
+
+type Field = tel | email | adr | invalid_tel
+type Type = cell | work | home | fax | voice
+type Digit = Int where 0 <= it <= 5
+data Item { field: Field, label: Type, digit: Digit }
+data Entry { who: Who, file: Digit, year: Digit?, items: List<Item> }
+
+// Returns the item's line in a card, and the value that should come out.
+fn Item.forms(self) -> (Text, Text) {
+  match @field {
+    :tel => ("TEL;{@label}:(202) 555-010{@digit}", "+1202555010{@digit}")
+    :email => ("EMAIL;{@label}:Box{@digit}@X.test", "box{@digit}@x.test")
+    :adr => ("ADR;{@label}:;;{@digit} High St;Leeds", "{@digit} High St, Leeds")
+    :invalid_tel => ("TEL;{@label}:ask desk {@digit}", "ask desk {@digit}")
+  }
+}
+
+fn Entry.body(self) -> Text {
+  revision: Text = if @year is some(digit) { "REV:202{digit}-01-01" } else { "" }
+  "FN:{@who.text}|{revision}|{@items.map(item => item.forms().0).join("|")}"
+}
+
+fn Entry.values(self) -> Set<Text> {
+  var values = Set.of(@items.map(item => item.forms().1))
+  if @who is not :nameless { values.add(@who.text) }
+  values
+}
+
+fn exports_of(entries: [Entry]) -> List<Export> {
+  entries
+    .group_by(entry => entry.file)
+    .map((file, own) => export_of("{file}.vcf", own.map(entry => entry.body())))
+}
+
+test "a card's name and details are written once in one row, and reported if in its notes" (
+  entries: List<Entry>,
+) {
+  contacts = pool(exports_of(entries), usual).contacts
+  report = csv.rows(sheets.loss_report(contacts), ',')
+  var written = List<Set<Text>>()
+  for row in csv.rows(sheets.directory(contacts), ',')[1..] {
+    in_columns: List<Text> =
+      [1, 4, 6, 8, 10, 12, 14].map(column => row[column]).filter(cell => cell != "")
+    in_notes: List<Text> = row[16].lines().map(line => "{line.cut_text(": ").1 else ""}")
+    reported = report.filter(loss => loss[0] == row[0]).map(loss => csv.unescape_formula(loss[4]))
+    expect reported == in_notes
+
+    values = Set.of(in_columns + in_notes)
+    expect values.size == in_columns.size + in_notes.size
+    written.push(values)
+  }
+
+  given = entries.map(entry => entry.values())
+  for values in given { expect written.any(row => row.has_all(values)) }
+  for row in written {
+    expect row.all(value => given.any(values => values.has(value)))
+  }
+}
+
+test "shuffling the files changes nothing, and renaming them only the report" (
+  entries: List<Entry>,
+  seed: u32,
+) {
+  exports = exports_of(entries)
+  expected = pool(exports, usual).contacts
+  var shuffled = exports, rng = random.new(seed)
+  rng.shuffle(edit shuffled)
+  expect sheets.loss_report(pool(shuffled, usual).contacts) == sheets.loss_report(expected)
+
+  for at in 0..shuffled.size { shuffled[at].file = "{at}.vcf" }
+  expect sheets.directory(pool(shuffled, usual).contacts) == sheets.directory(expected)
+}
+
+const rich_card =
+  "FN:Lee, Ann (IT)|N;CHARSET=UTF-8;QUOTED-PRINTABLE:L=C3=|=A9e;Ann|REV:20240301T010000.5+0100"
+    + "|a.TEL;TYPE=\"work,fax\":+44 (0)20 x1|a.X-ABLabel:é|EMAIL:A <a@x>|ADR:;;1\\, High| St"
+
+test "a damaged export is read or refused, with no panic or hang" (position: u16, new_byte: u8?) {
+  var export = export_of("a", [rich_card])
+  at = Int(position) % export.contents.size
+  if new_byte is some(byte) { export.contents[at] = byte } else { export.contents.truncate(at) }
+  tasks.isolated(limits: tasks.Limits { cpu: :total(1s), memory: 1 << 28 }, () => {
+    _ = pool([export], usual) catch BadExport { .. } {}
+  })
+}
