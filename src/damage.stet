@@ -4,6 +4,8 @@ pub table Reason  | message: Str {
   bad_encoding    | "the text is damaged, or isn't in UTF-8, UTF-16 or Windows-1252"
   outside_card    | "expected BEGIN:VCARD"
   unfinished_card | "this card has no END:VCARD"
+  bad_row         | "this row has a stray quote, or the wrong number of cells"
+  unknown_format  | "expected BEGIN:VCARD, or a CSV header with a column of names"
 }
 
 pub data Damage { line: Int, reason: Reason }

@@ -14,7 +14,7 @@ const report_file = "loss-report.csv"
 // Pools address books into one directory, with three phones, two emails and one address for each
 // contact.
 data Options {
-  files: Files,              // the address books, as vCard files
+  files: Files,              // the address books, as vCard or CSV files
   out: cli.File,             // write directory.csv and loss-report.csv in this folder
   country: Country?,         // where numbers with no country code are from
   shared_at: Threshold = 3,  // a phone or email is shared once N different names use it

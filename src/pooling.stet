@@ -2,6 +2,7 @@
 import text_search
 import ./card { Card }
 import ./contact { Contact }
+import ./csv_cards
 import ./damage { Damage }
 import ./encoding
 import ./joining
@@ -36,7 +37,14 @@ fn read_export(export: Export, country: Country?) -> List<Card> {
 fn read_cards(export: Export, country: Country?) -> List<Card> {
   bytes = encoding.without_byte_order_mark(export.contents)
     else fail Damage { line: 1, reason: :bad_encoding }
-  vcard.read_cards(export.file, bytes, country)
+  if is_vcard(bytes) { return vcard.read_cards(export.file, bytes, country) }
+  csv_cards.read_cards(export.file, encoding.guess(bytes), country)
+}
+
+// An empty address book is exported as an empty file.
+fn is_vcard(bytes: [u8]) -> Bool {
+  start = bytes.trim_start().first_items(6)
+  start.is_empty() or start.equals_no_case_ascii("begin:")
 }
 
 fn combine(cards: [Card], shared_at: Threshold) -> Directory {

@@ -22,6 +22,12 @@ test "cards are joined across files, and contacts are sorted by name" {
   expect pooled.card_count == 4
 }
 
+test "a file's contents say what format it's in" {
+  sheet = Export { contents: copy "\u{feff}Name,Phone\nAnn Lee,1\n".bytes, file: "a" }
+  pooled = pool([sheet, export_of("b", ["FN:Ann Lee|TEL:1"]), export_of("empty", [])], usual)
+  expect (pooled.card_count, pooled.contacts.size) == (2, 1)
+}
+
 // A small world, so that generated cards often have something in common, and often tie.
 table Who  | text: Str {
   john     | "John Smith"
@@ -107,8 +113,16 @@ const rich_card =
   "FN:Lee, Ann (IT)|N;CHARSET=UTF-8;QUOTED-PRINTABLE:L=C3=|=A9e;Ann|REV:20240301T010000.5+0100"
     + "|a.TEL;TYPE=\"work,fax\":+44 (0)20 x1|a.X-ABLabel:é|EMAIL:A <a@x>|ADR:;;1\\, High| St"
 
-test "a damaged export is read or refused, with no panic or hang" (position: u16, new_byte: u8?) {
-  var export = export_of("a", [rich_card])
+const rich_sheet =
+  "First Name,Phone 1 - Label,Phone 1 - Value,Home City\n\"é,\",* Work,1 ::: 2,York\n"
+
+test "a damaged export is read or refused, with no panic or hang" (
+  is_sheet: Bool,
+  position: u16,
+  new_byte: u8?,
+) {
+  text: Text = if is_sheet { rich_sheet } else { vcards([rich_card]) }
+  var export = Export { contents: text.into_bytes(), file: "a" }
   at = Int(position) % export.contents.size
   if new_byte is some(byte) { export.contents[at] = byte } else { export.contents.truncate(at) }
   tasks.isolated(limits: tasks.Limits { cpu: :total(1s), memory: 1 << 28 }, () => {

@@ -1,0 +1,79 @@
+// What the columns of Google's and Outlook's CSV exports mean.
+import ./detail { Kind, Label }
+
+// Columns in one group belong together, as "Phone 1 - Label" and "Phone 1 - Value" do, or
+// "Home Street" and "Home City". A part's `order` is its place in the name or the address.
+pub type Column =
+  | full_name
+  | name_part(order: Int)
+  | organization
+  | job_title
+  | notes
+  | label(group: Text)
+  | value(group: Text, kind: Kind)
+  | address_part(group: Text, order: Int)
+  | bookkeeping
+  | other
+
+pub fn Column.from_heading(written: Str) -> Column {
+  heading = written.trim().lower_ascii().replace("e-mail", "email")
+  match heading {
+    "name" | "full name" | "display name" => :full_name
+    "title" | "name prefix" => :name_part(0)
+    "first name" | "given name" => :name_part(1)
+    "middle name" | "additional name" => :name_part(2)
+    "last name" | "family name" => :name_part(3)
+    "suffix" | "name suffix" => :name_part(4)
+    "company" | "organization" | "organization name" | "organization 1 - name" => :organization
+    "job title" | "organization title" | "organization 1 - title" => :job_title
+    "notes" => :notes
+    "priority" | "private" | "sensitivity" | "initials" => :bookkeeping
+    else => google_column(heading) else outlook_column(heading)
+  }
+}
+
+// As in "phone 1 - value".
+fn google_column(heading: Str) -> Column? {
+  (group, some(part)) = heading.cut_text(" - ") else return none
+  kind = Kind.from_name(group.cut(' ').0) else return :other
+  match part {
+    "label" | "type" => :label(group)
+    "value" | "formatted" => :value(group, kind)
+    else => address_part(group, part)
+  }
+}
+
+// As in "business phone 2", "email 2 address" or "home city".
+fn outlook_column(heading: Str) -> Column {
+  words = heading.words().filter(word => word.to_int() is none)
+  (place, part) = heading.cut(' ')
+  match words {
+    ["email"] | ["email", "address"] => :value(heading, :email)
+    ["email", "type"] => :bookkeeping
+    ["address"] | ["business" | "home" | "other", "address"] => :value(heading, :address)
+    [.., "phone" | "mobile" | "fax" | "pager"] => :value(heading, :phone)
+    ["business" | "home" | "other", ..] if part is some(named) => address_part(place, named)
+    else => :other
+  }
+}
+
+fn address_part(group: Str, part: Str) -> Column {
+  order = match part {
+    "po box" | "address po box" => 0
+    "extended address" => 1
+    "street" | "street 2" | "street 3" => 2
+    "city" => 3
+    "region" | "state" => 4
+    "postal code" => 5
+    "country" | "country/region" => 6
+    else => return :other
+  }
+
+  :address_part(group, order)
+}
+
+// Outlook has no label columns, and says it in the heading.
+pub fn label_of_group(group: Str) -> Label {
+  if group.starts_with("assistant") { return :custom("assistant") }
+  Label.from_words(group.words().map(word => copy word))
+}
