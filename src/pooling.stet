@@ -21,6 +21,7 @@ pub data BadExport { file: Text, damage: Damage }
 
 pub fn pool(take exports: List<Export>, settings: Settings) -> Directory {
   exports.sort()
+  exports.dedup()  // A file may be named twice, as by overlapping patterns.
   combine(exports.flat_map(export => read_export(export, settings.country)), settings.shared_at)
 }
 

@@ -28,6 +28,11 @@ test "a file's contents say what format it's in" {
   expect (pooled.card_count, pooled.contacts.size) == (2, 1)
 }
 
+test "a file that's named twice is read once" {
+  book = export_of("a", ["FN:Ann Lee"])
+  expect pool([book, book], usual).card_count == 1
+}
+
 // A small world, so that generated cards often have something in common, and often tie.
 table Who  | text: Str {
   john     | "John Smith"
