@@ -44,7 +44,17 @@ pub fn Card.add_extra(edit self, field: Str, written: Str) {
   if value != "" { @extras.push(Extra { field, value }) }
 }
 
-// Joins the parts of a name or an address, leaving out the blank ones.
+// Takes the name that the card spells out in parts. If the card is already headed by another, such
+// as "Mum", this one is kept for the notes.
+pub fn Card.add_spelled_name(edit self, spelled: Str) {
+  if @name == "" {
+    @name = single_spaced(spelled)
+  } else if not single_spaced(spelled).words().all(word => @name.contains(word)) {
+    @add_extra("Name", spelled)
+  }
+}
+
+// Joins the parts of an organization or an address, leaving out the blank ones.
 pub fn join_parts(parts: [Text], separator: Str) -> Text {
   parts.filter(part => unicode.trim(part) != "").join(separator)
 }

@@ -64,7 +64,7 @@ fn build_card(source: Source, cells: [Cell], country: Country?) -> Card {
     }
   }
 
-  if built.name == "" { built.name = single_spaced(in_order(name_parts).join(" ")) }
+  built.add_spelled_name(in_order(name_parts).join(" "))
   for group, parts in addresses {
     for written in assemble_addresses(in_order(parts)) {
       built.add_detail(:address, written, label_of(group, cells), country)

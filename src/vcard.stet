@@ -69,7 +69,7 @@ fn build_card(source: Source, entries: [Property], country: Country?) -> Card {
     }
   }
 
-  if built.name == "" { built.name = name_from_parts }
+  built.add_spelled_name(name_from_parts)
   built
 }
 
@@ -112,7 +112,7 @@ fn caption_of(entry: Property) -> Text { entry.text().trim_prefix("_$!<").trim_s
 // The parts are the family name, given name, middle names, prefix and suffix.
 fn full_name(parts: [Text]) -> Text {
   in_spoken_order: List<Text> = [3, 1, 2, 0, 4].filter_map(at => parts.get(at))
-  single_spaced(in_spoken_order.join(" ").replace(",", " "))
+  in_spoken_order.join(" ").replace(",", " ")
 }
 
 // An address may come with a printable form, which can say more than its parts do.

@@ -43,6 +43,11 @@ test "a card with no full name gets one from its parts" {
   expect read_one("N:Lee").name == "Lee"
 }
 
+test "a name's parts are kept if they say more than the full name" {
+  expect read_one("N:Lee;Ann\nFN:Mum").extras == [Extra { field: "Name", value: "Ann Lee" }]
+  expect read_one("N:Lee;Ann\nFN:Lee, Ann").extras.is_empty()
+}
+
 test "labels are read in each version's style" {
   expect details_of("TEL;WORK;FAX:1\nTEL;type=HOME;type=CELL:2\nTEL;TYPE=\"voice,home\":tel:3")
     == ["fax|1", "mobile|2", "home|3"]
