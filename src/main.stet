@@ -75,8 +75,8 @@ fn summary(pooled: Directory) -> Text {
   pushed = pooled.contacts.sum(person => person.overflow.size)
   """
     Pooled {cards} into {contacts}.
-    Shared numbers and mailboxes: {pooled.shared_count}
-    Phones, emails and addresses pushed into notes: {pushed}
+    Shared numbers and mailboxes: {pooled.shared_count.with_commas()}
+    Phones, emails and addresses pushed into notes: {pushed.with_commas()}
     """
 }
 
