@@ -4,7 +4,8 @@
 - **How many names make a number or a mailbox shared?** The spec gives no figure. It's three, and
   `--shared-at` changes that. A switchboard may turn up under only two names, so cards whose names
   differ are never joined, whatever they share. The price is two rows for someone who changed
-  their surname.
+  their surname. Counting can't see a switchboard that too few names use, so two people who are
+  both "John Smith" would be joined by one.
 - **Is an address a personal detail that joins cards?** Here it isn't, since households and offices
   share them. Only phones and emails join.
 - **Are the "report of everything pushed into notes" and the "loss report" one report?** Here they
@@ -19,3 +20,23 @@
 5. Nothing usable is pushed into the notes while a slot is free, or holds something that ranks lower.
 6. Reordering the input files changes nothing.
 7. My address books are never overwritten.
+
+## Other rules
+- A card with no name, or only an email or a number for one, is joined only if it has a single detail.
+- A card that fits two people, as "J. Smith" may, joins one of them at most, by email before phone.
+- Jr and Sr, Mr and Mrs, and different remarks in parentheses make names differ.
+- A contact gets its fullest name, newest organization and the newest job title held there. The others go in the notes.
+- Contacts are sorted by name as it's written, ignoring case and accents, with the nameless last.
+- A number with an extension is distinct from the number without it.
+- Emails are put in lower case. Dots and +tags count.
+- Addresses are the same if they differ only in case, commas, spacing or abbreviations such as St.
+- A phone or an email that isn't valid takes no slot and joins nobody. It goes in the notes as written.
+- A detail's label comes from the newest card that gives it one. A "preferred" mark is ignored.
+- A revision date in the future is believed, so that the output never depends on the day.
+- Details that tie on every rule stay in the order listed, with files ordered by their contents.
+- Fields with no column, such as birthdays, and unreadable lines in a card go in the notes and the report.
+- Photos, logos, sounds and keys are left out and reported. A card's bookkeeping, such as its UID, isn't reported.
+- A card's own notes are kept, after what was pushed there, and aren't in the report.
+- Text that isn't UTF-8 or UTF-16 is read as Windows-1252. Non-ASCII text that declares another character set is refused.
+- An empty file is an empty address book, and a path that's given twice is read once.
+- Each output file is replaced whole. A crash between the two can leave one old, until the next run.
