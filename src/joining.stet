@@ -61,6 +61,7 @@ fn follow(links: [Link], names: [Name?]) -> List<Size> {
     if links.all(link => not crosses(link, side)) { stay_apart(side, result) }
   }
 
+  // This is why it's enough to compare two people's names in one direction.
   prove every one: Name {
     every other: Name { agree(one, one) and agree(one, other) == agree(other, one) }
   } by {

@@ -20,8 +20,20 @@ pub data Directory { contacts: List<Contact>, card_count: Size, shared_count: Si
 pub data BadExport { file: Text, damage: Damage }
 
 pub fn pool(take exports: List<Export>, settings: Settings) -> Directory {
+  pool_in_order(in_fixed_order(exports), settings)
+}
+
+// Everything after this sees the same list, whatever order the files were given in.
+fn in_fixed_order(take exports: List<Export>) -> List<Export> {
+  claim result.strictly_sorted((a, b) => a < b)
+  claim every export: Export { result.has(export) == (old exports).has(export) }
+
   exports.sort()
   exports.dedup()  // A file may be named twice, as by overlapping patterns.
+  exports
+}
+
+fn pool_in_order(exports: [Export], settings: Settings) -> Directory {
   combine(exports.flat_map(export => read_export(export, settings.country)), settings.shared_at)
 }
 
@@ -29,6 +41,10 @@ pub proof fn order_changes_nothing(one: List<Export>, other: List<Export>, setti
   require is_permutation(one, other)
 
   claim if pool(one, settings) returns directory { identical(pool(other, settings), directory) }
+
+  if in_fixed_order(one) returns first and in_fixed_order(other) returns second {
+    same_members_sorted(first, second, (a, b) => a < b)
+  }
 }
 
 fn read_export(export: Export, country: Country?) -> List<Card> {

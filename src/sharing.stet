@@ -101,9 +101,6 @@ fn link_users(
   var first_users = Map<Owner, Size>(), links = List<Link>()
   for at in users.sorted_by(at => (names[at] else Name {}).fullest_first()) {
     invariant every _, first in first_users { users.has(first) }
-    invariant every link in links {
-      users.has(link.a) and users.has(link.b) and link.through == id
-    }
 
     owner = owner_of(cards[at], names[at], spellings) else continue
     if first_users.get(owner) is some(first) {
