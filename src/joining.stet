@@ -3,7 +3,7 @@ import graph { UnionFind }
 import ./card { Card }
 import ./detail { Id }
 import ./name { Name, agree }
-import ./sharing { Link, Threshold, lists }
+import ./sharing { Link, Threshold, has_many_users }
 
 // `person` has a number for each card, which is the same for cards that were joined.
 pub data Joined { person: List<Size>, shared: Set<Id> }
@@ -11,10 +11,15 @@ pub data Joined { person: List<Size>, shared: Set<Id> }
 pub fn join(cards: [Card], shared_at: Threshold) -> Joined {
   claim result.person.size == cards.size
 
-  // Split the cards into two sides in any way. If all that the sides have in common is shared, then
-  // no person has cards on both.
+  // Split the cards into two sides in any way. If the sides have no valid phone or email in common
+  // but shared ones, then no person has cards on both.
   claim every side: Set<Int> {
     if have_only_shared_details(side, cards, result.shared) { stay_apart(side, result.person) }
+  }
+
+  // Whatever enough different names use is shared.
+  claim every id: Id {
+    if has_many_users(id, cards, shared_at) { result.shared.has(id) }
   }
 
   // People with different names are never joined, even through other cards.

@@ -15,9 +15,15 @@ pub data Survey { shared: Set<Id>, links: List<Link> }
 // `names` has the name of each card.
 pub fn survey(cards: [Card], names: [Name?], shared_at: Threshold) -> Survey {
   require names.size == cards.size
+  proved require every at in 0..cards.size { names[at] == Name.parse(cards[at].name) }
 
   claim every link in result.links {
     joins_users(link, cards) and not result.shared.has(link.through)
+  }
+
+  // No switchboard or team mailbox is missed.
+  claim every id: Id {
+    if has_many_users(id, cards, shared_at) { result.shared.has(id) }
   }
 
   usage = users_by_detail(cards)
@@ -28,6 +34,9 @@ pub fn survey(cards: [Card], names: [Name?], shared_at: Threshold) -> Survey {
     }
 
     invariant every done in shared { not _rest.has(done) }
+    invariant every done: Id {
+      if has_many_users(done, cards, shared_at) { shared.has(done) or _rest.has(done) }
+    }
 
     spellings = different_names(users.filter_map(at => names[at]), shared_at)
     if spellings.size >= shared_at {
@@ -41,18 +50,44 @@ pub fn survey(cards: [Card], names: [Name?], shared_at: Threshold) -> Survey {
   Survey { shared, links }
 }
 
+// What the spec calls a switchboard or a team mailbox: `count` different names use it.
+pub spec fn has_many_users(id: Id, cards: [Card], count: Int) -> Bool {
+  any people: List<Name> {
+    people.size >= count and all_differ(people) and every person in people {
+      any one in cards { uses(one, id) and Name.parse(one.name) == person }
+    }
+  }
+}
+
+pub spec fn all_differ(people: [Name]) -> Bool {
+  every a in 0..people.size {
+    every b in 0..a { not agree(people[a], people[b]) }
+  }
+}
+
+// The card lists this as a valid phone or email.
+pub spec fn uses(one: Card, id: Id) -> Bool {
+  id.kind is not :address and one.details.any(listed => listed.id == id and listed.is_valid)
+}
+
 pub spec fn joins_users(link: Link, cards: [Card]) -> Bool {
   lists(cards, link.a, link.through) and lists(cards, link.b, link.through)
 }
 
 pub spec fn lists(cards: [Card], at: Int, id: Id) -> Bool {
-  0 <= at < cards.size and cards[at].details.any(listed => listed.id == id)
+  0 <= at < cards.size and uses(cards[at], id)
 }
 
 // Addresses are left out, since living or working in one place doesn't make two cards one person.
 fn users_by_detail(cards: [Card]) -> Map<Id, List<Size>> {
   claim every id, users in result {
     every at in users { lists(cards, at, id) }
+  }
+
+  claim every id: Id {
+    every at in 0..cards.size {
+      if uses(cards[at], id) { result.get(id) is some(users) and users.has(at) }
+    }
   }
 
   var users = Map<Id, List<Size>>()
@@ -70,11 +105,22 @@ fn users_by_detail(cards: [Card]) -> Map<Id, List<Size>> {
 // Returns the spellings of each different name, fullest first. It stops at `limit` names, so that a
 // switchboard's thousands aren't all compared with each other.
 fn different_names(names: [Name], limit: Threshold) -> List<List<Name>> {
+  claim every people: List<Name> {
+    if all_differ(people) and people.all(person => names.has(person)) {
+      result.size >= min(people.size, limit)
+    }
+  } by {
+    if result.size < limit { each_needs_a_group(people, result) }
+  }
+
   var distinct = names.sorted_by(spelling => (spelling.fullest_first(), spelling))
   distinct.dedup()
 
   var groups = List<List<Name>>()
-  for spelling in distinct {
+  for done, spelling in distinct {
+    invariant groups.all(group => all_agree(group))
+    invariant every seen in distinct[..done] { groups.any(group => group.has(seen)) }
+
     if groups.find_where(group => group.all(other => agree(other, spelling))) is some(at) {
       groups[at].push(spelling)
     } else {
@@ -84,6 +130,36 @@ fn different_names(names: [Name], limit: Threshold) -> List<List<Name>> {
   }
 
   groups
+}
+
+spec fn all_agree(group: [Name]) -> Bool {
+  every a in 0..group.size {
+    every b in a + 1..group.size { agree(group[a], group[b]) }
+  }
+}
+
+// No group can hold two names that differ.
+proof fn each_needs_a_group(people: [Name], groups: [List<Name>]) {
+  require groups.all(group => all_agree(group))
+
+  claim if all_differ(people) and people.all(person => groups.any(group => group.has(person))) {
+    people.size <= groups.size
+  }
+
+  if all_differ(people) and people.all(person => groups.any(group => group.has(person))) {
+    prove every one: Name {
+      every other: Name { agree(one, one) and agree(one, other) == agree(other, one) }
+    } by {
+      name.agreement_is_mutual(one, other)
+    }
+
+    pigeonhole_in_range(
+      people,
+      person => groups.find_where(group => group.has(person)) else 0,
+      0,
+      groups.size,
+    )
+  }
 }
 
 // Links each user of a detail to the most fully named user who seems to be the same person.
