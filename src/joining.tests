@@ -1,3 +1,5 @@
+import random
+import ./detail { Kind }
 import ./samples { card_with }
 
 fn people(cards: [Card]) -> List<Size> { join(cards, 3).person }
@@ -92,5 +94,149 @@ test "joining matches a slow model" (drawn: List<Entry>, is_strict: Bool) {
   for number in 0..=3 {
     expect joined.shared.has(Id { kind: :phone, key: "{number}" })
       == (name_count(entries, number) >= shared_at)
+  }
+}
+
+// A second model, for the cases that are in doubt. It too is told who is behind each name.
+type Person = robert | john | jane | ann
+
+table Caller   | text: Str      | who: Person? {
+  robert       | "Robert Smith" | :robert
+  bob          | "Smith, Bob"   | :robert
+  john         | "John Smith"   | :john
+  jane         | "Jane Smith"   | :jane
+  ann          | "Ann Lee"      | :ann
+  john_or_jane | "J. Smith"     | none
+  blank        | ""             | none
+  stand_in     | "ann@x.test"   | none
+}
+
+fn Caller.could_be(self) -> List<Person> {
+  if @who is some(person) { return [person] }
+  if self is :john_or_jane { [:john, :jane] } else { [] }
+}
+
+fn Caller.is_nameless(self) -> Bool { self is :blank | :stand_in }
+
+// Each can be written in two ways.
+table Point | kind: Kind | plain: Str     | fancy: Str             | can_join: Bool {
+  exchange  | :phone     | "100"          | "tel:1-00"             | true
+  desk      | :phone     | "100 x1"       | "100 ext. 1"           | true
+  next_desk | :phone     | "100 x2"       | "100#2"                | true
+  sales     | :email     | "sales@x.test" | "Sales <SALES@x.test>" | true
+  help      | :email     | "help@x.test"  | "mailto:help@x.test"   | true
+  office    | :address   | "1 High St"    | "1 High Street"        | false
+  unknown   | :phone     | "ask Sam"      | "ask  Sam"             | false
+}
+
+data Listing { caller: Caller, points: Set<Point> }
+
+fn Listing.card(self, is_fancy: Bool) -> Card {
+  var built = card_with(@caller.text, [])
+  for point in @points {
+    built.add_detail(point.kind, if is_fancy { point.fancy } else { point.plain }, :work, none)
+  }
+
+  built
+}
+
+// Returns the people who are sure to use it.
+fn known_users(listings: [Listing], point: Point) -> Set<Person> {
+  Set.of(listings.filter(one => one.points.has(point)).filter_map(one => one.caller.who))
+}
+
+// "J. Smith" is someone else only if neither John nor Jane uses it.
+fn user_count(listings: [Listing], point: Point) -> Int {
+  known = known_users(listings, point)
+  has_initial = listings.any(one => one.points.has(point) and one.caller is :john_or_jane)
+  known.size + Int(has_initial and not known.has(:john) and not known.has(:jane))
+}
+
+// Whether a point joins two of its users, by README.md's table and the rules in NOTES.md.
+fn joins(point: Point, a: Listing, b: Listing, listings: [Listing], shared_at: Int) -> Bool {
+  count = user_count(listings, point)
+  if not point.can_join or count >= shared_at { return false }
+  if count <= 1 {
+    return [a, b].all(one => not one.caller.is_nameless() or one.points.size == 1)
+  }
+
+  known = known_users(listings, point)
+  a.caller == b.caller
+    and not a.caller.is_nameless()
+    and a.caller.could_be().count(person => known.has(person)) <= 1
+}
+
+// Numbers each card by the first one that a chain of these points leads to.
+fn chains(listings: [Listing], points: [Point], shared_at: Int) -> List<Int> {
+  var first: List<Int> = List.filled_by(listings.size, at => at)
+  for point in points {
+    for a, one in listings {
+      for b, other in listings {
+        both_use_it = one.points.has(point) and other.points.has(point)
+        if both_use_it and joins(point, one, other, listings, shared_at) {
+          (low, high) = (min(first[a], first[b]), max(first[a], first[b]))
+          first = first.map(number => if number == high { low } else { number })
+        }
+      }
+    }
+  }
+
+  first
+}
+
+// Counts the people who are sure to be on the cards that have the same number as this one.
+fn people_with(at: Int, numbers: [Int], listings: [Listing]) -> Int {
+  together =
+    List.filled_by(listings.size, other => other).filter(other => numbers[other] == numbers[at])
+  Set.of(together.filter_map(other => listings[other].caller.who)).size
+}
+
+fn check_against_model(listings: [Listing], shared_at: Threshold) {
+  joined = join(List.filled_by(listings.size, at => listings[at].card(at % 2 == 1)), shared_at)
+  shared = Point.all.filter(point => point.can_join and user_count(listings, point) >= shared_at)
+  expect joined.shared == Set.of(shared.map(point => Id { kind: point.kind, key: point.plain }))
+
+  found = joined.person.map(person => Int(person))
+  by_any = chains(listings, Point.all, shared_at)
+  by_email = chains(listings, [:sales, :help], shared_at)
+  for at in 0..listings.size {
+    if people_with(at, by_any, listings) <= 1 {
+      expect found[at] == by_any[at]
+    } else {
+      // The chain leads to both John and Jane. The card joins just one, and goes by email first.
+      expect by_any[found[at]] == by_any[at] and people_with(at, found, listings) == 1
+      if people_with(at, by_email, listings) <= 1 { expect found[at] == found[by_email[at]] }
+    }
+  }
+}
+
+// Few callers and few points are picked for each world, so that its cards overlap.
+test "mailboxes, extensions, nameless cards and initials match a slow model" (seed: u32) {
+  var rng = random.new(seed)
+  for _ in 0..10 {
+    callers = Caller.all.filter(caller => caller is :john_or_jane or rng.below(2) == 0)
+    points = Point.all.filter(_ => rng.below(3) > 0)
+    var listings = List<Listing>()
+    for _ in 0..rng.below(10) {
+      listings.push(Listing {
+        caller: callers[rng.below(callers.size)],
+        points: Set.of(points.filter(_ => rng.below(3) == 0)),
+      })
+    }
+
+    check_against_model(listings, 2 + rng.below(3))
+  }
+}
+
+test "every way for John, Jane and J. Smith to share a phone and a mailbox matches the model" {
+  choices: List<List<Point>> = [[], [:desk], [:sales], [:desk, :sales]]
+  callers = [Caller.john, :jane, :john_or_jane, each(Caller.john_or_jane, :blank)]
+  for picks in 0..256 {
+    listings = List.filled_by(4, at => Listing {
+      caller: callers[at],
+      points: Set.of(choices[(picks >> (2 * at)) % 4]),
+    })
+
+    check_against_model(listings, 3)
   }
 }
