@@ -3,7 +3,7 @@ import unicode
 import ./card { Card, Extra, Source, newest_first }
 import ./detail { Id, Kind }
 import ./name { Name }
-import ./slots { Candidate, candidates, fill, holds }
+import ./slots { Candidate, candidates, fill, holds, is_listed }
 
 pub type Contact {
   pub readonly heading: Heading,
@@ -14,8 +14,18 @@ pub type Contact {
   pub readonly notes: List<Text>,
   pub readonly extras: Map<Extra, List<Source>>,
   pub readonly attachments: Map<Text, List<Source>>,
+  pub readonly cards: ProofOnly<List<Card>>,  // the ones that it was made from
 }
   claim @phones.size <= 3 and @emails.size <= 2 and @addresses.size <= 1
+
+  // It has every phone, email and address on its own cards, and nobody else's.
+  claim every one in @cards {
+    every listed in one.details { @keeps(listed.id) }
+  }
+  claim every kept in @phones + @emails + @addresses + @overflow { is_listed(kept.detail, @cards) }
+
+  // It goes by a name on one of them.
+  claim @heading.name == "" or @cards.any(one => one.name == @heading.name)
 
 pub data Heading { name: Text, organization: Text, job_title: Text }
 
@@ -24,9 +34,7 @@ pub spec fn Contact.keeps(self, id: Id) -> Bool {
 }
 
 pub fn Contact.new(cards: [Card], shared: Set<Id>) -> Contact {
-  claim every one in cards {
-    every listed in one.details { result.keeps(listed.id) }
-  }
+  claim result.cards == cards
 
   all = candidates(cards, shared)
   (phones, emails, addresses) = (fill(all, :phone), fill(all, :email), fill(all, :address))
@@ -41,6 +49,7 @@ pub fn Contact.new(cards: [Card], shared: Set<Id>) -> Contact {
     notes: Set.of(by_age.flat_map(one => one.notes)).keys(),
     extras: with_sources(by_age, one => displaced(one, heading) + one.extras),
     attachments: with_sources(by_age, one => one.attachments),
+    cards: proof_only(cards),
   }
 }
 

@@ -13,7 +13,7 @@ pub fn join(cards: [Card], shared_at: Threshold) -> Joined {
 
   // Split the cards into two sides in any way. If the sides have no valid phone or email in common
   // but shared ones, then no person has cards on both.
-  claim every side: Set<Int> {
+  claim every side: List<Int> {
     if have_only_shared_details(side, cards, result.shared) { stay_apart(side, result.person) }
   }
 
@@ -33,15 +33,15 @@ pub fn join(cards: [Card], shared_at: Threshold) -> Joined {
   Joined { person: follow(links, names), shared: found.shared }
 }
 
-pub spec fn have_only_shared_details(side: Set<Int>, cards: [Card], shared: Set<Id>) -> Bool {
+pub spec fn have_only_shared_details(side: [Int], cards: [Card], shared: Set<Id>) -> Bool {
   every link: Link {
     if sharing.joins_users(link, cards) and crosses(link, side) { shared.has(link.through) }
   }
 }
 
-pub spec fn crosses(link: Link, side: Set<Int>) -> Bool { side.has(link.a) != side.has(link.b) }
+pub spec fn crosses(link: Link, side: [Int]) -> Bool { side.has(link.a) != side.has(link.b) }
 
-pub spec fn stay_apart(side: Set<Int>, person: [Size]) -> Bool {
+pub spec fn stay_apart(side: [Int], person: [Size]) -> Bool {
   every a in 0..person.size {
     every b in 0..person.size {
       if person[a] == person[b] { side.has(a) == side.has(b) }
@@ -62,7 +62,7 @@ pub spec fn names_agree_within(person: [Size], names: [Name?]) -> Bool {
 // Follows each link in turn, unless that would give one person two names that disagree.
 fn follow(links: [Link], names: [Name?]) -> List<Size> {
   claim names_agree_within(result, names)
-  claim every side: Set<Int> {
+  claim every side: List<Int> {
     if links.all(link => not crosses(link, side)) { stay_apart(side, result) }
   }
 
@@ -88,7 +88,7 @@ fn follow(links: [Link], names: [Name?]) -> List<Size> {
       }
     }
 
-    invariant every side: Set<Int> {
+    invariant every side: List<Int> {
       if links.all(each => not crosses(each, side)) {
         every at: Int { side.has(people.smallest_in_set(at)) == side.has(at) }
       }

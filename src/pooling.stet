@@ -4,10 +4,12 @@ import ./card { Card }
 import ./contact { Contact }
 import ./csv_cards
 import ./damage { Damage }
+import ./detail { Id }
 import ./encoding
 import ./joining
+import ./name { Name, agree }
 import ./phone { Country }
-import ./sharing { Threshold }
+import ./sharing { Threshold, has_many_users, uses }
 import ./vcard
 
 // The contents come first, so that what a file is called can't settle a tie between cards.
@@ -16,10 +18,62 @@ pub data Export { contents: List<u8>, file: Text }
 Export is Ordered
 
 pub data Settings { country: Country?, shared_at: Threshold }
-pub data Directory { contacts: List<Contact>, card_count: Size, shared_count: Size }
 pub data BadExport { file: Text, damage: Damage }
 
+pub type Directory {
+  pub readonly contacts: List<Contact>,
+  pub readonly card_count: Size,
+  pub readonly shared_count: Size,
+  pub readonly cards: ProofOnly<List<Card>>,  // all that were read
+  pub readonly shared_at: ProofOnly<Threshold>,
+}
+  // Each card went into exactly one contact, and no contact was made from anything else.
+  claim every one: Card {
+    @contacts.sum(person => person.cards.count_of(one)) == @cards.count_of(one)
+  }
+  claim every one in @cards { @contacts.any(person => person.cards.has(one)) }
+  claim every person in @contacts { person.cards.size > 0 }
+
+  // A switchboard or a team mailbox is never enough to join two people. Split the cards into two
+  // sides in any way. If those are all that the sides have in common, no contact has cards of both.
+  claim every side: List<Card> {
+    if have_only_switchboards(side, @cards, @shared_at) {
+      every person in @contacts { is_on_one_side(person.cards, side) }
+    }
+  }
+
+  // People with different names never end up in one contact.
+  claim every person in @contacts { have_agreeing_names(person.cards) }
+
+spec fn have_only_switchboards(side: [Card], cards: [Card], shared_at: Int) -> Bool {
+  every id: Id {
+    if cards.any(one => side.has(one) and uses(one, id))
+        and cards.any(other => not side.has(other) and uses(other, id)) {
+      has_many_users(id, cards, shared_at)
+    }
+  }
+}
+
+spec fn is_on_one_side(own: [Card], side: [Card]) -> Bool {
+  every one in own {
+    every other in own { side.has(one) == side.has(other) }
+  }
+}
+
+spec fn have_agreeing_names(own: [Card]) -> Bool {
+  every one in own {
+    every other in own {
+      if Name.parse(one.name) is some(a) and Name.parse(other.name) is some(b) { agree(a, b) }
+    }
+  }
+}
+
 pub fn pool(take exports: List<Export>, settings: Settings) -> Directory {
+  claim if succeeds { result.shared_at == settings.shared_at }
+
+  // The directory is made from all the cards of all the exports, and no others.
+  claim if succeeds { are_read_from(result.cards, old exports, settings.country) }
+
   pool_in_order(in_fixed_order(exports), settings)
 }
 
@@ -34,7 +88,19 @@ fn in_fixed_order(take exports: List<Export>) -> List<Export> {
 }
 
 fn pool_in_order(exports: [Export], settings: Settings) -> Directory {
-  combine(exports.flat_map(export => read_export(export, settings.country)), settings.shared_at)
+  claim if succeeds { result.shared_at == settings.shared_at }
+  claim if succeeds { are_read_from(result.cards, exports, settings.country) }
+
+  cards = exports.flat_map(export => read_export(export, settings.country))
+  prove are_read_from(cards, exports, settings.country)
+  combine(cards, settings.shared_at)
+}
+
+spec fn are_read_from(cards: [Card], exports: [Export], country: Country?) -> Bool {
+  exports.all(export => read_export(export, country) returns own and own.all(one => cards.has(one)))
+    and cards.all(
+      one => exports.any(export => read_export(export, country) returns own and own.has(one))
+    )
 }
 
 pub proof fn order_changes_nothing(one: List<Export>, other: List<Export>, settings: Settings) {
@@ -65,22 +131,98 @@ fn is_vcard(bytes: [u8]) -> Bool {
 }
 
 fn combine(cards: [Card], shared_at: Threshold) -> Directory {
+  claim result.cards == cards and result.shared_at == shared_at
+
+  // Cards that were joined are in one contact.
+  claim if joining.join(cards, shared_at) returns joined {
+    every a in 0..cards.size {
+      every b in 0..cards.size {
+        if joined.person[a] == joined.person[b] {
+          result.contacts.any(person => person.cards.has(cards[a]) and person.cards.has(cards[b]))
+        }
+      }
+    }
+  }
+
   // Every phone, email and address is in some contact's slots or overflow.
   claim every one in cards {
     every listed in one.details { result.contacts.any(person => person.keeps(listed.id)) }
   }
 
   joined = joining.join(cards, shared_at)
+  groups = cards_by_person(cards, joined.person)
+  prove every side: List<Card> {
+    if have_only_switchboards(side, cards, shared_at) {
+      every own in groups { is_on_one_side(own, side) }
+    }
+  } by {
+    spec positions = range_list(0, cards.size).filter(at => side.has(cards[at]))
+    prove every at in 0..cards.size { positions.has(at) == side.has(cards[at]) }
+    prove joining.have_only_shared_details(positions, cards, joined.shared)
+    prove joining.stay_apart(positions, joined.person)
+  }
+
+  prove every one: Name { agree(one, one) } by { name.agreement_is_mutual(one, one) }
+  prove every own in groups { have_agreeing_names(own) }
+
   var contacts = List<Contact>()
-  for own in cards_by_person(cards, joined.person) { contacts.push(Contact(own, joined.shared)) }
+  for at, own in groups {
+    invariant contacts.size == at and every done in 0..at { contacts[done].cards == groups[done] }
+    invariant every one: Card {
+      contacts.sum(person => person.cards.count_of(one))
+        == groups[..at].sum(each => each.count_of(one))
+    }
+
+    contacts.push(Contact(own, joined.shared))
+  }
+
   contacts.sort_by(person => (person.heading.name == "", text_search.fold(person.heading.name)))
-  Directory { contacts, card_count: cards.size, shared_count: joined.shared.size }
+  Directory {
+    contacts,
+    card_count: cards.size,
+    shared_count: joined.shared.size,
+    cards: proof_only(cards),
+    shared_at: proof_only(shared_at),
+  }
 }
 
 fn cards_by_person(cards: [Card], person: [Size]) -> List<List<Card>> {
+  require person.size == cards.size
+
   claim every one in cards { result.any(own => own.has(one)) }
+  claim every one: Card { result.sum(own => own.count_of(one)) == cards.count_of(one) }
+  claim every own in result {
+    own.size > 0 and any number: Size { have_number(own, number, cards, person) }
+  }
+
+  claim every a in 0..cards.size {
+    every b in 0..cards.size {
+      if person[a] == person[b] { result.any(own => own.has(cards[a]) and own.has(cards[b])) }
+    }
+  }
 
   var groups = Map<Size, List<Card>>()
-  for at, one in cards { groups.get_or_insert(person[at], []).push(one) }
+  for at, one in cards {
+    invariant every number, own in groups {
+      own.size > 0 and have_number(own, number, cards, person)
+    }
+
+    invariant every done in 0..at {
+      groups.get(person[done]) is some(own) and own.has(cards[done])
+    }
+
+    invariant every each: Card {
+      groups.values().sum(own => own.count_of(each)) == cards[..at].count_of(each)
+    }
+
+    groups.get_or_insert(person[at], []).push(one)
+  }
+
   groups.values()
+}
+
+spec fn have_number(own: [Card], number: Int, cards: [Card], person: [Size]) -> Bool {
+  every one in own {
+    any at in 0..cards.size { cards[at] == one and person.get(at) == number }
+  }
 }

@@ -16,11 +16,22 @@ pub data Filled { slots: List<Candidate>, overflow: List<Candidate> }
 
 pub spec fn holds(list: [Candidate], id: Id) -> Bool { list.any(each => each.detail.id == id) }
 
+// One of the cards has this very value, whatever label it gives it.
+pub spec fn is_listed(found: Detail, cards: [Card]) -> Bool {
+  any one in cards {
+    any listed in one.details {
+      listed.id == found.id and listed.value == found.value and listed.is_valid == found.is_valid
+    }
+  }
+}
+
 // Returns the distinct details on one person's cards.
 pub fn candidates(cards: [Card], shared: Set<Id>) -> List<Candidate> {
   claim every one in cards {
     every listed in one.details { holds(result, listed.id) }
   }
+
+  claim every found in result { is_listed(found.detail, cards) }
 
   with_leaders(index_by_id(cards, shared).values())
 }
@@ -30,7 +41,7 @@ fn index_by_id(cards: [Card], shared: Set<Id>) -> Map<Id, Candidate> {
     every listed in one.details { result.has(listed.id) }
   }
 
-  claim every id, found in result { found.detail.id == id }
+  claim every id, found in result { found.detail.id == id and is_listed(found.detail, cards) }
 
   by_age = cards.sorted_by(one => newest_first(one.revised))
   var by_id = Map<Id, Candidate>()
