@@ -18,9 +18,25 @@ data Loss { field: Text, label: Text = "", value: Text, reason: Reason, sources:
 
 // This is for importing, so its cells are exact, with nothing added for a spreadsheet's sake.
 pub fn directory(contacts: [Contact]) -> Text {
+  claim is_directory_of(result, contacts)
+
   var sheet = csv.Writer.for_programs(',')
-  sheet.write_row(directory_header())
-  for at, person in contacts { sheet.write_row(directory_row(at + 1, person)) }
+  spec var rows = List<List<Text>>()
+  add_row(edit sheet, directory_header(), proof_only(rows))
+  spec rows = rows + [directory_header()]
+  for at, person in contacts {
+    invariant has_written(sheet, rows) and not sheet.escapes_formulas()
+    invariant rows.size == at + 1 and csv.has_valid_row_sizes(rows)
+    invariant every done in 0..at {
+      is_row_for(rows[done + 1].map(cell => cell.bytes), done + 1, contacts[done])
+    }
+
+    row = directory_row(at + 1, person)
+    add_row(edit sheet, row, proof_only(rows))
+    spec rows = rows + [row]
+  }
+
+  proof csv.written_table_reads_back(sheet.pending_text(), rows, ',', false)
   sheet.take_text()
 }
 
@@ -47,7 +63,27 @@ pub fn loss_report(contacts: [Contact]) -> Text {
   "\u{feff}{sheet.take_text()}"
 }
 
+// `rows` are the ones that the sheet has so far.
+fn add_row(edit sheet: csv.Writer, row: [Text], rows: ProofOnly<List<List<Text>>>) {
+  proved require row.size > 0 and has_written(sheet, rows)
+
+  claim has_written(sheet, rows + [row])
+  claim sheet.escapes_formulas() == (old sheet).escapes_formulas()
+
+  spec before = sheet.pending_text()
+  sheet.write_row(row)
+  prove (rows + [row])[..rows.size] == rows and (rows + [row])[..rows.size + 1] == rows + [row]
+  proof csv.written_table_grows(sheet.pending_text(), before, rows + [row], rows.size, sheet)
+}
+
+spec fn has_written(sheet: csv.Writer, rows: [List<Text>]) -> Bool {
+  sheet.separator_byte() == ','
+    and csv.is_written_table(sheet.pending_text(), rows, ',', sheet.escapes_formulas())
+}
+
 fn directory_header() -> List<Text> {
+  claim result.size > 0
+
   var cells: List<Text> = ["Contact", "Name", "Organization", "Job title"]
   for kind in Kind.all {
     for slot in 1..=kind.slots {
@@ -60,19 +96,48 @@ fn directory_header() -> List<Text> {
 }
 
 fn directory_row(number: Int, person: Contact) -> List<Text> {
+  claim is_row_for(result.map(cell => cell.bytes), number, person)
+
   heading = person.heading
   var cells: List<Text> = ["{number}", heading.name, heading.organization, heading.job_title]
-  for kind in Kind.all {
-    filled = person.slots(kind)
-    for kept in filled { cells += [kept.detail.value, label_of(kept)] }
-    for _ in filled.size..kind.slots { cells += ["", ""] }
+  for kind in Kind.all { cells += slot_cells(person.slots(kind), kind.slots) }
+  cells + [notes_cell(person)]
+}
+
+// Each slot has a cell for its value, and then one for its label.
+fn slot_cells(filled: [Candidate], slots: Size) -> List<Text> {
+  claim if filled.size <= slots {
+    result.size == 2 * slots and every at in 0..slots { result[2 * at] == value_in(filled, at) }
   }
 
-  pushed = losses(person).filter(loss => loss.reason.is_in_notes).map(note_line)
-  cells + [(pushed + person.notes).join("\n")]
+  var cells = List<Text>()
+  for kept in filled { cells += [kept.detail.value, label_of(kept)] }
+  for _ in filled.size..slots { cells += ["", ""] }
+  cells
+}
+
+fn notes_cell(person: Contact) -> Text {
+  claim every pushed in person.overflow { ends_a_line(result, ": " + pushed.detail.value) }
+
+  lines = losses(person).filter(loss => loss.reason.is_in_notes).map(note_line) + person.notes
+  prove every pushed in person.overflow {
+    lines.any(line => line.ends_with(": " + pushed.detail.value))
+  }
+
+  prove every pushed in person.overflow {
+    ends_a_line(lines.join("\n"), ": " + pushed.detail.value)
+  } by {
+    joining_keeps_endings(lines, ": " + pushed.detail.value)
+  }
+
+  lines.join("\n")
 }
 
 fn losses(person: Contact) -> List<Loss> {
+  claim every pushed in person.overflow {
+    result.any(loss => loss.value == pushed.detail.value and loss.reason.is_in_notes)
+  }
+
   var all = person.overflow.map(pushed => Loss {
     field: pushed.detail.id.kind.title,
     label: label_of(pushed),
@@ -93,6 +158,8 @@ fn losses(person: Contact) -> List<Loss> {
 }
 
 fn note_line(loss: Loss) -> Text {
+  claim result.ends_with(": " + loss.value)
+
   if loss.label == "" {
     "{loss.field}: {loss.value}"
   } else {
@@ -109,4 +176,51 @@ fn cite(sources: [Source]) -> Text {
   var distinct = sources.sorted()
   distinct.dedup()
   distinct.map(source => "{source.file}:{source.line}").join("; ")
+}
+
+// Read as CSV, the file has a header and then each contact's row.
+pub spec fn is_directory_of(file: [u8], contacts: [Contact]) -> Bool {
+  rows = csv.table_of(file, ',')
+  rows.size == contacts.size + 1
+    and every at, person in contacts { is_row_for(rows[at + 1], at + 1, person) }
+}
+
+// Each slot is in its column, and what missed a slot is on a line of the notes.
+spec fn is_row_for(row: [List<u8>], number: Int, person: Contact) -> Bool {
+  row.size == 17
+    and row[0] == signed_decimal(number)
+    and row[1] == person.heading.name
+    and row[4] == value_in(person.phones, 0)
+    and row[6] == value_in(person.phones, 1)
+    and row[8] == value_in(person.phones, 2)
+    and row[10] == value_in(person.emails, 0)
+    and row[12] == value_in(person.emails, 1)
+    and row[14] == value_in(person.addresses, 0)
+    and person.overflow.all(pushed => ends_a_line(row[16], ": " + pushed.detail.value))
+}
+
+spec fn value_in(slots: [Candidate], at: Int) -> [u8] {
+  if slots.get(at) is some(kept) { kept.detail.value } else { "" }
+}
+
+spec fn ends_a_line(text: [u8], ending: [u8]) -> Bool { (text + "\n").contains(ending + "\n") }
+
+proof fn joining_keeps_endings(lines: [Text], ending: [u8]) {
+  require lines.any(line => line.bytes.ends_with(ending))
+  decreases lines.size
+
+  claim ends_a_line(lines.join("\n"), ending)
+
+  spec whole = lines.join("\n") + "\n"
+  if lines[lines.size - 1].bytes.ends_with(ending) {
+    prove appears_at(whole, ending + "\n", whole.size - ending.size - 1)
+  } else {
+    spec earlier = lines[..lines.size - 1]
+    joining_keeps_endings(earlier, ending)
+    prove every at in 0..whole.size {
+      if appears_at(earlier.join("\n") + "\n", ending + "\n", at) {
+        appears_at(whole, ending + "\n", at)
+      }
+    }
+  }
 }
