@@ -42,25 +42,55 @@ pub fn directory(contacts: [Contact]) -> Text {
 
 // This is for a spreadsheet, which mustn't run a cell as a formula or round a phone number.
 pub fn loss_report(contacts: [Contact]) -> Text {
+  claim is_report_of(result, contacts)
+
   var sheet = csv.Writer.for_people(',', [:general, :words, :words, :words, :words])
-  sheet.write_row(["Contact", "Name", "Field", "Label", "Value", "Outcome", "Reason", "Sources"])
+  header: List<Text> = [
+    "Contact", "Name", "Field", "Label", "Value", "Outcome", "Reason", "Sources",
+  ]
+  spec var rows = List<List<Text>>()
+  add_row(edit sheet, header, proof_only(rows))
+  spec rows = rows + [header]
   for at, person in contacts {
-    for loss in losses(person) {
-      outcome = if loss.reason.is_in_notes { "in notes" } else { "left out" }
-      sheet.write_row([
-        "{at + 1}",
-        person.heading.name,
-        loss.field,
-        loss.label,
-        loss.value,
-        outcome,
-        loss.reason.text,
-        cite(loss.sources),
-      ])
+    invariant has_written(sheet, rows)
+      and sheet.escapes_formulas()
+      and csv.has_valid_row_sizes(rows)
+    invariant reports_overflow(rows, contacts[..at])
+
+    all = losses(person)
+    for next, loss in all {
+      invariant has_written(sheet, rows)
+        and sheet.escapes_formulas()
+        and csv.has_valid_row_sizes(rows)
+      invariant reports_overflow(rows, contacts[..at])
+      invariant every done in all[..next] {
+        if done.reason.is_in_notes { has_note(rows, "{at + 1}", done.value) }
+      }
+
+      row = report_row(at + 1, person, loss)
+      add_row(edit sheet, row, proof_only(rows))
+      spec rows = rows + [row]
     }
   }
 
-  "\u{feff}{sheet.take_text()}"
+  proof csv.written_table_reads_back(sheet.pending_text(), rows, ',', true)
+  text = sheet.take_text()
+  prove csv.without_bom("\u{feff}{text}", true) == text
+  "\u{feff}{text}"
+}
+
+fn report_row(number: Int, person: Contact, loss: Loss) -> List<Text> {
+  outcome = if loss.reason.is_in_notes { "in notes" } else { "left out" }
+  [
+    "{number}",
+    person.heading.name,
+    loss.field,
+    loss.label,
+    loss.value,
+    outcome,
+    loss.reason.text,
+    cite(loss.sources),
+  ]
 }
 
 // `rows` are the ones that the sheet has so far.
@@ -204,6 +234,32 @@ spec fn value_in(slots: [Candidate], at: Int) -> [u8] {
 }
 
 spec fn ends_a_line(text: [u8], ending: [u8]) -> Bool { (text + "\n").contains(ending + "\n") }
+
+// Read as CSV, and without the marks that are for a spreadsheet, the file has a row for each detail
+// that missed a slot, with its contact's number.
+pub spec fn is_report_of(file: [u8], contacts: [Contact]) -> Bool {
+  rows = csv.table_of(csv.without_bom(file, true), ',')
+  every at, person in contacts {
+    every pushed in person.overflow {
+      any row in rows {
+        row.size == 8
+          and csv.reads_back_as(row[0], "{at + 1}", true)
+          and csv.reads_back_as(row[4], pushed.detail.value, true)
+          and csv.reads_back_as(row[5], "in notes", true)
+      }
+    }
+  }
+}
+
+spec fn reports_overflow(rows: [List<Text>], contacts: [Contact]) -> Bool {
+  every at, person in contacts {
+    every pushed in person.overflow { has_note(rows, "{at + 1}", pushed.detail.value) }
+  }
+}
+
+spec fn has_note(rows: [List<Text>], number: [u8], value: [u8]) -> Bool {
+  rows.any(row => row.size == 8 and row[0] == number and row[4] == value and row[5] == "in notes")
+}
 
 proof fn joining_keeps_endings(lines: [Text], ending: [u8]) {
   require lines.any(line => line.bytes.ends_with(ending))
