@@ -1,6 +1,6 @@
 // The command line, and all reading and writing of files.
 import cli
-import file_changes { SaveOptions }
+import file_changes { SaveBatch, SaveOptions }
 import io
 import system
 import ./phone { Country }
@@ -28,7 +28,22 @@ Options is cli.Cli {
 
 type InputIsOutput { file: Text }
 
+// Only `save` changes anything on the disk.
+claim never uses files except [files.read, save]
+
 fn main() -> u8 {
+  // What's saved is what was pooled, in the folder that was checked against the inputs.
+  claim before save(pooled, out) {
+    any read_and_pool(options) returned found {
+      identical(found, pooled) and out == options.out.path()
+    }
+  }
+
+  // Once the exports are pooled, it only exits with 0 if they were saved.
+  claim if result == 0 {
+    after read_and_pool(_) returned _ { save returned _ }
+  }
+
   options = cli.read<Options>("contact-slots") catch e { return cli.report(e) }
   pooled = read_and_pool(options) catch e {
     return match e {
@@ -44,6 +59,22 @@ fn main() -> u8 {
 }
 
 fn read_and_pool(options: Options) -> Directory {
+  // It gives up unless each input was found not to be one of the two output files.
+  claim if succeeds {
+    every file in options.files {
+      any is_output(path, out) returned false { path == file.path() and out == options.out.path() }
+    }
+  }
+
+  // Each input is pooled.
+  claim before pooling.pool(exports, _) {
+    every file in options.files {
+      any io.read(path, _) returned contents {
+        path == file.path() and exports.any(export => export.contents == contents)
+      }
+    }
+  }
+
   var exports = List<Export>()
   for file in options.files.sorted_by(file => file.text()) {
     exports.push(Export { contents: io.read(file.path()), file: file.text() })
@@ -60,13 +91,32 @@ fn is_output(file: Path, out: Path) -> Bool {
 // The report cites the directory's contacts by number, so the two have to be from the same run.
 // Both are written out before either is put in place, and the lock keeps other runs waiting.
 fn save(pooled: Directory, out: Path) {
+  claim before stage(_, _, name, contents) {
+    (name == directory_file and sheets.is_directory_of(contents, pooled.contacts))
+      or (name == report_file and sheets.is_report_of(contents, pooled.contacts))
+  }
+
+  claim if succeeds {
+    stage(name: directory_file) returned _ and stage(name: report_file) returned _
+  }
+
+  claim never uses files except [
+    io.Folder.open_or_create,
+    io.Folder.lock,
+    file_changes.save_many,
+    stage,
+  ]
+
   folder = io.Folder.open_or_create(out)
   _lock = folder.lock()
-  options = SaveOptions { mode: 0o666 }
   file_changes.save_many((edit batch) => {
-    batch.stage(folder, report_file, options, add => add(sheets.loss_report(pooled.contacts)))
-    batch.stage(folder, directory_file, options, add => add(sheets.directory(pooled.contacts)))
+    stage(edit batch, folder, report_file, sheets.loss_report(pooled.contacts))
+    stage(edit batch, folder, directory_file, sheets.directory(pooled.contacts))
   })
+}
+
+fn stage(edit batch: SaveBatch, folder: io.Folder, name: Str, contents: [u8]) {
+  batch.stage(folder, name, SaveOptions { mode: 0o666 }, add => add(contents))
 }
 
 fn summary(pooled: Directory) -> Text {
