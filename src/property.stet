@@ -80,11 +80,22 @@ fn split_lines(bytes: [u8]) -> List<[u8]> {
 // Joins the lines of the property that starts at `next`, and moves `next` past them. This works on
 // bytes, since a fold may fall inside a character.
 fn unfold(lines: [[u8]], edit next: Size) -> List<u8> {
+  first = next
+  whole = join_lines(lines, edit next, encoded_from: none)
+
+  // The encoding may be named after a fold, so it isn't known until the lines have been joined.
+  colon = find_unquoted(whole, ':') else return whole
+  if not is_quoted_printable(whole[..colon]) { return whole }
+  next = first
+  join_lines(lines, edit next, encoded_from: colon)
+}
+
+// Past `encoded_from`, the text is quoted-printable, where an = at the end of a line is a fold too.
+fn join_lines(lines: [[u8]], edit next: Size, encoded_from: Size?) -> List<u8> {
   var whole = copy lines[next]
-  has_soft_breaks = is_quoted_printable(whole.cut(':').0)
   next += 1
   while lines.get(next) is some(line) {
-    if has_soft_breaks and whole.ends_with("=") {
+    if encoded_from is some(start) and whole.size > start and whole.ends_with("=") {
       whole.truncate(whole.size - 1)
       whole.extend(line)
     } else if line is [' ' | '\t', ..] {

@@ -22,6 +22,11 @@ test "quoted-printable is decoded across its soft breaks" {
   expect texts("FN;ENCODING=QUOTED-PRINTABLE:Ren=C3=\n=A9 =x\nA:b=\nC:d") == ["René =x", "b=", "d"]
 }
 
+test "quoted-printable may be named after a fold, or after a colon in quotes" {
+  head = each("TEL;ENCODING=\n QUOTED-PRINTABLE", "TEL;X-A=\"b:c\";QUOTED-PRINTABLE")
+  expect texts("{head}:555=\n0100\nA:b") == ["5550100", "b"]
+}
+
 test "a line that isn't a property is kept whole" {
   line = each("call 555 0100", "Call after 5: 555 0100")
   expect read_all(line) == [Property { line: 1, name: "", value: line }]

@@ -1,6 +1,6 @@
 // Cards for other tests to use.
 import ./card { Card, Source }
-import ./detail { Detail }
+import ./detail { Detail, Label }
 import ./vcard
 
 // A value with an @ is an email, and any other is a phone.
@@ -16,3 +16,36 @@ pub fn vcards(bodies: [Text]) -> Text {
 }
 
 pub fn cards_from(bodies: [Text]) -> List<Card> { vcard.read_cards("a.vcf", vcards(bodies), none) }
+
+// Values are drawn from pieces, many of which mean something in one format or the other.
+pub table Piece | text: Str {
+  number        | "555 0100"
+  email         | "ann@x.test"
+  street        | "1 High St"
+  accent        | "é"
+  chinese       | "王"
+  space         | " "
+  line_break    | "\n"
+  semicolon     | ";"
+  comma         | ","
+  colon         | ": "
+  quote         | "\""
+  backslash     | "\\"
+  letter_n      | "n"
+  equals        | "="
+  hex           | "41"
+  no_gender     | "Unspecified"
+  no_date       | "0/0/00"
+}
+
+pub data Value { first: Piece, second: Piece?, third: Piece? }
+
+pub fn Value.text(self) -> Text { "{@first.text}{@second?.text else ""}{@third?.text else ""}" }
+
+pub table Caption | text: Str | label: Label {
+  cell            | "Cell"    | :mobile
+  work            | "Work"    | :work
+  home            | "Home"    | :home
+  fax             | "Fax"     | :fax
+  other           | "Other"   | :unlabeled
+}

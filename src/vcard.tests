@@ -1,4 +1,6 @@
 import ./card { Extra }
+import ./detail { Detail, Kind }
+import ./samples { Caption, Value }
 
 fn read_one(body: Str) -> Card {
   [only] = read_cards("a.vcf", "BEGIN:VCARD\n{body}\nEND:VCARD\n", :us) else panic("one card")
@@ -96,4 +98,99 @@ test "a file that's cut short or run together is refused" {
     line: 3,
     reason: :outside_card,
   }
+}
+
+// These describe a card's lines, and all the ways to write them.
+type LabelStyle = bare | typed | quoted_list | group_before | group_after
+type Width = Int where 1 <= it <= 80
+data Style { label: LabelStyle, is_quoted_printable: Bool, width: Width, is_lower_case: Bool }
+data Item { kind: Kind, value: Value, town: Value?, caption: Caption, style: Style }
+
+fn Item.parts(self) -> List<Text> {
+  if @kind is :address and @town is some(town) {
+    [@value.text(), town.text()]
+  } else {
+    [@value.text()]
+  }
+}
+
+// Returns none if the item is blank.
+fn Item.expected(self) -> Detail? {
+  written = @parts().filter(part => not part.is_blank()).join(", ")
+  if written == "" { none } else { Detail(@kind, written, @caption.label, :us) }
+}
+
+fn escaped(text: Str) -> Text {
+  text.replace("\\", "\\\\").replace(";", "\\;").replace(",", "\\,").replace("\n", "\\n")
+}
+
+// A fold may fall anywhere, even inside a name or a character.
+fn folded(line: [u8], width: Width) -> List<u8> {
+  line.chunks(width).map(part => copy part).join("\r\n ")
+}
+
+fn quoted_printable(text: Str, width: Width) -> Text {
+  codes: List<Text> = text.bytes.map(byte => if byte is '!'..='<' | '>'..='~' {
+    "{Char(byte)}"
+  } else {
+    "={byte.hex(2).upper_ascii()}"
+  })
+
+  codes.chunks(width).map(line => line.join("")).join("=\r\n")
+}
+
+fn Item.head(self, group: Str) -> Text {
+  name = match @kind {
+    :phone => "TEL"
+    :email => "EMAIL"
+    :address => "ADR"
+  }
+
+  labeled = match @style.label {
+    :bare => "{name};{@caption.text}"
+    :typed => "{name};TYPE=PREF;TYPE={@caption.text}"
+    :quoted_list => "{name};X-SEEN=\"10:30\";TYPE=\"pref,{@caption.text}\""
+    :group_before | :group_after => "{group}.{name};TYPE=PAGER"
+  }
+
+  encoding = if @style.is_quoted_printable {
+    ";CHARSET=UTF-8;ENCODING=QUOTED-PRINTABLE"
+  } else {
+    ""
+  }
+
+  if @style.is_lower_case { "{labeled}{encoding}:".lower_ascii() } else { "{labeled}{encoding}:" }
+}
+
+fn Item.lines(self, group: Str) -> List<List<u8>> {
+  parts = @parts().map(part => escaped(part)).join(";")
+  body: Text = if @kind is :address { ";;{parts};;" } else { parts }
+  line: List<u8> = if @style.is_quoted_printable {
+    concat([folded(@head(group), @style.width), quoted_printable(body, @style.width)])
+  } else {
+    folded("{@head(group)}{body}", @style.width)
+  }
+
+  label = folded("{group}.X-ABLabel:_$!<{@caption.text}>!$_", @style.width)
+  match @style.label {
+    :group_before => [label, line]
+    :group_after => [line, label]
+    :bare | :typed | :quoted_list => [line]
+  }
+}
+
+test "each card has just its own details and labels, however they're written" (
+  book: List<List<Item>>,
+) {
+  var lines = List<List<u8>>()
+  for items in book {
+    lines.push(copy "BEGIN:VCARD".bytes)
+    for at, item in items { lines += item.lines("Item{at}") }
+    lines.push(copy "END:VCARD".bytes)
+  }
+
+  cards = read_cards("a.vcf", lines.join("\r\n"), :us)
+  expect cards.map(one => one.details)
+    == book.map(items => items.filter_map(item => item.expected()))
+  expect cards.all(one => one.extras.is_empty())
 }
