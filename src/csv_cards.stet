@@ -13,7 +13,7 @@ data Cell { heading: Text, column: Column, text: Text }
 const value_separator = ":::"
 
 pub fn read_cards(file: Str, text: Str, country: Country?) -> List<Card> {
-  var rows = csv.reader(text, csv.guess_separator(text))
+  var rows = csv.reader(text, separator_of(text))
   has_header = rows.next() catch csv.ParseError { .. } { false }
   headings = rows.row
   columns = headings.map(heading => Column.from_heading(heading))
@@ -26,7 +26,7 @@ pub fn read_cards(file: Str, text: Str, country: Country?) -> List<Card> {
     if rows.row.size != columns.size { fail Damage { line: rows.line, reason: :bad_row } }
     var cells = List<Cell>()
     for at, written in rows.row {
-      if not is_blank(written) {
+      if not is_blank(written, columns[at]) {
         cells.push(Cell { heading: headings[at], column: columns[at], text: written })
       }
     }
@@ -38,12 +38,27 @@ pub fn read_cards(file: Str, text: Str, country: Country?) -> List<Card> {
   cards
 }
 
+// Goes by the header alone, since the cells below it may be full of other separators.
+fn separator_of(text: Str) -> csv.Separator {
+  choices: [csv.Separator; 4] = [',', ';', '\t', '|']
+  choices.max_by(separator => known_headings(text, separator)) else ','
+}
+
+fn known_headings(text: Str, separator: csv.Separator) -> Int {
+  var rows = csv.reader(text, separator)
+  _ = rows.next() catch csv.ParseError { .. } { return 0 }
+  rows.row.count(heading => Column.from_heading(heading) is not :other)
+}
+
 fn next_row(edit rows: csv.Reader) -> Bool {
   rows.next() catch e { fail Damage { line: e.line, reason: :bad_row } }
 }
 
-// Outlook has its own words for no date and no gender.
-fn is_blank(written: Str) -> Bool { written.trim() is "" | "0/0/00" | "Unspecified" }
+// Outlook has its own words for no date and no gender. In a column that we know, someone typed
+// them.
+fn is_blank(written: Str, meaning: Column) -> Bool {
+  written.trim() == "" or (meaning is :other and written.trim() is "0/0/00" | "Unspecified")
+}
 
 fn build_card(source: Source, cells: [Cell], country: Country?) -> Card {
   var built = Card { source }
@@ -90,7 +105,7 @@ fn assemble_addresses(cells: [Text]) -> List<Text> {
   for cell in cells {
     for at, part in cell.split_text(value_separator).list() {
       if at == addresses.size { addresses.push([]) }
-      addresses[at].push(part)
+      addresses[at].push(part.trim())
     }
   }
 

@@ -1,4 +1,7 @@
+import random
 import ./card { Extra }
+import ./detail { Detail, Kind }
+import ./samples { Caption, Value }
 
 // Reads an export with one row, given as its headings and cells.
 fn read_one(cells: [(Text, Text)]) -> Card {
@@ -55,8 +58,24 @@ test "Outlook's columns are read" {
   expect ann.extras == [Extra { field: "Telex", value: "5" }]
 }
 
+test "Outlook's words for no date and no gender aren't dropped from a detail" {
+  ann = read_one([
+    ("Name", "Ann"),
+    ("Phone", "0/0/00"),
+    ("Home City", "Unspecified"),
+    ("Gender", "Unspecified"),
+  ])
+  expect listed(ann) == ["|0000", "home|Unspecified"] and ann.extras.is_empty()
+}
+
 test "semicolons may separate the cells, and a blank row isn't a card" {
   expect read_cards("a", "Name;Phone\nLee, Ann;1\n;\n", none).map(listed) == [["|1"]]
+}
+
+test "semicolons in the cells don't make them the separator" {
+  text = "Name,Phone,Home Address\nAnn,1;,\"\nFlat 1; York\"\nBo,2;,\"\nFlat 2; York\"\n"
+  expect read_cards("a", text, none).map(listed)
+    == [["|1;", "home|Flat 1; York"], ["|2;", "home|Flat 2; York"]]
 }
 
 test "a row that doesn't fit the header is refused" {
@@ -68,5 +87,88 @@ test "a file with no column of names isn't an export" {
   expect read_cards("a", each("Item,Price\npen,1", "a\"b"), none) fails Damage {
     line: 1,
     reason: :unknown_format,
+  }
+}
+
+// A field with a `town` is an address in two columns. Google's have a column for the label too.
+table Field        | kind: Kind | heading: Str            | town: Str          | label: Label? {
+  phone_1          | :phone     | "Phone 1 - Value"       | ""                 | none
+  phone_10         | :phone     | "Phone 10 - Value"      | ""                 | none
+  email_1          | :email     | "E-mail 1 - Value"      | ""                 | none
+  address_1        | :address   | "Address 1 - Formatted" | ""                 | none
+  address_2        | :address   | "Address 2 - Street"    | "Address 2 - City" | none
+  business_phone   | :phone     | "Business Phone 2"      | ""                 | :work
+  mobile_phone     | :phone     | "Mobile Phone"          | ""                 | :mobile
+  home_fax         | :phone     | "Home Fax"              | ""                 | :fax
+  pager            | :phone     | "Pager"                 | ""                 | :pager
+  email_2          | :email     | "E-mail 2 Address"      | ""                 | :unlabeled
+  business_address | :address   | "Business Address"      | ""                 | :work
+  home_address     | :address   | "Home Street"           | "Home City"        | :home
+}
+
+data Place { value: Value?, town: Value? }
+data Filling { caption: Caption, places: (Place, Place?, Place?) }
+type Separator = comma | semicolon | tab
+
+fn Filling.all_places(self) -> List<Place> {
+  [some(@places.0), @places.1, @places.2].filter_map(place => place)
+}
+
+fn text_of(value: Value?) -> Text { value?.text() else "" }
+
+// Returns the heading and the cell in each of the field's columns.
+fn Field.cells(self, filling: Filling?) -> List<(Text, Text)> {
+  places = filling?.all_places() else []
+  var cells: List<(Text, Text)> = [
+    (@heading, places.map(place => text_of(place.value)).join(" ::: ")),
+  ]
+  if @town != "" {
+    cells.push((@town, places.map(place => text_of(place.town)).join(" ::: ")))
+  }
+
+  if @label is none {
+    cells.push(("{@heading.cut_text(" - ").0} - Label", filling?.caption.text else ""))
+  }
+
+  cells
+}
+
+fn Field.expected(self, filling: Filling) -> List<Detail> {
+  filling.all_places().filter_map(place => {
+    parts: List<Text> = [text_of(place.value), if @town == "" { "" } else { text_of(place.town) }]
+    written = parts.map(part => part.trim()).filter(part => part != "").join(", ")
+    if written == "" {
+      none
+    } else {
+      Detail(@kind, written, @label else filling.caption.label, :us)
+    }
+  })
+}
+
+test "each row has just its own details and labels, in whichever columns and cells they are" (
+  rows: List<Map<Field, Filling>>,
+  separator: Separator,
+  seed: u32,
+) {
+  var sheet = match separator {
+    :comma => csv.Writer.for_programs(',')
+    :semicolon => csv.Writer.for_programs(';')
+    :tab => csv.Writer.for_programs('\t')
+  }
+
+  // The same seed puts each row's columns in the same order.
+  for at, row in [Map<Field, Filling>()] + rows {
+    var cells: List<(Text, Text)> = [("Name", "Ann")], rng = random.new(seed)
+    for field in Field.all { cells += field.cells(row.get(field)) }
+    rng.shuffle(edit cells)
+    sheet.write_row(cells.map(cell => if at == 0 { cell.0 } else { cell.1 }))
+  }
+
+  cards = read_cards("a.csv", sheet.take_text(), :us)
+  expect cards.size == rows.size
+  for at, row in rows {
+    expected = row.map((field, filling) => field.expected(filling)).flat_map(details => details)
+    expect Set.of(cards[at].details) == Set.of(expected)
+    expect cards[at].details.size == expected.size and cards[at].extras.is_empty()
   }
 }
