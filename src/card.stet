@@ -28,9 +28,19 @@ pub fn newest_first(revised: Moment?) -> Int {
   if revised is some(moment) { -moment.micros() } else { Int.max_value() }
 }
 
+// The card has this phone, email or address under some label, unless it's blank.
+pub spec fn Card.has_read(self, kind: Kind, written: Str, country: Country?) -> Bool {
+  unicode.trim(written) == "" or any listed in @details {
+    Detail(kind, written, listed.label, country) returns _
+      and Detail(kind, written, listed.label, country) == listed
+  }
+}
+
 // Exports are full of blank fields, which these methods skip.
 
 pub fn Card.add_detail(edit self, kind: Kind, written: Str, label: Label, country: Country?) {
+  claim @has_read(kind, written, country) and (old @details).is_prefix_of(@details)
+
   if unicode.trim(written) != "" { @details.push(Detail(kind, written, label, country)) }
 }
 

@@ -7,11 +7,22 @@ import ./phone { Country }
 import ./property { Property, read_all }
 
 pub fn read_cards(file: Str, bytes: [u8], country: Country?) -> List<Card> {
+  // Unless the file is refused, each of its phones, emails and addresses is on a card.
+  claim if succeeds and read_all(bytes) returns all {
+    every entry in all { is_on_a_card(entry, result, country) }
+  }
+
   var cards = List<Card>()
 
   // Version 2.1 puts an assistant's card inside another, after AGENT, so several can be open.
   var open = List<List<Property>>()
-  for entry in read_all(bytes) {
+  properties = read_all(bytes)
+  for at, entry in properties {
+    invariant every entries in open { entries.size > 0 }
+    invariant every done in properties[..at] {
+      is_on_a_card(done, cards, country) or open.any(entries => entries[1..].has(done))
+    }
+
     if is_marker(entry, "begin") {
       if open.last() is some(outer) and outer.last()?.name != "agent" { fail unfinished(outer) }
       open.push([entry])
@@ -31,6 +42,21 @@ pub fn read_cards(file: Str, bytes: [u8], country: Country?) -> List<Card> {
   cards
 }
 
+spec fn is_on_a_card(entry: Property, cards: [Card], country: Country?) -> Bool {
+  entry.name is not "tel" | "x-ms-tel" | "email" | "adr" | "label"
+    or cards.any(one => is_on(one, entry, country))
+}
+
+spec fn is_on(one: Card, entry: Property, country: Country?) -> Bool {
+  match entry.name {
+    "tel" | "x-ms-tel" => entry.text() returns _ and one.has_read(:phone, entry.text(), country)
+    "email" => entry.text() returns _ and one.has_read(:email, entry.text(), country)
+    "adr" | "label" => addresses(entry) returns _
+      and addresses(entry).all(written => one.has_read(:address, written, country))
+    else => true
+  }
+}
+
 fn is_marker(entry: Property, name: Str) -> Bool {
   entry.name == name and entry.value.trim().equals_no_case_ascii("vcard")
 }
@@ -40,12 +66,16 @@ fn unfinished(entries: [Property]) -> Damage {
 }
 
 fn build_card(source: Source, entries: [Property], country: Country?) -> Card {
+  claim every entry in entries { is_on(result, entry, country) }
+
   // Apple and Google label a property with another one in the same group.
   labels = entries.filter(entry => entry.name == "x-ablabel" and entry.group != "")
   captions = Map.of(labels, entry => (entry.group, caption_of(entry)))
 
   var built = Card { source }, name_from_parts = ""
-  for entry in entries {
+  for at, entry in entries {
+    invariant every done in entries[..at] { is_on(built, done, country) }
+
     label = if captions.get(entry.group) is some(caption) and caption != "" {
       Label.from_caption(caption)
     } else {
