@@ -3,7 +3,7 @@ import csv
 import ./card { Card, Source, join_parts }
 import ./column { Column, label_of_group }
 import ./damage { Damage }
-import ./detail { Label, single_spaced }
+import ./detail { Kind, Label, single_spaced }
 import ./phone { Country }
 
 // A cell that isn't blank.
@@ -13,29 +13,75 @@ data Cell { heading: Text, column: Column, text: Text }
 const value_separator = ":::"
 
 pub fn read_cards(file: Str, text: Str, country: Country?) -> List<Card> {
-  var rows = csv.reader(text, separator_of(text))
+  // Unless the file is refused, the phones, emails and addresses in each row are on one card.
+  claim if succeeds and csv.rows(text, separator_of(text)) returns all {
+    every at in 1..all.size { is_on_a_card(all[at], columns_of(all[0]), result, country) }
+  }
+
+  separator = separator_of(text)
+  var rows = csv.reader(text, separator)
   has_header = rows.next() catch csv.ParseError { .. } { false }
   headings = rows.row
-  columns = headings.map(heading => Column.from_heading(heading))
+  columns = columns_of(headings)
   if not has_header or not columns.any(meaning => meaning is :full_name | :name_part(_)) {
     fail Damage { line: 1, reason: :unknown_format }
   }
 
   var cards = List<Card>()
+  spec whole = csv.table_of(csv.without_bom(text, true), separator)
+  spec var done = 1
+  prove if csv.rows(text, separator) returns all { all.size > 0 and all[0] == headings }
   while next_row(edit rows) {
-    if rows.row.size != columns.size { fail Damage { line: rows.line, reason: :bad_row } }
-    var cells = List<Cell>()
-    for at, written in rows.row {
-      if not is_blank(written, columns[at]) {
-        cells.push(Cell { heading: headings[at], column: columns[at], text: written })
-      }
+    invariant rows.separator_byte() == separator and not rows.is_exact()
+    invariant 0 < done <= whole.size and whole[done..] == csv.table_of(rows.remaining(), separator)
+    invariant if csv.rows(text, separator) returns all {
+      every at in 1..done { is_on_a_card(all[at], columns, cards, country) }
     }
 
-    if cells.is_empty() { continue }
-    cards.push(build_card(Source { file, line: rows.line }, cells, country))
+    prove if csv.rows(text, separator) returns all { done < all.size and all[done] == rows.row }
+    spec done += 1
+    if rows.row.size != columns.size { fail Damage { line: rows.line, reason: :bad_row } }
+    source = Source { file, line: rows.line }
+    if read_row(source, rows.row, headings, columns, country) is some(one) { cards.push(one) }
   }
 
   cards
+}
+
+fn columns_of(headings: [Text]) -> List<Column> {
+  headings.map(heading => Column.from_heading(heading))
+}
+
+// Returns none for a blank row.
+fn read_row(
+  source: Source,
+  row: [Text],
+  headings: [Text],
+  columns: [Column],
+  country: Country?,
+) -> Card? {
+  require row.size == columns.size
+
+  claim if result is some(one) {
+    has_row(one, row, columns, country)
+  } else {
+    has_no_details(row, columns)
+  }
+
+  var cells = List<Cell>()
+  for at, written in row {
+    invariant every done in 0..at {
+      if is_detail(row[done], columns[done]) {
+        cells.any(cell => cell.text == row[done] and cell.column == columns[done])
+      }
+    }
+
+    if not is_blank(written, columns[at]) {
+      cells.push(Cell { heading: headings[at], column: columns[at], text: written })
+    }
+  }
+
+  if cells.is_empty() { none } else { build_card(source, cells, country) }
 }
 
 // Goes by the header alone, since the cells below it may be full of other separators.
@@ -61,18 +107,29 @@ fn is_blank(written: Str, meaning: Column) -> Bool {
 }
 
 fn build_card(source: Source, cells: [Cell], country: Country?) -> Card {
+  claim every cell in cells { has_cell(result, cell.text, cell.column, country) }
+
   var built = Card { source }
   var name_parts = List<(Int, Text)>(), addresses = Map<Text, List<(Int, Text)>>()
-  for cell in cells {
+  for at, cell in cells {
+    invariant every done in cells[..at] {
+      if done.column is :value(_, kind) { has_values(built, done.text, kind, country) }
+    }
+
+    invariant every done in cells[..at] {
+      if done.column is :address_part(group, order) {
+        addresses.get(group) is some(parts) and parts.has((order, done.text))
+      }
+    }
+
     match cell.column {
       :full_name if built.name == "" => built.name = single_spaced(cell.text)
       :organization if built.organization == "" => built.organization = single_spaced(cell.text)
       :job_title if built.job_title == "" => built.job_title = single_spaced(cell.text)
       :name_part(order) => name_parts.push((order, cell.text))
       :address_part(group, order) => addresses.get_or_insert(group, []).push((order, cell.text))
-      :value(group, kind) => for written in cell.text.split_text(value_separator) {
-        built.add_detail(kind, written, label_of(group, cells), country)
-      }
+      :value(group, kind) =>
+        add_values(edit built, kind, cell.text, label_of(group, cells), country)
       :notes => built.add_note(cell.text)
       :label(_) | :bookkeeping => {}
       :full_name | :organization | :job_title | :other => built.add_extra(cell.heading, cell.text)
@@ -81,12 +138,45 @@ fn build_card(source: Source, cells: [Cell], country: Country?) -> Card {
 
   built.add_spelled_name(in_order(name_parts).join(" "))
   for group, parts in addresses {
-    for written in assemble_addresses(in_order(parts)) {
-      built.add_detail(:address, written, label_of(group, cells), country)
+    invariant every cell in cells {
+      if cell.column is :value(_, kind) { has_values(built, cell.text, kind, country) }
     }
+
+    invariant every cell in cells {
+      if cell.column is :address_part(own, _) {
+        _rest.has(own) or has_address_parts(built, cell.text, country)
+      }
+    }
+
+    add_addresses(edit built, in_order(parts), label_of(group, cells), country)
   }
 
   built
+}
+
+fn add_values(edit built: Card, kind: Kind, cell: Str, label: Label, country: Country?) {
+  claim has_values(built, cell, kind, country) and (old built.details).is_prefix_of(built.details)
+
+  values = values_in(cell)
+  for at, written in values {
+    invariant (old built.details).is_prefix_of(built.details)
+    invariant every done in values[..at] { built.has_read(kind, done, country) }
+
+    built.add_detail(kind, written, label, country)
+  }
+}
+
+fn add_addresses(edit built: Card, cells: [Text], label: Label, country: Country?) {
+  claim every cell in cells { has_address_parts(built, cell, country) }
+  claim (old built.details).is_prefix_of(built.details)
+
+  addresses = assemble_addresses(cells)
+  for at, parts in addresses {
+    invariant (old built.details).is_prefix_of(built.details)
+    invariant every done in addresses[..at] { has_address(built, done, country) }
+
+    built.add_detail(:address, join_parts(parts, ", "), label, country)
+  }
 }
 
 // Google marks the label of a preferred value with a star.
@@ -96,18 +186,69 @@ fn label_of(group: Str, cells: [Cell]) -> Label {
 }
 
 fn in_order(parts: [(Int, Text)]) -> List<Text> {
+  claim every part in parts { result.has(part.1) }
+
   parts.sorted_by(part => part.0).map(part => part.1)
 }
 
 // If a group has several addresses, each of its cells has one part of them all.
-fn assemble_addresses(cells: [Text]) -> List<Text> {
+fn assemble_addresses(cells: [Text]) -> List<List<Text>> {
+  claim every cell in cells {
+    values_in(cell) returns _
+      and every part in values_in(cell) { result.any(parts => parts.has(part)) }
+  }
+
   var addresses = List<List<Text>>()
   for cell in cells {
-    for at, part in cell.split_text(value_separator).list() {
+    for at, part in values_in(cell) {
       if at == addresses.size { addresses.push([]) }
-      addresses[at].push(part.trim())
+      addresses[at].push(part)
     }
   }
 
-  addresses.map(parts => join_parts(parts, ", "))
+  addresses
+}
+
+fn values_in(cell: Str) -> List<Str> { cell.split_text(value_separator).map(value => value.trim()) }
+
+spec fn is_on_a_card(row: [Text], columns: [Column], cards: [Card], country: Country?) -> Bool {
+  has_no_details(row, columns) or cards.any(one => has_row(one, row, columns, country))
+}
+
+spec fn is_detail(cell: [u8], meaning: Column) -> Bool {
+  cell.trim() != "" and meaning is :value(_, _) | :address_part(_, _)
+}
+
+spec fn has_no_details(row: [Text], columns: [Column]) -> Bool {
+  row.size == columns.size and every at in 0..row.size { not is_detail(row[at], columns[at]) }
+}
+
+spec fn has_row(one: Card, row: [Text], columns: [Column], country: Country?) -> Bool {
+  row.size == columns.size and every at in 0..row.size {
+    if is_detail(row[at], columns[at]) { has_cell(one, row[at], columns[at], country) }
+  }
+}
+
+spec fn has_cell(one: Card, cell: Str, meaning: Column, country: Country?) -> Bool {
+  match meaning {
+    :value(_, kind) => has_values(one, cell, kind, country)
+    :address_part(_, _) => has_address_parts(one, cell, country)
+    else => true
+  }
+}
+
+spec fn has_values(one: Card, cell: Str, kind: Kind, country: Country?) -> Bool {
+  cell.size <= Size.max_items()
+    and values_in(cell) returns _
+    and every written in values_in(cell) { one.has_read(kind, written, country) }
+}
+
+spec fn has_address_parts(one: Card, cell: Str, country: Country?) -> Bool {
+  cell.size <= Size.max_items() and values_in(cell) returns _ and every part in values_in(cell) {
+    any parts: List<Text> { parts.has(part) and has_address(one, parts, country) }
+  }
+}
+
+spec fn has_address(one: Card, parts: [Text], country: Country?) -> Bool {
+  join_parts(parts, ", ") returns _ and one.has_read(:address, join_parts(parts, ", "), country)
 }
