@@ -42,8 +42,9 @@ missing middle or family name.
 ## What gets a slot
 Each rule settles what those above it leave tied.
 1. A person's own details come before shared ones, and those before pagers and faxes.
-2. The newest mobile, work and home ones come before any others.
-3. Labels go in this order: mobile, work, home, main, none, and any other.
+2. One mobile, one work and one home detail come before any others. Each is the best with its label,
+   by the other rules.
+3. Labels go in this order: mobile, work, home, main, none, any other, pager and fax.
 4. The one on the most recently revised card wins. An undated card, as all from CSV are, is oldest.
 5. The one on more cards wins.
 

@@ -1,3 +1,4 @@
+import time
 import ./samples { cards_from }
 
 fn values(list: [Candidate]) -> Text { list.map(each => each.detail.value).join(" ") }
@@ -47,3 +48,106 @@ test "the newest card that labels a detail decides its label" {
 }
 
 test "an invalid value never takes a slot" { expect filled(["TEL;CELL:none|TEL:1"]) == "1 / none" }
+
+test "a pager comes before a fax, however old it is" {
+  expect filled(["TEL;PAGER:1", "REV:2020-01-01|TEL;FAX:2"]) == "1 2 / "
+}
+
+test "a newer switchboard doesn't take the desk phone's turn" {
+  expect filled(["TEL;WORK:1|TEL;CELL:2|TEL;CELL:3|TEL;CELL:4", "REV:2020-01-01|TEL;WORK:100"])
+    == "2 1 3 / 4 100"
+}
+
+// A slow model of README.md's five rules, which works from the cards and uses none of the code.
+// The labels are in the order of the third rule.
+table Tag | label: Label {
+  mobile  | :mobile
+  work    | :work
+  home    | :home
+  main    | :main
+  blank   | :unlabeled
+  boat    | :custom("boat")
+  pager   | :pager
+  fax     | :fax
+}
+
+type Digit = Int where 0 <= it <= 7
+type Year = Int where 1969 <= it <= 1971
+data Page { year: Year?, lines: List<(Digit, Tag)> }
+
+// `first_seen` is where it's first listed on one of its newest cards.
+data Facts { digit: Int, tag: Tag, is_shared: Bool, year: Int, cards: Int, first_seen: (Int, Int) }
+
+fn facts_about(digit: Int, pages: [Page], is_shared: Bool) -> Facts? {
+  var listings = List<(Int, Int, Int, Tag)>()
+  for page_number, page in pages {
+    for line_number, line in page.lines {
+      if line.0 == digit {
+        listings.push((page.year else 0, page_number, line_number, line.1))
+      }
+    }
+  }
+
+  listings.sort_by(listing => (-listing.0, listing.1, listing.2))
+  newest = try listings.first()
+  Facts {
+    digit,
+    tag: listings.map(listing => listing.3).first_where(tag => tag is not :blank) else :blank,
+    is_shared,
+    year: newest.0,
+    cards: Set.of(listings.map(listing => listing.1)).size,
+    first_seen: (newest.1, newest.2),
+  }
+}
+
+fn Facts.reach(self) -> Int {
+  if @tag is :pager | :fax { 3 } else if @is_shared { 2 } else { 1 }
+}
+
+// `leaders` has the digits that the second rule favors.
+fn beats(a: Facts, b: Facts, leaders: [Int]) -> Bool {
+  if a.reach() != b.reach() { return a.reach() < b.reach() }
+  if leaders.has(a.digit) != leaders.has(b.digit) { return leaders.has(a.digit) }
+  if a.tag != b.tag { return Int(a.tag) < Int(b.tag) }
+  if a.year != b.year { return a.year > b.year }
+  if a.cards != b.cards { return a.cards > b.cards }
+  a.first_seen < b.first_seen
+}
+
+fn model_ranking(all: [Facts]) -> List<Facts> {
+  leaders = all
+    .filter(one => one.tag is :mobile | :work | :home)
+    .filter(one => not all.any(other => other.tag == one.tag and beats(other, one, [])))
+    .map(one => one.digit)
+  all.sorted_by(one => all.count(other => beats(other, one, leaders)))
+}
+
+fn detail_for(kind: Kind, digit: Int, tag: Tag) -> Detail {
+  Detail(kind, if kind is :email { "{digit}@x.test" } else { "{digit}" }, tag.label)
+}
+
+// Each line is there as a phone, an email and an address, which mustn't affect each other.
+fn Page.card(self, line: Int) -> Card {
+  Card {
+    source: Source { file: "a.vcf", line },
+    revised: if @year is some(year) { time.parse("{year}-01-01T00:00:00Z") } else { none },
+    details: @lines.flat_map(each => Kind.all.map(kind => detail_for(kind, each.0, each.1))),
+  }
+}
+
+test "the slots and the overflow are in the model's order" (
+  pages: List<Page>,
+  shared: Set<Digit>,
+  kind: Kind,
+) {
+  all = List
+    .filled_by(8, digit => digit)
+    .filter_map(digit => facts_about(digit, pages, shared.any(each => each == digit)))
+  expected = model_ranking(all).map(facts => detail_for(kind, facts.digit, facts.tag))
+
+  cards = List.filled_by(pages.size, at => pages[at].card(at + 1))
+  outcome =
+    fill(candidates(cards, Set.of(shared.map(digit => detail_for(kind, digit, :blank).id))), kind)
+  expect outcome.slots.map(kept => kept.detail) == expected.first_items([3, 2, 1][Int(kind)])
+  expect (outcome.slots + outcome.overflow).map(each => each.detail) == expected
+}
