@@ -3,7 +3,7 @@ import unicode
 import ./card { Card, Extra, Source, newest_first }
 import ./detail { Id, Kind }
 import ./name { Name }
-import ./slots { Candidate, candidates, fill, holds, is_listed }
+import ./slots { Candidate, candidates, fill, has_the_best, holds, is_listed }
 
 pub type Contact {
   pub readonly heading: Heading,
@@ -17,6 +17,11 @@ pub type Contact {
   pub readonly cards: ProofOnly<List<Card>>,  // the ones that it was made from
 }
   claim @phones.size <= 3 and @emails.size <= 2 and @addresses.size <= 1
+
+  // Nothing usable overflows while a slot is free, or holds something that it outranks.
+  claim has_the_best(@phones, :phone, 3, @overflow)
+  claim has_the_best(@emails, :email, 2, @overflow)
+  claim has_the_best(@addresses, :address, 1, @overflow)
 
   // It has every phone, email and address on its own cards, and nobody else's.
   claim every one in @cards {

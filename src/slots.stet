@@ -121,6 +121,58 @@ table label_rank(label: Label) -> Int {
   :fax       => 7
 }
 
+// README.md's five rules, in its order. `rank` is a sort key for them.
+pub spec fn outranks(a: Candidate, b: Candidate) -> Bool {
+  if reach(a) != reach(b) { return reach(a) < reach(b) }
+  if a.leads_its_label != b.leads_its_label { return a.leads_its_label }
+  if place(a.detail.label) != place(b.detail.label) {
+    return place(a.detail.label) < place(b.detail.label)
+  }
+
+  if is_newer(a, b) or is_newer(b, a) { return is_newer(a, b) }
+  a.sources.size > b.sources.size
+}
+
+pub proof fn rank_follows_the_rules(a: Candidate, b: Candidate) {
+  claim (a.rank() < b.rank()) == outranks(a, b)
+}
+
+spec fn reach(one: Candidate) -> Int {
+  if one.detail.label is :pager | :fax { 3 } else if one.is_shared { 2 } else { 1 }
+}
+
+spec fn place(label: Label) -> Int {
+  match label {
+    :mobile => 1
+    :work => 2
+    :home => 3
+    :main => 4
+    :unlabeled => 5
+    :custom(_) => 6
+    :pager => 7
+    :fax => 8
+  }
+}
+
+spec fn is_newer(a: Candidate, b: Candidate) -> Bool {
+  a.revised is some(ours) and (if b.revised is some(theirs) { ours > theirs } else { true })
+}
+
+// The slots hold valid details of this kind, and no other valid one deserves a slot.
+pub spec fn has_the_best(
+  slots: [Candidate],
+  kind: Kind,
+  count: Int,
+  overflow: [Candidate],
+) -> Bool {
+  slots.all(kept => kept.detail.is_valid and kept.detail.id.kind == kind)
+    and every pushed in overflow {
+      if pushed.detail.is_valid and pushed.detail.id.kind == kind {
+        slots.size == count and slots.all(kept => not outranks(pushed, kept))
+      }
+    }
+}
+
 pub fn fill(all: [Candidate], kind: Kind) -> Filled {
   // Nothing is lost or repeated.
   claim is_permutation(
@@ -136,9 +188,18 @@ pub fn fill(all: [Candidate], kind: Kind) -> Filled {
     }
   }
 
+  claim has_the_best(result.slots, kind, kind.slots, result.overflow)
+  claim every pushed in result.overflow { pushed.detail.id.kind == kind }
+
   of_kind = all.filter(each => each.detail.id.kind == kind)
   ranked = of_kind.filter(each => each.detail.is_valid).sorted_by(each => each.rank())
   invalid = of_kind.filter(each => not each.detail.is_valid)
+  prove every a in ranked {
+    every b in ranked { (a.rank() < b.rank()) == outranks(a, b) }
+  } by {
+    rank_follows_the_rules(a, b)
+  }
+
   taken = min(ranked.size, kind.slots)
   Filled { slots: copy ranked[..taken], overflow: ranked[taken..] + invalid }
 }
