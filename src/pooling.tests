@@ -46,7 +46,8 @@ type Field = tel | email | adr | invalid_tel
 type Type = cell | work | home | fax | voice
 type Digit = Int where 0 <= it <= 5
 data Item { field: Field, label: Type, digit: Digit }
-data Entry { who: Who, file: Digit, year: Digit?, items: List<Item> }
+type Format = vcard | sheet | utf16_sheet
+data Entry { who: Who, file: Digit, format: Format, year: Digit?, items: List<Item> }
 
 // Returns the item's line in a card, and the value that should come out.
 fn Item.forms(self) -> (Text, Text) {
@@ -63,6 +64,31 @@ fn Entry.body(self) -> Text {
   "FN:{@who.text}|{revision}|{@items.map(item => item.forms().0).join("|")}"
 }
 
+// A row has all the values of a kind in one cell.
+fn Entry.row(self) -> List<Text> {
+  cell_of: List<List<Field>> = [[:tel, :invalid_tel], [:email], [:adr]]
+  cells = cell_of.map(fields => {
+    @items.filter(item => fields.has(item.field)).map(item => item.forms().1).join(" ::: ")
+  })
+
+  [copy @who.text] + cells
+}
+
+fn sheet_of(entries: [Entry]) -> Text {
+  var sheet = csv.Writer.for_programs(',')
+  sheet.write_row(["Name", "Phone 1 - Value", "E-mail 1 - Value", "Address 1 - Formatted"])
+  for entry in entries { sheet.write_row(entry.row()) }
+  "\u{feff}{sheet.take_text()}"
+}
+
+fn contents_of(entries: [Entry], format: Format) -> List<u8> {
+  match format {
+    :vcard => vcards(entries.map(entry => entry.body())).into_bytes()
+    :sheet => sheet_of(entries).into_bytes()
+    :utf16_sheet => sheet_of(entries).to_utf16().flat_map(unit => copy unit.le_bytes()[..])
+  }
+}
+
 fn Entry.values(self) -> Set<Text> {
   var values = Set.of(@items.map(item => item.forms().1))
   if @who is not :nameless { values.add(@who.text) }
@@ -71,8 +97,8 @@ fn Entry.values(self) -> Set<Text> {
 
 fn exports_of(entries: [Entry]) -> List<Export> {
   entries
-    .group_by(entry => entry.file)
-    .map((file, own) => export_of("{file}.vcf", own.map(entry => entry.body())))
+    .group_by(entry => (entry.file, entry.format))
+    .map((key, own) => Export { contents: contents_of(own, key.1), file: "{key.0}.{key.1}" })
 }
 
 test "a card's name and details are written once in one row, and reported if in its notes" (
@@ -93,7 +119,9 @@ test "a card's name and details are written once in one row, and reported if in 
     written.push(values)
   }
 
-  given = entries.map(entry => entry.values())
+  // A blank row in a sheet isn't a card.
+  cards = entries.filter(entry => entry.format is :vcard or not entry.values().is_empty())
+  given = cards.map(entry => entry.values())
   for values in given { expect written.any(row => row.has_all(values)) }
   for row in written {
     expect row.all(value => given.any(values => values.has(value)))
