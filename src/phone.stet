@@ -29,6 +29,10 @@ pub table Country | code: Str | trunk: Str | exit: Str | min_digits: Int {
 // A longer mark has to come before any shorter one that it contains.
 const extension_marks: List<Text> = [";ext=", "extension", "ext.", "ext", "x", "#", ",", ";"]
 
+// No phone number has more, by E.164. Longer ones are two, as in "020 7946 0000 / 020 7946 0001".
+const max_digits = 15
+const padding = ascii_set("+0")
+
 // Returns a number such as "+442079460000 x12", or none if the text isn't just one phone number.
 // Without a country, a national number stays national.
 pub fn normalize(written: Str, country: Country?) -> Text? {
@@ -36,6 +40,7 @@ pub fn normalize(written: Str, country: Country?) -> Text? {
   (main, extension) = split_extension(plain.trim().trim_prefix("tel:"))
   number = try without_punctuation(main)
   full = if country is some(home) { home.international(number) } else { number }
+  if full.size - full.skip(0, padding) > max_digits { return none }
   if extension is some(digits) { "{full} x{digits}" } else { full }
 }
 

@@ -35,7 +35,20 @@ test "anything but one number is refused" {
   expect normalize(written, :us) is none
 }
 
+test "two numbers aren't run together into one" {
+  written = "020 7946 0000{each(" / ", " ", " - ")}020 7946 0001"
+  expect normalize(written, each(none, some(Country.gb))) is none
+  expect normalize("+49 1234567890123", none) == "+491234567890123"
+  expect normalize("0049 1234567890123", none) == "00491234567890123"
+  expect normalize("+49 12345678901234", none) is none
+}
+
 test "normalizing twice changes nothing" (number: u64, zeros: u8, country: Country?) {
-  once = normalize("{"0".repeat(zeros % 3)}{number}", country) else panic("digits are a number")
+  once = normalize("{"0".repeat(zeros % 3)}{number}", country) else {
+    // Only length can rule out plain digits, and a country's code adds three at most.
+    expect "{number}".size + 3 > 15
+    return
+  }
+
   expect normalize(once, country) == once
 }
