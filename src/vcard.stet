@@ -72,7 +72,7 @@ fn build_card(source: Source, entries: [Property], country: Country?) -> Card {
   labels = entries.filter(entry => entry.name == "x-ablabel" and entry.group != "")
   captions = Map.of(labels, entry => (entry.group, caption_of(entry)))
 
-  var built = Card { source }, name_from_parts = ""
+  var built = Card { source }, names_from_parts = List<Text>()
   for at, entry in entries {
     invariant every done in entries[..at] { is_on(built, done, country) }
 
@@ -84,7 +84,7 @@ fn build_card(source: Source, entries: [Property], country: Country?) -> Card {
 
     match entry.name {
       "fn" if built.name == "" => built.name = single_spaced(entry.text())
-      "n" => name_from_parts = full_name(entry.parts())
+      "n" => names_from_parts.push(full_name(entry.parts()))
       "org" if built.organization == "" =>
         built.organization = single_spaced(join_parts(entry.parts(), ", "))
       "title" if built.job_title == "" => built.job_title = single_spaced(entry.text())
@@ -99,7 +99,7 @@ fn build_card(source: Source, entries: [Property], country: Country?) -> Card {
     }
   }
 
-  built.add_spelled_name(name_from_parts)
+  for spelled in names_from_parts { built.add_spelled_name(spelled) }
   built
 }
 

@@ -50,6 +50,11 @@ test "a name's parts are kept if they say more than the full name" {
   expect read_one("N:Lee;Ann\nFN:Lee, Ann").extras.is_empty()
 }
 
+test "a name that's spelled out twice, as in two scripts, is kept both ways" {
+  wei = read_one("N:Wang;Wei\nN:王;伟")
+  expect wei.name == "Wei Wang" and wei.extras == [Extra { field: "Name", value: "伟 王" }]
+}
+
 test "labels are read in each version's style" {
   expect details_of("TEL;WORK;FAX:1\nTEL;type=HOME;type=CELL:2\nTEL;TYPE=\"voice,home\":tel:3")
     == ["fax|1", "mobile|2", "home|3"]
