@@ -157,13 +157,7 @@ fn build_card(source: Source, cells: [Cell], country: Country?) -> Card {
 fn add_values(edit built: Card, kind: Kind, cell: Str, label: Label, country: Country?) {
   claim has_values(built, cell, kind, country) and (old built.details).is_prefix_of(built.details)
 
-  values = values_in(cell)
-  for at, written in values {
-    invariant (old built.details).is_prefix_of(built.details)
-    invariant every done in values[..at] { built.has_read(kind, done, country) }
-
-    built.add_detail(kind, written, label, country)
-  }
+  for written in values_in(cell) { built.add_detail(kind, written, label, country) }
 }
 
 fn add_addresses(edit built: Card, cells: [Text], label: Label, country: Country?) {
@@ -172,7 +166,6 @@ fn add_addresses(edit built: Card, cells: [Text], label: Label, country: Country
 
   addresses = assemble_addresses(cells)
   for at, parts in addresses {
-    invariant (old built.details).is_prefix_of(built.details)
     invariant every done in addresses[..at] { has_address(built, done, country) }
 
     built.add_detail(:address, join_parts(parts, ", "), label, country)

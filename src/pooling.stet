@@ -92,7 +92,6 @@ fn pool_in_order(exports: [Export], settings: Settings) -> Directory {
   claim if succeeds { are_read_from(result.cards, exports, settings.country) }
 
   cards = exports.flat_map(export => read_export(export, settings.country))
-  prove are_read_from(cards, exports, settings.country)
   combine(cards, settings.shared_at)
 }
 

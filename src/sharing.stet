@@ -118,7 +118,6 @@ fn different_names(names: [Name], limit: Threshold) -> List<List<Name>> {
 
   var groups = List<List<Name>>()
   for done, spelling in distinct {
-    invariant groups.all(group => all_agree(group))
     invariant every seen in distinct[..done] { groups.any(group => group.has(seen)) }
 
     if groups.find_where(group => group.all(other => agree(other, spelling))) is some(at) {
@@ -149,8 +148,6 @@ proof fn each_needs_a_group(people: [Name], groups: [List<Name>]) {
   if all_differ(people) and people.all(person => groups.any(group => group.has(person))) {
     prove every one: Name {
       every other: Name { agree(one, one) and agree(one, other) == agree(other, one) }
-    } by {
-      name.agreement_is_mutual(one, other)
     }
 
     pigeonhole_in_range(

@@ -25,7 +25,6 @@ pub fn directory(contacts: [Contact]) -> Text {
   add_row(edit sheet, directory_header(), proof_only(rows))
   spec rows = rows + [directory_header()]
   for at, person in contacts {
-    invariant has_written(sheet, rows) and not sheet.escapes_formulas()
     invariant rows.size == at + 1 and csv.has_valid_row_sizes(rows)
     invariant every done in 0..at {
       is_row_for(rows[done + 1].map(cell => cell.bytes), done + 1, contacts[done])
@@ -59,10 +58,6 @@ pub fn loss_report(contacts: [Contact]) -> Text {
 
     all = losses(person)
     for next, loss in all {
-      invariant has_written(sheet, rows)
-        and sheet.escapes_formulas()
-        and csv.has_valid_row_sizes(rows)
-      invariant reports_overflow(rows, contacts[..at])
       invariant every done in all[..next] {
         if done.reason.is_in_notes { has_note(rows, "{at + 1}", done.value) }
       }
@@ -102,7 +97,6 @@ fn add_row(edit sheet: csv.Writer, row: [Text], rows: ProofOnly<List<List<Text>>
 
   spec before = sheet.pending_text()
   sheet.write_row(row)
-  prove (rows + [row])[..rows.size] == rows and (rows + [row])[..rows.size + 1] == rows + [row]
   proof csv.written_table_grows(sheet.pending_text(), before, rows + [row], rows.size, sheet)
 }
 
@@ -150,9 +144,6 @@ fn notes_cell(person: Contact) -> Text {
   claim every pushed in person.overflow { ends_a_line(result, ": " + pushed.detail.value) }
 
   lines = losses(person).filter(loss => loss.reason.is_in_notes).map(note_line) + person.notes
-  prove every pushed in person.overflow {
-    lines.any(line => line.ends_with(": " + pushed.detail.value))
-  }
 
   prove every pushed in person.overflow {
     ends_a_line(lines.join("\n"), ": " + pushed.detail.value)
@@ -267,16 +258,7 @@ proof fn joining_keeps_endings(lines: [Text], ending: [u8]) {
 
   claim ends_a_line(lines.join("\n"), ending)
 
-  spec whole = lines.join("\n") + "\n"
-  if lines[lines.size - 1].bytes.ends_with(ending) {
-    prove appears_at(whole, ending + "\n", whole.size - ending.size - 1)
-  } else {
-    spec earlier = lines[..lines.size - 1]
-    joining_keeps_endings(earlier, ending)
-    prove every at in 0..whole.size {
-      if appears_at(earlier.join("\n") + "\n", ending + "\n", at) {
-        appears_at(whole, ending + "\n", at)
-      }
-    }
+  if not lines[lines.size - 1].bytes.ends_with(ending) {
+    joining_keeps_endings(lines[..lines.size - 1], ending)
   }
 }

@@ -194,6 +194,8 @@ pub fn fill(all: [Candidate], kind: Kind) -> Filled {
   of_kind = all.filter(each => each.detail.id.kind == kind)
   ranked = of_kind.filter(each => each.detail.is_valid).sorted_by(each => each.rank())
   invalid = of_kind.filter(each => not each.detail.is_valid)
+
+  // So sorting by rank is sorting by the rules.
   prove every a in ranked {
     every b in ranked { (a.rank() < b.rank()) == outranks(a, b) }
   } by {

@@ -74,6 +74,7 @@ fn build_card(source: Source, entries: [Property], country: Country?) -> Card {
 
   var built = Card { source }, names_from_parts = List<Text>()
   for at, entry in entries {
+    // No later line takes a detail off the card.
     invariant every done in entries[..at] { is_on(built, done, country) }
 
     label = if captions.get(entry.group) is some(caption) and caption != "" {
