@@ -39,5 +39,7 @@
 - Photos, logos, sounds and keys are left out and reported. A card's bookkeeping, such as its UID, isn't reported.
 - A card's own notes are kept, after what was pushed there, and aren't in the report.
 - Text that isn't UTF-8 or UTF-16 is read as Windows-1252. Non-ASCII text that declares another character set is refused.
+- A CSV file's separator is the comma, semicolon, tab or bar that gives the most known headings.
+- Outlook's "Unspecified" and "0/0/00" count as blank only in a column that we don't know, such as Gender.
 - An empty file is an empty address book, and a path that's given twice is read once.
 - Each output file is replaced whole. A crash between the two can leave one old, until the next run.

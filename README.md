@@ -49,18 +49,47 @@ Each rule settles what those above it leave tied.
 5. The one on more cards wins.
 
 ## What's proved, and what's only tested
-Proved, of the cards as they've been read:
-- A number or a mailbox that was found to be shared never joins two people, even through other
-  cards. Finding which are shared is only tested, against a slow model.
-- The names on any two joined cards agree. Which spellings count as agreeing is only tested.
-- Every phone, email and address on a card is in a contact's slots, or in the overflow from which
-  the notes and the report are written.
-- No contact has more than three phones, two emails and one address in slots.
-- A valid detail overflows only if all its kind's slots hold ones that rank at least as well. That
-  the ranking is the one above is only tested.
-- Exports that can be pooled give the same contacts in any order.
+**Reading.** Unless a file is refused, each phone, email and address property of a vCard is proved
+to be on a card, and so is each value in a CSV row's phone, email and address columns. The directory
+is proved to be made from all the cards that were read, and no others.
+- Only tested: telling a file's format and character set; splitting a vCard into properties and
+  decoding them; what a CSV heading means; splitting a cell at `:::`; putting an address's parts
+  together; labels and dates; normalizing; and that a detail is on the right card of its file.
+  Drawn exports try folds, quoted-printable, grouped labels, and several values in a cell.
 
-Only tested: reading and normalizing the exports; that cards which should be joined are, and that
-each group becomes its own row; writing the two files; and that an input is never overwritten. The
-sample exports were written by hand, and not by real address books. A script pools 100,000 cards,
-which takes a second or two. Everything is held in memory, at about 3 KB a card.
+**Joining.** It's proved that:
+- A number or a mailbox that `--shared-at` different names use never joins two people, even through
+  other cards. Nor does an address, an invalid value or a name alone.
+- The names on any two cards of one contact agree.
+- Each card goes into exactly one contact. A contact has every phone, email and address on its own
+  cards, and none from any other card.
+- Only tested: which spellings count as one name; that cards which should be joined are; and that
+  nothing is called shared when too few names use it. The last two are checked against slow models,
+  with mailboxes, extensions, nameless cards and a name that fits two people.
+
+**Slots.** It's proved that:
+- No contact has more than three phones, two emails and one address in slots, and these are valid.
+- A valid detail misses out only if all its kind's slots are full, and the five rules put it above
+  none of them.
+- Only tested, against a slow model: working out the facts that those rules compare, which are a
+  detail's label, date and number of cards, whether it's marked as shared, and which ones the second
+  rule favors; the order within the slots; and ties.
+
+**Writing.** It's proved that:
+- Read back as CSV, directory.csv has one row for each contact, with its name and each slot's value
+  in the right column. Each detail that missed a slot is on a line of that row's notes.
+- Each of those also has a row in loss-report.csv, with its contact's number.
+- Every file on the command line is pooled, these two texts are all that's handed over to be saved,
+  and a run that has pooled them exits with 0 only if saving succeeded.
+- Only tested: the headers, labels and other columns; birthdays, notes, photos and the like; that
+  the notes and the report have nothing extra; and the saving itself, through crashes and failures.
+
+**Order.** Exports that can be pooled are proved to give the same contacts in any order.
+
+**Your address books.** Each input is checked on every run not to be one of the two output files,
+and it's proved that nothing is saved unless they all pass. The check itself is only tested.
+
+The proofs rely on the claims of Stet's own libraries, such as its CSV reader and writer, and say
+nothing of a run that panics or runs out of memory. The sample exports were written by hand, and not
+by real address books. A script pools 100,000 cards, which takes a second or two. Everything is held
+in memory, at about 3 KB a card.
