@@ -43,10 +43,16 @@ test "two numbers aren't run together into one" {
   expect normalize("+49 12345678901234", none) is none
 }
 
+test "a zero that isn't a trunk prefix counts as a digit" {
+  expect normalize("010000000000", :pt) == "+351010000000000"
+  expect normalize("0100000000000", :pt) is none
+}
+
 test "normalizing twice changes nothing" (number: u64, zeros: u8, country: Country?) {
-  once = normalize("{"0".repeat(zeros % 3)}{number}", country) else {
+  written = "{"0".repeat(zeros % 3)}{number}"
+  once = normalize(written, country) else {
     // Only length can rule out plain digits, and a country's code adds three at most.
-    expect "{number}".size + 3 > 15
+    expect written.size + 3 > 15
     return
   }
 
