@@ -105,6 +105,17 @@ test "a file that's cut short or run together is refused" {
   }
 }
 
+test "a file with no last newline, and another after it, are still two people" {
+  text = "BEGIN:VCARD\nFN:Ann\nTEL:1\nEND:VCARDBEGIN:VCARD\nFN:Bo\nTEL:2\nEND:VCARD"
+  expect read_cards("a", text, none).map(one => "{one.name} {one.details.size}")
+    == ["Ann 1", "Bo 1"]
+}
+
+test "a file that's cut short in a line, with another after it, is refused" {
+  text = "BEGIN:VCARD\nFN:Ann\nTEL:555BEGIN:VCARD\nFN:Bo\nTEL:2\nEND:VCARD"
+  expect read_cards("a", text, none) fails Damage { line: 1, reason: :unfinished_card }
+}
+
 // These describe a card's lines, and all the ways to write them.
 type LabelStyle = bare | typed | quoted_list | group_before | group_after
 type Width = Int where 1 <= it <= 80
