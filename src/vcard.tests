@@ -210,3 +210,32 @@ test "each card has just its own details and labels, however they're written" (
     == book.map(items => items.filter_map(item => item.expected()))
   expect cards.all(one => one.extras.is_empty())
 }
+
+fn file_of(items: [Item]) -> List<u8> {
+  var lines: List<List<u8>> = [copy "BEGIN:VCARD".bytes]
+  for at, item in items { lines += item.lines("Item{at}") }
+  lines.push(copy "END:VCARD".bytes)
+  lines.join("\r\n")
+}
+
+fn details_in(file: [u8]) -> List<List<Detail>>? {
+  cards = read_cards("a.vcf", file, :us) catch Damage { .. } { return none }
+  cards.map(one => one.details)
+}
+
+test "files that are put end to end read as they do apart, wherever the first one stops" (
+  ours: (Item, Item),
+  theirs: Item,
+  has_mark: Bool,
+) {
+  first = concat([file_of([ours.0, ours.1]), "\r\n"])
+  second = concat([if has_mark { "\u{feff}" } else { "" }, file_of([theirs])])
+  for end in 0..=first.size {
+    together = details_in(concat([first[..end], second]))
+    if details_in(first[..end]) is some(before) and details_in(second) is some(after) {
+      expect together == before + after
+    } else {
+      expect together is none
+    }
+  }
+}
