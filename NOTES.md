@@ -41,5 +41,6 @@
 - Text that isn't UTF-8 or UTF-16 is read as Windows-1252. Non-ASCII text that declares another character set is refused.
 - A CSV file's separator is the comma, semicolon, tab or bar that gives the most known headings.
 - Outlook's "Unspecified" and "0/0/00" count as blank only in a column that we don't know, such as Gender.
+- BEGIN:VCARD at the end of any line starts a card, so files may be concatenated. If the card before it is unfinished, the file is refused.
 - An empty file is an empty address book, and a path that's given twice is read once.
 - Each output file is replaced whole. A crash between the two can leave one old, until the next run.

@@ -22,10 +22,23 @@ pub fn read_all(bytes: [u8]) -> List<Property> {
   while next < lines.size {
     line_number = next + 1
     whole = unfold(lines, edit next)
-    if not whole.trim().is_empty() { properties.push(parse(whole.trim(), line_number)) }
+    (own, start_of_card) = split_before_card(whole.trim())
+    for piece in [own, start_of_card] {
+      if not piece.is_empty() { properties.push(parse(piece, line_number)) }
+    }
   }
 
   properties
+}
+
+const card_start = "begin:vcard"
+
+// Where files were concatenated, one's first line may be stuck to the last line of the one before.
+fn split_before_card(line: [u8]) -> ([u8], [u8]) {
+  ending = line.last_items(card_start.size)
+  if not ending.equals_no_case_ascii(card_start) { return (line, "") }
+  before = line[..line.size - ending.size]
+  ((before.strip_suffix("\u{feff}") else before).trim(), ending)
 }
 
 pub fn Property.parameter(self, name: Str) -> Text? {
