@@ -33,6 +33,13 @@ test "a file that's named twice is read once" {
   expect pool([book, book], usual).card_count == 1
 }
 
+test "a name with an @ or in parentheses still tells people apart" {
+  (before, after) = each(("", " @ Acme"), ("", " <sales@x.test>"), ("(", ")"))
+  bodies: List<Text> = ["Ann", "Bo", "Cy"].map(who => "FN:{before}{who}{after}|TEL:100")
+  pooled = pool([export_of("a", bodies)], usual)
+  expect (pooled.contacts.size, pooled.shared_count) == (3, 1)
+}
+
 // A small world, so that generated cards often have something in common, and often tie.
 table Who  | text: Str {
   john     | "John Smith"
