@@ -24,7 +24,7 @@
 ## Other rules
 - A card with no name, or only an email or a number for one, is joined only if it has a single detail.
 - A card that fits two people, as "J. Smith" may, joins one of them at most, by email before phone.
-- Jr and Sr, Mr and Mrs, and different remarks in parentheses make names differ.
+- Jr and Sr, Mr and Mrs, and different remarks make names differ. A remark is what's in parentheses, what follows an @, or an email beside the name.
 - A contact gets its fullest name, newest organization and the newest job title held there. The others go in the notes.
 - Contacts are sorted by name as it's written, ignoring case and accents, with the nameless last.
 - A number with an extension is distinct from the number without it.

@@ -10,7 +10,7 @@ pub data Name {
   family: Text = "",
   generation: Text = "",  // as in "jr"
   courtesy: Text = "",    // "mr" or "ms"
-  remark: Text = "",      // the "sales" in "John Smith (Sales)"
+  remark: Text = "",      // the "sales" in "John Smith (Sales)" or "John Smith @ Sales"
 }
 
 Name is Ordered
@@ -18,15 +18,22 @@ Name is Ordered
 // Returns none if there's no name. Address books fill that gap with a number or an email.
 pub fn Name.parse(written: Str) -> Name? {
   folded = text_search.fold(written).replace("'", "").replace("’", "")
-  (text, remark) = split_remark(folded)
-  if text.has('@') or not text.chars.any(unicode.is_letter) { return none }
+  (outside, inside) = split_parentheses(folded)
+
+  // The name itself may be in the parentheses, as in "555 0100 (Ann)".
+  with_remark(outside, inside) else with_remark(inside, outside)
+}
+
+fn with_remark(folded: Str, remark: Str) -> Name? {
+  (text, whereabouts) = split_whereabouts(folded)
+  if not text.chars.any(unicode.is_letter) { return none }
 
   all_words = words_in_order(text)
   words = all_words.filter(word => not is_title(word) and not is_suffix(word))
   var name = Name {
     generation: all_words.filter(is_generation).join(" "),
     courtesy: courtesy(all_words),
-    remark: words_of(remark).join(" "),
+    remark: words_of("{remark} {whereabouts}").join(" "),
   }
 
   match words {
@@ -88,10 +95,23 @@ fn is_initial_of(initial: Str, word: Str) -> Bool {
   initial.size == 1 and initial[0].is_letter() and word.starts_with(initial)
 }
 
-fn split_remark(text: Str) -> (Text, Text) {
+fn split_parentheses(text: Str) -> (Text, Text) {
   (before, some(rest)) = text.cut('(') else return (text, "")
   (remark, after) = rest.cut_last(')')
   ("{before} {after else ""}", remark)
+}
+
+// Takes the place off "Ann @ Acme", and the email off "Ann <ann@acme.example>".
+fn split_whereabouts(text: Str) -> (Text, Text) {
+  spaced = text.replace("<", " ")
+  emails = spaced.words().filter(word => is_email(word)).join(" ")
+  rest = spaced.words().filter(word => not is_email(word)).join(" ")
+  (own, place) = rest.trim_prefix("@").cut('@')
+  (own, "{place else ""} {emails}")
+}
+
+fn is_email(word: Str) -> Bool {
+  word.cut('@') is (user, some(domain)) and user != "" and domain.has('.')
 }
 
 // Turns "Smith, John" around. That's harmless for "John Smith, Jr", as a suffix can be anywhere.
