@@ -40,6 +40,13 @@ test "a name with an @ or in parentheses still tells people apart" {
   expect (pooled.contacts.size, pooled.shared_count) == (3, 1)
 }
 
+test "names that are spelled out tell people apart, whatever heads their cards" {
+  shown = each("Ann", "Acme", "sales@x.test")
+  bodies: List<Text> = ["Lee", "Ek", "Po"].map(family => "FN:{shown}|N:{family};Ann|TEL:100")
+  pooled = pool([export_of("a", bodies)], usual)
+  expect (pooled.contacts.size, pooled.shared_count) == (3, 1)
+}
+
 // A small world, so that generated cards often have something in common, and often tie.
 table Who  | text: Str {
   john     | "John Smith"
