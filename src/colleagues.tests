@@ -1,5 +1,6 @@
 // The claims about joining take Name's word for what a card is called. These tests know who is
 // behind each card, and go through the readers.
+import csv
 import ./pooling { Directory, Export, Settings }
 import ./samples { vcards }
 
@@ -28,11 +29,40 @@ table Wrapping | before: Str     | after: Str {
   unknown      | "Unknown ("     | ")"
 }
 
-data Entry { wrapping: Wrapping }
+// A card's display name may be anything, so long as the name is spelled out in its parts.
+type Display = whole | blank | given | family | formal | mailbox | company
+
+data Entry { wrapping: Wrapping, display: Display, has_parts: Bool, is_sheet: Bool }
+
+fn Entry.display_name(self, who: Colleague) -> Text {
+  match @display {
+    :whole => "{@wrapping.before}{who.given} {who.family}{@wrapping.after}"
+    :blank => ""
+    :given => who.given
+    :family => who.family
+    :formal => "Dr {who.family}"
+    :mailbox => "sales@x.test"
+    :company => "Acme"
+  }
+}
 
 fn Entry.export(self, who: Colleague, number: Str, file: Str) -> Export {
-  shown = "{@wrapping.before}{who.given} {who.family}{@wrapping.after}"
-  Export { contents: vcards(["FN:{shown}|TEL:{number}"]).into_bytes(), file }
+  shown = @display_name(who)
+  (given, family) = if @has_parts or @display is not :whole {
+    (who.given, who.family)
+  } else {
+    ("", "")
+  }
+
+  if not @is_sheet {
+    card = "FN:{shown}|N:{family};{given}|TEL:{number}"
+    return Export { contents: vcards([card]).into_bytes(), file }
+  }
+
+  var sheet = csv.Writer.for_programs(',')
+  sheet.write_row(["Name", "First Name", "Last Name", "Phone"])
+  sheet.write_row([shown, given, family, number])
+  Export { contents: sheet.take_text().into_bytes(), file }
 }
 
 fn pooled(exports: [Export]) -> Directory {
@@ -55,7 +85,9 @@ test "someone's cards are joined by their own number, however they're written" (
   one: Entry,
   who: Colleague,
 ) {
-  plain = Entry { wrapping: :plain }
-  found = pooled([one.export(who, "100", "a"), plain.export(who, "100", "b")])
+  // A card that's headed by another name is only joined to those with that heading.
+  plain = Entry { ..one, wrapping: :plain, display: :whole, has_parts: false }
+  other = if one.display is :company { one } else { plain }
+  found = pooled([one.export(who, "100", "a"), other.export(who, "100", "b")])
   expect (found.contacts.size, found.shared_count) == (1, 0)
 }
