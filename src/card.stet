@@ -1,6 +1,7 @@
 // A card is one entry in one address book, whatever format it came in.
 import unicode
 import ./detail { Detail, Kind, Label, single_spaced }
+import ./name { Name }
 import ./phone { Country }
 
 // Where a card starts.
@@ -15,6 +16,7 @@ pub data Card {
   source: Source,
   revised: Moment? = none,
   name: Text = "",
+  spelled_name: Text = "",  // from its given name, family name and other parts
   organization: Text = "",
   job_title: Text = "",
   details: List<Detail> = [],
@@ -22,6 +24,9 @@ pub data Card {
   extras: List<Extra> = [],
   attachments: List<Text> = [],  // what they are, as in "Photo", since notes can't hold them
 }
+
+// Who the card is for, going by both of its names.
+pub fn Card.who(self) -> Name? { Name.of(@name, @spelled_name) }
 
 // A sort key for revision dates. A card with no date counts as older than any that has one.
 pub fn newest_first(revised: Moment?) -> Int {
@@ -57,6 +62,7 @@ pub fn Card.add_extra(edit self, field: Str, written: Str) {
 // Takes the name that the card spells out in parts. If the card is already headed by another, such
 // as "Mum", this one is kept for the notes.
 pub fn Card.add_spelled_name(edit self, spelled: Str) {
+  if @spelled_name == "" { @spelled_name = single_spaced(spelled) }
   if @name == "" {
     @name = single_spaced(spelled)
   } else if not single_spaced(spelled).words().all(word => @name.contains(word)) {

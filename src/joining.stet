@@ -23,9 +23,9 @@ pub fn join(cards: [Card], shared_at: Threshold) -> Joined {
   }
 
   // People with different names are never joined, even through other cards.
-  claim names_agree_within(result.person, cards.map(one => Name.parse(one.name)))
+  claim names_agree_within(result.person, cards.map(one => one.who()))
 
-  names = cards.map(one => Name.parse(one.name))
+  names = cards.map(one => one.who())
   found = sharing.survey(cards, names, shared_at)
 
   // A card that could be either of two people goes by its email, which is the better evidence.

@@ -11,9 +11,32 @@ pub data Name {
   generation: Text = "",  // as in "jr"
   courtesy: Text = "",    // "mr" or "ms"
   remark: Text = "",      // the "sales" in "John Smith (Sales)" or "John Smith @ Sales"
+  alias: Text = "",       // the "ann lee" that's spelled out on a card headed "Mum"
 }
 
 Name is Ordered
+
+// Combines a card's display name with the one that it spells out in parts. Either may be missing.
+pub fn Name.of(shown: Str, spelled: Str) -> Name? {
+  var name = Name.parse(shown) else return Name.parse(spelled)
+  other = Name.parse(spelled) else return name
+  if name.generation == "" { name.generation = other.generation }
+  if name.courtesy == "" { name.courtesy = other.courtesy }
+  if name.remark == "" { name.remark = other.remark }
+
+  if parts_agree(name, other) {
+    if other.given.size > name.given.size { name.given = other.given }
+    if other.family.size > name.family.size { name.family = other.family }
+  } else if other.given != "" and name.given + name.family == other.family {
+    // It's headed by the family name alone.
+    (name.given, name.family) = (other.given, other.family)
+  } else if not is_reversed(name, other) {
+    return Name { ..name, alias: "{other.given} {other.family}" }
+  }
+
+  if other.middle.join("").size > name.middle.join("").size { name.middle = other.middle }
+  name
+}
 
 // Returns none if there's no name. Address books fill that gap with a number or an email.
 pub fn Name.parse(written: Str) -> Name? {
@@ -56,6 +79,7 @@ pub fn agree(a: Name, b: Name) -> Bool {
   a.generation == b.generation
     and same_or_missing(a.courtesy, b.courtesy)
     and same_or_missing(a.remark, b.remark)
+    and same_or_missing(a.alias, b.alias)
     and middles_agree(a.middle, b.middle)
     and (parts_agree(a, b) or is_reversed(a, b))
 }

@@ -63,7 +63,7 @@ spec fn is_on_one_side(own: [Card], side: [Card]) -> Bool {
 spec fn have_agreeing_names(own: [Card]) -> Bool {
   every one in own {
     every other in own {
-      if Name.parse(one.name) is some(a) and Name.parse(other.name) is some(b) { agree(a, b) }
+      if one.who() is some(a) and other.who() is some(b) { agree(a, b) }
     }
   }
 }

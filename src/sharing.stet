@@ -15,7 +15,7 @@ pub data Survey { shared: Set<Id>, links: List<Link> }
 // `names` has the name of each card.
 pub fn survey(cards: [Card], names: [Name?], shared_at: Threshold) -> Survey {
   require names.size == cards.size
-  proved require every at in 0..cards.size { names[at] == Name.parse(cards[at].name) }
+  proved require every at in 0..cards.size { names[at] == cards[at].who() }
 
   claim every link in result.links {
     joins_users(link, cards) and not result.shared.has(link.through)
@@ -54,7 +54,7 @@ pub fn survey(cards: [Card], names: [Name?], shared_at: Threshold) -> Survey {
 pub spec fn has_many_users(id: Id, cards: [Card], count: Int) -> Bool {
   any people: List<Name> {
     people.size >= count and all_differ(people) and every person in people {
-      any one in cards { uses(one, id) and Name.parse(one.name) == person }
+      any one in cards { uses(one, id) and one.who() == person }
     }
   }
 }
