@@ -34,6 +34,25 @@ test "different people's names don't agree" {
   expect not agree(named(a), named(b))
 }
 
+test "a degree isn't someone's initials" {
+  expect not agree(named("Ann Lee, M.D."), named("Mary Lee"))
+  expect not agree(named("Ann Lee M.D."), named("Ann Davis"))
+  expect agree(named("Ann Lee, Ph.D."), named("Ann Lee"))
+}
+
+test "initials aren't a degree" {
+  (a, b) = each(
+    ("Lee, M.D.", "Mary Lee"),
+    ("Dr Lee, M.D.", "Mary Lee"),
+    ("de Vries, J.P.", "J.P. de Vries"),
+    ("Smith, John A.B.", "John Adam Smith"),
+    ("Rahman, Md", "Md Rahman"),
+  )
+  expect agree(named(a), named(b))
+  expect not agree(named("Garcia Lopez, M.D."), named("Garcia Lopez, J.D."))
+  expect not agree(named("Smith, John A.B."), named("John Carl Smith"))
+}
+
 test "a stand-in for a name isn't one" {
   expect Name.parse(each("", " ", "ann@x.test", "+1 202 555 0100", "Unknown", "Dr")) is none
 }
