@@ -27,6 +27,11 @@ table Wrapping | before: Str     | after: Str {
   as_comment   | "a@x.test ("    | ")"
   number       | "555 0100 ("    | ")"
   unknown      | "Unknown ("     | ")"
+  doctor       | ""              | ", M.D."
+  no_comma     | ""              | " M.D."
+  no_dots      | ""              | ", MD"
+  two_degrees  | "Dr "           | ", M.B.A., Ph.D."
+  any_letters  | ""              | ", B.E. (Sales)"
 }
 
 // A card's display name may be anything, so long as the name is spelled out in its parts.
