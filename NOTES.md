@@ -25,7 +25,8 @@
 - A card with no name, or only an email or a number for one, is joined only if it has a single detail.
 - A card's display name is filled out from its spelled-out name, so "Ann" with the family name Lee is Ann Lee. If the two differ, as "Mum" and Ann Lee do, it's joined by the display name, but not to a "Mum" who is spelled out as someone else.
 - A card that fits two people, as "J. Smith" may, joins one of them at most, by email before phone.
-- Jr and Sr, Mr and Mrs, and different remarks make names differ. A remark is what's in parentheses, what follows an @, or an email beside the name.
+- Dotted letters after a whole name, as in "Ann Lee, M.D.", are a degree and not initials, unless the name starts with de, van, von, ten or ter.
+- Jr and Sr, Mr and Mrs, different degrees and different remarks make names differ. A remark is what's in parentheses, what follows an @, or an email beside the name.
 - A contact gets its fullest name, newest organization and the newest job title held there. The others go in the notes.
 - Contacts are sorted by name as it's written, ignoring case and accents, with the nameless last.
 - A number with an extension is distinct from the number without it.

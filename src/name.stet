@@ -9,6 +9,7 @@ pub data Name {
   middle: List<Text> = [],
   family: Text = "",
   generation: Text = "",  // as in "jr"
+  degrees: Text = "",     // as in "md"
   courtesy: Text = "",    // "mr" or "ms"
   remark: Text = "",      // the "sales" in "John Smith (Sales)" or "John Smith @ Sales"
   alias: Text = "",       // the "ann lee" that's spelled out on a card headed "Mum"
@@ -21,6 +22,7 @@ pub fn Name.of(shown: Str, spelled: Str) -> Name? {
   var name = Name.parse(shown) else return Name.parse(spelled)
   other = Name.parse(spelled) else return name
   if name.generation == "" { name.generation = other.generation }
+  if name.degrees == "" { name.degrees = other.degrees }
   if name.courtesy == "" { name.courtesy = other.courtesy }
   if name.remark == "" { name.remark = other.remark }
 
@@ -51,10 +53,12 @@ fn with_remark(folded: Str, remark: Str) -> Name? {
   (text, whereabouts) = split_whereabouts(folded)
   if not text.chars.any(unicode.is_letter) { return none }
 
-  all_words = words_in_order(text)
+  (own, letters) = split_letters(text)
+  all_words = words_in_order(own) + letters.filter(is_suffix)
   words = all_words.filter(word => not is_title(word) and not is_suffix(word))
   var name = Name {
     generation: all_words.filter(is_generation).join(" "),
+    degrees: letters.filter(word => not is_suffix(word)).join(" "),
     courtesy: courtesy(all_words),
     remark: words_of("{remark} {whereabouts}").join(" "),
   }
@@ -77,6 +81,7 @@ fn with_remark(folded: Str, remark: Str) -> Name? {
 // agrees with both "John Smith" and "Jane Smith".
 pub fn agree(a: Name, b: Name) -> Bool {
   a.generation == b.generation
+    and same_or_missing(a.degrees, b.degrees)
     and same_or_missing(a.courtesy, b.courtesy)
     and same_or_missing(a.remark, b.remark)
     and same_or_missing(a.alias, b.alias)
@@ -136,6 +141,34 @@ fn split_whereabouts(text: Str) -> (Text, Text) {
 
 fn is_email(word: Str) -> Bool {
   word.cut('@') is (user, some(domain)) and user != "" and domain.has('.')
+}
+
+const separators = ascii_set(" ,")
+
+// Takes the letters off the end of "Ann Lee, M.D.", and drops their dots. In "Lee, M.D.",
+// "de Vries, J.P." and "Lee, Ann M.D." they may be initials, and stay.
+fn split_letters(text: Str) -> (Text, List<Text>) {
+  var rest = text.trim_chars(separators), letters = List<Text>()
+  for word in reverse text.split_in(separators).filter(word => word != "") {
+    if not is_degree(word) and not is_suffix(word.trim_suffix(".")) { break }
+    letters.push(word.replace(".", ""))
+    rest = rest.trim_chars(separators).trim_suffix(word).trim()
+  }
+
+  words = words_of(rest).filter(word => not is_title(word))
+  is_whole = words.size >= 2 and words[0] is not "de" | "van" | "von" | "ten" | "ter"
+  if is_whole and (rest.ends_with(",") or not rest.has(',')) {
+    (rest.trim_suffix(","), letters.reversed())
+  } else {
+    (text, [])
+  }
+}
+
+fn is_degree(word: Str) -> Bool {
+  pieces = word.trim_suffix(".").split('.').list()
+  word is "md" | "dds" | "rn" | "mba" | "cpa"
+    or (pieces.size >= 2
+      and pieces.all(piece => piece.size <= 2 and piece.bytes.all(b => b.is_letter())))
 }
 
 // Turns "Smith, John" around. That's harmless for "John Smith, Jr", as a suffix can be anywhere.
