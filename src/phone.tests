@@ -30,6 +30,17 @@ test "a country code is never guessed" {
   expect normalize("007", :gb) == "007"
 }
 
+test "the country's code isn't added to a number that can't be a national one" {
+  expect normalize("34 912 345 678", :es) == "34912345678"
+  expect normalize("020 7946 0000", :es) == "02079460000"
+  expect normalize("0044 20 7946 0000", :au) == "00442079460000"
+}
+
+test "a zero after the country's code is dropped, except in Italy" {
+  expect normalize(each("+44 020 7946 0000", "011 44 (0)20 7946 0000"), :us) == "+442079460000"
+  expect normalize("+39 (0)6 1234 5678", none) == "+390612345678"
+}
+
 test "anything but one number is refused" {
   written = each("", "+", "x12", "ask Sam", "1-800-FLOWERS", "5550100, 5550101", "12+34")
   expect normalize(written, :us) is none
