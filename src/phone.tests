@@ -69,3 +69,71 @@ test "normalizing twice changes nothing" (number: u64, zeros: u8, country: Count
 
   expect normalize(once, country) == once
 }
+
+// A number from each country, as it's dialed from abroad and from inside.
+table Sample   | country: Country | code: Str | abroad: Str     | inside: Str {
+  vienna       | :at              | "43"      | "1 2345678"     | "01 2345678"
+  sydney       | :au              | "61"      | "2 5550 1234"   | "02 5550 1234"
+  brussels     | :be              | "32"      | "2 123 45 67"   | "02/123 45 67"
+  belgian_cell | :be              | "32"      | "470 12 34 56"  | "0470/12.34.56"
+  toronto      | :ca              | "1"       | "416 555 0100"  | "1-416-555-0100"
+  zurich       | :ch              | "41"      | "44 668 18 00"  | "044 668 18 00"
+  berlin       | :de              | "49"      | "30 123456"     | "030 / 123456"
+  german_cell  | :de              | "49"      | "151 23456789"  | "0151/23456789"
+  copenhagen   | :dk              | "45"      | "45 12 34 56"   | "45 12 34 56"
+  madrid       | :es              | "34"      | "912 345 678"   | "912 345 678"
+  paris        | :fr              | "33"      | "1 23 45 67 89" | "01/23/45/67/89"
+  london       | :gb              | "44"      | "20 7946 0000"  | "(020) 7946 0000"
+  dublin       | :ie              | "353"     | "1 234 5678"    | "01 234 5678"
+  rome         | :it              | "39"      | "06 1234 5678"  | "06 1234 5678"
+  brescia      | :it              | "39"      | "030 1234567"   | "030 1234567"
+  italian_cell | :it              | "39"      | "393 123 4567"  | "393 123 4567"
+  amsterdam    | :nl              | "31"      | "20 123 4567"   | "020-1234567"
+  oslo         | :no              | "47"      | "21 23 45 67"   | "21 23 45 67"
+  kiwi_cell    | :nz              | "64"      | "21 1234 5678"  | "021 1234 5678"
+  warsaw       | :pl              | "48"      | "22 123 45 67"  | "22 123 45 67"
+  lisbon       | :pt              | "351"     | "212 345 678"   | "212 345 678"
+  stockholm    | :se              | "46"      | "8 123 456 78"  | "08-123 456 78"
+  washington   | :us              | "1"       | "202 555 0100"  | "202/555-0100"
+  johannesburg | :za              | "27"      | "11 123 4567"   | "011 123 4567"
+}
+
+fn digits_of(text: Str) -> Text {
+  text.chars.filter(c => c.is_digit()).map(c => "{c}").join("")
+}
+
+fn Sample.in_full(self) -> Text { "+{@code}{digits_of(@abroad)}" }
+
+// The ways that people write it after its country code.
+fn Sample.after_code(self) -> List<Text> {
+  var forms: List<Text> = [@abroad]
+  if @code != "1" { forms.push("(0){@abroad.trim_prefix("0")}") }
+  if @inside.trim_prefix("(").starts_with("0") { forms.push(@inside) }
+  forms
+}
+
+test "every country's numbers come out as they're dialed from abroad" {
+  for sample in Sample.all {
+    expect normalize(sample.inside, sample.country) == sample.in_full()
+    for rest in sample.after_code() {
+      expect normalize("+{sample.code} {rest}", none) == sample.in_full()
+      for home in Country.all {
+        for prefix in ["+", home.exit] {
+          expect normalize("{prefix} {sample.code} {rest}", home) == sample.in_full()
+        }
+      }
+    }
+  }
+}
+
+test "a number that has its country code never gets another" {
+  for sample in Sample.all {
+    bare = "{sample.code} {sample.abroad}"
+    expect normalize(bare, sample.country)
+      == if sample.code == "1" { sample.in_full() } else { digits_of(bare) }
+    for home in Country.all {
+      expect normalize("00{bare}", home)
+        == if home.exit == "00" { sample.in_full() } else { "00{digits_of(bare)}" }
+    }
+  }
+}
