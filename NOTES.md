@@ -30,6 +30,7 @@
 - A contact gets its fullest name, newest organization and the newest job title held there. The others go in the notes.
 - Contacts are sorted by name as it's written, ignoring case and accents, with the nameless last.
 - A number with an extension is distinct from the number without it.
+- A number gets the code of `--country` only if it has the length and the prefix of a national number there. Any other keeps just the digits that it had.
 - Emails are put in lower case. Dots and +tags count.
 - Addresses are the same if they differ only in case, commas, spacing or abbreviations such as St.
 - A phone or an email that isn't valid takes no slot and joins nobody. It goes in the notes as written.

@@ -55,8 +55,8 @@ test "two numbers aren't run together into one" {
 }
 
 test "a zero that isn't a trunk prefix counts as a digit" {
-  expect normalize("010000000000", :pt) == "+351010000000000"
-  expect normalize("0100000000000", :pt) is none
+  expect normalize("+351 010000000000", :pt) == "+351010000000000"
+  expect normalize("+351 0100000000000", :pt) is none
 }
 
 test "normalizing twice changes nothing" (number: u64, zeros: u8, country: Country?) {
