@@ -54,6 +54,11 @@ test "two numbers aren't run together into one" {
   expect normalize("+49 12345678901234", none) is none
 }
 
+test "a slash after a whole number starts another" {
+  written = each("555-0100 / 555-0101", "020 7946 0000/1", "+44 7700 900123 / 456")
+  expect normalize(written, :gb) is none
+}
+
 test "a zero that isn't a trunk prefix counts as a digit" {
   expect normalize("+351 010000000000", :pt) == "+351010000000000"
   expect normalize("+351 0100000000000", :pt) is none
