@@ -142,3 +142,17 @@ test "a number that has its country code never gets another" {
     }
   }
 }
+
+test "no country's number takes on digits from after a slash" (more: u32, is_spaced: Bool) {
+  slash = if is_spaced { " / " } else { "/" }
+  for sample in Sample.all {
+    for whole in [sample.inside.replace("/", " "), "+{sample.code} {sample.abroad}"] {
+      expect normalize("{whole}{slash}{more}", sample.country) is none
+      expect normalize("{whole}{slash}", sample.country) == sample.in_full()
+    }
+
+    // A slash may still end the area code.
+    (area, some(rest)) = sample.abroad.cut(' ') else panic("each has an area code")
+    expect normalize("+{sample.code} {area}{slash}{rest}", none) == sample.in_full()
+  }
+}
