@@ -34,7 +34,7 @@
 - Emails are put in lower case. Dots and +tags count.
 - Addresses are the same if they differ only in case, commas, spacing or abbreviations such as St.
 - A phone or an email that isn't valid takes no slot and joins nobody. It goes in the notes as written.
-- A phone with more than 15 digits, counting its country code but no zeros before that, isn't valid, since it's likely to be two. Two shorter ones with only a space or a slash between them are taken for one.
+- A phone with more than 15 digits, counting its country code but no zeros before that, isn't valid, since it's likely to be two. Nor is one with more digits after a slash that follows seven or more, or nine with a country code, as in "020 7946 0000/1".
 - A detail's label comes from the newest card that gives it one. A "preferred" mark is ignored.
 - A revision date in the future is believed, so that the output never depends on the day.
 - Details that tie on every rule stay in the order listed, with files ordered by their contents.

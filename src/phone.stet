@@ -30,7 +30,7 @@ pub table Country | code: Str | trunk: Str | exit: Str | min_digits: Int | max_d
 // A longer mark has to come before any shorter one that it contains.
 const extension_marks: List<Text> = [";ext=", "extension", "ext.", "ext", "x", "#", ",", ";"]
 
-// No phone number has more, by E.164. Longer ones are two, as in "020 7946 0000 / 020 7946 0001".
+// No phone number has more, by E.164. Longer ones are two, as in "020 7946 0000 020 7946 0001".
 const max_total_digits = 15
 const padding = ascii_set("+0")
 
@@ -39,6 +39,7 @@ const padding = ascii_set("+0")
 pub fn normalize(written: Str, country: Country?) -> Text? {
   plain = unicode.nfkc(written).lower_ascii()
   (main, extension) = split_extension(plain.trim().trim_prefix("tel:"))
+  if has_alternative(main, country?.exit else "00") { return none }
   number = try without_punctuation(without_optional_zero(main))
   full = without_trunk(if country is some(home) { home.international(number) } else { number })
   if full.size - full.skip(0, padding) > max_total_digits { return none }
@@ -57,6 +58,23 @@ fn split_extension(text: Str) -> (Str, Str?) {
 
 // Any more digits would be a second number.
 fn is_extension(text: Str) -> Bool { is_digits(text) and text.size <= 6 }
+
+// A slash may end an area code, as in "030/123456". After a whole number it starts another, or
+// another ending, as in "020 7946 0000/1".
+fn has_alternative(text: Str, exit: Str) -> Bool {
+  pieces = text.split('/').filter_map(piece => without_punctuation(piece))
+  pieces.first_items(max(pieces.size - 1, 0)).any(piece => looks_whole(piece, exit))
+}
+
+// A whole number is taken to have seven digits or more, or nine with its country's code.
+fn looks_whole(number: Str, exit: Str) -> Bool {
+  foreign = number.strip_prefix("+") else number.strip_prefix(exit)
+  if foreign is some(digits) {
+    digits.size >= 9
+  } else {
+    number.size - number.skip(0, padding) >= 7
+  }
+}
 
 // The 0 in "+44 (0)20" is only dialed from inside the country. Italy's landlines keep theirs.
 fn without_optional_zero(text: Str) -> Text {
