@@ -41,3 +41,5 @@ test "a normalized value is the same detail when it's read again" (kind: Kind, w
   once = unlabeled(kind, written)
   expect not once.is_valid or unlabeled(kind, once.value).id == once.id
 }
+
+test "Halifax isn't a fax" { expect Label.from_caption("Halifax") == :custom("halifax") }
