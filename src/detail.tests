@@ -43,3 +43,18 @@ test "a normalized value is the same detail when it's read again" (kind: Kind, w
 }
 
 test "Halifax isn't a fax" { expect Label.from_caption("Halifax") == :custom("halifax") }
+
+test "a label's word means nothing inside another word" (letter: u8, is_before: Bool) {
+  extra = Char('a' + letter % 26)
+  for word in ["fax", "pager", "cell", "mobile", "main", "work", "office", "home", "other"] {
+    longer = if is_before { "{extra}{word}" } else { "{word}{extra}" }
+    expect Label.from_caption(longer) == :custom(longer)
+    expect Label.from_words([longer]) == :unlabeled
+  }
+}
+
+test "a fax is known by each address book's name for it" {
+  caption =
+    each("Fax", "HomeFAX", "WorkFAX", "OtherFAX", "Work Fax", "Leeds fax", "x-fax", "Telefax")
+  expect Label.from_caption(caption) == :fax
+}
