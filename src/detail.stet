@@ -12,12 +12,19 @@ pub type Label = mobile | work | home | unlabeled | custom(Text) | main | pager 
 
 // Chooses a label for lower-case words such as "work" and "fax". The device outranks the place.
 pub fn Label.from_words(words: [Text]) -> Label {
-  if words.any(word => word.ends_with("fax")) { return :fax }
+  if words.any(word => is_fax(word)) { return :fax }
   if words.has("pager") { return :pager }
   if words.any(word => word is "cell" | "mobile" | "iphone") { return :mobile }
   if words.any(word => word is "main" | "main-number") { return :main }
   if words.any(word => word is "work" | "business" | "office") { return :work }
   if words.any(word => word is "home" | "personal") { :home } else { :unlabeled }
+}
+
+// As in "work fax" and Apple's "workfax", but not "halifax".
+fn is_fax(word: Str) -> Bool {
+  before = word.strip_suffix("fax") else return false
+  (_, stuck_on) = unicode.split_suffix_where(before, unicode.is_letter)
+  stuck_on is "" | "home" | "work" | "business" | "office" | "other" | "tele"
 }
 
 // Reads a label that someone may have typed. "Old mobile" stays as it is, and isn't a mobile.
