@@ -28,6 +28,14 @@ test "a file's contents say what format it's in" {
   expect (pooled.card_count, pooled.contacts.size) == (2, 1)
 }
 
+test "a sheet that's marked as UTF-8 is refused if it isn't" {
+  sheet = Export { contents: concat(["\u{feff}Name\nZoë Park\nRen", [0xc3]]), file: "a" }
+  expect pool([sheet], usual) fails BadExport {
+    file: "a",
+    damage: Damage { line: 3, reason: :bad_encoding },
+  }
+}
+
 test "a file that's named twice is read once" {
   book = export_of("a", ["FN:Ann Lee"])
   expect pool([book, book], usual).card_count == 1
