@@ -184,3 +184,25 @@ test "a damaged export is read or refused, with no panic or hang" (
     _ = pool([export], usual) catch BadExport { .. } {}
   })
 }
+
+test "damage to one row of a marked sheet never changes the name in another" (
+  is_utf16: Bool,
+  position: u8,
+  new_byte: u8?,
+) {
+  (intact, last_row) = ("\u{feff}Name\nZoë Park\n", "René 王 😀")
+  var contents = encoded(last_row, is_utf16)
+  at = Int(position) % contents.size
+  if new_byte is some(byte) { contents[at] = byte } else { contents.truncate(at) }
+  sheet = Export { contents: encoded(intact, is_utf16) + contents, file: "a" }
+  pooled = pool([sheet], usual) catch BadExport { .. } { return }
+  expect pooled.contacts.any(person => person.heading.name == "Zoë Park")
+}
+
+fn encoded(text: Str, is_utf16: Bool) -> List<u8> {
+  if is_utf16 {
+    text.to_utf16().flat_map(unit => copy unit.le_bytes()[..])
+  } else {
+    copy text.bytes
+  }
+}
