@@ -41,7 +41,7 @@
 - Fields with no column, such as birthdays, and unreadable lines in a card go in the notes and the report.
 - Photos, logos, sounds and keys are left out and reported. A card's bookkeeping, such as its UID, isn't reported.
 - A card's own notes are kept, after what was pushed there, and aren't in the report.
-- Text that isn't UTF-8 or UTF-16 is read as Windows-1252. Non-ASCII text that declares another character set is refused.
+- Text that isn't UTF-8 or UTF-16 is read as Windows-1252. Non-ASCII text that declares another character set is refused, and so is a CSV file that's marked as UTF-8 and isn't.
 - A CSV file's separator is the comma, semicolon, tab or bar that gives the most known headings.
 - Outlook's "Unspecified" and "0/0/00" count as blank only in a column that we don't know, such as Gender.
 - BEGIN:VCARD at the end of any line starts a card, so files may be concatenated. If the card before it is unfinished, the file is refused.

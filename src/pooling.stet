@@ -120,6 +120,13 @@ fn read_cards(export: Export, country: Country?) -> List<Card> {
   bytes = encoding.without_byte_order_mark(export.contents)
     else fail Damage { line: 1, reason: :bad_encoding }
   if is_vcard(bytes) { return vcard.read_cards(export.file, bytes, country) }
+
+  // Guessing at a marked file would garble all of it for one bad byte.
+  if export.contents.starts_with("\u{feff}")
+      and bytes.split('\n').list().find_where(line => line.utf8() is none) is some(at) {
+    fail Damage { line: at + 1, reason: :bad_encoding }
+  }
+
   csv_cards.read_cards(export.file, encoding.guess(bytes), country)
 }
 
