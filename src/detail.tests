@@ -6,6 +6,11 @@ test "an email has one spelling" {
   expect email.is_valid and email.value == "ann@example.com" and email.id.key == email.value
 }
 
+test "invisible marks and quotes around an email aren't part of it" {
+  written = each("\u{200e}ann@x.test\u{200b}", "'ann@x.test'", "\"ann@x.test\"")
+  expect unlabeled(:email, written) == unlabeled(:email, "ann@x.test")
+}
+
 test "dots and tags make a different email" {
   expect unlabeled(:email, each("a.nn@x.test", "ann+hr@x.test")).id
     != unlabeled(:email, "ann@x.test").id

@@ -11,6 +11,8 @@ test "spellings of one name agree" {
     "Rob",
     "Dr. Robert J. Smith, PhD",
     "Róbert Smith",
+    "\u{202a}Robert Smith\u{202c}",
+    "Robert Smith ❤\u{fe0f}",
     "Robert Smith (Sales)",
   )
   expect agree(named("Robert Smith"), named(other))
