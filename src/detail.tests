@@ -63,3 +63,25 @@ test "a fax is known by each address book's name for it" {
     each("Fax", "HomeFAX", "WorkFAX", "OtherFAX", "Work Fax", "Leeds fax", "x-fax", "Telefax")
   expect Label.from_caption(caption) == :fax
 }
+
+table Mark       | text: Str {
+  soft_hyphen    | "\u{ad}"
+  zero_width     | "\u{200b}"
+  left_to_right  | "\u{200e}"
+  end_of_embed   | "\u{202c}"
+  emoji_selector | "\u{fe0f}"
+  byte_order     | "\u{feff}"
+}
+
+test "what can't be seen doesn't make a different detail, wherever it is" (mark: Mark, kind: Kind) {
+  written = match kind {
+    :phone => "tel:+44 (0)20 7946 0000 ext. 12"
+    :email => "Ann <ann@x.test>"
+    :address => "1 High Street, Leeds"
+  }
+
+  for at in 0..=written.size {
+    marked = unlabeled(kind, "{written[..at]}{mark.text}{written[at..]}")
+    expect marked.is_valid and marked.id == unlabeled(kind, written).id
+  }
+}

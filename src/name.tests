@@ -68,3 +68,10 @@ test "a full name sorts before a shortened one" {
 test "any text is either no name, or one that agrees with itself" (written: Text) {
   if Name.parse(written) is some(name) { expect agree(name, name) }
 }
+
+test "what can't be seen doesn't make a different name, wherever it is" {
+  (written, mark) = ("Dr Ann Lee, M.D. (IT)", each("\u{ad}", "\u{200b}", "\u{200e}", "\u{fe0f}"))
+  for at in 0..=written.size {
+    expect named("{written[..at]}{mark}{written[at..]}") == named(written)
+  }
+}
