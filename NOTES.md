@@ -31,7 +31,8 @@
 - Contacts are sorted by name as it's written, ignoring case and accents, with the nameless last.
 - A number with an extension is distinct from the number without it.
 - A number gets the code of `--country` only if it has the length and the prefix of a national number there. Any other keeps just the digits that it had.
-- Emails are put in lower case. Dots and +tags count.
+- Invisible characters, such as direction marks, never make two names or details differ.
+- Emails are put in lower case, and lose any quotes around them. Dots and +tags count.
 - Addresses are the same if they differ only in case, commas, spacing or abbreviations such as St.
 - A phone or an email that isn't valid takes no slot and joins nobody. It goes in the notes as written.
 - A phone with more than 15 digits, counting its country code but no zeros before that, isn't valid, since it's likely to be two. Nor is one with more digits after a slash that follows seven or more, or nine with a country code, as in "020 7946 0000/1".

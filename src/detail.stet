@@ -1,6 +1,7 @@
 // A detail is a phone, an email or an address: the three things that compete for slots.
 import unicode
 import ./phone { Country }
+import ./visible { without_invisibles }
 
 pub table Kind | slots: Size | title: Str {
   phone        | 3           | "Phone"
@@ -67,8 +68,8 @@ const not_in_email = ascii_set(" ,;:<>()")
 
 // Dots and +tags are kept, since only some providers ignore them.
 fn normalize_email(written: Str) -> Text? {
-  lower = unicode.lower(single_spaced(written))
-  address = without_display_name(lower).trim_prefix("mailto:")
+  lower = unicode.lower(single_spaced(without_invisibles(written)))
+  address = without_quotes(without_display_name(lower).trim_prefix("mailto:"))
   (user, some(domain)) = address.cut('@') else return none
   if user.is_empty() or domain.is_empty() or domain.has('@') { return none }
   if address.find_in(not_in_email) is none { address } else { none }
@@ -80,6 +81,16 @@ fn without_display_name(text: Str) -> Str {
   if name.has('@') { text } else { rest.strip_suffix(">") else text }
 }
 
+// Outlook puts quotes around an address that's copied from a message.
+fn without_quotes(text: Str) -> Str {
+  var inner = text
+  while inner.size >= 2 and inner[0] is '"' | '\'' and inner[inner.size - 1] == inner[0] {
+    inner = inner[1..inner.size - 1]
+  }
+
+  inner
+}
+
 const address_breaks = ascii_set(",\r\n")
 
 fn normalize_address(written: Str) -> Text? {
@@ -88,7 +99,7 @@ fn normalize_address(written: Str) -> Text? {
 }
 
 fn address_key(address: Str) -> Text {
-  lower = unicode.name_key(address).replace(",", " ")
+  lower = unicode.name_key(without_invisibles(address)).replace(",", " ")
   lower.words().map(word => abbreviated(word.trim_suffix("."))).join(" ")
 }
 

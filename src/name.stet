@@ -2,6 +2,7 @@
 import text_search
 import unicode
 import ./nicknames
+import ./visible { without_invisibles }
 
 // Each part is in lower case without accents, and is empty if the name leaves it out.
 pub data Name {
@@ -42,7 +43,7 @@ pub fn Name.of(shown: Str, spelled: Str) -> Name? {
 
 // Returns none if there's no name. Address books fill that gap with a number or an email.
 pub fn Name.parse(written: Str) -> Name? {
-  folded = text_search.fold(written).replace("'", "").replace("’", "")
+  folded = text_search.fold(without_invisibles(written)).replace("'", "").replace("’", "")
   (outside, inside) = split_parentheses(folded)
 
   // The name itself may be in the parentheses, as in "555 0100 (Ann)".

@@ -1,5 +1,6 @@
 // Gives each phone number one spelling, so that numbers can be compared.
 import unicode
+import ./visible { without_invisibles }
 
 // How numbers are dialed in a country. `trunk` comes before a national number and `exit` before a
 // foreign one. A number with fewer than `min_digits` after the trunk lacks its area code, and one
@@ -37,7 +38,7 @@ const padding = ascii_set("+0")
 // Returns a number such as "+442079460000 x12", or none if the text isn't just one phone number.
 // Without a country, a national number stays national.
 pub fn normalize(written: Str, country: Country?) -> Text? {
-  plain = unicode.nfkc(written).lower_ascii()
+  plain = unicode.nfkc(without_invisibles(written)).lower_ascii()
   (main, extension) = split_extension(plain.trim().trim_prefix("tel:"))
   if has_alternative(main, country?.exit else "00") { return none }
   number = try without_punctuation(without_optional_zero(main))
@@ -95,10 +96,8 @@ fn without_punctuation(text: Str) -> Text? {
   if is_digits(number.trim_prefix("+")) { number } else { none }
 }
 
-// Phones put invisible direction marks around a number that's copied from them.
 fn is_punctuation(c: Char) -> Bool {
   c is ' ' | '-' | '.' | '/' | '(' | ')' | '\u{2010}'..='\u{2015}'
-    or unicode.is_default_ignorable(c)
 }
 
 fn is_digits(text: Str) -> Bool { not text.is_empty() and text.bytes.all(b => b.is_digit()) }
