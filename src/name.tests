@@ -36,6 +36,12 @@ test "different people's names don't agree" {
   expect not agree(named(a), named(b))
 }
 
+test "an initial needn't be a Latin letter" {
+  expect agree(named("И. Петров"), named("Иван Петров"))
+  expect named("Ян Ли").fullest_first() < named("Я. Александрович Ли").fullest_first()
+  expect not agree(named("王"), named("王芳"))
+}
+
 test "a degree isn't someone's initials" {
   expect not agree(named("Ann Lee, M.D."), named("Mary Lee"))
   expect not agree(named("Ann Lee M.D."), named("Ann Davis"))
