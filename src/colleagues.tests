@@ -10,6 +10,8 @@ table Colleague | given: Str | family: Str {
   mary_lee      | "Mary"     | "Lee"
   bo_ek         | "Bo"       | "Ek"
   ivan          | "Иван"     | "Петров"
+  nikos         | "Νίκος"    | "Παππάς"
+  emile         | "Émile"    | "Roy"
 }
 
 // What people and their address books put around a name.
@@ -35,7 +37,7 @@ table Wrapping | before: Str     | after: Str {
 }
 
 // A card's display name may be anything, so long as the name is spelled out in its parts.
-type Display = whole | blank | given | family | formal | mailbox | company
+type Display = whole | blank | given | family | formal | initial | mailbox | company
 
 data Entry { wrapping: Wrapping, display: Display, has_parts: Bool, is_sheet: Bool }
 
@@ -46,6 +48,7 @@ fn Entry.display_name(self, who: Colleague) -> Text {
     :given => who.given
     :family => who.family
     :formal => "Dr {who.family}"
+    :initial => "{who.given.char_list()[0]}. {who.family}"
     :mailbox => "sales@x.test"
     :company => "Acme"
   }
