@@ -92,8 +92,13 @@ pub fn agree(a: Name, b: Name) -> Bool {
 
 // Sorts names that say more before those that say less.
 pub fn Name.fullest_first(self) -> (Bool, Int) {
-  (@given.size <= 1 or @family.size <= 1, -(@given.size + @family.size + @middle.join("").size))
+  (
+    is_cut_short(@given) or is_cut_short(@family),
+    -(@given.size + @family.size + @middle.join("").size),
+  )
 }
+
+fn is_cut_short(part: Str) -> Bool { part.size <= 1 or is_initial(part) }
 
 fn parts_agree(a: Name, b: Name) -> Bool {
   given_names_agree(a.given, b.given)
@@ -122,8 +127,11 @@ fn same_or_missing(a: Str, b: Str) -> Bool { a == b or a == "" or b == "" }
 fn same_or_initial(a: Str, b: Str) -> Bool { a == b or is_initial_of(a, b) or is_initial_of(b, a) }
 
 fn is_initial_of(initial: Str, word: Str) -> Bool {
-  initial.size == 1 and initial[0].is_letter() and word.starts_with(initial)
+  word.starts_with(initial) and is_initial(initial)
 }
+
+// In a script with no capitals, such as Chinese, one character may be a whole name.
+fn is_initial(word: Str) -> Bool { word.char_count() == 1 and word.chars.all(unicode.is_lower) }
 
 fn split_parentheses(text: Str) -> (Text, Text) {
   (before, some(rest)) = text.cut('(') else return (text, "")
