@@ -75,6 +75,11 @@ fn read_and_pool(options: Options) -> Directory {
     }
   }
 
+  // They're pooled as the command line says, so the claims about sharing are about its figure.
+  claim before pooling.pool(_, settings) {
+    settings.shared_at == options.shared_at and settings.country == options.country
+  }
+
   var exports = List<Export>()
   for file in options.files.sorted_by(file => file.text()) {
     exports.push(Export { contents: io.read(file.path()), file: file.text() })
