@@ -57,6 +57,8 @@ fn with_remark(folded: Str, remark: Str) -> Name? {
   (own, letters) = split_letters(text)
   all_words = words_in_order(own) + letters.filter(is_suffix)
   words = all_words.filter(word => not is_title(word) and not is_suffix(word))
+  if words.all(word => word is "unknown" | "unnamed" | "none" | "null") { return none }
+
   var name = Name {
     generation: all_words.filter(is_generation).join(" "),
     degrees: letters.filter(word => not is_suffix(word)).join(" "),
@@ -65,7 +67,7 @@ fn with_remark(folded: Str, remark: Str) -> Name? {
   }
 
   match words {
-    [] | ["unknown"] | ["no", "name"] => return none
+    ["no", "name"] => return none
     [only] if all_words.any(is_title) => name.family = only
     [only] => name.given = only
     else => {

@@ -63,6 +63,7 @@ test "initials aren't a degree" {
 
 test "a stand-in for a name isn't one" {
   expect Name.parse(each("", " ", "ann@x.test", "+1 202 555 0100", "Unknown", "Dr")) is none
+  expect Name.parse(each("(No name)", "(Unnamed)", "(none)", "(null) (null)")) is none
 }
 
 test "a full name sorts before a shortened one" {
