@@ -6,6 +6,19 @@
   differ are never joined, whatever they share. The price is two rows for someone who changed
   their surname. Counting can't see a switchboard that too few names use, so two people who are
   both "John Smith" would be joined by one.
+- **How much may a name leave out and still agree?** A missing middle or family name is allowed. So
+  if no other name uses their number, "John & Jane Smith" is joined to "John Smith", "Kim Min-jun"
+  to "Kim Jun", and "Ann Lee, Sales" to "Sales". Asking for whole names would give more people two rows.
+- **Should a number that's both a phone and a fax rank as a phone?** Here `TYPE=work,voice,fax` is a
+  fax, and so is a number that a card lists as a fax first, as Outlook's columns do. It's labeled
+  that way, and is the first to go in the notes.
+- **What should become of two short numbers with nothing to tell them from one?** "555-0100 555-0101"
+  and "123456/654321" take a slot as one number, and the two aren't reported. Refusing such fields
+  would put some real numbers in the notes.
+- **Should a whole address beat a scrap of one?** Here label and date alone decide, so a work address
+  that's just "United Kingdom" takes the slot from a full home address.
+- **Is a copy of an address book a second book?** Here it is, even `a.vcf` beside `./a.vcf`. Anyone in
+  it who has no personal phone or email gets two rows.
 - **Is an address a personal detail that joins cards?** Here it isn't, since households and offices
   share them. Only phones and emails join.
 - **Are the "report of everything pushed into notes" and the "loss report" one report?** Here they
@@ -24,10 +37,11 @@
 ## Other rules
 - A card with no name, or only an email or a number for one, is joined only if it has a single detail.
 - A card's display name is filled out from its spelled-out name, so "Ann" with the family name Lee is Ann Lee. If the two differ, as "Mum" and Ann Lee do, it's joined by the display name, but not to a "Mum" who is spelled out as someone else.
+- One word after a title is a family name, so "Dr Lee" doesn't agree with "Lee" or "Ann Lee".
 - A card that fits two people, as "J. Smith" may, joins one of them at most, by email before phone.
 - Dotted letters after a whole name, as in "Ann Lee, M.D.", are a degree and not initials, unless the name starts with de, van, von, ten or ter.
 - Jr and Sr, Mr and Mrs, different degrees and different remarks make names differ. A remark is what's in parentheses, what follows an @, or an email beside the name.
-- A contact gets its fullest name, newest organization and the newest job title held there. The others go in the notes.
+- A contact gets its fullest display name, newest organization and the newest job title held there. The others go in the notes.
 - Contacts are sorted by name as it's written, ignoring case and accents, with the nameless last.
 - A number with an extension is distinct from the number without it.
 - A number gets the code of `--country` only if it has the length and the prefix of a national number there. Any other keeps just the digits that it had.
@@ -45,6 +59,7 @@
 - Text that isn't UTF-8 or UTF-16 is read as Windows-1252. Non-ASCII text that declares another character set is refused, and so is a CSV file that's marked as UTF-8 and isn't.
 - A CSV file's separator is the comma, semicolon, tab or bar that gives the most known headings.
 - Outlook's "Unspecified" and "0/0/00" count as blank only in a column that we don't know, such as Gender.
+- A fold's first space is dropped in vCard 2.1 too, as in later versions.
 - BEGIN:VCARD at the end of any line starts a card, so files may be concatenated. If the card before it is unfinished, the file is refused.
 - An empty file is an empty address book, and a path that's given twice is read once.
 - Each output file is replaced whole. A crash between the two can leave one old, until the next run.

@@ -30,8 +30,9 @@ Neither writes anything. It exits with 3 if the output can't be saved.
 
 ## Who is joined
 Cards are joined when they have a phone or an email in common and their names agree. Names agree
-despite case, accents, titles, initials, common English nicknames, `Smith, John` order, and a
-missing middle or family name.
+despite case, accents, common titles and degrees, initials, common English nicknames, `Smith, John`
+order, and a missing middle or family name. Both a card's display name and the name that it spells
+out in parts count.
 
 | Different names that use a phone or an email | It joins |
 |-|-|
@@ -55,7 +56,8 @@ is proved to be made from all the cards that were read, and no others.
 - Only tested: telling a file's format and character set; splitting a vCard into properties and
   decoding them; what a CSV heading means; splitting a cell at `:::`; putting an address's parts
   together; labels and dates; normalizing; and that a detail is on the right card of its file.
-  Drawn exports try folds, quoted-printable, grouped labels, and several values in a cell.
+  Drawn exports try folds, quoted-printable, grouped labels, several values in a cell, and files
+  that were cut short or concatenated.
 
 **Joining.** It's proved that:
 - A number or a mailbox that `--shared-at` different names use never joins two people, even through
@@ -63,9 +65,12 @@ is proved to be made from all the cards that were read, and no others.
 - The names on any two cards of one contact agree.
 - Each card goes into exactly one contact. A contact has every phone, email and address on its own
   cards, and none from any other card.
-- Only tested: which spellings count as one name; that cards which should be joined are; and that
-  nothing is called shared when too few names use it. The last two are checked against slow models,
-  with mailboxes, extensions, nameless cards and a name that fits two people.
+- These take it as given what each card's name is, or that it has none, and which spellings of a
+  name, a number or a mailbox are the same. All of that is only tested, with known people and
+  numbers written in many ways. A mistake there can still join two people.
+- Also only tested: that cards which should be joined are, and that nothing is called shared when
+  too few names use it. Both are checked against slow models, with mailboxes, extensions, nameless
+  cards and a name that fits two people.
 
 **Slots.** It's proved that:
 - No contact has more than three phones, two emails and one address in slots, and these are valid.
@@ -79,8 +84,8 @@ is proved to be made from all the cards that were read, and no others.
 - Read back as CSV, directory.csv has one row for each contact, with its name and each slot's value
   in the right column. Each detail that missed a slot is on a line of that row's notes.
 - Each of those also has a row in loss-report.csv, with its contact's number.
-- Every file on the command line is pooled, these two texts are all that's handed over to be saved,
-  and a run that has pooled them exits with 0 only if saving succeeded.
+- Every file on the command line is pooled, with the options given there. These two texts are all
+  that's handed over to be saved, and a run that has pooled them exits with 0 only if that succeeded.
 - Only tested: the headers, labels and other columns; birthdays, notes, photos and the like; that
   the notes and the report have nothing extra; and the saving itself, through crashes and failures.
 
