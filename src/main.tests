@@ -1,4 +1,5 @@
 // These tests run the real main on a simulated machine.
+import csv
 import server/scenarios {
   CommandResult, check_all_or_nothing, check_concurrent, read_file, run_command, write_file,
 }
@@ -99,4 +100,53 @@ test "whatever fails, each file is the old one or the new one" with scenarios {
     other = "out/{each(directory_file, report_file)}"
     check_all_or_nothing("a.vcf b.vcf -o out --country us", ignored_files: [other])
   })
+}
+
+// Runs the tool on these files, as a British office would, and hands over what it printed.
+fn pool_files(files: [(Text, Text)], check: fn(CommandResult)) {
+  scenarios.run(main, autostart: false, () => {
+    for (name, contents) in files { write_file(name, contents) }
+    check(run_command("{files.map(file => file.0).join(" ")} --country gb -o out"))
+  })
+}
+
+fn book(bodies: [Text]) -> Text { vcards(bodies).replace("\n", "\r\n") }
+
+fn success(pooled: Str, pushed: Int) -> CommandResult {
+  CommandResult {
+    stdout: "Pooled {pooled}.\nShared numbers and mailboxes: 0\n"
+      + "Phones, emails and addresses pushed into notes: {pushed}\n",
+  }
+}
+
+// Each row of an output file below its header, with | between the cells that aren't empty.
+fn rows_of(file: Str) -> List<Text> {
+  text = read_file("out/{file}") else panic("it was written")
+  csv.rows(text, ',')[1..].map(row => row.filter(cell => cell != "").join("|"))
+}
+
+test "a main number, or one that has extensions, joins nobody" with scenarios {
+  cards = book([
+    "VERSION:3.0|FN:John Smith|TEL;TYPE=MAIN:020 7946 0000|TEL;TYPE=CELL:07700 900001",
+    "VERSION:3.0|FN:John|TEL;TYPE=WORK:020 7946 0000|TEL;TYPE=CELL:07700 900002",
+    "VERSION:3.0|FN:Mary Ray|TEL;TYPE=WORK:020 7946 0100|EMAIL:mary@x.test",
+    "VERSION:3.0|FN:M Ray|TEL;TYPE=WORK:020 7946 0100|EMAIL:mark@x.test",
+    "VERSION:3.0|FN:Bob Dunn|TEL;TYPE=WORK:020 7946 0100 x12",
+    "VERSION:3.0|FN:Bob Dunn|TEL;TYPE=WORK:+44 20 7946 0100 x12|EMAIL:bob@x.test",
+  ])
+  pool_files([("a.vcf", cards)], ran => {
+    expect ran == success("6 cards into 5 contacts", 0)
+    expect rows_of(directory_file) == [
+      "1|Bob Dunn|+442079460100 x12|work|bob@x.test",
+      "2|John|+447700900002|mobile|+442079460000|work",
+      "3|John Smith|+447700900001|mobile|+442079460000|main",
+      "4|M Ray|+442079460100|work|mark@x.test",
+      "5|Mary Ray|+442079460100|work|mary@x.test",
+    ]
+  })
+}
+
+test "Outlook's Company Main Phone joins nobody" with scenarios {
+  sheet = "Name,Business Phone,Company Main Phone\nJohn Smith,100,100\nJohn,100,\n"
+  pool_files([("a.csv", sheet)], ran => { expect ran == success("2 cards into 2 contacts", 0) })
 }
