@@ -1,5 +1,5 @@
 import random
-import ./detail { Kind }
+import ./detail { Kind, Label }
 import ./samples { card_with }
 
 fn people(cards: [Card]) -> List<Size> { join(cards, 3).person }
@@ -123,18 +123,21 @@ table Point | kind: Kind | plain: Str     | fancy: Str             | can_join: B
   exchange  | :phone     | "100"          | "tel:1-00"             | true
   desk      | :phone     | "100 x1"       | "100 ext. 1"           | true
   next_desk | :phone     | "100 x2"       | "100#2"                | true
+  direct    | :phone     | "10"           | "(1) 0"                | true
   sales     | :email     | "sales@x.test" | "Sales <SALES@x.test>" | true
   help      | :email     | "help@x.test"  | "mailto:help@x.test"   | true
   office    | :address   | "1 High St"    | "1 High Street"        | false
   unknown   | :phone     | "ask Sam"      | "ask  Sam"             | false
+  garbled   | :phone     | "10 xyz"       | "10  xyz"              | false
 }
 
-data Listing { caller: Caller, points: Set<Point> }
+// `label` is the one that it gives all its points.
+data Listing { caller: Caller, points: Set<Point>, label: Label = :work }
 
 fn Listing.card(self, is_fancy: Bool) -> Card {
   var built = card_with(@caller.text, [])
   for point in @points {
-    built.add_detail(point.kind, if is_fancy { point.fancy } else { point.plain }, :work, none)
+    built.add_detail(point.kind, if is_fancy { point.fancy } else { point.plain }, @label, none)
   }
 
   built
@@ -152,10 +155,17 @@ fn user_count(listings: [Listing], point: Point) -> Int {
   known.size + Int(has_initial and not known.has(:john) and not known.has(:jane))
 }
 
+// The desks are extensions of the exchange.
+fn is_marked(listings: [Listing], point: Point) -> Bool {
+  is_main = listings.any(one => one.points.has(point) and one.label is :main)
+  has_desks = listings.any(one => one.points.has(:desk) or one.points.has(:next_desk))
+  (point is :exchange | :direct and is_main) or (point is :exchange and has_desks)
+}
+
 // Whether a point joins two of its users, by README.md's table and the rules in NOTES.md.
 fn joins(point: Point, a: Listing, b: Listing, listings: [Listing], shared_at: Int) -> Bool {
   count = user_count(listings, point)
-  if not point.can_join or count >= shared_at { return false }
+  if not point.can_join or count >= shared_at or is_marked(listings, point) { return false }
   if count <= 1 {
     return [a, b].all(one => not one.caller.is_nameless() or one.points.size == 1)
   }
@@ -221,6 +231,7 @@ test "mailboxes, extensions, nameless cards and initials match a slow model" (se
       listings.push(Listing {
         caller: callers[rng.below(callers.size)],
         points: Set.of(points.filter(_ => rng.below(3) == 0)),
+        label: if rng.below(5) == 0 { :main } else { :work },
       })
     }
 

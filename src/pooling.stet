@@ -9,7 +9,7 @@ import ./encoding
 import ./joining
 import ./name { Name, agree }
 import ./phone { Country }
-import ./sharing { Threshold, has_many_users, uses }
+import ./sharing { Threshold, has_many_users, is_marked_switchboard, uses }
 import ./vcard
 
 // The contents come first, so that what a file is called can't settle a tie between cards.
@@ -49,7 +49,7 @@ spec fn have_only_switchboards(side: [Card], cards: [Card], shared_at: Int) -> B
   every id: Id {
     if cards.any(one => side.has(one) and uses(one, id))
         and cards.any(other => not side.has(other) and uses(other, id)) {
-      has_many_users(id, cards, shared_at)
+      has_many_users(id, cards, shared_at) or is_marked_switchboard(id, cards)
     }
   }
 }

@@ -59,6 +59,19 @@ pub spec fn has_many_users(id: Id, cards: [Card], count: Int) -> Bool {
   }
 }
 
+// However few names use it, a number with no extension is a switchboard if some card labels it main
+// or lists it with an extension. In a valid number, only an extension follows a space.
+pub spec fn is_marked_switchboard(id: Id, cards: [Card]) -> Bool {
+  id.kind is :phone and not id.key.has(' ') and any one in cards {
+    any listed in one.details {
+      listed.is_valid
+        and listed.id.kind is :phone
+        and ((listed.id == id and listed.label is :main)
+          or listed.id.key.bytes.starts_with(id.key + " "))
+    }
+  }
+}
+
 pub spec fn all_differ(people: [Name]) -> Bool {
   every a in 0..people.size {
     every b in 0..a { not agree(people[a], people[b]) }
