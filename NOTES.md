@@ -44,6 +44,7 @@
 - A contact gets its fullest display name, newest organization and the newest job title held there. The others go in the notes.
 - Contacts are sorted by name as it's written, ignoring case and accents, with the nameless last.
 - A number with an extension is distinct from the number without it.
+- A number that's typed as main and also as a mobile, a pager or a fax has that label, so it isn't marked as a switchboard.
 - A number gets the code of `--country` only if it has the length and the prefix of a national number there. Any other keeps just the digits that it had.
 - Invisible characters, such as direction marks, never make two names or details differ.
 - Emails are put in lower case, and lose any quotes around them. Dots and +tags count.

@@ -40,6 +40,11 @@ out in parts count.
 | more than one, as in a household | only cards with the very same name |
 | `--shared-at` or more: a switchboard or a team mailbox | nobody, and is labeled `shared` |
 
+A number with no extension also joins nobody if any card labels it main, as Outlook's Company Main
+Phone does, or lists it with an extension. That doesn't make it `shared`, and the number with its
+extension joins as any other does. An unmarked switchboard that too few names use can't be
+recognized, so it can join two people whose names agree.
+
 ## What gets a slot
 Each rule settles what those above it leave tied.
 1. A person's own details come before shared ones, and those before pagers and faxes.
@@ -61,13 +66,15 @@ is proved to be made from all the cards that were read, and no others.
 
 **Joining.** It's proved that:
 - A number or a mailbox that `--shared-at` different names use never joins two people, even through
-  other cards. Nor does an address, an invalid value or a name alone.
+  other cards. Nor does a number with no extension that some card labels main or lists with one, an
+  address, an invalid value or a name alone.
 - The names on any two cards of one contact agree.
 - Each card goes into exactly one contact. A contact has every phone, email and address on its own
   cards, and none from any other card.
-- These take it as given what each card's name is, or that it has none, and which spellings of a
-  name, a number or a mailbox are the same. All of that is only tested, with known people and
-  numbers written in many ways. A mistake there can still join two people.
+- These take it as given what each card's name is, or that it has none, what a number's label and
+  extension are, and which spellings of a name, a number or a mailbox are the same. All of that is
+  only tested, with known people and numbers written in many ways. A mistake there can still join
+  two people.
 - Also only tested: that cards which should be joined are, and that nothing is called shared when
   too few names use it. Both are checked against slow models, with mailboxes, extensions, nameless
   cards and a name that fits two people.

@@ -3,7 +3,7 @@ import graph { UnionFind }
 import ./card { Card }
 import ./detail { Id }
 import ./name { Name, agree }
-import ./sharing { Link, Threshold, has_many_users }
+import ./sharing { Link, Threshold, has_many_users, is_marked_switchboard }
 
 // `person` has a number for each card, which is the same for cards that were joined.
 pub data Joined { person: List<Size>, shared: Set<Id> }
@@ -12,7 +12,7 @@ pub fn join(cards: [Card], shared_at: Threshold) -> Joined {
   claim result.person.size == cards.size
 
   // Split the cards into two sides in any way. If the sides have no valid phone or email in common
-  // but shared ones, then no person has cards on both.
+  // but shared ones and marked switchboards, then no person has cards on both.
   claim every side: List<Int> {
     if have_only_shared_details(side, cards, result.shared) { stay_apart(side, result.person) }
   }
@@ -35,7 +35,9 @@ pub fn join(cards: [Card], shared_at: Threshold) -> Joined {
 
 pub spec fn have_only_shared_details(side: [Int], cards: [Card], shared: Set<Id>) -> Bool {
   every link: Link {
-    if sharing.joins_users(link, cards) and crosses(link, side) { shared.has(link.through) }
+    if sharing.joins_users(link, cards) and crosses(link, side) {
+      shared.has(link.through) or is_marked_switchboard(link.through, cards)
+    }
   }
 }
 

@@ -1,5 +1,5 @@
 // Tells personal phones and emails from switchboards and team mailboxes, by how many different
-// names use them, and finds the pairs of cards that the personal ones link.
+// names use them and how they're listed, and finds the pairs of cards that the personal ones link.
 import ./card { Card }
 import ./detail { Id }
 import ./name { Name, agree }
@@ -21,18 +21,22 @@ pub fn survey(cards: [Card], names: [Name?], shared_at: Threshold) -> Survey {
     joins_users(link, cards) and not result.shared.has(link.through)
   }
 
+  claim every link in result.links { not is_marked_switchboard(link.through, cards) }
+
   // No switchboard or team mailbox is missed.
   claim every id: Id {
     if has_many_users(id, cards, shared_at) { result.shared.has(id) }
   }
 
   usage = users_by_detail(cards)
+  marked = marked_switchboards(cards)
   var shared = Set<Id>(), links = List<Link>()
   for id, users in usage {
     invariant every link in links {
       joins_users(link, cards) and not shared.has(link.through) and not _rest.has(link.through)
     }
 
+    invariant every link in links { not marked.has(link.through) }
     invariant every done in shared { not _rest.has(done) }
     invariant every done: Id {
       if has_many_users(done, cards, shared_at) { shared.has(done) or _rest.has(done) }
@@ -44,7 +48,7 @@ pub fn survey(cards: [Card], names: [Name?], shared_at: Threshold) -> Survey {
       continue
     }
 
-    links += link_users(id, users, cards, names, spellings)
+    if not marked.has(id) { links += link_users(id, users, cards, names, spellings) }
   }
 
   Survey { shared, links }
@@ -113,6 +117,24 @@ fn users_by_detail(cards: [Card]) -> Map<Id, List<Size>> {
   }
 
   users
+}
+
+// These join nobody, but it still takes enough names to call one shared.
+fn marked_switchboards(cards: [Card]) -> Set<Id> {
+  claim every id: Id { result.has(id) == is_marked_switchboard(id, cards) }
+
+  var marked = Set<Id>()
+  for one in cards {
+    for listed in one.details {
+      if not listed.is_valid or listed.id.kind is not :phone { continue }
+      (number, extension) = listed.id.key.cut(' ')
+      if extension is not none or listed.label is :main {
+        marked.add(Id { kind: :phone, key: number })
+      }
+    }
+  }
+
+  marked
 }
 
 // Returns the spellings of each different name, fullest first. It stops at `limit` names, so that a
