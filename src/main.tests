@@ -150,3 +150,23 @@ test "Outlook's Company Main Phone joins nobody" with scenarios {
   sheet = "Name,Business Phone,Company Main Phone\nJohn Smith,100,100\nJohn,100,\n"
   pool_files([("a.csv", sheet)], ran => { expect ran == success("2 cards into 2 contacts", 0) })
 }
+
+test "a row that repeats the header is skipped" with scenarios {
+  header = "First Name,Last Name,Mobile Phone\n"
+  sheet = "\u{feff}{header}Ann,Lee,07700 900001\n\u{feff}{header}Bob,Ray,07700 900002\n"
+    + "{header}Cy,Dunn,07700 900003\n"
+  pool_files([("a.csv", sheet)], ran => { expect ran == success("3 cards into 3 contacts", 0) })
+}
+
+test "a different header further down exits with 1, and writes nothing" with scenarios {
+  sheet = "First Name,Last Name,Mobile Phone,E-mail Address\nAnn,Lee,07700 900001,ann@x.test\n"
+    + "Last Name,First Name,Business Fax,Business Phone\nRay,Bob,020 7946 0002,020 7946 0003\n"
+  pool_files([("a.csv", sheet)], ran => {
+    expect ran == CommandResult {
+      exit_code: 1,
+      stderr: "contact-slots: a.csv:3: this row is a header, and isn't the same as the first\n",
+    }
+
+    expect outputs() == (none, none)
+  })
+}
