@@ -1,6 +1,7 @@
 import csv
 import random
 import tasks
+import ./card { Source }
 import ./samples { vcards }
 import ./sheets
 
@@ -204,5 +205,75 @@ fn encoded(text: Str, is_utf16: Bool) -> List<u8> {
     text.to_utf16().flat_map(unit => copy unit.le_bytes()[..])
   } else {
     copy text.bytes
+  }
+}
+
+// Each has its own cell for the row under it.
+table Heading | text: Str         | cell: Str {
+  name        | "Name"            | "Zoë Park"
+  last_name   | "Last Name"       | "Roy"
+  mobile      | "Mobile Phone"    | "1"
+  fax         | "Business Fax"    | "2"
+  email       | "E-mail Address"  | "a@x.test"
+  city        | "Home City"       | "Orléans"
+  google      | "Phone 1 - Value" | "3"
+  notes       | "Notes"           | "Name\nMobile"
+  blank       | ""                | "Name"
+}
+
+type Charset = utf8 | marked_utf8 | windows_1252 | utf16
+data Sheet { headings: [Heading; 3], is_quoted: Bool, charset: Charset }
+
+fn Sheet.contents(self) -> List<u8> {
+  header = @headings.map(heading => if @is_quoted { "\"{heading.text}\"" } else { heading.text })
+  row = @headings.map(heading => "\"{heading.cell}\"")
+  text = "{header.join(",")}\r\n{row.join(",")}\r\n"
+  match @charset {
+    :utf8 => text.into_bytes()
+    :marked_utf8 | :utf16 => encoded("\u{feff}{text}", @charset is :utf16)
+    :windows_1252 => text.char_list().map(c => u8(Int(c)))
+  }
+}
+
+// Leaves out where each card starts.
+fn cards_in(contents: [u8]) -> List<Card> {
+  read_cards(Export { contents: copy contents, file: "a" }, none)
+    .map(one => Card { ..one, source: Source { file: "a", line: 1 } })
+}
+
+test "sheets that are put end to end read as they do apart, or are refused if their headers differ" (
+  others: [Heading; 2],
+  name_at: u8,
+  second_headings: [Heading; 3],
+  is_quoted: (Bool, Bool),
+) {
+  var headings = [Heading.name, others[0], others[1]]
+  headings.swap(0, name_at % 3)
+  pairs: List<(Charset, Charset)> = [
+    (:utf8, :utf8),
+    (:utf8, :marked_utf8),
+    (:marked_utf8, :utf8),
+    (:marked_utf8, :marked_utf8),
+    (:windows_1252, :windows_1252),
+    (:windows_1252, :marked_utf8),
+    (:utf16, :utf16),
+  ]
+
+  for (ours, theirs) in pairs {
+    first = Sheet { headings, is_quoted: is_quoted.0, charset: ours }.contents()
+    same = Sheet { headings, is_quoted: is_quoted.1, charset: theirs }
+    expect cards_in(first + same.contents()) == cards_in(first) + cards_in(same.contents())
+
+    if second_headings == headings { continue }
+    together = first + Sheet { ..same, headings: second_headings }.contents()
+    is_header = not second_headings.has(:blank)
+      and second_headings.any(heading => heading is :name | :last_name)
+      and second_headings.any(heading => heading is not :name | :last_name | :notes)
+    if is_header {
+      line = 3 + headings.count(heading => heading is :notes)
+      expect (cards_in(together).size catch damage { -damage.line }) == -line
+    } else if second_headings.any(heading => heading is not :blank) {
+      expect cards_in(together).size == 3
+    }
   }
 }
