@@ -59,6 +59,8 @@
 - A card's own notes are kept, after what was pushed there, and aren't in the report.
 - Text that isn't UTF-8 or UTF-16 is read as Windows-1252. Non-ASCII text that declares another character set is refused, and so is a CSV file that's marked as UTF-8 and isn't.
 - A CSV file's separator is the comma, semicolon, tab or bar that gives the most known headings.
+- A repeated CSV header has the very same cells, quoted or not. One that differs even in case is another header.
+- A byte-order mark at the start of any line of a CSV file is dropped, and the character set is guessed afresh from there.
 - Outlook's "Unspecified" and "0/0/00" count as blank only in a column that we don't know, such as Gender.
 - A fold's first space is dropped in vCard 2.1 too, as in later versions.
 - BEGIN:VCARD at the end of any line starts a card, so files may be concatenated. If the card before it is unfinished, the file is refused.

@@ -13,9 +13,12 @@ data Cell { heading: Text, column: Column, text: Text }
 const value_separator = ":::"
 
 pub fn read_cards(file: Str, text: Str, country: Country?) -> List<Card> {
-  // Unless the file is refused, the phones, emails and addresses in each row are on one card.
+  // Unless the file is refused, the phones, emails and addresses in each row are on one card, if
+  // the row doesn't just repeat the header.
   claim if succeeds and csv.rows(text, separator_of(text)) returns all {
-    every at in 1..all.size { is_on_a_card(all[at], columns_of(all[0]), result, country) }
+    every at in 1..all.size {
+      all[at] == all[0] or is_on_a_card(all[at], columns_of(all[0]), result, country)
+    }
   }
 
   separator = separator_of(text)
@@ -23,9 +26,7 @@ pub fn read_cards(file: Str, text: Str, country: Country?) -> List<Card> {
   has_header = rows.next() catch csv.ParseError { .. } { false }
   headings = rows.row
   columns = columns_of(headings)
-  if not has_header or not columns.any(meaning => meaning is :full_name | :name_part(_)) {
-    fail Damage { line: 1, reason: :unknown_format }
-  }
+  if not has_header or not columns.any(is_name) { fail Damage { line: 1, reason: :unknown_format } }
 
   var cards = List<Card>()
   spec whole = csv.table_of(csv.without_bom(text, true), separator)
@@ -35,12 +36,17 @@ pub fn read_cards(file: Str, text: Str, country: Country?) -> List<Card> {
     invariant rows.separator_byte() == separator and not rows.is_exact()
     invariant 0 < done <= whole.size and whole[done..] == csv.table_of(rows.remaining(), separator)
     invariant if csv.rows(text, separator) returns all {
-      every at in 1..done { is_on_a_card(all[at], columns, cards, country) }
+      every at in 1..done {
+        all[at] == headings or is_on_a_card(all[at], columns, cards, country)
+      }
     }
 
     prove if csv.rows(text, separator) returns all { done < all.size and all[done] == rows.row }
     spec done += 1
     if rows.row.size != columns.size { fail Damage { line: rows.line, reason: :bad_row } }
+    if rows.row == headings { continue }
+    if is_header(rows.row, columns) { fail Damage { line: rows.line, reason: :second_header } }
+
     source = Source { file, line: rows.line }
     if read_row(source, rows.row, headings, columns, country) is some(one) { cards.push(one) }
   }
@@ -50,6 +56,20 @@ pub fn read_cards(file: Str, text: Str, country: Country?) -> List<Card> {
 
 fn columns_of(headings: [Text]) -> List<Column> {
   headings.map(heading => Column.from_heading(heading))
+}
+
+fn is_name(meaning: Column) -> Bool { meaning is :full_name | :name_part(_) }
+
+// Tells another export's header from a row under `columns`. A contact's cell may well say "Mobile".
+fn is_header(row: [Text], columns: [Column]) -> Bool {
+  require row.size == columns.size
+
+  for at, written in row {
+    if is_blank(written, columns[at]) { return false }
+  }
+
+  own = columns_of(row)
+  own.any(is_name) and own.any(meaning => meaning is :value(_, _) | :address_part(_, _))
 }
 
 // Returns none for a blank row.

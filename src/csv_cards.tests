@@ -172,3 +172,8 @@ test "each row has just its own details and labels, in whichever columns and cel
     expect cards[at].details.size == expected.size and cards[at].extras.is_empty()
   }
 }
+
+test "a row is only a header if it's full, and has headings for both a name and a detail" {
+  row = each("Name,Mobile,", "Name,Mobile,Unspecified", "Ann,Mobile,1", "Name,Notes,Company")
+  expect read_cards("a", "Name,Phone 1 - Label,Gender\n{row}", none).size == 1
+}

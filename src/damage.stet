@@ -5,6 +5,7 @@ pub table Reason  | message: Str {
   outside_card    | "expected BEGIN:VCARD"
   unfinished_card | "this card has no END:VCARD"
   bad_row         | "this row has a stray quote, or the wrong number of cells"
+  second_header   | "this row is a header, and isn't the same as the first"
   unknown_format  | "expected BEGIN:VCARD, or a CSV header with a column of names"
 }
 

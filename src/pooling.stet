@@ -127,7 +127,9 @@ fn read_cards(export: Export, country: Country?) -> List<Card> {
     fail Damage { line: at + 1, reason: :bad_encoding }
   }
 
-  csv_cards.read_cards(export.file, encoding.guess(bytes), country)
+  // Where files were concatenated, a line may start with the next one's byte-order mark.
+  text = bytes.split_bytes("\n\u{feff}").map(encoding.guess).join("\n")
+  csv_cards.read_cards(export.file, text, country)
 }
 
 // An empty address book is exported as an empty file.

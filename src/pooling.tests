@@ -217,7 +217,7 @@ table Heading | text: Str         | cell: Str {
   email       | "E-mail Address"  | "a@x.test"
   city        | "Home City"       | "Orléans"
   google      | "Phone 1 - Value" | "3"
-  notes       | "Notes"           | "Name\nMobile"
+  notes       | "Notes"           | "Mobile\nName"
   blank       | ""                | "Name"
 }
 
