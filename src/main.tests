@@ -170,3 +170,18 @@ test "a different header further down exits with 1, and writes nothing" with sce
     expect outputs() == (none, none)
   })
 }
+
+test "a copy of a book counts once, under the name that sorts first" with scenarios {
+  cards = book([
+    "VERSION:3.0|FN:Ann Lee|ADR:;;1 High St;Leeds;;;",
+    "VERSION:3.0|FN:Bob Ray|TEL:07700 900001",
+  ])
+  pool_files([("copy.vcf", cards), ("a.vcf", cards)], _ => {
+    expect run_command("copy.vcf a.vcf ./a.vcf -o out") == success("2 cards into 2 contacts", 0)
+  })
+
+  noted = book(["FN:Ann Lee|BDAY:May"])
+  pool_files([("a.vcf", noted), ("Z.vcf", noted), ("é.vcf", noted)], _ => {
+    expect rows_of(report_file) == ["1|Ann Lee|Birthday|May|in notes|no column for it|Z.vcf:1"]
+  })
+}
