@@ -165,6 +165,29 @@ test "shuffling the files changes nothing, and renaming them only the report" (
   expect sheets.directory(pool(shuffled, usual).contacts) == sheets.directory(expected)
 }
 
+test "copies of files change nothing, but which name the report cites" (
+  entries: List<Entry>,
+  copies: List<(u8, Text)>,
+  seed: u32,
+) {
+  books = Map.of(exports_of(entries), export => (export.contents, export)).values()
+  if books.is_empty() { return }
+
+  var all = books, first_named = books, rng = random.new(seed)
+  for (pick, file) in copies {
+    at = Int(pick) % books.size
+    all.push(Export { ..books[at], file })
+    if file.bytes < first_named[at].file.bytes { first_named[at].file = file }
+  }
+
+  rng.shuffle(edit all)
+  pooled = pool(all, usual)
+  expect pooled.card_count == books.sum(book => read_cards(book, none).size)
+  expect sheets.directory(pooled.contacts) == sheets.directory(pool(books, usual).contacts)
+  expect sheets.loss_report(pooled.contacts)
+    == sheets.loss_report(pool(first_named, usual).contacts)
+}
+
 const rich_card =
   "FN:Lee, Ann (IT)|N;CHARSET=UTF-8;QUOTED-PRINTABLE:L=C3=|=A9e;Ann|REV:20240301T010000.5+0100"
     + "|a.TEL;TYPE=\"work,fax\":+44 (0)20 x1|a.X-ABLabel:é|EMAIL:A <a@x>|ADR:;;1\\, High| St"
