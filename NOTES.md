@@ -17,8 +17,6 @@
   would put some real numbers in the notes.
 - **Should a whole address beat a scrap of one?** Here label and date alone decide, so a work address
   that's just "United Kingdom" takes the slot from a full home address.
-- **Is a copy of an address book a second book?** Here it is, even `a.vcf` beside `./a.vcf`. Anyone in
-  it who has no personal phone or email gets two rows.
 - **Is an address a personal detail that joins cards?** Here it isn't, since households and offices
   share them. Only phones and emails join.
 - **Are the "report of everything pushed into notes" and the "loss report" one report?** Here they
@@ -64,5 +62,5 @@
 - Outlook's "Unspecified" and "0/0/00" count as blank only in a column that we don't know, such as Gender.
 - A fold's first space is dropped in vCard 2.1 too, as in later versions.
 - BEGIN:VCARD at the end of any line starts a card, so files may be concatenated. If the card before it is unfinished, the file is refused.
-- An empty file is an empty address book, and a path that's given twice is read once.
+- An empty file is an empty address book.
 - Each output file is replaced whole. A crash between the two can leave one old, until the next run.

@@ -4,6 +4,8 @@ Pools address books into one directory that gives each contact three phones, two
 address. It reads vCard files (2.1, 3.0 and 4.0), and Google's and Outlook's CSV exports with
 English headings. In a CSV file, a row that repeats the header is skipped. Any other row makes the
 file damaged if it has no blank cell, a name heading, and a phone, email or address heading.
+Files with the very same bytes are one book, and the report cites the name that sorts first, byte by
+byte.
 
     stet build
     tmp/main example/priya.vcf example/tom.vcf --country gb --out pooled
@@ -59,7 +61,7 @@ Each rule settles what those above it leave tied.
 **Reading.** Unless a file is refused, each phone, email and address property of a vCard is proved
 to be on a card, and so is each value in a CSV row's phone, email and address columns, unless the row
 repeats the header. The directory is proved to be made from all the cards that were read, and no
-others.
+others, and to take copies of a file only under the name that sorts first.
 - Only tested: telling a file's format and character set; splitting a vCard into properties and
   decoding them; what a CSV heading means; that a second header is never a contact; splitting a cell
   at `:::`; putting an address's parts together; labels and dates; normalizing; and that a detail is

@@ -71,8 +71,15 @@ spec fn have_agreeing_names(own: [Card]) -> Bool {
 pub fn pool(take exports: List<Export>, settings: Settings) -> Directory {
   claim if succeeds { result.shared_at == settings.shared_at }
 
-  // The directory is made from all the cards of all the exports, and no others.
-  claim if succeeds { are_read_from(result.cards, old exports, settings.country) }
+  // The directory is made from all the cards of all the exports, and no others. Of those with the
+  // same bytes, it reads only the one whose name sorts first.
+  claim if succeeds {
+    are_read_from(
+      result.cards,
+      (old exports).filter(export => is_first_copy(export, old exports)),
+      settings.country,
+    )
+  }
 
   pool_in_order(in_fixed_order(exports), settings)
 }
@@ -80,11 +87,19 @@ pub fn pool(take exports: List<Export>, settings: Settings) -> Directory {
 // Everything after this sees the same list, whatever order the files were given in.
 fn in_fixed_order(take exports: List<Export>) -> List<Export> {
   claim result.strictly_sorted((a, b) => a < b)
-  claim every export: Export { result.has(export) == (old exports).has(export) }
+  claim every export: Export {
+    result.has(export) == ((old exports).has(export) and is_first_copy(export, old exports))
+  }
 
   exports.sort()
-  exports.dedup()  // A file may be named twice, as by overlapping patterns.
+  exports.dedup_by(export => export.contents)
   exports
+}
+
+spec fn is_first_copy(export: Export, exports: [Export]) -> Bool {
+  every other in exports {
+    if other.contents == export.contents { export.file <= other.file }
+  }
 }
 
 fn pool_in_order(exports: [Export], settings: Settings) -> Directory {
