@@ -185,3 +185,19 @@ test "a copy of a book counts once, under the name that sorts first" with scenar
     expect rows_of(report_file) == ["1|Ann Lee|Birthday|May|in notes|no column for it|Z.vcf:1"]
   })
 }
+
+test "a country alone loses the address slot to a whole address, and takes a free one"
+    with scenarios {
+  sheet = "First Name,Last Name,Business Street,Business City,Business Country/Region,"
+    + "Home Street,Home City,Home Postal Code\n"
+    + "Ann,Lee,,,United Kingdom,1 High St,Leeds,LS1 1AA\nBob,Ray,,,United Kingdom,,,\n"
+  pool_files([("a.csv", sheet)], ran => {
+    expect ran == success("2 cards into 2 contacts", 1)
+    expect rows_of(directory_file) == [
+      "1|Ann Lee|1 High St, Leeds, LS1 1AA|home|Address (work): United Kingdom",
+      "2|Bob Ray|United Kingdom|work",
+    ]
+    expect rows_of(report_file)
+      == ["1|Ann Lee|Address|work|United Kingdom|in notes|no slot left|a.csv:2"]
+  })
+}
