@@ -1,4 +1,5 @@
 // Chooses which of a person's details get the slots.
+import unicode
 import ./card { Card, Source, newest_first }
 import ./detail { Detail, Id, Kind, Label }
 
@@ -121,8 +122,9 @@ table label_rank(label: Label) -> Int {
   :fax       => 7
 }
 
-// README.md's five rules, in its order. `rank` is a sort key for them.
+// README.md's six rules, in its order. `rank` is a sort key for them.
 pub spec fn outranks(a: Candidate, b: Candidate) -> Bool {
+  if is_whole(a.detail) != is_whole(b.detail) { return is_whole(a.detail) }
   if reach(a) != reach(b) { return reach(a) < reach(b) }
   if a.leads_its_label != b.leads_its_label { return a.leads_its_label }
   if place(a.detail.label) != place(b.detail.label) {
@@ -135,6 +137,10 @@ pub spec fn outranks(a: Candidate, b: Candidate) -> Bool {
 
 pub proof fn rank_follows_the_rules(a: Candidate, b: Candidate) {
   claim (a.rank() < b.rank()) == outranks(a, b)
+}
+
+spec fn is_whole(found: Detail) -> Bool {
+  found.id.kind is not :address or found.value.has(',') or found.value.chars.any(unicode.is_digit)
 }
 
 spec fn reach(one: Candidate) -> Int {

@@ -58,8 +58,8 @@ test "a newer switchboard doesn't take the desk phone's turn" {
     == "2 1 3 / 4 100"
 }
 
-// A slow model of README.md's five rules, which works from the cards and uses none of the code.
-// The labels are in the order of the third rule.
+// A slow model of README.md's six rules, which works from the cards and uses none of the code.
+// The labels are in the order of the fourth rule.
 table Tag | label: Label {
   mobile  | :mobile
   work    | :work
@@ -75,10 +75,30 @@ type Digit = Int where 0 <= it <= 7
 type Year = Int where 1969 <= it <= 1971
 data Page { year: Year?, lines: List<(Digit, Tag)> }
 
-// `first_seen` is where it's first listed on one of its newest cards.
-data Facts { digit: Int, tag: Tag, is_shared: Bool, year: Int, cards: Int, first_seen: (Int, Int) }
+// Each digit stands for one of these addresses.
+table Address | text: Str            | is_scrap: Bool {
+  country     | "United Kingdom"     | true
+  street      | "1 High St"          | false
+  house       | "Rose Cottage, York" | false
+  two_lines   | "Mill House\nLeeds"  | false
+  town        | "Leeds"              | true
+  last_comma  | "York,\n"            | true
+  wide_digit  | "丸の内１"           | false
+  postcode    | "LS1 1AA"            | false
+}
 
-fn facts_about(digit: Int, pages: [Page], is_shared: Bool) -> Facts? {
+// `first_seen` is where it's first listed on one of its newest cards.
+data Facts {
+  digit: Int,
+  is_scrap: Bool,
+  tag: Tag,
+  is_shared: Bool,
+  year: Int,
+  cards: Int,
+  first_seen: (Int, Int),
+}
+
+fn facts_about(kind: Kind, digit: Int, pages: [Page], is_shared: Bool) -> Facts? {
   var listings = List<(Int, Int, Int, Tag)>()
   for page_number, page in pages {
     for line_number, line in page.lines {
@@ -92,6 +112,7 @@ fn facts_about(digit: Int, pages: [Page], is_shared: Bool) -> Facts? {
   newest = try listings.first()
   Facts {
     digit,
+    is_scrap: kind is :address and Address.all[digit].is_scrap,
     tag: listings.map(listing => listing.3).first_where(tag => tag is not :blank) else :blank,
     is_shared,
     year: newest.0,
@@ -104,8 +125,9 @@ fn Facts.reach(self) -> Int {
   if @tag is :pager | :fax { 3 } else if @is_shared { 2 } else { 1 }
 }
 
-// `leaders` has the digits that the second rule favors.
+// `leaders` has the digits that the third rule favors.
 fn beats(a: Facts, b: Facts, leaders: [Int]) -> Bool {
+  if a.is_scrap != b.is_scrap { return b.is_scrap }
   if a.reach() != b.reach() { return a.reach() < b.reach() }
   if leaders.has(a.digit) != leaders.has(b.digit) { return leaders.has(a.digit) }
   if a.tag != b.tag { return Int(a.tag) < Int(b.tag) }
@@ -123,7 +145,13 @@ fn model_ranking(all: [Facts]) -> List<Facts> {
 }
 
 fn detail_for(kind: Kind, digit: Int, tag: Tag) -> Detail {
-  Detail(kind, if kind is :email { "{digit}@x.test" } else { "{digit}" }, tag.label)
+  written: Text = match kind {
+    :phone => "{digit}"
+    :email => "{digit}@x.test"
+    :address => Address.all[digit].text
+  }
+
+  Detail(kind, written, tag.label)
 }
 
 // Each line is there as a phone, an email and an address, which mustn't affect each other.
@@ -142,7 +170,7 @@ test "the slots and the overflow are in the model's order" (
 ) {
   all = List
     .filled_by(8, digit => digit)
-    .filter_map(digit => facts_about(digit, pages, shared.any(each => each == digit)))
+    .filter_map(digit => facts_about(kind, digit, pages, shared.any(each => each == digit)))
   expected = model_ranking(all).map(facts => detail_for(kind, facts.digit, facts.tag))
 
   cards = List.filled_by(pages.size, at => pages[at].card(at + 1))
