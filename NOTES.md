@@ -15,8 +15,6 @@
 - **What should become of two short numbers with nothing to tell them from one?** "555-0100 555-0101"
   and "123456/654321" take a slot as one number, and the two aren't reported. Refusing such fields
   would put some real numbers in the notes.
-- **Should a whole address beat a scrap of one?** Here label and date alone decide, so a work address
-  that's just "United Kingdom" takes the slot from a full home address.
 - **Is an address a personal detail that joins cards?** Here it isn't, since households and offices
   share them. Only phones and emails join.
 - **Are the "report of everything pushed into notes" and the "loss report" one report?** Here they
@@ -47,6 +45,7 @@
 - Invisible characters, such as direction marks, never make two names or details differ.
 - Emails are put in lower case, and lose any quotes around them. Dots and +tags count.
 - Addresses are the same if they differ only in case, commas, spacing or abbreviations such as St.
+- In ranking an address, a digit of any script counts, and a line break is a comma. If cards write it differently, the newest one's spelling is ranked and written.
 - A phone or an email that isn't valid takes no slot and joins nobody. It goes in the notes as written.
 - A phone with more than 15 digits, counting its country code but no zeros before that, isn't valid, since it's likely to be two. Nor is one with more digits after a slash that follows seven or more, or nine with a country code, as in "020 7946 0000/1".
 - A detail's label comes from the newest card that gives it one. A "preferred" mark is ignored.

@@ -50,12 +50,14 @@ recognized, so it can join two people whose names agree.
 
 ## What gets a slot
 Each rule settles what those above it leave tied.
-1. A person's own details come before shared ones, and those before pagers and faxes.
-2. One mobile, one work and one home detail come before any others. Each is the best with its label,
+1. An address that the directory writes with no comma and no digit, such as "United Kingdom", comes
+   after every other address.
+2. A person's own details come before shared ones, and those before pagers and faxes.
+3. One mobile, one work and one home detail come before any others. Each is the best with its label,
    by the other rules.
-3. Labels go in this order: mobile, work, home, main, none, any other, pager and fax.
-4. The one on the most recently revised card wins. An undated card, as all from CSV are, is oldest.
-5. The one on more cards wins.
+4. Labels go in this order: mobile, work, home, main, none, any other, pager and fax.
+5. The one on the most recently revised card wins. An undated card, as all from CSV are, is oldest.
+6. The one on more cards wins.
 
 ## What's proved, and what's only tested
 **Reading.** Unless a file is refused, each phone, email and address property of a vCard is proved
@@ -86,10 +88,10 @@ others, and to take copies of a file only under the name that sorts first.
 
 **Slots.** It's proved that:
 - No contact has more than three phones, two emails and one address in slots, and these are valid.
-- A valid detail misses out only if all its kind's slots are full, and the five rules put it above
+- A valid detail misses out only if all its kind's slots are full, and the six rules put it above
   none of them.
 - Only tested, against a slow model: working out the facts that those rules compare, which are a
-  detail's label, date and number of cards, whether it's marked as shared, and which ones the second
+  detail's label, date and number of cards, whether it's marked as shared, and which ones the third
   rule favors; the order within the slots; and ties.
 
 **Writing.** It's proved that:

@@ -94,14 +94,20 @@ fn with_leaders(all: [Candidate]) -> List<Candidate> {
 }
 
 // Lower is better.
-pub fn Candidate.rank(self) -> (Int, Bool, Int, Int, Int) {
+pub fn Candidate.rank(self) -> (Bool, Int, Bool, Int, Int, Int) {
   (
+    is_scrap(@detail),
     tier(@detail.label, @is_shared),
     not @leads_its_label,
     label_rank(@detail.label),
     newest_first(@revised),
     -@sources.size,
   )
+}
+
+// An address such as "United Kingdom", which no letter could be sent to.
+fn is_scrap(found: Detail) -> Bool {
+  found.id.kind is :address and not found.value.chars.any(c => c == ',' or unicode.is_digit(c))
 }
 
 // What reaches the person comes before what reaches their team, and that before a machine.
