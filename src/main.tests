@@ -201,3 +201,16 @@ test "a country alone loses the address slot to a whole address, and takes a fre
       == ["1|Ann Lee|Address|work|United Kingdom|in notes|no slot left|a.csv:2"]
   })
 }
+
+test "Google's formatted address and its parts are one address" with scenarios {
+  parts = [
+    "Label", "Formatted", "Street", "City", "PO Box", "Region", "Postal Code", "Country",
+    "Extended Address",
+  ]
+  sheet = "First Name,Last Name,{parts.map(part => "Address 1 - {part}").join(",")}\n"
+    + "Ann,Lee,Home,\"1 High St\nFlat 2\nLeeds LS1 1AA\nGB\",1 High St,Leeds,,,LS1 1AA,GB,Flat 2\n"
+  pool_files([("a.csv", sheet)], ran => {
+    expect ran == success("1 card into 1 contact", 0)
+    expect rows_of(directory_file) == ["1|Ann Lee|1 High St, Flat 2, Leeds LS1 1AA, GB|home"]
+  })
+}
