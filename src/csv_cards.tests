@@ -177,3 +177,65 @@ test "a row is only a header if it's full, and has headings for both a name and 
   row = each("Name,Mobile,", "Name,Mobile,Unspecified", "Ann,Mobile,1", "Name,Notes,Company")
   expect read_cards("a", "Name,Phone 1 - Label,Gender\n{row}", none).size == 1
 }
+
+// There are few, so that two lists often have the same words, or the same ones a different number
+// of times.
+table Word | in_parts: Str | formatted: Str {
+  one      | "1"           | "1"
+  two      | "2"           | "2"
+  flat     | "Flat"        | "FLAT"
+  street   | "St."         | "Street"
+}
+
+// `extra` is a word that only the formatted address has.
+data Home { words: [Word; 3], extra: Word?, has_formatted: Bool, has_parts: Bool }
+
+fn Home.formatted(self, seed: u32) -> Text {
+  if not @has_formatted { return "" }
+  var words = copy @words[..], rng = random.new(seed)
+  if @extra is some(word) { words.push(word) }
+  rng.shuffle(edit words)
+  words.map(word => word.formatted).join(if seed % 2 == 0 { "\n" } else { " " })
+}
+
+fn Home.part(self, at: Int) -> Text {
+  if @has_parts { @words[at].in_parts } else { "" }
+}
+
+// The parts count only if the formatted address doesn't say the same.
+fn Home.expected(self, seed: u32) -> List<Text> {
+  parts = "{@part(0)}, {@part(1)}, {@part(2)}"
+  is_repeat = @has_formatted and @extra is none
+  both: List<Text> = [
+    @formatted(seed).replace("\n", ", "),
+    if @has_parts and not is_repeat { parts } else { "" },
+  ]
+  both.filter(written => written != "")
+}
+
+test "a formatted address stands for its own parts if it has their words, and for no others" (
+  groups: [[Home; 2]; 2],
+  seed: u32,
+) {
+  var cells: List<(Text, Text)> = [("Name", "Ann")], expected = List<Text>()
+  for number, homes in groups {
+    group = "Address {number + 1}"
+    cells.push(("{group} - Formatted", homes.map(home => home.formatted(seed)).join(" ::: ")))
+    for at, part in ["Extended Address", "Street", "City"] {
+      cells.push(("{group} - {part}", homes.map(home => home.part(at)).join(" ::: ")))
+    }
+
+    for home in homes { expected += home.expected(seed) }
+  }
+
+  var rng = random.new(seed)
+  rng.shuffle(edit cells)
+  expect read_one(cells).details.map(found => found.value).sorted() == expected.sorted()
+}
+
+test "order counts between any other two addresses" {
+  (whole, street) =
+    each(("Home Address", "Home Street"), ("Address 1 - Formatted", "Address 2 - Street"))
+  ann = read_one([("Name", "Ann"), (whole, "Flat 2, 1 High St"), (street, "Flat 1, 2 High St")])
+  expect Set.of(ann.details.map(found => found.id)).size == 2
+}
