@@ -45,6 +45,7 @@
 - Invisible characters, such as direction marks, never make two names or details differ.
 - Emails are put in lower case, and lose any quotes around them. Dots and +tags count.
 - Addresses are the same if they differ only in case, commas, spacing or abbreviations such as St.
+- Google's Formatted address stands for its own parts if it has the same words, each as many times, in any order. Otherwise both are kept. Order counts between any other two addresses, even on one card.
 - In ranking an address, a digit of any script counts, and a line break is a comma. If cards write it differently, the newest one's spelling is ranked and written.
 - A phone or an email that isn't valid takes no slot and joins nobody. It goes in the notes as written.
 - A phone with more than 15 digits, counting its country code but no zeros before that, isn't valid, since it's likely to be two. Nor is one with more digits after a slash that follows seven or more, or nine with a country code, as in "020 7946 0000/1".

@@ -62,11 +62,11 @@ Each rule settles what those above it leave tied.
 ## What's proved, and what's only tested
 **Reading.** Unless a file is refused, each phone, email and address property of a vCard is proved
 to be on a card, and so is each value in a CSV row's phone, email and address columns, unless the row
-repeats the header. The directory is proved to be made from all the cards that were read, and no
+repeats the header. An address's parts may be there as another address with the same words. The directory is proved to be made from all the cards that were read, and no
 others, and to take copies of a file only under the name that sorts first.
 - Only tested: telling a file's format and character set; splitting a vCard into properties and
   decoding them; what a CSV heading means; that a second header is never a contact; splitting a cell
-  at `:::`; putting an address's parts together; labels and dates; normalizing; and that a detail is
+  at `:::`; putting an address's parts together, and matching them with its formatted text; labels and dates; normalizing; and that a detail is
   on the right card of its file.
   Drawn exports try folds, quoted-printable, grouped labels, several values in a cell, and files
   that were cut short or concatenated.

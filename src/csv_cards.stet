@@ -1,9 +1,10 @@
 // Turns the rows of a CSV export into cards.
 import csv
+import unicode
 import ./card { Card, Source, join_parts }
 import ./column { Column, label_of_group }
 import ./damage { Damage }
-import ./detail { Kind, Label, single_spaced }
+import ./detail { Kind, Label, have_same_words, single_spaced }
 import ./phone { Country }
 
 // A cell that isn't blank.
@@ -168,7 +169,8 @@ fn build_card(source: Source, cells: [Cell], country: Country?) -> Card {
       }
     }
 
-    add_addresses(edit built, in_order(parts), label_of(group, cells), country)
+    formatted = formatted_in(group, cells)
+    add_addresses(edit built, in_order(parts), formatted, label_of(group, cells), country)
   }
 
   built
@@ -180,7 +182,16 @@ fn add_values(edit built: Card, kind: Kind, cell: Str, label: Label, country: Co
   for written in values_in(cell) { built.add_detail(kind, written, label, country) }
 }
 
-fn add_addresses(edit built: Card, cells: [Text], label: Label, country: Country?) {
+// `formatted` has the same addresses as Google writes them out, which are on the card already.
+fn add_addresses(
+  edit built: Card,
+  cells: [Text],
+  formatted: [Str],
+  label: Label,
+  country: Country?,
+) {
+  proved require every written in formatted { built.has_read(:address, written, country) }
+
   claim every cell in cells { has_address_parts(built, cell, country) }
   claim (old built.details).is_prefix_of(built.details)
 
@@ -188,8 +199,19 @@ fn add_addresses(edit built: Card, cells: [Text], label: Label, country: Country
   for at, parts in addresses {
     invariant every done in addresses[..at] { has_address(built, done, country) }
 
-    built.add_detail(:address, join_parts(parts, ", "), label, country)
+    written = join_parts(parts, ", ")
+    if formatted.get(at) is some(own) and stands_for(own, written) { continue }
+    built.add_detail(:address, written, label, country)
   }
+}
+
+fn formatted_in(group: Str, cells: [Cell]) -> List<Str> {
+  cell = cells.first_where(each => each.column == :value(group, :address)) else return []
+  values_in(cell.text)
+}
+
+fn stands_for(formatted: Str, from_parts: Str) -> Bool {
+  unicode.trim(formatted) != "" and have_same_words(formatted, from_parts)
 }
 
 // Google marks the label of a preferred value with a star.
@@ -262,6 +284,17 @@ spec fn has_address_parts(one: Card, cell: Str, country: Country?) -> Bool {
   }
 }
 
+// The card has the address as its parts give it, or another with the same words.
 spec fn has_address(one: Card, parts: [Text], country: Country?) -> Bool {
-  join_parts(parts, ", ") returns _ and one.has_read(:address, join_parts(parts, ", "), country)
+  join_parts(parts, ", ") returns _
+    and (one.has_read(:address, join_parts(parts, ", "), country)
+      or has_same_words(one, join_parts(parts, ", "), country))
+}
+
+spec fn has_same_words(one: Card, address: Str, country: Country?) -> Bool {
+  any other: Text {
+    stands_for(other, address) returns _
+      and stands_for(other, address)
+      and one.has_read(:address, other, country)
+  }
 }

@@ -98,6 +98,15 @@ fn normalize_address(written: Str) -> Text? {
   if parts.is_empty() { none } else { parts.join(", ") }
 }
 
+// The two addresses would be the same if their words were in the same order.
+pub fn have_same_words(address: Str, other: Str) -> Bool {
+  sorted_words(address) == sorted_words(other)
+}
+
+fn sorted_words(address: Str) -> List<Text> {
+  address_key(single_spaced(address)).words().map(word => copy word).sorted()
+}
+
 fn address_key(address: Str) -> Text {
   lower = unicode.name_key(without_invisibles(address)).replace(",", " ")
   lower.words().map(word => abbreviated(word.trim_suffix("."))).join(" ")
