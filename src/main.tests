@@ -214,3 +214,19 @@ test "Google's formatted address and its parts are one address" with scenarios {
     expect rows_of(directory_file) == ["1|Ann Lee|1 High St, Flat 2, Leeds LS1 1AA, GB|home"]
   })
 }
+
+test "a number that's both a phone and a fax is filed as a phone" with scenarios {
+  ann = book([
+    "VERSION:3.0|FN:Ann Lee|TEL;TYPE=work,voice,fax:020 7946 0001|TEL;TYPE=cell:07700 900001"
+      + "|TEL;TYPE=home:0113 496 0001|TEL;TYPE=pager:07700 900009",
+  ])
+  bob = "First Name,Last Name,Business Fax,Business Phone\nBob,Ray,020 7946 0002,020 7946 0002\n"
+  pool_files([("a.vcf", ann), ("b.csv", bob)], ran => {
+    expect ran == success("2 cards into 2 contacts", 1)
+    expect rows_of(directory_file) == [
+      "1|Ann Lee|+447700900001|mobile|+442079460001|work|+441134960001|home"
+        + "|Phone (pager): +447700900009",
+      "2|Bob Ray|+442079460002|work",
+    ]
+  })
+}
