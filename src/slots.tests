@@ -47,6 +47,14 @@ test "the newest card that labels a detail decides its label" {
   expect candidates(cards, Set()).map(each => each.detail.label) == [:work]
 }
 
+test "between cards, a newer fax label still wins, and so does an older one over none" {
+  bodies: List<Text> = each(
+    ["TEL;WORK:1", "REV:2020-01-01|TEL;FAX:1"],
+    ["TEL;FAX:1", "REV:2020-01-01|TEL;VOICE;FAX:1"],
+  )
+  expect candidates(cards_from(bodies), Set()).map(each => each.detail.label) == [:fax]
+}
+
 test "an invalid value never takes a slot" { expect filled(["TEL;CELL:none|TEL:1"]) == "1 / none" }
 
 test "a pager comes before a fax, however old it is" {
@@ -103,7 +111,12 @@ fn facts_about(kind: Kind, digit: Int, pages: [Page], is_shared: Bool) -> Facts?
   for page_number, page in pages {
     for line_number, line in page.lines {
       if line.0 == digit {
-        listings.push((page.year else 0, page_number, line_number, line.1))
+        // A card's fax line gives no label to a number that the card also lists in another way.
+        is_overruled = kind is :phone
+          and line.1 is :fax
+          and page.lines.any(other => other.0 == digit and other.1 is not :fax)
+        tag: Tag = if is_overruled { :blank } else { line.1 }
+        listings.push((page.year else 0, page_number, line_number, tag))
       }
     }
   }

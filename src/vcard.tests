@@ -62,6 +62,27 @@ test "labels are read in each version's style" {
     == ["main|1", "old mobile|2"]
 }
 
+type Type = work | home | cell | main | pager | pref
+
+test "a voice number has the label that it would have without the fax, however that's marked" (
+  types: List<Type>,
+  position: u8,
+) {
+  var words: List<Text> = types.map(word => "{word}") + ["VOICE"]
+  expected = details_of("TEL;TYPE={words.join(",")}:1")
+  expect details_of("a.TEL;TYPE={words.join(",")}:1\na.X-ABLabel:_$!<OtherFAX>!$_") == expected
+
+  words.insert(Int(position) % (words.size + 1), "Fax")
+  for separator in [",", ";", ";TYPE="] {
+    expect details_of("TEL;TYPE={words.join(separator)}:1") == expected
+  }
+}
+
+test "a label that says both voice and fax loses the fax" {
+  caption = each("Voice/Fax", "Fax/Voice", "Voice & Fax", "voice and fax")
+  expect details_of("a.TEL:1\na.X-ABLabel:{caption}") == details_of("a.TEL:1\na.X-ABLabel:Voice")
+}
+
 test "an address is read from its parts or its printable form" {
   body = each(
     "ADR;HOME:;;1 High St;Leeds;;;",
