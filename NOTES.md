@@ -9,9 +9,6 @@
 - **How much may a name leave out and still agree?** A missing middle or family name is allowed. So
   if no other name uses their number, "John & Jane Smith" is joined to "John Smith", "Kim Min-jun"
   to "Kim Jun", and "Ann Lee, Sales" to "Sales". Asking for whole names would give more people two rows.
-- **Should a number that's both a phone and a fax rank as a phone?** Here `TYPE=work,voice,fax` is a
-  fax, and so is a number that a card lists as a fax first, as Outlook's columns do. It's labeled
-  that way, and is the first to go in the notes.
 - **What should become of two short numbers with nothing to tell them from one?** "555-0100 555-0101"
   and "123456/654321" take a slot as one number, and the two aren't reported. Refusing such fields
   would put some real numbers in the notes.
@@ -40,7 +37,7 @@
 - A contact gets its fullest display name, newest organization and the newest job title held there. The others go in the notes.
 - Contacts are sorted by name as it's written, ignoring case and accents, with the nameless last.
 - A number with an extension is distinct from the number without it.
-- A number that's typed as main and also as a mobile, a pager or a fax has that label, so it isn't marked as a switchboard.
+- A number that's typed as main and also as a mobile, a pager or a fax without voice has that label, so it isn't marked as a switchboard.
 - A number gets the code of `--country` only if it has the length and the prefix of a national number there. Any other keeps just the digits that it had.
 - Invisible characters, such as direction marks, never make two names or details differ.
 - Emails are put in lower case, and lose any quotes around them. Dots and +tags count.
@@ -50,6 +47,7 @@
 - A phone or an email that isn't valid takes no slot and joins nobody. It goes in the notes as written.
 - A phone with more than 15 digits, counting its country code but no zeros before that, isn't valid, since it's likely to be two. Nor is one with more digits after a slash that follows seven or more, or nine with a country code, as in "020 7946 0000/1".
 - A detail's label comes from the newest card that gives it one. A "preferred" mark is ignored.
+- If one card marks a number as both voice and fax, or lists it as a fax and also under another label or none, that card's label for it is the one that it would have without the fax. If that's none, an older card's label counts, even fax.
 - A revision date in the future is believed, so that the output never depends on the day.
 - Details that tie on every rule stay in the order listed, with files ordered by their contents.
 - Fields with no column, such as birthdays, and unreadable lines in a card go in the notes and the report.

@@ -11,9 +11,10 @@ pub table Kind | slots: Size | title: Str {
 
 pub type Label = mobile | work | home | unlabeled | custom(Text) | main | pager | fax
 
-// Chooses a label for lower-case words such as "work" and "fax". The device outranks the place.
+// Chooses a label for lower-case words such as "work" and "fax". The device outranks the place,
+// but a fax that also takes calls isn't filed as one.
 pub fn Label.from_words(words: [Text]) -> Label {
-  if words.any(word => is_fax(word)) { return :fax }
+  if words.any(word => is_fax(word)) and not words.has("voice") { return :fax }
   if words.has("pager") { return :pager }
   if words.any(word => word is "cell" | "mobile" | "iphone") { return :mobile }
   if words.any(word => word is "main" | "main-number") { return :main }
@@ -30,9 +31,18 @@ fn is_fax(word: Str) -> Bool {
 
 // Reads a label that someone may have typed. "Old mobile" stays as it is, and isn't a mobile.
 pub fn Label.from_caption(written: Str) -> Label {
-  caption = unicode.lower(single_spaced(written))
+  caption = without_fax_if_voice(unicode.lower(single_spaced(written)))
   label = Label.from_words([caption])
   if label is :unlabeled and caption is not "" | "other" { :custom(caption) } else { label }
+}
+
+const label_breaks = ascii_set(" /&+,-")
+
+// Turns "voice/fax" into "voice".
+fn without_fax_if_voice(caption: Str) -> Text {
+  words = caption.split_in(label_breaks)
+  if not words.has("voice") or not words.any(is_fax) { return caption }
+  words.filter(word => not is_fax(word) and word is not "" | "and" | "or").join(" ")
 }
 
 pub fn Label.caption(self) -> Text {

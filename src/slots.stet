@@ -51,6 +51,7 @@ fn index_by_id(cards: [Card], shared: Set<Id>) -> Map<Id, Candidate> {
       every listed in newer.details { by_id.has(listed.id) }
     }
 
+    callable = callable_faxes(one)
     for at, listed in one.details {
       invariant every newer in by_age[..done] {
         every seen in newer.details { by_id.has(seen.id) }
@@ -58,18 +59,35 @@ fn index_by_id(cards: [Card], shared: Set<Id>) -> Map<Id, Candidate> {
 
       invariant every seen in one.details[..at] { by_id.has(seen.id) }
 
+      label: Label = if listed.label is :fax and callable.has(listed.id) {
+        :unlabeled
+      } else {
+        listed.label
+      }
+
       fresh = Candidate {
-        detail: listed,
+        detail: Detail { ..listed, label },
         revised: one.revised,
         sources: [],
         is_shared: shared.has(listed.id),
       }
 
-      by_id.get_or_insert(listed.id, fresh).add_listing(listed.label, one.source)
+      by_id.get_or_insert(listed.id, fresh).add_listing(label, one.source)
     }
   }
 
   by_id
+}
+
+// Returns the numbers that the card lists both as a fax and in some other way.
+fn callable_faxes(one: Card) -> Set<Id> {
+  var faxes = Set<Id>()
+  for listed in one.details {
+    if listed.id.kind is :phone and listed.label is :fax { faxes.add(listed.id) }
+  }
+
+  others = one.details.filter(listed => listed.label is not :fax and faxes.has(listed.id))
+  Set.of(others.map(listed => listed.id))
 }
 
 // Listings come newest first, so the newest label stays.

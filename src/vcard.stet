@@ -77,12 +77,7 @@ fn build_card(source: Source, entries: [Property], country: Country?) -> Card {
     // No later line takes a detail off the card.
     invariant every done in entries[..at] { is_on(built, done, country) }
 
-    label = if captions.get(entry.group) is some(caption) and caption != "" {
-      Label.from_caption(caption)
-    } else {
-      Label.from_words(entry.types())
-    }
-
+    label = label_of(entry, captions.get(entry.group) else "")
     match entry.name {
       "fn" if built.name == "" => built.name = single_spaced(entry.text())
       "n" => names_from_parts.push(full_name(entry.parts()))
@@ -102,6 +97,16 @@ fn build_card(source: Source, entries: [Property], country: Country?) -> Card {
 
   for spelled in names_from_parts { built.add_spelled_name(spelled) }
   built
+}
+
+// A caption overrules the types, unless it would make a fax of a number that takes calls.
+fn label_of(entry: Property, caption: Str) -> Label {
+  if caption != "" {
+    label = Label.from_caption(caption)
+    if label is not :fax or not entry.types().has("voice") { return label }
+  }
+
+  Label.from_words(entry.types())
 }
 
 fn add_other(edit built: Card, entry: Property, label: Label) {
