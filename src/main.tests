@@ -230,3 +230,17 @@ test "a number that's both a phone and a fax is filed as a phone" with scenarios
     ]
   })
 }
+
+test "a fold keeps its space in vCard 2.1, and not in 3.0" with scenarios {
+  older = book([
+    "VERSION:2.1|FN:Ann| Lee|TEL;CELL:07700 900001|ADR;WORK:;;1 High| Street;Leeds;;LS1 1AA;",
+  ])
+  newer = book([
+    "VERSION:3.0|FN:Ann Lee|TEL;TYPE=CELL:07700 900001|ADR;TYPE=WORK:;;1 High Str| eet;Leeds;;LS1 1AA;",
+  ])
+  pool_files([("old.vcf", older), ("new.vcf", newer)], ran => {
+    expect ran == success("2 cards into 1 contact", 0)
+    expect rows_of(directory_file)
+      == ["1|Ann Lee|+447700900001|mobile|1 High Street, Leeds, LS1 1AA|work"]
+  })
+}
