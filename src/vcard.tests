@@ -1,3 +1,4 @@
+import random
 import ./card { Extra }
 import ./detail { Detail, Kind }
 import ./samples { Caption, Value }
@@ -259,4 +260,62 @@ test "files that are put end to end read as they do apart, wherever the first on
       expect together is none
     }
   }
+}
+
+table Version | line: Str      | folds_at_spaces: Bool {
+  v2_1        | "VERSION:2.1"  | true
+  spaced_2_1  | "version: 2.1" | true
+  v3          | "VERSION:3.0"  | false
+  v4          | "VERSION:4.0"  | false
+}
+
+data Dialect { version: Version, version_at: u8, is_quoted_printable: Bool, seed: u32 }
+
+// Folds a line here and there, as the version's standard says. Quoted-printable has its own breaks
+// as well, which may come before a space.
+fn Dialect.line(self, name: Str, value: Str) -> Text {
+  var rng = random.new(@seed), line = "{name};"
+  if rng.below(2) == 0 { line.add("\r\n ") }
+  line.add(if @is_quoted_printable { "CHARSET=UTF-8;QUOTED-PRINTABLE:" } else { "CHARSET=UTF-8:" })
+  for c in value.chars {
+    match rng.below(3) {
+      0 if not @version.folds_at_spaces => line.add("\r\n ")
+      0 if c is ' ' | '\t' => line.add("\r\n")
+      1 if @is_quoted_printable => line.add("=\r\n")
+      else => {}
+    }
+
+    line.push_char(c)
+  }
+
+  line
+}
+
+fn Dialect.card(self, agent: Str) -> Text {
+  var lines: List<Text> = [
+    @line("FN", "Ann B Lee"),
+    if agent == "" { "" } else { "AGENT:\r\n{agent}" },
+    @line("NOTE", "Met  in\tLeeds"),
+    @line("ADR", ";;1 High St;Leeds"),
+  ]
+  lines.insert(Int(@version_at) % (lines.size + 1), @version.line)
+  "BEGIN:VCARD\r\n{lines.join("\r\n")}\r\nEND:VCARD\r\n"
+}
+
+test "folds change no text, whatever each card's version is and wherever it says so" (
+  book: List<(Dialect, Dialect?)>,
+) {
+  file = book.map(((own, agent)) => own.card(agent?.card("") else "")).join("")
+  cards = read_cards("a.vcf", file, none)
+  expect cards.size == book.size + book.count(pair => pair.1 is not none)
+  for one in cards {
+    expect one.name == "Ann B Lee" and one.notes == ["Met  in\tLeeds"] and one.extras.is_empty()
+    expect one.details.map(found => found.value) == ["1 High St, Leeds"]
+  }
+}
+
+test "a card with no version is folded as the card around it is, or else as in 3.0" {
+  inner = "BEGIN:VCARD\nFN:Bo\n Ek\nEND:VCARD\n"
+  file = "BEGIN:VCARD\nAGENT:\n{inner}VERSION:2.1\nEND:VCARD\n{inner}"
+  expect read_cards("a", file, none).map(one => one.name) == ["Bo Ek", "", "BoEk"]
 }
