@@ -58,7 +58,7 @@
 - A repeated CSV header has the very same cells, quoted or not. One that differs even in case is another header.
 - A byte-order mark at the start of any line of a CSV file is dropped, and the character set is guessed afresh from there.
 - Outlook's "Unspecified" and "0/0/00" count as blank only in a column that we don't know, such as Gender.
-- A fold's first space is dropped in vCard 2.1 too, as in later versions.
+- A fold's space stays in the values of a vCard 2.1 card, and is dropped in later versions. A card with no VERSION goes by the card that it's inside, or else by the later versions.
 - BEGIN:VCARD at the end of any line starts a card, so files may be concatenated. If the card before it is unfinished, the file is refused.
 - An empty file is an empty address book.
 - Each output file is replaced whole. A crash between the two can leave one old, until the next run.

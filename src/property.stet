@@ -21,14 +21,46 @@ pub fn read_all(bytes: [u8]) -> List<Property> {
   var properties = List<Property>(), next: Size = 0
   while next < lines.size {
     line_number = next + 1
-    whole = unfold(lines, edit next)
+    whole = unfold(lines, edit next, keeps_spaces: false)
     (own, start_of_card) = split_before_card(whole.trim())
     for piece in [own, start_of_card] {
       if not piece.is_empty() { properties.push(parse(piece, line_number)) }
     }
   }
 
+  // A card may give its version after a fold, so it isn't known until the card has been read.
+  for at in folded_in_version_2_1(properties, lines) {
+    line_number = properties[at].line
+    next = line_number - 1
+    whole = unfold(lines, edit next, keeps_spaces: true)
+    properties[at] = parse(split_before_card(whole.trim()).0, line_number)
+  }
+
   properties
+}
+
+// `folded` has the positions of its properties that may run over several lines.
+data OpenCard { version: Text? = none, folded: List<Size> = [] }
+
+// A card that's inside another has that one's version, unless it gives its own.
+fn folded_in_version_2_1(properties: [Property], lines: [[u8]]) -> List<Size> {
+  var open = List<OpenCard>(), found = List<Size>()
+  for at, entry in properties {
+    if entry.is_marker("begin") {
+      open.push(OpenCard {})
+    } else if entry.is_marker("end") {
+      ended = open.pop() else continue
+      if ended.version == "2.1" { found += ended.folded }
+      if ended.version is none and edit open.last() is some(outer) { outer.folded += ended.folded }
+    } else if edit open.last() is some(own) {
+      if entry.name == "version" { own.version = entry.value.trim() }
+      if lines[entry.line - 1].ends_with("=") or is_fold(lines.get(entry.line) else "") {
+        own.folded.push(at)
+      }
+    }
+  }
+
+  found
 }
 
 const card_start = "begin:vcard"
@@ -39,6 +71,10 @@ fn split_before_card(line: [u8]) -> ([u8], [u8]) {
   if not ending.equals_no_case_ascii(card_start) { return (line, "") }
   before = line[..line.size - ending.size]
   ((before.strip_suffix("\u{feff}") else before).trim(), ending)
+}
+
+pub fn Property.is_marker(self, name: Str) -> Bool {
+  @name == name and @value.trim().equals_no_case_ascii("vcard")
 }
 
 pub fn Property.parameter(self, name: Str) -> Text? {
@@ -91,28 +127,34 @@ fn split_lines(bytes: [u8]) -> List<[u8]> {
 }
 
 // Joins the lines of the property that starts at `next`, and moves `next` past them. This works on
-// bytes, since a fold may fall inside a character.
-fn unfold(lines: [[u8]], edit next: Size) -> List<u8> {
+// bytes, since a fold may fall inside a character. In version 2.1, the space that marks a fold is
+// part of the value.
+fn unfold(lines: [[u8]], edit next: Size, keeps_spaces: Bool) -> List<u8> {
   first = next
-  whole = join_lines(lines, edit next, encoded_from: none)
+  whole = join_lines(lines, edit next, Folding {})
 
   // The encoding may be named after a fold, so it isn't known until the lines have been joined.
-  colon = find_unquoted(whole, ':') else return whole
-  if not is_quoted_printable(whole[..colon]) { return whole }
+  colon = find_unquoted(whole, ':')
+  is_encoded = colon is some(end) and is_quoted_printable(whole[..end])
+  if not is_encoded and not keeps_spaces { return whole }
   next = first
-  join_lines(lines, edit next, encoded_from: colon)
+  join_lines(lines, edit next, Folding { head_size: colon else 0, is_encoded, keeps_spaces })
 }
 
-// Past `encoded_from`, the text is quoted-printable, where an = at the end of a line is a fold too.
-fn join_lines(lines: [[u8]], edit next: Size, encoded_from: Size?) -> List<u8> {
+// How the value after a property's head is folded. If it's encoded as quoted-printable, an = at the
+// end of a line is a fold too.
+data Folding { head_size: Size = 0, is_encoded: Bool = false, keeps_spaces: Bool = false }
+
+fn join_lines(lines: [[u8]], edit next: Size, folding: Folding) -> List<u8> {
   var whole = copy lines[next]
   next += 1
   while lines.get(next) is some(line) {
-    if encoded_from is some(start) and whole.size > start and whole.ends_with("=") {
+    is_in_value = whole.size > folding.head_size
+    if is_in_value and folding.is_encoded and whole.ends_with("=") {
       whole.truncate(whole.size - 1)
       whole.extend(line)
-    } else if line is [' ' | '\t', ..] {
-      whole.extend(line[1..])
+    } else if is_fold(line) {
+      whole.extend(if is_in_value and folding.keeps_spaces { line } else { line[1..] })
     } else {
       break
     }
@@ -122,6 +164,8 @@ fn join_lines(lines: [[u8]], edit next: Size, encoded_from: Size?) -> List<u8> {
 
   whole
 }
+
+fn is_fold(line: [u8]) -> Bool { line is [' ' | '\t', ..] }
 
 const name_chars = ascii_set_where(c => c is 'a'..='z' | '0'..='9' | '-' | '_' | '.')
 

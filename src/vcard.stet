@@ -23,14 +23,14 @@ pub fn read_cards(file: Str, bytes: [u8], country: Country?) -> List<Card> {
       is_on_a_card(done, cards, country) or open.any(entries => entries[1..].has(done))
     }
 
-    if is_marker(entry, "begin") {
+    if entry.is_marker("begin") {
       if open.last() is some(outer) and outer.last()?.name != "agent" { fail unfinished(outer) }
       open.push([entry])
       continue
     }
 
     var entries = open.pop() else fail Damage { line: entry.line, reason: :outside_card }
-    if is_marker(entry, "end") {
+    if entry.is_marker("end") {
       cards.push(build_card(Source { file, line: entries[0].line }, entries[1..], country))
     } else {
       entries.push(entry)
@@ -55,10 +55,6 @@ spec fn is_on(one: Card, entry: Property, country: Country?) -> Bool {
       and addresses(entry).all(written => one.has_read(:address, written, country))
     else => true
   }
-}
-
-fn is_marker(entry: Property, name: Str) -> Bool {
-  entry.name == name and entry.value.trim().equals_no_case_ascii("vcard")
 }
 
 fn unfinished(entries: [Property]) -> Damage {
