@@ -300,3 +300,8 @@ test "sheets that are put end to end read as they do apart, or are refused if th
     }
   }
 }
+
+test "a UTF-16 vCard isn't decoded again by the character set that it names" {
+  file = encoded("\u{feff}{vcards(["FN;CHARSET=Windows-1252:José Núñez"])}", is_utf16: true)
+  expect cards_in(file).map(one => one.name) == ["José Núñez"]
+}
