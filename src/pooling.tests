@@ -305,3 +305,39 @@ test "a UTF-16 vCard isn't decoded again by the character set that it names" {
   file = encoded("\u{feff}{vcards(["FN;CHARSET=Windows-1252:José Núñez"])}", is_utf16: true)
   expect cards_in(file).map(one => one.name) == ["José Núñez"]
 }
+
+// `escape` is how quoted-printable writes é in it.
+table Declared | parameter: Str          | escape: Str? {
+  nothing      | ""                      | "=C3=A9"
+  guessed      | ""                      | "=E9"
+  utf8         | ";CHARSET=UTF-8"        | "=C3=A9"
+  windows      | ";CHARSET=Windows-1252" | "=E9"
+  latin        | ";charset=iso-8859-1"   | "=E9"
+  utf16        | ";CHARSET=UTF-16"       | none
+  japanese     | ";CHARSET=Shift_JIS"    | none
+}
+
+// An escaped é is written as quoted-printable, if the property can be.
+table Letter | text: Str {
+  plain      | "a"
+  accent     | "é"
+  escaped    | "é"
+  euro       | "€"
+  chinese    | "王"
+  emoji      | "😀"
+}
+
+test "a UTF-16 vCard's text is kept, and only its escapes go by the character set that it names" (
+  letters: List<Letter>,
+  declared: Declared,
+  is_quoted_printable: Bool,
+  is_big_endian: Bool,
+) {
+  escape = if is_quoted_printable { declared.escape } else { none }
+  written = letters.map(letter => (if letter is :escaped { escape } else { none }) else letter.text)
+  head = "{declared.parameter}{if is_quoted_printable { ";QUOTED-PRINTABLE" } else { "" }}"
+  text = "\u{feff}{vcards(["FN{head}:{written.join("")}"])}"
+  file = text.to_utf16()
+    .flat_map(unit => copy (if is_big_endian { unit.be_bytes() } else { unit.le_bytes() })[..])
+  expect cards_in(file).map(one => one.name) == [letters.map(letter => letter.text).join("")]
+}
