@@ -54,6 +54,7 @@
 - Photos, logos, sounds and keys are left out and reported. A card's bookkeeping, such as its UID, isn't reported.
 - A card's own notes are kept, after what was pushed there, and aren't in the report.
 - Text that isn't UTF-8 or UTF-16 is read as Windows-1252. Non-ASCII text that declares another character set is refused, and so is a CSV file that's marked as UTF-8 and isn't.
+- In a UTF-16 vCard, a declared character set applies only to quoted-printable escapes, so no other text is refused for it.
 - A CSV file's separator is the comma, semicolon, tab or bar that gives the most known headings.
 - A repeated CSV header has the very same cells, quoted or not. One that differs even in case is another header.
 - A byte-order mark at the start of any line of a CSV file is dropped, and the character set is guessed afresh from there.

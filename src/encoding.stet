@@ -9,6 +9,8 @@ pub fn without_byte_order_mark(bytes: [u8]) -> List<u8>? {
   }
 }
 
+pub fn is_utf16(bytes: [u8]) -> Bool { bytes is [0xff, 0xfe, ..] | [0xfe, 0xff, ..] }
+
 fn from_utf16(bytes: [u8], unit: fn([u8]) -> u16?) -> List<u8>? {
   var units = List<u16>()
   for pair in bytes.chunks(2) { units.push(try unit(pair)) }

@@ -134,7 +134,9 @@ fn read_export(export: Export, country: Country?) -> List<Card> {
 fn read_cards(export: Export, country: Country?) -> List<Card> {
   bytes = encoding.without_byte_order_mark(export.contents)
     else fail Damage { line: 1, reason: :bad_encoding }
-  if is_vcard(bytes) { return vcard.read_cards(export.file, bytes, country) }
+  if is_vcard(bytes) {
+    return vcard.read_cards(export.file, bytes, country, encoding.is_utf16(export.contents))
+  }
 
   // Guessing at a marked file would garble all of it for one bad byte.
   if export.contents.starts_with("\u{feff}")

@@ -16,7 +16,8 @@ pub data Property {
 // The name is in lower case. Version 2.1 can leave it out, as in `TEL;WORK`.
 pub data Parameter { name: Text, value: Text }
 
-pub fn read_all(bytes: [u8]) -> List<Property> {
+// `is_decoded` says that the file was converted to UTF-8, whatever its properties declare.
+pub fn read_all(bytes: [u8], is_decoded: Bool = false) -> List<Property> {
   lines = split_lines(bytes)
   var properties = List<Property>(), next: Size = 0
   while next < lines.size {
@@ -24,7 +25,7 @@ pub fn read_all(bytes: [u8]) -> List<Property> {
     whole = unfold(lines, edit next, keeps_spaces: false)
     (own, start_of_card) = split_before_card(whole.trim())
     for piece in [own, start_of_card] {
-      if not piece.is_empty() { properties.push(parse(piece, line_number)) }
+      if not piece.is_empty() { properties.push(parse(piece, line_number, is_decoded)) }
     }
   }
 
@@ -33,7 +34,7 @@ pub fn read_all(bytes: [u8]) -> List<Property> {
     line_number = properties[at].line
     next = line_number - 1
     whole = unfold(lines, edit next, keeps_spaces: true)
-    properties[at] = parse(split_before_card(whole.trim()).0, line_number)
+    properties[at] = parse(split_before_card(whole.trim()).0, line_number, is_decoded)
   }
 
   properties
@@ -169,7 +170,7 @@ fn is_fold(line: [u8]) -> Bool { line is [' ' | '\t', ..] }
 
 const name_chars = ascii_set_where(c => c is 'a'..='z' | '0'..='9' | '-' | '_' | '.')
 
-fn parse(whole: [u8], line: Int) -> Property {
+fn parse(whole: [u8], line: Int, is_decoded: Bool) -> Property {
   colon = find_unquoted(whole, ':') else return stray(whole, line)
   (head, body) = (whole[..colon], whole[colon + 1..])
   (start, rest) = head.cut(';')
@@ -182,15 +183,29 @@ fn parse(whole: [u8], line: Int) -> Property {
   }
 
   if rest is some(list) { property.parameters = parse_parameters(list) }
-  bytes: List<u8> = if is_quoted_printable(head) {
-    decode_quoted_printable(body)
-  } else {
-    copy body
+  charset = (property.parameter("charset") else "").lower_ascii()
+  property.value = decode_value(body, charset, is_quoted_printable(head), is_decoded)
+    else fail Damage { line, reason: :bad_encoding }
+  property
+}
+
+fn decode_value(body: [u8], charset: Str, is_encoded: Bool, is_decoded: Bool) -> Text? {
+  if not is_encoded {
+    return encoding.decode(body, if is_decoded { "utf-8" } else { charset })
   }
 
-  charset = (property.parameter("charset") else "").lower_ascii()
-  property.value = encoding.decode(bytes, charset) else fail Damage { line, reason: :bad_encoding }
-  property
+  if not is_decoded {
+    return encoding.decode(decode_quoted_printable(body), charset)
+  }
+
+  // Converting the file left its escapes as they were, so those are still in `charset`.
+  var text = ""
+  for run in body.chunks_by(byte => byte < 0x80) {
+    own = if run.is_ascii() { charset } else { "utf-8" }
+    text.add(try encoding.decode(decode_quoted_printable(run), own))
+  }
+
+  text
 }
 
 fn stray(whole: [u8], line: Int) -> Property {

@@ -6,9 +6,15 @@ import ./detail { Label, single_spaced }
 import ./phone { Country }
 import ./property { Property, read_all }
 
-pub fn read_cards(file: Str, bytes: [u8], country: Country?) -> List<Card> {
+// `is_decoded` says that the bytes were converted from UTF-16.
+pub fn read_cards(
+  file: Str,
+  bytes: [u8],
+  country: Country?,
+  is_decoded: Bool = false,
+) -> List<Card> {
   // Unless the file is refused, each of its phones, emails and addresses is on a card.
-  claim if succeeds and read_all(bytes) returns all {
+  claim if succeeds and read_all(bytes, is_decoded) returns all {
     every entry in all { is_on_a_card(entry, result, country) }
   }
 
@@ -16,7 +22,7 @@ pub fn read_cards(file: Str, bytes: [u8], country: Country?) -> List<Card> {
 
   // Version 2.1 puts an assistant's card inside another, after AGENT, so several can be open.
   var open = List<List<Property>>()
-  properties = read_all(bytes)
+  properties = read_all(bytes, is_decoded)
   for at, entry in properties {
     invariant every entries in open { entries.size > 0 }
     invariant every done in properties[..at] {
