@@ -18,17 +18,27 @@ pub type Column =
 pub fn Column.from_heading(written: Str) -> Column {
   heading = written.trim().lower_ascii().replace("e-mail", "email")
   match heading {
+    "company" | "organization" | "organization name" | "organization 1 - name" => :organization
+    "job title" | "organization title" | "organization 1 - title" => :job_title
+    "notes" => :notes
+    "priority" | "private" | "sensitivity" | "initials" => :bookkeeping
+    else => name_column(heading) else google_column(heading) else outlook_column(heading)
+  }
+}
+
+pub fn is_name_heading(written: Str) -> Bool {
+  name_column(written.trim().lower_ascii()) is not none
+}
+
+fn name_column(heading: Str) -> Column? {
+  match heading {
     "name" | "full name" | "display name" => :full_name
     "title" | "name prefix" => :name_part(0)
     "first name" | "given name" => :name_part(1)
     "middle name" | "additional name" => :name_part(2)
     "last name" | "family name" => :name_part(3)
     "suffix" | "name suffix" => :name_part(4)
-    "company" | "organization" | "organization name" | "organization 1 - name" => :organization
-    "job title" | "organization title" | "organization 1 - title" => :job_title
-    "notes" => :notes
-    "priority" | "private" | "sensitivity" | "initials" => :bookkeeping
-    else => google_column(heading) else outlook_column(heading)
+    else => none
   }
 }
 

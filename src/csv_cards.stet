@@ -2,7 +2,7 @@
 import csv
 import unicode
 import ./card { Card, Source, join_parts }
-import ./column { Column, label_of_group }
+import ./column { Column, is_name_heading, label_of_group }
 import ./damage { Damage }
 import ./detail { Kind, Label, have_same_words, single_spaced }
 import ./phone { Country }
@@ -27,7 +27,9 @@ pub fn read_cards(file: Str, text: Str, country: Country?) -> List<Card> {
   has_header = rows.next() catch csv.ParseError { .. } { false }
   headings = rows.row
   columns = columns_of(headings)
-  if not has_header or not columns.any(is_name) { fail Damage { line: 1, reason: :unknown_format } }
+  if not has_header or not headings.any(heading => is_name_heading(heading)) {
+    fail Damage { line: 1, reason: :unknown_format }
+  }
 
   var cards = List<Card>()
   spec whole = csv.table_of(csv.without_bom(text, true), separator)
@@ -59,8 +61,6 @@ fn columns_of(headings: [Text]) -> List<Column> {
   headings.map(heading => Column.from_heading(heading))
 }
 
-fn is_name(meaning: Column) -> Bool { meaning is :full_name | :name_part(_) }
-
 // Tells another export's header from a row under `columns`. A contact's cell may well say "Mobile".
 fn is_header(row: [Text], columns: [Column]) -> Bool {
   require row.size == columns.size
@@ -69,8 +69,8 @@ fn is_header(row: [Text], columns: [Column]) -> Bool {
     if is_blank(written, columns[at]) { return false }
   }
 
-  own = columns_of(row)
-  own.any(is_name) and own.any(meaning => meaning is :value(_, _) | :address_part(_, _))
+  row.any(written => is_name_heading(written))
+    and columns_of(row).any(meaning => meaning is :value(_, _) | :address_part(_, _))
 }
 
 // Returns none for a blank row.
