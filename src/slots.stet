@@ -125,7 +125,8 @@ pub fn Candidate.rank(self) -> (Bool, Int, Bool, Int, Int, Int) {
 
 // An address such as "United Kingdom", which no letter could be sent to.
 fn is_scrap(found: Detail) -> Bool {
-  found.id.kind is :address and not found.value.chars.any(c => c == ',' or unicode.is_digit(c))
+  if found.id.kind is not :address or found.value.has(',') { return false }
+  found.value.char_list().all(c => not unicode.is_digit(c))
 }
 
 // What reaches the person comes before what reaches their team, and that before a machine.
@@ -164,7 +165,9 @@ pub proof fn rank_follows_the_rules(a: Candidate, b: Candidate) {
 }
 
 spec fn is_whole(found: Detail) -> Bool {
-  found.id.kind is not :address or found.value.has(',') or found.value.chars.any(unicode.is_digit)
+  found.id.kind is not :address
+    or found.value.has(',')
+    or any c in found.value.char_list() { unicode.is_digit(c) }
 }
 
 spec fn reach(one: Candidate) -> Int {
