@@ -1,22 +1,10 @@
 # Notes
 
 ## Open questions
-- **How many names make a number or a mailbox shared?** The spec gives no figure. It's three, and
-  `--shared-at` changes that. A switchboard may turn up under only two names, so cards whose names
-  differ are never joined, whatever they share. The price is two rows for someone who changed
-  their surname. Counting can't see a switchboard that too few names use, so two people who are
-  both "John Smith" would be joined by one.
-- **How much may a name leave out and still agree?** A missing middle or family name is allowed. So
-  if no other name uses their number, "John & Jane Smith" is joined to "John Smith", "Kim Min-jun"
-  to "Kim Jun", and "Ann Lee, Sales" to "Sales". Asking for whole names would give more people two rows.
-- **What should become of two short numbers with nothing to tell them from one?** "555-0100 555-0101"
-  and "123456/654321" take a slot as one number, and the two aren't reported. Refusing such fields
-  would put some real numbers in the notes.
-- **Is an address a personal detail that joins cards?** Here it isn't, since households and offices
-  share them. Only phones and emails join.
-- **Are the "report of everything pushed into notes" and the "loss report" one report?** Here they
-  are. The spec doesn't limit the notes, so all that misses a slot is both in the notes and in the
-  report.
+- **Is no label "another label" for a fax?** Here it is, so a number that one card lists as a fax and
+  also with no label, as under Outlook's Other Phone, has none. It would otherwise rank as a fax.
+- **Should a UTF-8 byte-order mark overrule a vCard's CHARSET, as a UTF-16 one does?** Here it
+  doesn't, so a card that declares Windows-1252 and was saved again as UTF-8 is garbled.
 
 ## Rules that must always hold
 1. A shared switchboard number or team mailbox is never enough to join two people.
@@ -28,6 +16,12 @@
 7. My address books are never overwritten.
 
 ## Other rules
+- Three different names make a phone or an email shared, unless `--shared-at` gives another figure.
+- Cards whose names differ are never joined, whatever they share, so someone who changed their surname gets two rows.
+- A name may leave out a middle or family name and still agree. So if no other name uses their number, "John & Jane Smith" is joined to "John Smith", "Kim Min-jun" to "Kim Jun", and "Ann Lee, Sales" to "Sales".
+- Only phones and emails join cards. An address doesn't, since households and offices share them.
+- Two short numbers with nothing to tell them from one, such as "555-0100 555-0101" and "123456/654321", are taken for one number.
+- There's one report. All that misses a slot is both in the notes and in the loss report.
 - A card with no name, or only an email or a number for one, is joined only if it has a single detail.
 - A card's display name is filled out from its spelled-out name, so "Ann" with the family name Lee is Ann Lee. If the two differ, as "Mum" and Ann Lee do, it's joined by the display name, but not to a "Mum" who is spelled out as someone else.
 - One word after a title is a family name, so "Dr Lee" doesn't agree with "Lee" or "Ann Lee".

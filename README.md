@@ -2,10 +2,7 @@
 
 Pools address books into one directory that gives each contact three phones, two emails and one
 address. It reads vCard files (2.1, 3.0 and 4.0), and Google's and Outlook's CSV exports with
-English headings. In a CSV file, a row that repeats the header is skipped. Any other row makes the
-file damaged if it has no blank cell, a name heading, and a phone, email or address heading.
-Files with the very same bytes are one book, and the report cites the name that sorts first, byte by
-byte.
+English headings.
 
     stet build
     tmp/main example/priya.vcf example/tom.vcf --country gb --out pooled
@@ -27,6 +24,10 @@ and writes two files:
 | `-o`, `--out FOLDER` | Where to write. An earlier run's two files are replaced. |
 | `--country NAME` | Where national numbers are from, such as `us` or `gb`. `--help` lists them. Without it, `020 7946 0000` and `+44 20 7946 0000` are two numbers. |
 | `--shared-at N` | How many different names make a phone or an email shared. It's 3 by default, and 2 is the most cautious. |
+
+Files with the very same bytes are one book, and the report cites the name that sorts first, byte by
+byte. In a CSV file, a row that repeats the header is skipped. Any other row makes the file damaged
+if it has no blank cell, a name heading, and a phone, email or address heading.
 
 It exits with 1 for a damaged export, and 2 for a wrong command line or a file that can't be read.
 Neither writes anything. It exits with 3 if the output can't be saved.
@@ -61,15 +62,16 @@ Each rule settles what those above it leave tied.
 
 ## What's proved, and what's only tested
 **Reading.** Unless a file is refused, each phone, email and address property of a vCard is proved
-to be on a card, and so is each value in a CSV row's phone, email and address columns, unless the row
-repeats the header. An address's parts may be there as another address with the same words. The directory is proved to be made from all the cards that were read, and no
-others, and to take copies of a file only under the name that sorts first.
+to be on a card. So is each value in a CSV row's phone, email and address columns, unless the row
+repeats the header, though an address's parts may be there as another address with the same words.
+The directory is proved to be made from all the cards that were read, and no others, and to take a
+file's copies only under the name that sorts first.
 - Only tested: telling a file's format and character set; splitting a vCard into properties and
-  decoding them; what a CSV heading means; that a second header is never a contact; splitting a cell
-  at `:::`; putting an address's parts together, and matching them with its formatted text; labels and dates; normalizing; and that a detail is
-  on the right card of its file.
-  Drawn exports try folds, quoted-printable, grouped labels, several values in a cell, and files
-  that were cut short or concatenated.
+  decoding them; what a CSV heading means, and that a second header is never a contact; splitting a
+  cell at `:::`; putting an address's parts together, and when its Formatted text stands for them;
+  labels and dates; normalizing; and that a detail is on the right card of its file. Drawn exports
+  try each version's folds, quoted-printable, UTF-16, grouped labels, several values in a cell, and
+  files that were cut short, copied or concatenated.
 
 **Joining.** It's proved that:
 - A number or a mailbox that `--shared-at` different names use never joins two people, even through
@@ -83,8 +85,8 @@ others, and to take copies of a file only under the name that sorts first.
   only tested, with known people and numbers written in many ways. A mistake there can still join
   two people.
 - Also only tested: that cards which should be joined are, and that nothing is called shared when
-  too few names use it. Both are checked against slow models, with mailboxes, extensions, nameless
-  cards and a name that fits two people.
+  too few names use it. Both are checked against slow models, with mailboxes, extensions, main
+  numbers, nameless cards and a name that fits two people.
 
 **Slots.** It's proved that:
 - No contact has more than three phones, two emails and one address in slots, and these are valid.
