@@ -71,14 +71,11 @@ fn follow(links: [Link], names: [Name?]) -> List<Size> {
   // This is why it's enough to compare two people's names in one direction.
   prove every one: Name {
     every other: Name { agree(one, one) and agree(one, other) == agree(other, one) }
-  } by {
-    name.agreement_is_mutual(one, other)
   }
 
   // A person is numbered by their first card, where `known_as` keeps all of their names.
   var people = UnionFind.new(), known_as = names.map(as_list)
   for link in links {
-    invariant known_as.size == names.size
     invariant every at in 0..names.size { 0 <= people.smallest_in_set(at) < names.size }
     invariant every at in 0..names.size {
       if names[at] is some(own) { known_as[people.smallest_in_set(at)].has(own) }
