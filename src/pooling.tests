@@ -174,8 +174,9 @@ test "copies of files change nothing, but which name the report cites" (
   if books.is_empty() { return }
 
   var all = books, first_named = books, rng = random.new(seed)
-  for (pick, file) in copies {
+  for (pick, start) in copies {
     at = Int(pick) % books.size
+    file = "{start}/{at}"  // Two different books can't have one path.
     all.push(Export { ..books[at], file })
     if file.bytes < first_named[at].file.bytes { first_named[at].file = file }
   }
