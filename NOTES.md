@@ -1,23 +1,26 @@
 # Notes
 
 ## Open questions
-- **Is no label "another label" for a fax?** Here it is, so a number that one card lists as a fax and
-  also with no label, as under Outlook's Other Phone, has none. It would otherwise rank as a fax.
-- **Should a UTF-8 byte-order mark overrule a vCard's CHARSET, as a UTF-16 one does?** Here it
-  doesn't, so a card that declares Windows-1252 and was saved again as UTF-8 is garbled.
+- **Is an organization in the notes one of the "details" that count for the list?** Here it is, so
+  namesakes are listed if one used to work where the other does.
+- **Which names have to agree for `similar name`?** Here it's the two in the directory, as for
+  `same name`. A name that's only spelled out in a card's parts, or is in the notes, doesn't count.
+- **May a decision write a display name in another case, or without its accents?** Here it may not,
+  and the run stops, since a guess could join the wrong card.
 
 ## Rules that must always hold
-1. A shared switchboard number or team mailbox is never enough to join two people.
-2. People with different names never end up in one contact, even through a chain of cards.
-3. Every distinct phone, email and address ends up in a slot, in the notes or in the loss report.
+1. Unless I decide `same`, a switchboard number or team mailbox never joins two people.
+2. Only `same` puts people with different names in one contact, even through a chain of cards.
+3. Every distinct phone, email and address ends up in a slot, in the notes or in the loss report, whatever I decide.
 4. Nobody has more than three phones, two emails and one address in slots.
 5. Nothing usable is pushed into the notes while a slot is free, or holds something that ranks lower.
 6. Reordering the input files changes nothing.
-7. My address books are never overwritten.
+7. My address books and decisions files are never overwritten.
+8. A run that succeeds obeys every decision, whatever the order of their rows and files.
 
 ## Other rules
 - Three different names make a phone or an email shared, unless `--shared-at` gives another figure.
-- Cards whose names differ are never joined, whatever they share, so someone who changed their surname gets two rows.
+- Cards whose names differ are joined only by `same`, whatever they share, so someone who changed their surname gets two rows until then.
 - A name may leave out a middle or family name and still agree. So if no other name uses their number, "John & Jane Smith" is joined to "John Smith", "Kim Min-jun" to "Kim Jun", and "Ann Lee, Sales" to "Sales".
 - Only phones and emails join cards. An address doesn't, since households and offices share them.
 - Two short numbers with nothing to tell them from one, such as "555-0100 555-0101" and "123456/654321", are taken for one number.
@@ -41,14 +44,14 @@
 - A phone or an email that isn't valid takes no slot and joins nobody. It goes in the notes as written.
 - A phone with more than 15 digits, counting its country code but no zeros before that, isn't valid, since it's likely to be two. Nor is one with more digits after a slash that follows seven or more, or nine with a country code, as in "020 7946 0000/1".
 - A detail's label comes from the newest card that gives it one. A "preferred" mark is ignored.
-- If one card marks a number as both voice and fax, or lists it as a fax and also under another label or none, that card's label for it is the one that it would have without the fax. If that's none, an older card's label counts, even fax.
+- If one card marks a number as both voice and fax, or lists it as a fax and also under another label or none, that card's label for it is the one that it would have without the fax. If that's none, an older card's label counts, even fax. So a number that a card lists as a fax and also with no label, as under Outlook's Other Phone, has none.
 - A revision date in the future is believed, so that the output never depends on the day.
 - Details that tie on every rule stay in the order listed, with files ordered by their contents.
 - Fields with no column, such as birthdays, and unreadable lines in a card go in the notes and the report.
 - Photos, logos, sounds and keys are left out and reported. A card's bookkeeping, such as its UID, isn't reported.
 - A card's own notes are kept, after what was pushed there, and aren't in the report.
 - Text that isn't UTF-8 or UTF-16 is read as Windows-1252. Non-ASCII text that declares another character set is refused, and so is a CSV file that's marked as UTF-8 and isn't.
-- In a UTF-16 vCard, a declared character set applies only to quoted-printable escapes, so no other text is refused for it.
+- After a UTF-8 or UTF-16 byte-order mark, a vCard's declared character set applies only to quoted-printable escapes, so no other text is refused for it. A value that isn't UTF-8 despite the mark is read as if there were none.
 - A CSV file's separator is the comma, semicolon, tab or bar that gives the most known headings.
 - A repeated CSV header has the very same cells, quoted or not. One that differs even in case is another header.
 - A byte-order mark at the start of any line of a CSV file is dropped, and the character set is guessed afresh from there.
@@ -56,4 +59,12 @@
 - A fold's space stays in the values of a vCard 2.1 card, and is dropped in later versions. A card with no VERSION goes by the card that it's inside, or else by the later versions.
 - BEGIN:VCARD at the end of any line starts a card, so files may be concatenated. If the card before it is unfinished, the file is refused.
 - An empty file is an empty address book.
-- Each output file is replaced whole. A crash between the two can leave one old, until the next run.
+- Each output file is replaced whole. A crash between them can leave one or two old, until the next run.
+- In the list, Name and Card are the later contact's. Value is a phone if the two have one in common that fits the reason, and else an email, an address or an organization, in that order.
+- In the list, organizations are the same if they differ only in case, and "labeled mobile" goes by the label that the directory gives.
+- `same` doesn't change how many names use a phone or an email, so one that's shared still joins nobody, even once it's no longer labeled so.
+- Cards that `different` keeps from one user of a phone or an email are still joined to each other by it.
+- `same` for a card and itself does nothing. `same` and `different` ignore Value, and `shared` ignores the names and cards.
+- A blank or absent Name stands for a card with no display name. Spacing and invisible characters in a name don't count.
+- A decisions file may have any separator and character set that a CSV export may. Headings are in any case, the first of two alike counts, a repeated header is skipped, and a short row's missing cells are blank.
+- A decisions file with no Decision heading, even an empty one, or with a stray quote, exits with 1.
