@@ -9,7 +9,9 @@ pub fn without_byte_order_mark(bytes: [u8]) -> List<u8>? {
   }
 }
 
-pub fn is_utf16(bytes: [u8]) -> Bool { bytes is [0xff, 0xfe, ..] | [0xfe, 0xff, ..] }
+pub fn has_byte_order_mark(bytes: [u8]) -> Bool {
+  bytes is [0xff, 0xfe, ..] | [0xfe, 0xff, ..] | [0xef, 0xbb, 0xbf, ..]
+}
 
 fn from_utf16(bytes: [u8], unit: fn([u8]) -> u16?) -> List<u8>? {
   var units = List<u16>()

@@ -135,7 +135,8 @@ fn read_cards(export: Export, country: Country?) -> List<Card> {
   bytes = encoding.without_byte_order_mark(export.contents)
     else fail Damage { line: 1, reason: :bad_encoding }
   if is_vcard(bytes) {
-    return vcard.read_cards(export.file, bytes, country, encoding.is_utf16(export.contents))
+    is_marked = encoding.has_byte_order_mark(export.contents)
+    return vcard.read_cards(export.file, bytes, country, is_marked)
   }
 
   // Guessing at a marked file would garble all of it for one bad byte.

@@ -302,9 +302,21 @@ test "sheets that are put end to end read as they do apart, or are refused if th
   }
 }
 
-test "a UTF-16 vCard isn't decoded again by the character set that it names" {
-  file = encoded("\u{feff}{vcards(["FN;CHARSET=Windows-1252:José Núñez"])}", is_utf16: true)
+test "a marked vCard isn't decoded again by the character set that it names" {
+  file = encoded("\u{feff}{vcards(["FN;CHARSET=Windows-1252:José Núñez"])}", each(true, false))
   expect cards_in(file).map(one => one.name) == ["José Núñez"]
+}
+
+test "a marked vCard and one in Windows-1252 read end to end as they do apart" {
+  text = vcards(["FN{each("", ";CHARSET=Windows-1252")}:José"])
+  (marked, unmarked) = (concat(["\u{feff}", text]), text.char_list().map(c => u8(Int(c))))
+  together = each(marked + unmarked, unmarked + marked, concat([unmarked.trim(), marked]))
+  expect cards_in(together).map(one => one.name) == ["José", "José"]
+}
+
+test "a vCard with no mark goes by the character set that it names" {
+  file = vcards(["NOTE:a\u{feff}b|FN;CHARSET=Windows-1252:é"])
+  expect cards_in(file).map(one => one.name) == ["Ã©"]
 }
 
 // `escape` is how quoted-printable writes é in it.
@@ -328,7 +340,7 @@ table Letter | text: Str {
   emoji      | "😀"
 }
 
-test "a UTF-16 vCard's text is kept, and only its escapes go by the character set that it names" (
+test "a marked vCard's text is kept, and only its escapes go by the character set that it names" (
   letters: List<Letter>,
   declared: Declared,
   is_quoted_printable: Bool,
@@ -341,4 +353,5 @@ test "a UTF-16 vCard's text is kept, and only its escapes go by the character se
   file = text.to_utf16()
     .flat_map(unit => copy (if is_big_endian { unit.be_bytes() } else { unit.le_bytes() })[..])
   expect cards_in(file).map(one => one.name) == [letters.map(letter => letter.text).join("")]
+  expect cards_in(text) == cards_in(file)
 }

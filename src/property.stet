@@ -16,16 +16,19 @@ pub data Property {
 // The name is in lower case. Version 2.1 can leave it out, as in `TEL;WORK`.
 pub data Parameter { name: Text, value: Text }
 
-// `is_decoded` says that the file was converted to UTF-8, whatever its properties declare.
-pub fn read_all(bytes: [u8], is_decoded: Bool = false) -> List<Property> {
+// `is_marked` says that the file began with a byte-order mark, so the bytes should be UTF-8,
+// whatever its properties declare.
+pub fn read_all(bytes: [u8], is_marked: Bool = false) -> List<Property> {
   lines = split_lines(bytes)
+  unmarked_lines = if is_marked { 0 } else { lines_before_mark(bytes) else lines.size }
   var properties = List<Property>(), next: Size = 0
   while next < lines.size {
     line_number = next + 1
     whole = unfold(lines, edit next, keeps_spaces: false)
     (own, start_of_card) = split_before_card(whole.trim())
     for piece in [own, start_of_card] {
-      if not piece.is_empty() { properties.push(parse(piece, line_number, is_decoded)) }
+      if piece.is_empty() { continue }
+      properties.push(parse(piece, line_number, is_marked: line_number > unmarked_lines))
     }
   }
 
@@ -34,10 +37,17 @@ pub fn read_all(bytes: [u8], is_decoded: Bool = false) -> List<Property> {
     line_number = properties[at].line
     next = line_number - 1
     whole = unfold(lines, edit next, keeps_spaces: true)
-    properties[at] = parse(split_before_card(whole.trim()).0, line_number, is_decoded)
+    own = split_before_card(whole.trim()).0
+    properties[at] = parse(own, line_number, is_marked: line_number > unmarked_lines)
   }
 
   properties
+}
+
+// Where files were concatenated, a later one may bring a byte-order mark of its own.
+fn lines_before_mark(bytes: [u8]) -> Size? {
+  if bytes.find_bytes("\u{feff}") is none { return none }
+  bytes.split('\n').list().find_where(line => line.lower_ascii().contains("\u{feff}{card_start}"))
 }
 
 // `folded` has the positions of its properties that may run over several lines.
@@ -170,7 +180,7 @@ fn is_fold(line: [u8]) -> Bool { line is [' ' | '\t', ..] }
 
 const name_chars = ascii_set_where(c => c is 'a'..='z' | '0'..='9' | '-' | '_' | '.')
 
-fn parse(whole: [u8], line: Int, is_decoded: Bool) -> Property {
+fn parse(whole: [u8], line: Int, is_marked: Bool) -> Property {
   colon = find_unquoted(whole, ':') else return stray(whole, line)
   (head, body) = (whole[..colon], whole[colon + 1..])
   (start, rest) = head.cut(';')
@@ -184,6 +194,9 @@ fn parse(whole: [u8], line: Int, is_decoded: Bool) -> Property {
 
   if rest is some(list) { property.parameters = parse_parameters(list) }
   charset = (property.parameter("charset") else "").lower_ascii()
+
+  // The mark doesn't speak for an unmarked file that was added after it, in another character set.
+  is_decoded = is_marked and body.utf8() is not none
   property.value = decode_value(body, charset, is_quoted_printable(head), is_decoded)
     else fail Damage { line, reason: :bad_encoding }
   property

@@ -6,15 +6,15 @@ import ./detail { Label, single_spaced }
 import ./phone { Country }
 import ./property { Property, read_all }
 
-// `is_decoded` says that the bytes were converted from UTF-16.
+// `is_marked` says that the file began with a byte-order mark, so the bytes should be UTF-8.
 pub fn read_cards(
   file: Str,
   bytes: [u8],
   country: Country?,
-  is_decoded: Bool = false,
+  is_marked: Bool = false,
 ) -> List<Card> {
   // Unless the file is refused, each of its phones, emails and addresses is on a card.
-  claim if succeeds and read_all(bytes, is_decoded) returns all {
+  claim if succeeds and read_all(bytes, is_marked) returns all {
     every entry in all { is_on_a_card(entry, result, country) }
   }
 
@@ -22,7 +22,7 @@ pub fn read_cards(
 
   // Version 2.1 puts an assistant's card inside another, after AGENT, so several can be open.
   var open = List<List<Property>>()
-  properties = read_all(bytes, is_decoded)
+  properties = read_all(bytes, is_marked)
   for at, entry in properties {
     invariant every entries in open { entries.size > 0 }
     invariant every done in properties[..at] {
