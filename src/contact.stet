@@ -7,6 +7,7 @@ import ./slots { Candidate, candidates, fill, has_the_best, holds, is_listed }
 
 pub type Contact {
   pub readonly heading: Heading,
+  pub readonly source: Source,
   pub readonly phones: List<Candidate>,
   pub readonly emails: List<Candidate>,
   pub readonly addresses: List<Candidate>,
@@ -29,8 +30,8 @@ pub type Contact {
   }
   claim every kept in @phones + @emails + @addresses + @overflow { is_listed(kept.detail, @cards) }
 
-  // It goes by a name on one of them.
-  claim @heading.name == "" or @cards.any(one => one.name == @heading.name)
+  // It goes by the name on one of them, which it cites.
+  claim @cards.any(one => one.name == @heading.name and one.source == @source)
 
 pub data Heading { name: Text, organization: Text, job_title: Text }
 
@@ -45,8 +46,10 @@ pub fn Contact.new(cards: [Card], shared: Set<Id>) -> Contact {
   (phones, emails, addresses) = (fill(all, :phone), fill(all, :email), fill(all, :address))
   by_age = cards.sorted_by(one => newest_first(one.revised))
   heading = choose_heading(by_age)
+  bearer = by_age.first_where(one => one.name == heading.name) else panic("a card has its name")
   Contact {
     heading,
+    source: bearer.source,
     phones: phones.slots,
     emails: emails.slots,
     addresses: addresses.slots,
@@ -64,6 +67,12 @@ pub fn Contact.slots(self, kind: Kind) -> [Candidate] {
     :email => @emails
     :address => @addresses
   }
+}
+
+// Returns the one in its heading, which may be blank, and those in its notes.
+pub fn Contact.organizations(self) -> List<Text> {
+  in_notes = @extras.keys().filter(extra => extra.field == "Organization")
+  [@heading.organization] + in_notes.map(extra => extra.value)
 }
 
 // Takes the fullest name, the newest organization, and the newest job title held there.

@@ -10,12 +10,13 @@ import ./sheets
 
 const directory_file = "directory.csv"
 const report_file = "loss-report.csv"
+const list_file = "duplicates.csv"
 
 // Pools address books into one directory, with three phones, two emails and one address for each
 // contact.
 data Options {
   files: Files,              // the address books, as vCard or CSV files
-  out: cli.File,             // write directory.csv and loss-report.csv in this folder
+  out: cli.File,             // write directory.csv, loss-report.csv and duplicates.csv here
   country: Country?,         // where numbers with no country code are from
   shared_at: Threshold = 3,  // a phone or email is shared once N different names use it
 }
@@ -59,7 +60,7 @@ fn main() -> u8 {
 }
 
 fn read_and_pool(options: Options) -> Directory {
-  // It gives up unless each input was found not to be one of the two output files.
+  // It gives up unless each input was found not to be one of the three output files.
   claim if succeeds {
     every file in options.files {
       any is_output(path, out) returned false { path == file.path() and out == options.out.path() }
@@ -90,19 +91,25 @@ fn read_and_pool(options: Options) -> Directory {
 }
 
 fn is_output(file: Path, out: Path) -> Bool {
-  io.is_same_file(file, "{out}/{directory_file}") or io.is_same_file(file, "{out}/{report_file}")
+  io.is_same_file(file, "{out}/{directory_file}")
+    or io.is_same_file(file, "{out}/{report_file}")
+    or io.is_same_file(file, "{out}/{list_file}")
 }
 
-// The report cites the directory's contacts by number, so the two have to be from the same run.
-// Both are written out before either is put in place, and the lock keeps other runs waiting.
+// The report and the list cite the directory's contacts by number, so all have to be from one run.
+// All are written out before any is put in place, and the lock keeps other runs waiting.
 fn save(pooled: Directory, out: Path) {
   claim before stage(_, _, name, contents) {
     (name == directory_file and sheets.is_directory_of(contents, pooled.contacts))
       or (name == report_file and sheets.is_report_of(contents, pooled.contacts))
+      or (name == list_file
+        and contents == sheets.duplicate_list(pooled.duplicates, pooled.contacts))
   }
 
   claim if succeeds {
-    stage(name: directory_file) returned _ and stage(name: report_file) returned _
+    stage(name: directory_file) returned _
+      and stage(name: report_file) returned _
+      and stage(name: list_file) returned _
   }
 
   claim never uses files except [
@@ -116,6 +123,7 @@ fn save(pooled: Directory, out: Path) {
   _lock = folder.lock()
   file_changes.save_many((edit batch) => {
     stage(edit batch, folder, report_file, sheets.loss_report(pooled.contacts))
+    stage(edit batch, folder, list_file, sheets.duplicate_list(pooled.duplicates, pooled.contacts))
     stage(edit batch, folder, directory_file, sheets.directory(pooled.contacts))
   })
 }
@@ -132,6 +140,7 @@ fn summary(pooled: Directory) -> Text {
     Pooled {cards} into {contacts}.
     Shared numbers and mailboxes: {pooled.shared_count.with_commas()}
     Phones, emails and addresses pushed into notes: {pushed.with_commas()}
+    Likely duplicates to review: {pooled.duplicates.size.with_commas()}
     """
 }
 

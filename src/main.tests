@@ -16,22 +16,33 @@ fn with_tool(scene: fn()) {
   })
 }
 
-fn outputs() -> (Text?, Text?) {
-  (read_file("out/directory.csv"), read_file("out/loss-report.csv"))
+fn outputs() -> (Text?, Text?, Text?) {
+  (
+    read_file("out/directory.csv"),
+    read_file("out/loss-report.csv"),
+    read_file("out/duplicates.csv"),
+  )
 }
 
-test "it writes the directory and the report, in whichever order the files come" with scenarios {
+test "it writes its three files, in whichever order the files come" with scenarios {
   with_tool(() => {
     expect run_command("{each("a.vcf b.vcf", "b.vcf a.vcf")} -o out --country us")
       == CommandResult {
         stdout: "Pooled 3 cards into 2 contacts.\nShared numbers and mailboxes: 0\n"
-          + "Phones, emails and addresses pushed into notes: 1\n",
+          + "Phones, emails and addresses pushed into notes: 1\nLikely duplicates to review: 1\n",
       }
 
-    (some(directory), some(report)) = outputs() else panic("both files are written")
+    (some(directory), some(report), some(list)) = outputs() else panic("all three are written")
     expect directory.lines()[1..]
       == ["1,Ann Lee,,,+12025550101,,100,,,,,,,,Leeds,,Address: York", "2,Bo Ek,,,100,,,,,,,,,,,,"]
     expect report.lines()[1..] == ["1,Ann Lee,Address,,York,in notes,no slot left,a.vcf:1"]
+    expect csv.rows(list, ',').map(row => row.join(",")) == [
+      "Decision,Name,Card,Other name,Other card,Value,Reason,"
+        + "Contact,Organization,Phone 1,Phone 2,Phone 3,Email 1,Email 2,Address,"
+        + "Other contact,Other organization,Other phone 1,Other phone 2,Other phone 3,"
+        + "Other email 1,Other email 2,Other address",
+      ",Bo Ek,a.vcf:7,Ann Lee,b.vcf:1,100,own detail,2,,100,,,,,,1,,'+12025550101,100,,,,Leeds",
+    ]
   })
 }
 
@@ -51,7 +62,7 @@ test "a wrong command line or a missing file exits with 2, and writes nothing" w
       "a.vcf gone -o out",
     )
     expect run_command(wrong).exit_code == 2
-    expect outputs() == (none, none)
+    expect outputs() == (none, none, none)
   })
 }
 
@@ -71,7 +82,7 @@ test "a damaged export exits with 1, and leaves the last run's output" with scen
 
 test "an input is never overwritten" with scenarios {
   with_tool(() => {
-    file = "out/{each(directory_file, report_file)}"
+    file = "out/{each(directory_file, report_file, list_file)}"
     write_file(file, vcards(["FN:Cy"]))
     expect run_command("./{file} -o out") == CommandResult {
       exit_code: 2,
@@ -82,23 +93,25 @@ test "an input is never overwritten" with scenarios {
   })
 }
 
-test "if the directory can't be saved, it exits with 3 and saves no report" with scenarios {
+test "if the directory can't be saved, it exits with 3 and saves nothing else" with scenarios {
   with_tool(() => {
     write_file("out/directory.csv/in-the-way", "")
     expect run_command("a.vcf -o out").exit_code == 3
-    expect read_file("out/loss-report.csv") is none
+    expect read_file("out/loss-report.csv") is none and read_file("out/duplicates.csv") is none
   })
 }
 
-test "two runs at once leave one run's directory and report" with scenarios {
+test "two runs at once leave one run's three files" with scenarios {
   with_tool(() => check_concurrent("a.vcf -o out", "a.vcf b.vcf -o out --country us"))
 }
 
 test "whatever fails, each file is the old one or the new one" with scenarios {
   with_tool(() => {
     expect run_command("a.vcf -o out").exit_code == 0
-    other = "out/{each(directory_file, report_file)}"
-    check_all_or_nothing("a.vcf b.vcf -o out --country us", ignored_files: [other])
+    files: List<Text> = ["out/{directory_file}", "out/{report_file}", "out/{list_file}"]
+    watched = files[each(0..3)]
+    others = files.filter(file => file != watched)
+    check_all_or_nothing("a.vcf b.vcf -o out --country us", ignored_files: others)
   })
 }
 
@@ -112,10 +125,11 @@ fn pool_files(files: [(Text, Text)], check: fn(CommandResult)) {
 
 fn book(bodies: [Text]) -> Text { vcards(bodies).replace("\n", "\r\n") }
 
-fn success(pooled: Str, pushed: Int) -> CommandResult {
+fn success(pooled: Str, pushed: Int, shared: Int = 0, listed: Int = 0) -> CommandResult {
   CommandResult {
-    stdout: "Pooled {pooled}.\nShared numbers and mailboxes: 0\n"
-      + "Phones, emails and addresses pushed into notes: {pushed}\n",
+    stdout: "Pooled {pooled}.\nShared numbers and mailboxes: {shared}\n"
+      + "Phones, emails and addresses pushed into notes: {pushed}\n"
+      + "Likely duplicates to review: {listed}\n",
   }
 }
 
@@ -167,7 +181,7 @@ test "a different header further down exits with 1, and writes nothing" with sce
       stderr: "contact-slots: a.csv:3: this row is a header, and isn't the same as the first\n",
     }
 
-    expect outputs() == (none, none)
+    expect outputs() == (none, none, none)
   })
 }
 
@@ -242,5 +256,46 @@ test "a fold keeps its space in vCard 2.1, and not in 3.0" with scenarios {
     expect ran == success("2 cards into 1 contact", 0)
     expect rows_of(directory_file)
       == ["1|Ann Lee|+447700900001|mobile|1 High Street, Leeds, LS1 1AA|work"]
+  })
+}
+
+fn three_anns() -> List<(Text, Text)> {
+  [
+    (
+      "a.vcf",
+      vcards([
+        "VERSION:3.0|FN:Ann Lee|TEL;TYPE=CELL:07700 900001|EMAIL:ann@x.test",
+        "VERSION:3.0|FN:John Smith|TEL;TYPE=MAIN:020 7946 0000",
+        "VERSION:3.0|ORG:Acme|TEL:0113 496 0001",
+        "VERSION:3.0|FN:Mary Ray|TEL;TYPE=WORK:020 7946 0000",
+      ]),
+    ),
+    (
+      "b.vcf",
+      vcards([
+        "VERSION:3.0|FN:Anne Lee|TEL;TYPE=CELL:07700 900001|EMAIL:anne@y.test",
+        "VERSION:3.0|FN:Ann Lee-Jones|TEL;TYPE=CELL:+44 7700 900001|EMAIL:alj@z.test",
+        "VERSION:3.0|FN:John Smith|TEL;TYPE=WORK:020 7946 0000",
+        "VERSION:3.0|ORG:Acme|TEL:0113 496 0002",
+      ]),
+    ),
+  ]
+}
+
+// The first seven columns of each row of the list.
+fn listed_rows() -> List<Text> {
+  text = read_file("out/{list_file}") else panic("it was written")
+  csv.rows(text, ',')[1..].map(row => row[..7].join(","))
+}
+
+test "likely duplicates are listed, each against the first of its kind" with scenarios {
+  pool_files(three_anns(), ran => {
+    expect ran == success("8 cards into 8 contacts", 0, shared: 1, listed: 4)
+    expect listed_rows() == [
+      ",Ann Lee-Jones,b.vcf:7,Ann Lee,a.vcf:1,'+447700900001,own detail",
+      ",Anne Lee,b.vcf:1,Ann Lee,a.vcf:1,'+447700900001,own detail",
+      ",John Smith,b.vcf:13,John Smith,a.vcf:7,'+442079460000,same name",
+      ",,b.vcf:18,,a.vcf:12,Acme,same name",
+    ]
   })
 }

@@ -5,6 +5,7 @@ import ./contact { Contact }
 import ./csv_cards
 import ./damage { Damage }
 import ./detail { Id }
+import ./duplicates { Duplicate }
 import ./encoding
 import ./joining
 import ./name { Name, agree }
@@ -22,6 +23,7 @@ pub data BadExport { file: Text, damage: Damage }
 
 pub type Directory {
   pub readonly contacts: List<Contact>,
+  pub readonly duplicates: List<Duplicate>,
   pub readonly card_count: Size,
   pub readonly shared_count: Size,
   pub readonly cards: ProofOnly<List<Card>>,  // all that were read
@@ -203,8 +205,10 @@ fn combine(cards: [Card], shared_at: Threshold) -> Directory {
   }
 
   contacts.sort_by(person => (person.heading.name == "", text_search.fold(person.heading.name)))
+  likely = duplicates.find(contacts, sharing.marked_switchboards(cards))
   Directory {
     contacts,
+    duplicates: likely,
     card_count: cards.size,
     shared_count: joined.shared.size,
     cards: proof_only(cards),

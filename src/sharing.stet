@@ -120,7 +120,7 @@ fn users_by_detail(cards: [Card]) -> Map<Id, List<Size>> {
 }
 
 // These join nobody, but it still takes enough names to call one shared.
-fn marked_switchboards(cards: [Card]) -> Set<Id> {
+pub fn marked_switchboards(cards: [Card]) -> Set<Id> {
   claim every id: Id { result.has(id) == is_marked_switchboard(id, cards) }
 
   var marked = Set<Id>()

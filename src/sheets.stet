@@ -1,8 +1,10 @@
-// Writes the directory and the loss report as CSV. Both number the contacts from 1.
+// Writes the directory, the loss report and the list of duplicates as CSV. They all number the
+// contacts from 1.
 import csv
 import ./card { Source }
 import ./contact { Contact }
 import ./detail { Kind }
+import ./duplicates { Duplicate }
 import ./slots { Candidate }
 
 table Reason | is_in_notes: Bool | text: Str {
@@ -88,6 +90,49 @@ fn report_row(number: Int, person: Contact, loss: Loss) -> List<Text> {
   ]
 }
 
+// This is for a spreadsheet too, where the office fills in its first column.
+pub fn duplicate_list(found: [Duplicate], contacts: [Contact]) -> Text {
+  var side: List<Text> = ["Contact", "Organization"]
+  for kind in Kind.all {
+    side += List.filled_by(kind.slots, at => slot_heading(kind, at + 1))
+  }
+
+  var header: List<Text> = [
+    "Decision", "Name", "Card", "Other name", "Other card", "Value", "Reason",
+  ]
+  header += side + side.map(heading => "Other {heading.lower_ascii()}")
+
+  var sheet = csv.Writer.for_people(',', List.filled(header.size, :words))
+  sheet.write_row(header)
+  for one in found { sheet.write_row(duplicate_row(one, contacts)) }
+  "\u{feff}{sheet.take_text()}"
+}
+
+fn duplicate_row(found: Duplicate, contacts: [Contact]) -> List<Text> {
+  (one, other) = (contacts[found.contact], contacts[found.other])
+  cells: List<Text> = [
+    "",
+    one.heading.name,
+    cite([one.source]),
+    other.heading.name,
+    cite([other.source]),
+    found.value,
+    found.reason.text,
+  ]
+  cells + side_cells(found.contact + 1, one) + side_cells(found.other + 1, other)
+}
+
+fn side_cells(number: Int, person: Contact) -> List<Text> {
+  var cells: List<Text> = ["{number}", person.heading.organization]
+  for kind in Kind.all {
+    for slot in 0..kind.slots {
+      cells.push(person.slots(kind).get(slot)?.detail.value else "")
+    }
+  }
+
+  cells
+}
+
 // `rows` are the ones that the sheet has so far.
 fn add_row(edit sheet: csv.Writer, row: [Text], rows: ProofOnly<List<List<Text>>>) {
   proved require row.size > 0 and has_written(sheet, rows)
@@ -111,12 +156,16 @@ fn directory_header() -> List<Text> {
   var cells: List<Text> = ["Contact", "Name", "Organization", "Job title"]
   for kind in Kind.all {
     for slot in 1..=kind.slots {
-      column: Text = if kind.slots == 1 { kind.title } else { "{kind.title} {slot}" }
+      column = slot_heading(kind, slot)
       cells += [column, "{column} label"]
     }
   }
 
   cells + ["Notes"]
+}
+
+fn slot_heading(kind: Kind, slot: Int) -> Text {
+  if kind.slots == 1 { kind.title } else { "{kind.title} {slot}" }
 }
 
 fn directory_row(number: Int, person: Contact) -> List<Text> {

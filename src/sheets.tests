@@ -35,3 +35,14 @@ test "a spreadsheet can't run a cell of the report" {
   row = csv.rows(loss_report(one_contact("FN:=A1|TEL:=A2")), ',')[1]
   expect (row[1], row[4]) == ("'=A1", "'=A2")
 }
+
+test "a spreadsheet can't run or round a cell of the list" {
+  contacts = one_contact("FN:=A1|ORG:@B1|TEL:007|ADR:-C1") + one_contact("FN:+D1|TEL:447700900001")
+  found = Duplicate { contact: 1, other: 0, reason: :own_detail, value: "=E1" }
+  expect csv.rows(duplicate_list([found], contacts), ',')[1].filter(cell => cell != "").join("|")
+    == "'+D1|a.vcf:1|'=A1|a.vcf:1|'=E1|own detail|2|'447700900001|1|'@B1|'007|'-C1"
+}
+
+test "the list is marked as UTF-8, for Excel" {
+  expect duplicate_list([], []).starts_with("\u{feff}Decision,")
+}

@@ -1,0 +1,95 @@
+// Finds the contacts that may be one person, for the office to decide on.
+import text_search
+import unicode
+import ./contact { Contact }
+import ./detail { Id, Kind, single_spaced }
+import ./slots { Candidate }
+import ./visible { without_invisibles }
+
+// The strongest comes first.
+pub table Reason | text: Str {
+  own_detail     | "own detail"
+  same_name      | "same name"
+}
+
+// Two contacts, by position, and one thing that they have in common.
+pub data Duplicate { contact: Size, other: Size, reason: Reason, value: Text }
+
+// A contact's phone, email, address or organization. It's the same as another with its `key`.
+// `is_own` says that it's enough for a match, whatever the names, if the other's is too.
+data Holding { contact: Size, key: Text, value: Text, is_own: Bool = false }
+
+// Each list has an item for each contact.
+type Search { name_keys: List<Text>, best: List<Duplicate?> }
+
+// `marked` has the numbers that are marked as switchboards.
+pub fn find(contacts: [Contact], marked: Set<Id>) -> List<Duplicate> {
+  var search = Search {
+    name_keys: contacts.map(person => text_search.fold(as_seen(person.heading.name))),
+    best: List.filled(contacts.size, none),
+  }
+
+  for kind in Kind.all { search.compare(details(contacts, kind, marked)) }
+  search.compare(organizations(contacts))
+  search.best.filter_map(found => found)
+}
+
+fn as_seen(text: Str) -> Text { single_spaced(without_invisibles(text)) }
+
+fn details(contacts: [Contact], kind: Kind, marked: Set<Id>) -> List<Holding> {
+  var all = List<Holding>()
+  for at, person in contacts {
+    for held in [person.slots(kind), person.overflow[..]] {
+      for one in held {
+        if one.detail.id.kind != kind or not one.detail.is_valid { continue }
+        (key, value) = (one.detail.id.key, one.detail.value)
+        all.push(Holding { contact: at, key, value, is_own: is_own(one, marked) })
+      }
+    }
+  }
+
+  all
+}
+
+// Three spellings of one name can make a mobile look shared.
+fn is_own(one: Candidate, marked: Set<Id>) -> Bool {
+  if one.detail.id.kind is :address { return false }
+  one.detail.label is :mobile or not (one.is_shared or marked.has(one.detail.id))
+}
+
+fn organizations(contacts: [Contact]) -> List<Holding> {
+  var all = List<Holding>()
+  for at, person in contacts {
+    for value in person.organizations() {
+      key = unicode.name_key(as_seen(value))
+      if key != "" { all.push(Holding { contact: at, key, value }) }
+    }
+  }
+
+  all
+}
+
+// The holdings have to be in their contacts' order.
+fn Search.compare(edit self, all: [Holding]) {
+  for _, holders in all.group_by(one => one.key[..]) {
+    if holders.size == 1 { continue }
+
+    owners = holders.filter(one => one.is_own)
+    for one in owners { @try_match(one, owners, :own_detail) }
+
+    for _, namesakes in holders.group_by(one => copy @name_keys[one.contact]) {
+      for one in namesakes { @try_match(one, namesakes, :same_name) }
+    }
+  }
+}
+
+// Matches a contact with the first of the others, unless it has as good a match already.
+fn Search.try_match(edit self, one: Holding, others: [Holding], reason: Reason) {
+  other = others.first()?.contact else return
+  if other >= one.contact { return }
+  if @best[one.contact] is some(had) and (Int(had.reason), had.other) <= (Int(reason), other) {
+    return
+  }
+
+  @best[one.contact] = Duplicate { contact: one.contact, other, reason, value: one.value }
+}
