@@ -3,6 +3,8 @@ import text_search
 import unicode
 import ./contact { Contact }
 import ./detail { Id, Kind, single_spaced }
+import ./name { Name, agree }
+import ./name_groups
 import ./slots { Candidate }
 import ./visible { without_invisibles }
 
@@ -10,6 +12,7 @@ import ./visible { without_invisibles }
 pub table Reason | text: Str {
   own_detail     | "own detail"
   same_name      | "same name"
+  similar_name   | "similar name"
 }
 
 // Two contacts, by position, and one thing that they have in common.
@@ -20,12 +23,13 @@ pub data Duplicate { contact: Size, other: Size, reason: Reason, value: Text }
 data Holding { contact: Size, key: Text, value: Text, is_own: Bool = false }
 
 // Each list has an item for each contact.
-type Search { name_keys: List<Text>, best: List<Duplicate?> }
+type Search { name_keys: List<Text>, names: List<Name?>, best: List<Duplicate?> }
 
 // `marked` has the numbers that are marked as switchboards.
 pub fn find(contacts: [Contact], marked: Set<Id>) -> List<Duplicate> {
   var search = Search {
     name_keys: contacts.map(person => text_search.fold(as_seen(person.heading.name))),
+    names: contacts.map(person => Name.parse(person.heading.name)),
     best: List.filled(contacts.size, none),
   }
 
@@ -74,22 +78,35 @@ fn Search.compare(edit self, all: [Holding]) {
   for _, holders in all.group_by(one => one.key[..]) {
     if holders.size == 1 { continue }
 
-    owners = holders.filter(one => one.is_own)
-    for one in owners { @try_match(one, owners, :own_detail) }
+    owners = holders.filter(one => one.is_own).map(one => one.contact)
+    namesakes = holders.map(one => one.contact).group_by(at => copy @name_keys[at])
+    for one in holders {
+      if one.is_own { @try_match(one, owners, :own_detail) }
+      @try_match(one, namesakes[@name_keys[one.contact]], :same_name)
+    }
 
-    for _, namesakes in holders.group_by(one => copy @name_keys[one.contact]) {
-      for one in namesakes { @try_match(one, namesakes, :same_name) }
+    named = holders.filter(one => @names[one.contact] is not none)
+    for group in name_groups.groups(named.filter_map(one => @names[one.contact])) {
+      others = group.filed.map(at => named[at].contact)
+      for at in group.seekers { @try_match(named[at], others, :similar_name) }
     }
   }
 }
 
-// Matches a contact with the first of the others, unless it has as good a match already.
-fn Search.try_match(edit self, one: Holding, others: [Holding], reason: Reason) {
-  other = others.first()?.contact else return
-  if other >= one.contact { return }
-  if @best[one.contact] is some(had) and (Int(had.reason), had.other) <= (Int(reason), other) {
+// Matches a contact with the first of the others that fits, unless it has as good a match already.
+fn Search.try_match(edit self, one: Holding, others: [Size], reason: Reason) {
+  for other in others {
+    if other >= one.contact { return }
+    if @best[one.contact] is some(had) and (Int(had.reason), had.other) <= (Int(reason), other) {
+      return
+    }
+
+    if reason is :similar_name and not @names_agree(one.contact, other) { continue }
+    @best[one.contact] = Duplicate { contact: one.contact, other, reason, value: one.value }
     return
   }
+}
 
-  @best[one.contact] = Duplicate { contact: one.contact, other, reason, value: one.value }
+fn Search.names_agree(self, a: Size, b: Size) -> Bool {
+  @names[a] is some(one) and @names[b] is some(other) and agree(one, other)
 }

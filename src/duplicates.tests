@@ -44,3 +44,9 @@ test "a contact is listed once, against the first under the strongest reason" {
   expect listed(["ORG:Acme", "ORG:Acme|TEL:1|TEL:2", "ORG:Acme|TEL:1|TEL:3"])
     == ["2 1 same name: Acme", "3 2 own detail: 1"]
 }
+
+test "names that only agree are listed last" {
+  expect listed(["FN:Bob Smith|ORG:Acme", "FN:Robert Smith|ORG:Acme", "FN:Robert Smith|ORG:Acme"])
+    == ["2 1 similar name: Acme", "3 2 same name: Acme"]
+  expect listed(["FN:Bob Smith|ORG:Acme", "ORG:Acme", "FN:Robert Smith|ORG:Zenith"]) == []
+}

@@ -149,7 +149,7 @@ test "a main number, or one that has extensions, joins nobody" with scenarios {
     "VERSION:3.0|FN:Bob Dunn|TEL;TYPE=WORK:+44 20 7946 0100 x12|EMAIL:bob@x.test",
   ])
   pool_files([("a.vcf", cards)], ran => {
-    expect ran == success("6 cards into 5 contacts", 0)
+    expect ran == success("6 cards into 5 contacts", 0, listed: 2)
     expect rows_of(directory_file) == [
       "1|Bob Dunn|+442079460100 x12|work|bob@x.test",
       "2|John|+447700900002|mobile|+442079460000|work",
@@ -162,7 +162,9 @@ test "a main number, or one that has extensions, joins nobody" with scenarios {
 
 test "Outlook's Company Main Phone joins nobody" with scenarios {
   sheet = "Name,Business Phone,Company Main Phone\nJohn Smith,100,100\nJohn,100,\n"
-  pool_files([("a.csv", sheet)], ran => { expect ran == success("2 cards into 2 contacts", 0) })
+  pool_files([("a.csv", sheet)], ran => {
+    expect ran == success("2 cards into 2 contacts", 0, listed: 1)
+  })
 }
 
 test "a row that repeats the header is skipped" with scenarios {

@@ -133,7 +133,7 @@ fn is_initial_of(initial: Str, word: Str) -> Bool {
 }
 
 // In a script with no capitals, such as Chinese, one character may be a whole name.
-fn is_initial(word: Str) -> Bool { word.char_count() == 1 and word.chars.all(unicode.is_lower) }
+pub fn is_initial(word: Str) -> Bool { word.char_count() == 1 and word.chars.all(unicode.is_lower) }
 
 fn split_parentheses(text: Str) -> (Text, Text) {
   (before, some(rest)) = text.cut('(') else return (text, "")

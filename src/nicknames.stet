@@ -65,6 +65,8 @@ pub fn is_form_of(given: Str, is_wanted: fn(Str) -> Bool) -> Bool {
   formal_names.get(given) is some(names) and names.any(formal => is_wanted(formal))
 }
 
+pub fn formal_names_of(given: Str) -> List<Text> { formal_names.get(given) else [] }
+
 pub fn are_one_name(a: Str, b: Str) -> Bool {
   is_form_of(a, formal => is_form_of(b, other => other == formal))
 }
