@@ -1,4 +1,5 @@
 // The character sets that address books are exported in.
+import ./damage { Damage }
 
 // Drops a byte-order mark, and converts UTF-16 to UTF-8. Returns none for damaged UTF-16.
 pub fn without_byte_order_mark(bytes: [u8]) -> List<u8>? {
@@ -11,6 +12,20 @@ pub fn without_byte_order_mark(bytes: [u8]) -> List<u8>? {
 
 pub fn has_byte_order_mark(bytes: [u8]) -> Bool {
   bytes is [0xff, 0xfe, ..] | [0xfe, 0xff, ..] | [0xef, 0xbb, 0xbf, ..]
+}
+
+// Decodes a whole CSV file.
+pub fn sheet_text(contents: [u8]) -> Text {
+  bytes = without_byte_order_mark(contents) else fail Damage { line: 1, reason: :bad_encoding }
+
+  // Guessing at a marked file would garble all of it for one bad byte.
+  if contents.starts_with("\u{feff}")
+      and bytes.split('\n').list().find_where(line => line.utf8() is none) is some(at) {
+    fail Damage { line: at + 1, reason: :bad_encoding }
+  }
+
+  // Where files were concatenated, a line may start with the next one's byte-order mark.
+  bytes.split_bytes("\n\u{feff}").map(guess).join("\n")
 }
 
 fn from_utf16(bytes: [u8], unit: fn([u8]) -> u16?) -> List<u8>? {

@@ -141,15 +141,7 @@ fn read_cards(export: Export, country: Country?) -> List<Card> {
     return vcard.read_cards(export.file, bytes, country, is_marked)
   }
 
-  // Guessing at a marked file would garble all of it for one bad byte.
-  if export.contents.starts_with("\u{feff}")
-      and bytes.split('\n').list().find_where(line => line.utf8() is none) is some(at) {
-    fail Damage { line: at + 1, reason: :bad_encoding }
-  }
-
-  // Where files were concatenated, a line may start with the next one's byte-order mark.
-  text = bytes.split_bytes("\n\u{feff}").map(encoding.guess).join("\n")
-  csv_cards.read_cards(export.file, text, country)
+  csv_cards.read_cards(export.file, encoding.sheet_text(export.contents), country)
 }
 
 // An empty address book is exported as an empty file.
