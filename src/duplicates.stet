@@ -25,29 +25,30 @@ data Holding { contact: Size, key: Text, value: Text, is_own: Bool = false }
 // Each list has an item for each contact.
 type Search { name_keys: List<Text>, names: List<Name?>, best: List<Duplicate?> }
 
-// `marked` has the numbers that are marked as switchboards.
-pub fn find(contacts: [Contact], marked: Set<Id>) -> List<Duplicate> {
+// `marked` has the numbers that are marked as switchboards, and `decided` what the office says is
+// shared.
+pub fn find(contacts: [Contact], marked: Set<Id>, decided: Set<Id>) -> List<Duplicate> {
   var search = Search {
     name_keys: contacts.map(person => text_search.fold(as_seen(person.heading.name))),
     names: contacts.map(person => Name.parse(person.heading.name)),
     best: List.filled(contacts.size, none),
   }
 
-  for kind in Kind.all { search.compare(details(contacts, kind, marked)) }
+  for kind in Kind.all { search.compare(details(contacts, kind, marked, decided)) }
   search.compare(organizations(contacts))
   search.best.filter_map(found => found)
 }
 
 fn as_seen(text: Str) -> Text { single_spaced(without_invisibles(text)) }
 
-fn details(contacts: [Contact], kind: Kind, marked: Set<Id>) -> List<Holding> {
+fn details(contacts: [Contact], kind: Kind, marked: Set<Id>, decided: Set<Id>) -> List<Holding> {
   var all = List<Holding>()
   for at, person in contacts {
     for held in [person.slots(kind), person.overflow[..]] {
       for one in held {
         if one.detail.id.kind != kind or not one.detail.is_valid { continue }
         (key, value) = (one.detail.id.key, one.detail.value)
-        all.push(Holding { contact: at, key, value, is_own: is_own(one, marked) })
+        all.push(Holding { contact: at, key, value, is_own: is_own(one, marked, decided) })
       }
     }
   }
@@ -56,8 +57,8 @@ fn details(contacts: [Contact], kind: Kind, marked: Set<Id>) -> List<Holding> {
 }
 
 // Three spellings of one name can make a mobile look shared.
-fn is_own(one: Candidate, marked: Set<Id>) -> Bool {
-  if one.detail.id.kind is :address { return false }
+fn is_own(one: Candidate, marked: Set<Id>, decided: Set<Id>) -> Bool {
+  if one.detail.id.kind is :address or decided.has(one.detail.id) { return false }
   one.detail.label is :mobile or not (one.is_shared or marked.has(one.detail.id))
 }
 

@@ -1,14 +1,15 @@
 // Decides which cards are one person.
 import graph { UnionFind }
 import ./card { Card }
+import ./decisions { Decisions }
 import ./detail { Id }
 import ./name { Name, agree }
-import ./sharing { Link, Threshold, has_many_users, is_marked_switchboard }
+import ./sharing { Link, Threshold, is_marked_switchboard, is_shared }
 
 // `person` has a number for each card, which is the same for cards that were joined.
 pub data Joined { person: List<Size>, shared: Set<Id> }
 
-pub fn join(cards: [Card], shared_at: Threshold) -> Joined {
+pub fn join(cards: [Card], shared_at: Threshold, decided: Decisions = Decisions {}) -> Joined {
   claim result.person.size == cards.size
 
   // Split the cards into two sides in any way. If the sides have no valid phone or email in common
@@ -17,16 +18,16 @@ pub fn join(cards: [Card], shared_at: Threshold) -> Joined {
     if have_only_shared_details(side, cards, result.shared) { stay_apart(side, result.person) }
   }
 
-  // Whatever enough different names use is shared.
+  // Whatever enough different names use is shared, and so is what the office says is.
   claim every id: Id {
-    if has_many_users(id, cards, shared_at) { result.shared.has(id) }
+    if is_shared(id, cards, shared_at, decided.shared) { result.shared.has(id) }
   }
 
   // People with different names are never joined, even through other cards.
   claim names_agree_within(result.person, cards.map(one => one.who()))
 
   names = cards.map(one => one.who())
-  found = sharing.survey(cards, names, shared_at)
+  found = sharing.survey(cards, names, shared_at, decided.shared)
 
   // A card that could be either of two people goes by its email, which is the better evidence.
   links = found.links.sorted_by(link => (link.through.kind is not :email, link.through.key[..]))

@@ -3,6 +3,7 @@ import cli
 import file_changes { SaveBatch, SaveOptions }
 import io
 import system
+import ./decisions { BadDecision }
 import ./phone { Country }
 import ./pooling { BadExport, Directory, Export, Settings }
 import ./sharing { Threshold }
@@ -15,16 +16,21 @@ const list_file = "duplicates.csv"
 // Pools address books into one directory, with three phones, two emails and one address for each
 // contact.
 data Options {
-  files: Files,              // the address books, as vCard or CSV files
-  out: cli.File,             // write directory.csv, loss-report.csv and duplicates.csv here
-  country: Country?,         // where numbers with no country code are from
-  shared_at: Threshold = 3,  // a phone or email is shared once N different names use it
+  files: Files,               // the address books, as vCard or CSV files
+  out: cli.File,              // write directory.csv, loss-report.csv and duplicates.csv here
+  country: Country?,          // where numbers with no country code are from
+  shared_at: Threshold = 3,   // a phone or email is shared once N different names use it
+  decisions: List<cli.File>,  // obey the decisions in this CSV file, and in any others
 }
 
 type Files = List<cli.File> where it.size > 0
 
 Options is cli.Cli {
-  files as "FILE", out as "-o --out FOLDER", country as "--country", shared_at as "--shared-at N"
+  files as "FILE",
+  out as "-o --out FOLDER",
+  country as "--country",
+  shared_at as "--shared-at N",
+  decisions as "--decisions FILE"
 }
 
 type InputIsOutput { file: Text }
@@ -49,6 +55,7 @@ fn main() -> u8 {
   pooled = read_and_pool(options) catch e {
     return match e {
       BadExport(bad) => complain(1, "{bad.file}:{bad.damage.line}: {bad.damage.reason.message}")
+      BadDecision(bad) => complain(1, "{bad.row.file}:{bad.row.line}: {bad.problem.message()}")
       InputIsOutput(input) => complain(2, "{input.file} is an input, and would be overwritten")
       io.Error(reason) => complain(2, "{reason}")
     }
@@ -62,13 +69,13 @@ fn main() -> u8 {
 fn read_and_pool(options: Options) -> Directory {
   // It gives up unless each input was found not to be one of the three output files.
   claim if succeeds {
-    every file in options.files {
+    every file in options.files + options.decisions {
       any is_output(path, out) returned false { path == file.path() and out == options.out.path() }
     }
   }
 
-  // Each input is pooled.
-  claim before pooling.pool(exports, _) {
+  // Each address book is pooled, under each file of decisions.
+  claim before pooling.pool(exports, _, _) {
     every file in options.files {
       any io.read(path, _) returned contents {
         path == file.path() and exports.any(export => export.contents == contents)
@@ -76,18 +83,33 @@ fn read_and_pool(options: Options) -> Directory {
     }
   }
 
+  claim before pooling.pool(_, _, decision_files) {
+    every file in options.decisions {
+      any io.read(path, _) returned contents {
+        path == file.path() and decision_files.any(sheet => sheet.contents == contents)
+      }
+    }
+  }
+
   // They're pooled as the command line says, so the claims about sharing are about its figure.
-  claim before pooling.pool(_, settings) {
+  claim before pooling.pool(_, settings, _) {
     settings.shared_at == options.shared_at and settings.country == options.country
   }
 
-  var exports = List<Export>()
-  for file in options.files.sorted_by(file => file.text()) {
-    exports.push(Export { contents: io.read(file.path()), file: file.text() })
-    if is_output(file.path(), options.out.path()) { fail InputIsOutput { file: file.text() } }
+  exports = read_inputs(options.files, options.out.path())
+  decision_files = read_inputs(options.decisions, options.out.path())
+  settings = Settings { country: options.country, shared_at: options.shared_at }
+  pooling.pool(exports, settings, decision_files)
+}
+
+fn read_inputs(files: [cli.File], out: Path) -> List<Export> {
+  var inputs = List<Export>()
+  for file in files.sorted_by(file => file.text()) {
+    inputs.push(Export { contents: io.read(file.path()), file: file.text() })
+    if is_output(file.path(), out) { fail InputIsOutput { file: file.text() } }
   }
 
-  pooling.pool(exports, Settings { country: options.country, shared_at: options.shared_at })
+  inputs
 }
 
 fn is_output(file: Path, out: Path) -> Bool {

@@ -60,6 +60,7 @@ test "a wrong command line or a missing file exits with 2, and writes nothing" w
       "a.vcf -o out --shared-at 1",
       "a.vcf -o out --country xx",
       "a.vcf gone -o out",
+      "a.vcf --decisions gone -o out",
     )
     expect run_command(wrong).exit_code == 2
     expect outputs() == (none, none, none)
@@ -84,7 +85,7 @@ test "an input is never overwritten" with scenarios {
   with_tool(() => {
     file = "out/{each(directory_file, report_file, list_file)}"
     write_file(file, vcards(["FN:Cy"]))
-    expect run_command("./{file} -o out") == CommandResult {
+    expect run_command("{each("", "a.vcf --decisions ")}./{file} -o out") == CommandResult {
       exit_code: 2,
       stderr: "contact-slots: ./{file} is an input, and would be overwritten\n",
     }
@@ -115,11 +116,17 @@ test "whatever fails, each file is the old one or the new one" with scenarios {
   })
 }
 
-// Runs the tool on these files, as a British office would, and hands over what it printed.
+// Runs the tool on these files, as a British office would, and hands over what it printed. d.csv
+// and e.csv are decisions.
 fn pool_files(files: [(Text, Text)], check: fn(CommandResult)) {
   scenarios.run(main, autostart: false, () => {
-    for (name, contents) in files { write_file(name, contents) }
-    check(run_command("{files.map(file => file.0).join(" ")} --country gb -o out"))
+    var command = "--country gb -o out"
+    for (name, contents) in files {
+      write_file(name, contents)
+      command.add(if name is "d.csv" | "e.csv" { " --decisions {name}" } else { " {name}" })
+    }
+
+    check(run_command(command))
   })
 }
 
@@ -300,4 +307,28 @@ test "likely duplicates are listed, each against the first of its kind" with sce
       ",,b.vcf:18,,a.vcf:12,Acme,same name",
     ]
   })
+}
+
+test "a number that's decided shared joins nobody" with scenarios {
+  cards = vcards([
+    "VERSION:3.0|FN:John Smith|TEL;TYPE=WORK:020 7946 0000|TEL;TYPE=CELL:07700 900001",
+    "VERSION:3.0|FN:John|TEL;TYPE=WORK:020 7946 0000|TEL;TYPE=CELL:07700 900002",
+  ])
+  decided = "Value,Decision\n+44 (0)20 7946 0000,shared\nnobody@x.test,shared\n"
+  pool_files([("a.vcf", cards), ("d.csv", decided)], ran => {
+    expect ran == success("2 cards into 2 contacts", 0, shared: 1, listed: 1)
+  })
+}
+
+fn expect_refusal(ran: CommandResult, message: Str) {
+  expect ran == CommandResult { exit_code: 1, stderr: "contact-slots: {message}\n" }
+  expect outputs() == (none, none, none)
+}
+
+test "a decisions file that can't be obeyed exits with 1, and writes nothing" with scenarios {
+  (decided, message) = each(
+    ("Name\nAnn\n", "1: expected a CSV header with a Decision column"),
+    ("Decision\n\nyes\n", "3: expected same, different or shared, and not \"yes\""),
+  )
+  pool_files([("a.vcf", ""), ("d.csv", decided)], ran => expect_refusal(ran, "d.csv:{message}"))
 }

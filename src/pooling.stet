@@ -4,13 +4,15 @@ import ./card { Card }
 import ./contact { Contact }
 import ./csv_cards
 import ./damage { Damage }
+import ./decision_rows { Row }
+import ./decisions { Decisions }
 import ./detail { Id }
 import ./duplicates { Duplicate }
 import ./encoding
 import ./joining
 import ./name { Name, agree }
 import ./phone { Country }
-import ./sharing { Threshold, has_many_users, is_marked_switchboard, uses }
+import ./sharing { Threshold, is_marked_switchboard, is_shared, uses }
 import ./vcard
 
 // The contents come first, so that what a file is called can't settle a tie between cards.
@@ -28,6 +30,7 @@ pub type Directory {
   pub readonly shared_count: Size,
   pub readonly cards: ProofOnly<List<Card>>,  // all that were read
   pub readonly shared_at: ProofOnly<Threshold>,
+  pub readonly decided: ProofOnly<Decisions>,
 }
   // Each card went into exactly one contact, and no contact was made from anything else.
   claim every one: Card {
@@ -39,7 +42,7 @@ pub type Directory {
   // A switchboard or a team mailbox is never enough to join two people. Split the cards into two
   // sides in any way. If those are all that the sides have in common, no contact has cards of both.
   claim every side: List<Card> {
-    if have_only_switchboards(side, @cards, @shared_at) {
+    if have_only_switchboards(side, @cards, @shared_at, @decided.shared) {
       every person in @contacts { is_on_one_side(person.cards, side) }
     }
   }
@@ -47,11 +50,16 @@ pub type Directory {
   // People with different names never end up in one contact.
   claim every person in @contacts { have_agreeing_names(person.cards) }
 
-spec fn have_only_switchboards(side: [Card], cards: [Card], shared_at: Int) -> Bool {
+spec fn have_only_switchboards(
+  side: [Card],
+  cards: [Card],
+  shared_at: Int,
+  decided: Set<Id>,
+) -> Bool {
   every id: Id {
     if cards.any(one => side.has(one) and uses(one, id))
         and cards.any(other => not side.has(other) and uses(other, id)) {
-      has_many_users(id, cards, shared_at) or is_marked_switchboard(id, cards)
+      is_shared(id, cards, shared_at, decided) or is_marked_switchboard(id, cards)
     }
   }
 }
@@ -70,7 +78,11 @@ spec fn have_agreeing_names(own: [Card]) -> Bool {
   }
 }
 
-pub fn pool(take exports: List<Export>, settings: Settings) -> Directory {
+pub fn pool(
+  take exports: List<Export>,
+  settings: Settings,
+  decision_files: [Export] = [],
+) -> Directory {
   claim if succeeds { result.shared_at == settings.shared_at }
 
   // The directory is made from all the cards of all the exports, and no others. Of those with the
@@ -83,7 +95,7 @@ pub fn pool(take exports: List<Export>, settings: Settings) -> Directory {
     )
   }
 
-  pool_in_order(in_fixed_order(exports), settings)
+  pool_in_order(in_fixed_order(exports), settings, decision_files)
 }
 
 // Everything after this sees the same list, whatever order the files were given in.
@@ -104,12 +116,13 @@ spec fn is_first_copy(export: Export, exports: [Export]) -> Bool {
   }
 }
 
-fn pool_in_order(exports: [Export], settings: Settings) -> Directory {
+fn pool_in_order(exports: [Export], settings: Settings, decision_files: [Export]) -> Directory {
   claim if succeeds { result.shared_at == settings.shared_at }
   claim if succeeds { are_read_from(result.cards, exports, settings.country) }
 
   cards = exports.flat_map(export => read_export(export, settings.country))
-  combine(cards, settings.shared_at)
+  rows = decision_files.flat_map(sheet => read_decisions(sheet))
+  combine(cards, settings.shared_at, decisions.resolve(rows, settings.country))
 }
 
 spec fn are_read_from(cards: [Card], exports: [Export], country: Country?) -> Bool {
@@ -119,10 +132,17 @@ spec fn are_read_from(cards: [Card], exports: [Export], country: Country?) -> Bo
     )
 }
 
-pub proof fn order_changes_nothing(one: List<Export>, other: List<Export>, settings: Settings) {
+pub proof fn order_changes_nothing(
+  one: List<Export>,
+  other: List<Export>,
+  settings: Settings,
+  decision_files: [Export],
+) {
   require is_permutation(one, other)
 
-  claim if pool(one, settings) returns directory { identical(pool(other, settings), directory) }
+  claim if pool(one, settings, decision_files) returns directory {
+    identical(pool(other, settings, decision_files), directory)
+  }
 
   if in_fixed_order(one) returns first and in_fixed_order(other) returns second {
     same_members_sorted(first, second, (a, b) => a < b)
@@ -131,6 +151,12 @@ pub proof fn order_changes_nothing(one: List<Export>, other: List<Export>, setti
 
 fn read_export(export: Export, country: Country?) -> List<Card> {
   read_cards(export, country) catch damage { fail BadExport { file: export.file, damage } }
+}
+
+fn read_decisions(sheet: Export) -> List<Row> {
+  decision_rows.read_rows(sheet.file, sheet.contents) catch damage {
+    fail BadExport { file: sheet.file, damage }
+  }
 }
 
 fn read_cards(export: Export, country: Country?) -> List<Card> {
@@ -150,11 +176,11 @@ fn is_vcard(bytes: [u8]) -> Bool {
   start.is_empty() or start.equals_no_case_ascii("begin:")
 }
 
-fn combine(cards: [Card], shared_at: Threshold) -> Directory {
-  claim result.cards == cards and result.shared_at == shared_at
+fn combine(cards: [Card], shared_at: Threshold, decided: Decisions) -> Directory {
+  claim result.cards == cards and result.shared_at == shared_at and result.decided == decided
 
   // Cards that were joined are in one contact.
-  claim if joining.join(cards, shared_at) returns joined {
+  claim if joining.join(cards, shared_at, decided) returns joined {
     every a in 0..cards.size {
       every b in 0..cards.size {
         if joined.person[a] == joined.person[b] {
@@ -169,10 +195,10 @@ fn combine(cards: [Card], shared_at: Threshold) -> Directory {
     every listed in one.details { result.contacts.any(person => person.keeps(listed.id)) }
   }
 
-  joined = joining.join(cards, shared_at)
+  joined = joining.join(cards, shared_at, decided)
   groups = cards_by_person(cards, joined.person)
   prove every side: List<Card> {
-    if have_only_switchboards(side, cards, shared_at) {
+    if have_only_switchboards(side, cards, shared_at, decided.shared) {
       every own in groups { is_on_one_side(own, side) }
     }
   } by {
@@ -197,7 +223,7 @@ fn combine(cards: [Card], shared_at: Threshold) -> Directory {
   }
 
   contacts.sort_by(person => (person.heading.name == "", text_search.fold(person.heading.name)))
-  likely = duplicates.find(contacts, sharing.marked_switchboards(cards))
+  likely = duplicates.find(contacts, sharing.marked_switchboards(cards), decided.shared)
   Directory {
     contacts,
     duplicates: likely,
@@ -205,6 +231,7 @@ fn combine(cards: [Card], shared_at: Threshold) -> Directory {
     shared_count: joined.shared.size,
     cards: proof_only(cards),
     shared_at: proof_only(shared_at),
+    decided: proof_only(decided),
   }
 }
 

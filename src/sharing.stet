@@ -12,8 +12,8 @@ pub data Link { a: Size, b: Size, through: Id }
 
 pub data Survey { shared: Set<Id>, links: List<Link> }
 
-// `names` has the name of each card.
-pub fn survey(cards: [Card], names: [Name?], shared_at: Threshold) -> Survey {
+// `names` has the name of each card, and `decided` what's shared however few names use it.
+pub fn survey(cards: [Card], names: [Name?], shared_at: Threshold, decided: Set<Id>) -> Survey {
   require names.size == cards.size
   proved require every at in 0..cards.size { names[at] == cards[at].who() }
 
@@ -25,7 +25,7 @@ pub fn survey(cards: [Card], names: [Name?], shared_at: Threshold) -> Survey {
 
   // No switchboard or team mailbox is missed.
   claim every id: Id {
-    if has_many_users(id, cards, shared_at) { result.shared.has(id) }
+    if is_shared(id, cards, shared_at, decided) { result.shared.has(id) }
   }
 
   usage = users_by_detail(cards)
@@ -39,11 +39,11 @@ pub fn survey(cards: [Card], names: [Name?], shared_at: Threshold) -> Survey {
     invariant every link in links { not marked.has(link.through) }
     invariant every done in shared { not _rest.has(done) }
     invariant every done: Id {
-      if has_many_users(done, cards, shared_at) { shared.has(done) or _rest.has(done) }
+      if is_shared(done, cards, shared_at, decided) { shared.has(done) or _rest.has(done) }
     }
 
     spellings = different_names(users.filter_map(at => names[at]), shared_at)
-    if spellings.size >= shared_at {
+    if spellings.size >= shared_at or decided.has(id) {
       shared.add(id)
       continue
     }
@@ -52,6 +52,10 @@ pub fn survey(cards: [Card], names: [Name?], shared_at: Threshold) -> Survey {
   }
 
   Survey { shared, links }
+}
+
+pub spec fn is_shared(id: Id, cards: [Card], count: Int, decided: Set<Id>) -> Bool {
+  has_many_users(id, cards, count) or (decided.has(id) and cards.any(one => uses(one, id)))
 }
 
 // What the spec calls a switchboard or a team mailbox: `count` different names use it.

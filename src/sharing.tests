@@ -1,7 +1,7 @@
 import ./samples { card_with }
 
 fn survey_of(cards: [Card], shared_at: Threshold = 3) -> Survey {
-  survey(cards, cards.map(one => one.who()), shared_at)
+  survey(cards, cards.map(one => one.who()), shared_at, Set())
 }
 
 fn all_using(value: Str, names: [Text]) -> List<Card> {
