@@ -74,11 +74,13 @@ pub fn Detail.new(kind: Kind, written: Str, label: Label, country: Country? = no
 // Puts text on one line, with one space between its words.
 pub fn single_spaced(text: Str) -> Text { unicode.nfc(unicode.words(text).join(" ")) }
 
+pub fn as_seen(text: Str) -> Text { single_spaced(without_invisibles(text)) }
+
 const not_in_email = ascii_set(" ,;:<>()")
 
 // Dots and +tags are kept, since only some providers ignore them.
 fn normalize_email(written: Str) -> Text? {
-  lower = unicode.lower(single_spaced(without_invisibles(written)))
+  lower = unicode.lower(as_seen(written))
   address = without_quotes(without_display_name(lower).trim_prefix("mailto:"))
   (user, some(domain)) = address.cut('@') else return none
   if user.is_empty() or domain.is_empty() or domain.has('@') { return none }

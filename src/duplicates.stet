@@ -2,11 +2,10 @@
 import text_search
 import unicode
 import ./contact { Contact }
-import ./detail { Id, Kind, single_spaced }
+import ./detail { Id, Kind, as_seen }
 import ./name { Name, agree }
 import ./name_groups
 import ./slots { Candidate }
-import ./visible { without_invisibles }
 
 // The strongest comes first.
 pub table Reason | text: Str {
@@ -38,8 +37,6 @@ pub fn find(contacts: [Contact], marked: Set<Id>, decided: Set<Id>) -> List<Dupl
   search.compare(organizations(contacts))
   search.best.filter_map(found => found)
 }
-
-fn as_seen(text: Str) -> Text { single_spaced(without_invisibles(text)) }
 
 fn details(contacts: [Contact], kind: Kind, marked: Set<Id>, decided: Set<Id>) -> List<Holding> {
   var all = List<Holding>()
