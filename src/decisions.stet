@@ -1,38 +1,54 @@
 // Works out which cards, phones and emails the office's decisions are about.
 import csv
-import ./card { Source }
+import ./card { Card, Source }
+import ./catalog { Catalog, NotFound }
 import ./decision_rows { Row }
 import ./detail { Detail, Id }
 import ./phone { Country }
 
-pub data Decisions { shared: Set<Id> = Set() }
+pub data Decisions { same: List<Pair> = [], shared: Set<Id> = Set() }
+
+// Two cards, by position, and the row that mentions them.
+pub data Pair { a: Size, b: Size, row: Source }
 
 // Why a decision can't be obeyed.
-pub type Problem = unknown_decision(Text) | invalid_value(Text)
+pub type Problem = unknown_decision(Text) | invalid_value(Text) | not_found(NotFound)
 
 pub fn Problem.message(self) -> Text {
   match self {
     :unknown_decision(written) => "expected same, different or shared, and not \"{written}\""
     :invalid_value(written) => "\"{written}\" isn't a valid phone or email"
+    :not_found(lost) =>
+      "can't find \"{lost.mention.name}\" in \"{lost.mention.card}\": {lost.miss.message}"
   }
 }
 
 pub data BadDecision { row: Source, problem: Problem }
 
-pub fn resolve(rows: [Row], country: Country?) -> Decisions {
+// `books` is as a Catalog takes it.
+pub fn resolve(rows: [Row], cards: [Card], books: Map<Text, Text>, country: Country?) -> Decisions {
   var decided = Decisions {}
+  if rows.is_empty() { return decided }
+
+  known = Catalog(cards, books)
   for row in rows {
-    decided.add(row, country) catch problem { fail BadDecision { row: row.source, problem } }
+    decided.add(row, known, country) catch problem { fail BadDecision { row: row.source, problem } }
   }
 
   decided
 }
 
-fn Decisions.add(edit self, row: Row, country: Country?) {
+fn Decisions.add(edit self, row: Row, known: Catalog, country: Country?) {
   match row.decision.lower_ascii() {
+    "same" => @same.push(pair_in(row, known))
     "shared" => @shared.add(id_of(row.value, country))
     else => fail Problem.unknown_decision(row.decision)
   }
+}
+
+fn pair_in(row: Row, known: Catalog) -> Pair {
+  (a, b) = (known.find(row.one), known.find(row.other)) catch lost { fail Problem.not_found(lost) }
+  Pair { a, b, row: row.source }
 }
 
 fn id_of(cell: Str, country: Country?) -> Id {

@@ -48,3 +48,37 @@ test "an unknown decision or an invalid value is refused" {
   value = each("Acme", "", "1 High St", "a@", "4.42079E+11")
   expect refusal([], ["shared,,,,,{value}"]) == "2: \"{value}\" isn't a valid phone or email"
 }
+
+test "same joins two cards whatever their names, with the cards joined to each" {
+  found = pooled(
+    ["FN:Sue Park|TEL:1", "FN:S. Park|TEL:1", "FN:Sue Hart|TEL:2", "FN:Susan Hart|TEL:2"],
+    ["Same,S. Park,a.vcf,Sue Hart,a.vcf"],
+  )
+  expect found.rows() == ["Susan Hart|1|2|Name: Sue Park\nName: S. Park\nName: Sue Hart"]
+}
+
+test "same for a card and itself does nothing" {
+  expect pooled(["FN:Ann", "FN:Bo"], ["same,Ann,a.vcf,Ann,a.vcf"]).rows() == ["Ann", "Bo"]
+}
+
+test "a number is no longer shared once it's on one contact, unless that's decided" {
+  cards: List<Text> = ["FN:Ann|TEL:1|TEL:2", "FN:Bo|TEL:1", "FN:Cy|TEL:1"]
+  both: List<Text> = ["same,Ann,a.vcf,Bo,a.vcf", "same,Cy,a.vcf,Bo,a.vcf"]
+  (rows, phones, count) = each(
+    (copy both[..1], "2|1|shared", 1),
+    (both, "1|2", 0),
+    (both + ["shared,,,,,1"], "2|1|shared", 1),
+  )
+  found = pooled(cards, rows)
+  expect found.rows()[0].starts_with("Ann|{phones}|Name: Bo") and found.shared_count == count
+}
+
+test "same doesn't make a switchboard join anyone else" {
+  cards: List<Text> = ["FN:Ann|TEL:1", "FN:Bo|TEL:1", "FN:Cy|TEL:1", "FN:Cy|TEL:1"]
+  expect pooled(cards, ["same,Ann,a.vcf,Bo,a.vcf"]).contacts.size == 3
+}
+
+test "a card that can't be found is refused" {
+  expect refusal(["FN:Ann"], ["same,Ann,a.vcf,Bo,a.vcf:1"])
+    == "2: can't find \"Bo\" in \"a.vcf:1\": that book has no card with that name"
+}

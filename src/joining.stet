@@ -1,7 +1,7 @@
 // Decides which cards are one person.
 import graph { UnionFind }
 import ./card { Card }
-import ./decisions { Decisions }
+import ./decisions { Decisions, Pair }
 import ./detail { Id }
 import ./name { Name, agree }
 import ./sharing { Link, Threshold, is_marked_switchboard, is_shared }
@@ -13,9 +13,11 @@ pub fn join(cards: [Card], shared_at: Threshold, decided: Decisions = Decisions 
   claim result.person.size == cards.size
 
   // Split the cards into two sides in any way. If the sides have no valid phone or email in common
-  // but shared ones and marked switchboards, then no person has cards on both.
+  // but shared ones and marked switchboards, and no `same`, then no person has cards on both.
   claim every side: List<Int> {
-    if have_only_shared_details(side, cards, result.shared) { stay_apart(side, result.person) }
+    if have_only_shared_details(side, cards, result.shared) and none_cross(decided.same, side) {
+      stay_apart(side, result.person)
+    }
   }
 
   // Whatever enough different names use is shared, and so is what the office says is.
@@ -23,15 +25,17 @@ pub fn join(cards: [Card], shared_at: Threshold, decided: Decisions = Decisions 
     if is_shared(id, cards, shared_at, decided.shared) { result.shared.has(id) }
   }
 
-  // People with different names are never joined, even through other cards.
-  claim names_agree_within(result.person, cards.map(one => one.who()))
+  // People with different names are joined only by `same`, even through other cards.
+  claim names_agree_within(result.person, cards.map(one => one.who()), decided.same)
+
+  claim obeys(result.person, decided)
 
   names = cards.map(one => one.who())
   found = sharing.survey(cards, names, shared_at, decided.shared)
 
   // A card that could be either of two people goes by its email, which is the better evidence.
   links = found.links.sorted_by(link => (link.through.kind is not :email, link.through.key[..]))
-  Joined { person: follow(links, names), shared: found.shared }
+  Joined { person: follow(links, names, decided), shared: found.shared }
 }
 
 pub spec fn have_only_shared_details(side: [Int], cards: [Card], shared: Set<Id>) -> Bool {
@@ -44,6 +48,14 @@ pub spec fn have_only_shared_details(side: [Int], cards: [Card], shared: Set<Id>
 
 pub spec fn crosses(link: Link, side: [Int]) -> Bool { side.has(link.a) != side.has(link.b) }
 
+pub spec fn none_cross(pairs: [Pair], side: [Int]) -> Bool {
+  every pair in pairs { side.has(pair.a) == side.has(pair.b) }
+}
+
+pub spec fn obeys(person: [Size], decided: Decisions) -> Bool {
+  every pair in decided.same { person.get(pair.a) == person.get(pair.b) }
+}
+
 pub spec fn stay_apart(side: [Int], person: [Size]) -> Bool {
   every a in 0..person.size {
     every b in 0..person.size {
@@ -52,21 +64,24 @@ pub spec fn stay_apart(side: [Int], person: [Size]) -> Bool {
   }
 }
 
-pub spec fn names_agree_within(person: [Size], names: [Name?]) -> Bool {
+pub spec fn names_agree_within(person: [Size], names: [Name?], same: [Pair]) -> Bool {
   person.size == names.size and every a in 0..names.size {
     every b in 0..names.size {
       if a != b and person[a] == person[b] and names[a] is some(one) and names[b] is some(other) {
-        agree(one, other)
+        agree(one, other) or same.any(pair => person.get(pair.a) == person[a])
       }
     }
   }
 }
 
-// Follows each link in turn, unless that would give one person two names that disagree.
-fn follow(links: [Link], names: [Name?]) -> List<Size> {
-  claim names_agree_within(result, names)
+// Follows each link in turn, unless that would give one person two names that disagree. The names
+// that `same` brings together don't count, so it costs a card none of its other joins.
+fn follow(links: [Link], names: [Name?], decided: Decisions) -> List<Size> {
+  claim names_agree_within(result, names, decided.same) and obeys(result, decided)
   claim every side: List<Int> {
-    if links.all(link => not crosses(link, side)) { stay_apart(side, result) }
+    if links.all(link => not crosses(link, side)) and none_cross(decided.same, side) {
+      stay_apart(side, result)
+    }
   }
 
   // This is why it's enough to compare two people's names in one direction.
@@ -101,6 +116,7 @@ fn follow(links: [Link], names: [Name?]) -> List<Size> {
     known_as[min(a, b)] = union(known_as[a], known_as[b])
   }
 
+  for pair in decided.same { _ = people.union(pair.a, pair.b) }
   people.labels(names.size)
 }
 

@@ -332,3 +332,43 @@ test "a decisions file that can't be obeyed exits with 1, and writes nothing" wi
   )
   pool_files([("a.vcf", ""), ("d.csv", decided)], ran => expect_refusal(ran, "d.csv:{message}"))
 }
+
+test "decisions may come from several files, with or without lines" with scenarios {
+  sheet = "Name,Mobile Phone,E-mail Address\nCy Dunn,07700 900003,\nSue Park,07700 900004,\n"
+    + "Sue Hart,,sue@x.test\n"
+  cards = vcards([
+    "VERSION:3.0|FN:Sue Hart|EMAIL:sue@x.test|TEL;TYPE=HOME:0113 496 0004",
+    "VERSION:3.0|FN:Mum|TEL;TYPE=WORK:020 7946 0004|TEL;TYPE=PAGER:07700 900009",
+  ])
+  saved = "\u{feff}Decision;Name;Card;Other name;Other card\r\n"
+    + "SAME;Sue Park;a.csv:2;Sue Hart;a.csv:3\r\n"
+  typed = "Decision,Name,Card,Other name,Other card,Value\nsame,Mum,b.vcf,Sue Park,a.csv,\n"
+  pool_files([("a.csv", sheet), ("b.vcf", cards), ("d.csv", saved), ("e.csv", typed)], ran => {
+    expect ran == success("5 cards into 2 contacts", 1)
+  })
+}
+
+test "a decision may name any copy of a book" with scenarios {
+  cards = vcards(["FN:Ann", "FN:Bo"])
+  decided = "Decision,Name,Card,Other name,Other card\nsame,Ann,z.vcf:1,Bo,a.vcf:4\n"
+  pool_files([("z.vcf", cards), ("m.vcf", ""), ("a.vcf", cards), ("d.csv", decided)], ran => {
+    expect ran == success("2 cards into 1 contact", 0)
+  })
+}
+
+test "a card that can't be singled out exits with 1" with scenarios {
+  cards = vcards([
+    "VERSION:3.0|FN:John Smith|TEL:07700 900001",
+    "VERSION:3.0|FN:Ann Lee|TEL:07700 900002",
+    "VERSION:3.0|FN:John Smith|TEL:07700 900003",
+  ])
+  decided = "Decision,Name,Card,Other name,Other card,Value\n"
+    + "same,John Smith,a.vcf:6,John Smith,a.vcf:11,\n"
+  pool_files([("a.vcf", cards), ("d.csv", decided)], ran => {
+    expect_refusal(
+      ran,
+      "d.csv:2: can't find \"John Smith\" in \"a.vcf:6\": "
+        + "that book has several cards with that name, so give the line where one starts",
+    )
+  })
+}

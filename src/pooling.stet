@@ -5,7 +5,7 @@ import ./contact { Contact }
 import ./csv_cards
 import ./damage { Damage }
 import ./decision_rows { Row }
-import ./decisions { Decisions }
+import ./decisions { Decisions, Pair }
 import ./detail { Id }
 import ./duplicates { Duplicate }
 import ./encoding
@@ -40,15 +40,36 @@ pub type Directory {
   claim every person in @contacts { person.cards.size > 0 }
 
   // A switchboard or a team mailbox is never enough to join two people. Split the cards into two
-  // sides in any way. If those are all that the sides have in common, no contact has cards of both.
+  // sides in any way. If those are all that the sides have in common, and no `same` crosses them,
+  // no contact has cards of both.
   claim every side: List<Card> {
-    if have_only_switchboards(side, @cards, @shared_at, @decided.shared) {
+    if have_only_switchboards(side, @cards, @shared_at, @decided.shared)
+        and splits_no_pair(side, @cards, @decided.same) {
       every person in @contacts { is_on_one_side(person.cards, side) }
     }
   }
 
-  // People with different names never end up in one contact.
-  claim every person in @contacts { have_agreeing_names(person.cards) }
+  // Only `same` puts people with different names in one contact.
+  claim every person in @contacts {
+    have_agreeing_names(person.cards)
+      or @decided.same.any(pair => has_both(person.cards, pair, @cards))
+  }
+
+  claim every pair in @decided.same {
+    @contacts.any(person => has_both(person.cards, pair, @cards))
+  }
+
+spec fn has_both(own: [Card], pair: Pair, cards: [Card]) -> Bool {
+  pair.a < cards.size and pair.b < cards.size and own.has(cards[pair.a]) and own.has(cards[pair.b])
+}
+
+spec fn splits_no_pair(side: [Card], cards: [Card], pairs: [Pair]) -> Bool {
+  every pair in pairs {
+    pair.a < cards.size
+      and pair.b < cards.size
+      and side.has(cards[pair.a]) == side.has(cards[pair.b])
+  }
+}
 
 spec fn have_only_switchboards(
   side: [Card],
@@ -95,17 +116,29 @@ pub fn pool(
     )
   }
 
-  pool_in_order(in_fixed_order(exports), settings, decision_files)
+  // Everything after this sees the same list, whatever order the files were given in.
+  exports.sort()
+  books = cited_names(exports)
+  pool_in_order(without_copies(exports), books, settings, decision_files)
 }
 
-// Everything after this sees the same list, whatever order the files were given in.
-fn in_fixed_order(take exports: List<Export>) -> List<Export> {
-  claim result.strictly_sorted((a, b) => a < b)
+// Gives each file the name of its first copy.
+fn cited_names(sorted: [Export]) -> Map<Text, Text> {
+  var books = Map<Text, Text>()
+  for copies in sorted.chunks_by(export => export.contents[..]) {
+    for export in copies { books[export.file] = copies[0].file }
+  }
+
+  books
+}
+
+fn without_copies(take exports: List<Export>) -> List<Export> {
+  proved require exports.is_sorted()
+
   claim every export: Export {
     result.has(export) == ((old exports).has(export) and is_first_copy(export, old exports))
   }
 
-  exports.sort()
   exports.dedup_by(export => export.contents)
   exports
 }
@@ -116,13 +149,18 @@ spec fn is_first_copy(export: Export, exports: [Export]) -> Bool {
   }
 }
 
-fn pool_in_order(exports: [Export], settings: Settings, decision_files: [Export]) -> Directory {
+fn pool_in_order(
+  exports: [Export],
+  books: Map<Text, Text>,
+  settings: Settings,
+  decision_files: [Export],
+) -> Directory {
   claim if succeeds { result.shared_at == settings.shared_at }
   claim if succeeds { are_read_from(result.cards, exports, settings.country) }
 
   cards = exports.flat_map(export => read_export(export, settings.country))
   rows = decision_files.flat_map(sheet => read_decisions(sheet))
-  combine(cards, settings.shared_at, decisions.resolve(rows, settings.country))
+  combine(cards, settings.shared_at, decisions.resolve(rows, cards, books, settings.country))
 }
 
 spec fn are_read_from(cards: [Card], exports: [Export], country: Country?) -> Bool {
@@ -144,9 +182,7 @@ pub proof fn order_changes_nothing(
     identical(pool(other, settings, decision_files), directory)
   }
 
-  if in_fixed_order(one) returns first and in_fixed_order(other) returns second {
-    same_members_sorted(first, second, (a, b) => a < b)
-  }
+  permutation_sorted(one.sorted(), other.sorted(), (a, b) => a < b)
 }
 
 fn read_export(export: Export, country: Country?) -> List<Card> {
@@ -198,7 +234,8 @@ fn combine(cards: [Card], shared_at: Threshold, decided: Decisions) -> Directory
   joined = joining.join(cards, shared_at, decided)
   groups = cards_by_person(cards, joined.person)
   prove every side: List<Card> {
-    if have_only_switchboards(side, cards, shared_at, decided.shared) {
+    if have_only_switchboards(side, cards, shared_at, decided.shared)
+        and splits_no_pair(side, cards, decided.same) {
       every own in groups { is_on_one_side(own, side) }
     }
   } by {
@@ -209,8 +246,11 @@ fn combine(cards: [Card], shared_at: Threshold, decided: Decisions) -> Directory
   }
 
   prove every one: Name { agree(one, one) } by { name.agreement_is_mutual(one, one) }
-  prove every own in groups { have_agreeing_names(own) }
+  prove every own in groups {
+    have_agreeing_names(own) or decided.same.any(pair => has_both(own, pair, cards))
+  }
 
+  shared = sharing.still_shared(joined.shared, decided.shared, cards, joined.person)
   var contacts = List<Contact>()
   for at, own in groups {
     invariant contacts.size == at and every done in 0..at { contacts[done].cards == groups[done] }
@@ -219,7 +259,7 @@ fn combine(cards: [Card], shared_at: Threshold, decided: Decisions) -> Directory
         == groups[..at].sum(each => each.count_of(one))
     }
 
-    contacts.push(Contact(own, joined.shared))
+    contacts.push(Contact(own, shared))
   }
 
   contacts.sort_by(person => (person.heading.name == "", text_search.fold(person.heading.name)))
@@ -228,7 +268,7 @@ fn combine(cards: [Card], shared_at: Threshold, decided: Decisions) -> Directory
     contacts,
     duplicates: likely,
     card_count: cards.size,
-    shared_count: joined.shared.size,
+    shared_count: shared.size,
     cards: proof_only(cards),
     shared_at: proof_only(shared_at),
     decided: proof_only(decided),

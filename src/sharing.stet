@@ -54,6 +54,22 @@ pub fn survey(cards: [Card], names: [Name?], shared_at: Threshold, decided: Set<
   Survey { shared, links }
 }
 
+// Leaves out what turned out to be one person's, unless it was decided to be shared. `person` has a
+// number for each card.
+pub fn still_shared(shared: Set<Id>, decided: Set<Id>, cards: [Card], person: [Size]) -> Set<Id> {
+  require person.size == cards.size
+
+  var first_users = Map<Id, Size>(), found = shared.intersection(decided)
+  for at, one in cards {
+    for listed in one.details {
+      if not listed.is_valid or not shared.has(listed.id) { continue }
+      if first_users.get_or_insert(listed.id, person[at]) != person[at] { found.add(listed.id) }
+    }
+  }
+
+  found
+}
+
 pub spec fn is_shared(id: Id, cards: [Card], count: Int, decided: Set<Id>) -> Bool {
   has_many_users(id, cards, count) or (decided.has(id) and cards.any(one => uses(one, id)))
 }
