@@ -6,6 +6,7 @@ import ./name { Name }
 import ./slots { Candidate, candidates, fill, has_the_best, holds, is_listed }
 
 pub type Contact {
+  pub readonly person: Size,  // the number that joining gave its cards
   pub readonly heading: Heading,
   pub readonly source: Source,
   pub readonly phones: List<Candidate>,
@@ -39,7 +40,7 @@ pub spec fn Contact.keeps(self, id: Id) -> Bool {
   holds(@phones, id) or holds(@emails, id) or holds(@addresses, id) or holds(@overflow, id)
 }
 
-pub fn Contact.new(cards: [Card], shared: Set<Id>) -> Contact {
+pub fn Contact.new(cards: [Card], shared: Set<Id>, person: Size = 0) -> Contact {
   claim result.cards == cards
 
   all = candidates(cards, shared)
@@ -48,6 +49,7 @@ pub fn Contact.new(cards: [Card], shared: Set<Id>) -> Contact {
   heading = choose_heading(by_age)
   bearer = by_age.first_where(one => one.name == heading.name) else panic("a card has its name")
   Contact {
+    person,
     heading,
     source: bearer.source,
     phones: phones.slots,

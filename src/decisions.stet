@@ -6,13 +6,18 @@ import ./decision_rows { Row }
 import ./detail { Detail, Id }
 import ./phone { Country }
 
-pub data Decisions { same: List<Pair> = [], shared: Set<Id> = Set() }
+pub data Decisions { same: List<Pair> = [], different: List<Pair> = [], shared: Set<Id> = Set() }
 
 // Two cards, by position, and the row that mentions them.
 pub data Pair { a: Size, b: Size, row: Source }
 
 // Why a decision can't be obeyed.
-pub type Problem = unknown_decision(Text) | invalid_value(Text) | not_found(NotFound)
+pub type Problem =
+  | unknown_decision(Text)
+  | invalid_value(Text)
+  | not_found(NotFound)
+  | one_card
+  | linked
 
 pub fn Problem.message(self) -> Text {
   match self {
@@ -20,6 +25,8 @@ pub fn Problem.message(self) -> Text {
     :invalid_value(written) => "\"{written}\" isn't a valid phone or email"
     :not_found(lost) =>
       "can't find \"{lost.mention.name}\" in \"{lost.mention.card}\": {lost.miss.message}"
+    :one_card => "a card can't be different from itself"
+    :linked => "these cards can't be different, since \"same\" decisions link them"
   }
 }
 
@@ -41,6 +48,7 @@ pub fn resolve(rows: [Row], cards: [Card], books: Map<Text, Text>, country: Coun
 fn Decisions.add(edit self, row: Row, known: Catalog, country: Country?) {
   match row.decision.lower_ascii() {
     "same" => @same.push(pair_in(row, known))
+    "different" => @different.push(pair_in(row, known))
     "shared" => @shared.add(id_of(row.value, country))
     else => fail Problem.unknown_decision(row.decision)
   }

@@ -82,3 +82,32 @@ test "a card that can't be found is refused" {
   expect refusal(["FN:Ann"], ["same,Ann,a.vcf,Bo,a.vcf:1"])
     == "2: can't find \"Bo\" in \"a.vcf:1\": that book has no card with that name"
 }
+
+test "a card that fits two different cards joins one, by email before phone" {
+  cards: List<Text> = ["FN:Ann Lee|TEL:1", "FN:Ann|TEL:1|EMAIL:a@x", "FN:A. Lee|EMAIL:a@x"]
+  found = pooled(cards, ["DIFFERENT,Ann Lee,a.vcf,A. Lee,a.vcf"])
+  expect found.rows() == ["A. Lee|1|a@x|Name: Ann", "Ann Lee|1"] and found.duplicates.is_empty()
+}
+
+test "cards that are kept from one user of a number still join each other" {
+  cards: List<Text> = ["FN:Robert Smith|TEL:1", "FN:Bob Smith|TEL:1", "FN:Rob Smith|TEL:1"]
+  rows: List<Text> = ["Bob", "Rob"].map(given => "different,Robert Smith,a.vcf,{given} Smith,a.vcf")
+  expect pooled(cards, rows).rows() == ["Bob Smith|1|Name: Rob Smith", "Robert Smith|1"]
+}
+
+test "the program's own join gives way where same would carry it to a different card" {
+  var rows: List<Text> = ["same,Ann,a.vcf,Bo,a.vcf", "different,Bo,a.vcf,Ann Lee,a.vcf"]
+  if each(false, true) { rows.reverse() }
+  expect pooled(["FN:Ann Lee|TEL:1", "FN:Ann|TEL:1", "FN:Bo"], rows).rows()
+    == ["Ann|1|Name: Bo", "Ann Lee|1"]
+}
+
+test "a contact that's different from its first match is listed against the next" {
+  found = pooled(List.filled(3, "FN:Ann|ORG:Acme"), ["different,Ann,a.vcf:1,Ann,a.vcf:9"])
+  expect found.duplicates.map(row => (row.contact, row.other)) == [(1, 0), (2, 1)]
+}
+
+test "a card can't be different from itself" {
+  expect refusal(["FN:Ann"], ["different,Ann,a.vcf:1,Ann,a.vcf:9"])
+    == "2: a card can't be different from itself"
+}

@@ -21,21 +21,42 @@ pub data Duplicate { contact: Size, other: Size, reason: Reason, value: Text }
 // `is_own` says that it's enough for a match, whatever the names, if the other's is too.
 data Holding { contact: Size, key: Text, value: Text, is_own: Bool = false }
 
-// Each list has an item for each contact.
-type Search { name_keys: List<Text>, names: List<Name?>, best: List<Duplicate?> }
+// Each list has an item for each contact. `apart` has the pairs that can't match, both ways round.
+type Search {
+  name_keys: List<Text>,
+  names: List<Name?>,
+  apart: Set<(Size, Size)>,
+  best: List<Duplicate?>,
+}
 
 // `marked` has the numbers that are marked as switchboards, and `decided` what the office says is
-// shared.
-pub fn find(contacts: [Contact], marked: Set<Id>, decided: Set<Id>) -> List<Duplicate> {
+// shared. `apart` has the people that it says are different.
+pub fn find(
+  contacts: [Contact],
+  marked: Set<Id>,
+  decided: Set<Id>,
+  apart: [(Size, Size)],
+) -> List<Duplicate> {
   var search = Search {
     name_keys: contacts.map(person => text_search.fold(as_seen(person.heading.name))),
     names: contacts.map(person => Name.parse(person.heading.name)),
+    apart: by_position(apart, contacts),
     best: List.filled(contacts.size, none),
   }
 
   for kind in Kind.all { search.compare(details(contacts, kind, marked, decided)) }
   search.compare(organizations(contacts))
   search.best.filter_map(found => found)
+}
+
+fn by_position(people: [(Size, Size)], contacts: [Contact]) -> Set<(Size, Size)> {
+  var positions = Map<Size, Size>(), pairs = Set<(Size, Size)>()
+  for at, one in contacts { positions[one.person] = at }
+  for (a, b) in people {
+    pairs.extend([(positions[a], positions[b]), (positions[b], positions[a])])
+  }
+
+  pairs
 }
 
 fn details(contacts: [Contact], kind: Kind, marked: Set<Id>, decided: Set<Id>) -> List<Holding> {
@@ -100,6 +121,7 @@ fn Search.try_match(edit self, one: Holding, others: [Size], reason: Reason) {
     }
 
     if reason is :similar_name and not @names_agree(one.contact, other) { continue }
+    if @apart.has((one.contact, other)) { continue }
     @best[one.contact] = Duplicate { contact: one.contact, other, reason, value: one.value }
     return
   }

@@ -3,6 +3,7 @@ import graph { UnionFind }
 import ./card { Card }
 import ./decisions { Decisions, Pair }
 import ./detail { Id }
+import ./grouping { Grouping }
 import ./name { Name, agree }
 import ./sharing { Link, Threshold, is_marked_switchboard, is_shared }
 
@@ -10,25 +11,30 @@ import ./sharing { Link, Threshold, is_marked_switchboard, is_shared }
 pub data Joined { person: List<Size>, shared: Set<Id> }
 
 pub fn join(cards: [Card], shared_at: Threshold, decided: Decisions = Decisions {}) -> Joined {
-  claim result.person.size == cards.size
+  claim if decided.different.is_empty() { succeeds }
+  claim if succeeds {
+    result.person.size == cards.size and obeys(result.person, decided)
+  }
 
   // Split the cards into two sides in any way. If the sides have no valid phone or email in common
   // but shared ones and marked switchboards, and no `same`, then no person has cards on both.
   claim every side: List<Int> {
-    if have_only_shared_details(side, cards, result.shared) and none_cross(decided.same, side) {
+    if succeeds
+        and have_only_shared_details(side, cards, result.shared)
+        and none_cross(decided.same, side) {
       stay_apart(side, result.person)
     }
   }
 
   // Whatever enough different names use is shared, and so is what the office says is.
   claim every id: Id {
-    if is_shared(id, cards, shared_at, decided.shared) { result.shared.has(id) }
+    if succeeds and is_shared(id, cards, shared_at, decided.shared) { result.shared.has(id) }
   }
 
   // People with different names are joined only by `same`, even through other cards.
-  claim names_agree_within(result.person, cards.map(one => one.who()), decided.same)
-
-  claim obeys(result.person, decided)
+  claim if succeeds {
+    names_agree_within(result.person, cards.map(one => one.who()), decided.same)
+  }
 
   names = cards.map(one => one.who())
   found = sharing.survey(cards, names, shared_at, decided.shared)
@@ -53,7 +59,8 @@ pub spec fn none_cross(pairs: [Pair], side: [Int]) -> Bool {
 }
 
 pub spec fn obeys(person: [Size], decided: Decisions) -> Bool {
-  every pair in decided.same { person.get(pair.a) == person.get(pair.b) }
+  decided.same.all(pair => person.get(pair.a) == person.get(pair.b))
+    and decided.different.all(pair => person.get(pair.a) != person.get(pair.b))
 }
 
 pub spec fn stay_apart(side: [Int], person: [Size]) -> Bool {
@@ -74,12 +81,16 @@ pub spec fn names_agree_within(person: [Size], names: [Name?], same: [Pair]) -> 
   }
 }
 
-// Follows each link in turn, unless that would give one person two names that disagree. The names
-// that `same` brings together don't count, so it costs a card none of its other joins.
+// Follows each link in turn, unless that would give one person two names that disagree, or go
+// against a `different`. The names that `same` brings together don't count, so it costs a card none
+// of its other joins.
 fn follow(links: [Link], names: [Name?], decided: Decisions) -> List<Size> {
-  claim names_agree_within(result, names, decided.same) and obeys(result, decided)
+  claim if succeeds {
+    names_agree_within(result, names, decided.same) and obeys(result, decided)
+  }
+
   claim every side: List<Int> {
-    if links.all(link => not crosses(link, side)) and none_cross(decided.same, side) {
+    if succeeds and links.all(link => not crosses(link, side)) and none_cross(decided.same, side) {
       stay_apart(side, result)
     }
   }
@@ -89,35 +100,48 @@ fn follow(links: [Link], names: [Name?], decided: Decisions) -> List<Size> {
     every other: Name { agree(one, one) and agree(one, other) == agree(other, one) }
   }
 
-  // A person is numbered by their first card, where `known_as` keeps all of their names.
-  var people = UnionFind.new(), known_as = names.map(as_list)
-  for link in links {
-    invariant every at in 0..names.size { 0 <= people.smallest_in_set(at) < names.size }
-    invariant every at in 0..names.size {
-      if names[at] is some(own) { known_as[people.smallest_in_set(at)].has(own) }
-    }
-
-    invariant every known in known_as {
-      every one in known {
-        every other in known { agree(one, other) }
-      }
-    }
-
-    invariant every side: List<Int> {
-      if links.all(each => not crosses(each, side)) {
-        every at: Int { side.has(people.smallest_in_set(at)) == side.has(at) }
-      }
-    }
-
-    (a, b) = (people.find(link.a), people.find(link.b))
-    if a == b or not all_agree(known_as[a], known_as[b]) { continue }
-
-    _ = people.union(a, b)
-    known_as[min(a, b)] = union(known_as[a], known_as[b])
+  var joins = Joins {
+    people: UnionFind.new(),
+    known_as: names.map(as_list),
+    contacts: Grouping(names.size, decided),
   }
 
-  for pair in decided.same { _ = people.union(pair.a, pair.b) }
-  people.labels(names.size)
+  // All of a detail's links lead to one card. Those that are kept from it may still fit each other.
+  var kept_from = Map<(Size, Id), List<Size>>()
+  for link in links {
+    if joins.try_join(link.a, link.b) is not :kept_apart { continue }
+
+    edit others = kept_from.get_or_insert((link.a, link.through), [])
+    if not joins.try_each(others, link.b) { others.push(link.b) }
+  }
+
+  joins.contacts.labels()
+}
+
+// `people` has the program's own joins, and `contacts` has those and the office's. A person is
+// numbered by their first card, where `known_as` keeps all of their names.
+type Joins { people: UnionFind, known_as: List<List<Name>>, contacts: Grouping }
+
+type Outcome = joined | names_differ | kept_apart
+
+fn Joins.try_join(edit self, one: Size, other: Size) -> Outcome {
+  (a, b) = (@people.find(one), @people.find(other))
+  if a == b { return :joined }
+  if not all_agree(@known_as[a], @known_as[b]) { return :names_differ }
+  if not @contacts.try_join(one, other) { return :kept_apart }
+
+  _ = @people.union(a, b)
+  @known_as[min(a, b)] = union(@known_as[a], @known_as[b])
+  :joined
+}
+
+// Joins a card to the first of the others that it can be, if any.
+fn Joins.try_each(edit self, others: [Size], one: Size) -> Bool {
+  for other in others {
+    if @try_join(other, one) is :joined { return true }
+  }
+
+  false
 }
 
 fn as_list(spelling: Name?) -> List<Name> {

@@ -372,3 +372,68 @@ test "a card that can't be singled out exits with 1" with scenarios {
     )
   })
 }
+
+test "the list is filled in and obeyed, but not from where it would be overwritten" with scenarios {
+  pool_files(three_anns(), _ => {
+    write_file(
+      "d.csv",
+      """
+        Decision,Name,Card,Other name,Other card,Value,Reason
+        same,Anne Lee,b.vcf:1,Ann Lee,a.vcf:1,'+447700900001,own detail
+        Same,Ann Lee-Jones,b.vcf:7,Ann Lee,a.vcf:1,'+447700900001,own detail
+        ,John Smith,b.vcf:13,John Smith,a.vcf:7,'+442079460000,same name
+        different,,b.vcf:18,,a.vcf:12,Acme,same name
+        """,
+    )
+    expect run_command("b.vcf a.vcf --decisions d.csv --country gb -o out")
+      == success("8 cards into 6 contacts", 1, listed: 1)
+    expect rows_of(directory_file)[0].starts_with("1|Ann Lee-Jones|+447700900001|mobile|")
+    expect listed_rows() == [",John Smith,b.vcf:13,John Smith,a.vcf:7,'+442079460000,same name"]
+
+    before = outputs()
+    expect run_command("a.vcf b.vcf --decisions out/duplicates.csv --country gb -o out")
+      == CommandResult {
+        exit_code: 2,
+        stderr: "contact-slots: out/duplicates.csv is an input, and would be overwritten\n",
+      }
+
+    expect outputs() == before
+  })
+}
+
+test "different cards aren't joined through another" with scenarios {
+  cards = vcards([
+    "VERSION:3.0|FN:John Smith|TEL;TYPE=CELL:07700 900001|EMAIL:john@x.test",
+    "VERSION:3.0|FN:John Smith|TEL;TYPE=HOME:0113 496 0001|EMAIL:john@x.test",
+    "VERSION:3.0|FN:John Smith|TEL;TYPE=HOME:0113 496 0001|TEL;TYPE=CELL:07700 900002",
+  ])
+  decided = "Decision,Name,Card,Other name,Other card,Value\n"
+    + "different,John Smith,a.vcf:1,John Smith,a.vcf:13,\n"
+  pool_files([("a.vcf", cards), ("d.csv", decided)], ran => {
+    expect ran == success("3 cards into 2 contacts", 0)
+    expect rows_of(directory_file) == [
+      "1|John Smith|+447700900001|mobile|+441134960001|home|john@x.test",
+      "2|John Smith|+447700900002|mobile|+441134960001|home",
+    ]
+  })
+}
+
+test "a different whose cards are linked by same exits with 1" with scenarios {
+  cards = vcards([
+    "VERSION:3.0|FN:Ann Lee|TEL:07700 900001",
+    "VERSION:3.0|FN:Ann Ray|TEL:07700 900002",
+    "VERSION:3.0|FN:Ann Dunn|TEL:07700 900003",
+  ])
+  decided = """
+    Decision,Name,Card,Other name,Other card,Value
+    same,Ann Lee,a.vcf:1,Ann Ray,a.vcf:6,
+    different,Ann Dunn,a.vcf:11,Ann Lee,a.vcf:1,
+    same,Ann Ray,a.vcf:6,Ann Dunn,a.vcf:11,
+    """
+  pool_files([("a.vcf", cards), ("d.csv", decided)], ran => {
+    expect_refusal(
+      ran,
+      "d.csv:3: these cards can't be different, since \"same\" decisions link them",
+    )
+  })
+}

@@ -59,6 +59,17 @@ pub type Directory {
     @contacts.any(person => has_both(person.cards, pair, @cards))
   }
 
+  // Cards are told apart by all that's on them, and by where they start.
+  claim every pair in @decided.different {
+    if is_unique(pair.a, @cards) and is_unique(pair.b, @cards) {
+      not @contacts.any(person => has_both(person.cards, pair, @cards))
+    }
+  }
+
+spec fn is_unique(at: Int, cards: [Card]) -> Bool {
+  0 <= at < cards.size and every other in 0..cards.size { other == at or cards[other] != cards[at] }
+}
+
 spec fn has_both(own: [Card], pair: Pair, cards: [Card]) -> Bool {
   pair.a < cards.size and pair.b < cards.size and own.has(cards[pair.a]) and own.has(cards[pair.b])
 }
@@ -213,10 +224,12 @@ fn is_vcard(bytes: [u8]) -> Bool {
 }
 
 fn combine(cards: [Card], shared_at: Threshold, decided: Decisions) -> Directory {
-  claim result.cards == cards and result.shared_at == shared_at and result.decided == decided
+  claim if succeeds {
+    result.cards == cards and result.shared_at == shared_at and result.decided == decided
+  }
 
   // Cards that were joined are in one contact.
-  claim if joining.join(cards, shared_at, decided) returns joined {
+  claim if succeeds and joining.join(cards, shared_at, decided) returns joined {
     every a in 0..cards.size {
       every b in 0..cards.size {
         if joined.person[a] == joined.person[b] {
@@ -228,7 +241,9 @@ fn combine(cards: [Card], shared_at: Threshold, decided: Decisions) -> Directory
 
   // Every phone, email and address is in some contact's slots or overflow.
   claim every one in cards {
-    every listed in one.details { result.contacts.any(person => person.keeps(listed.id)) }
+    every listed in one.details {
+      if succeeds { result.contacts.any(person => person.keeps(listed.id)) }
+    }
   }
 
   joined = joining.join(cards, shared_at, decided)
@@ -251,6 +266,7 @@ fn combine(cards: [Card], shared_at: Threshold, decided: Decisions) -> Directory
   }
 
   shared = sharing.still_shared(joined.shared, decided.shared, cards, joined.person)
+  numbers = Set.of(joined.person).keys()  // These are in the groups' order.
   var contacts = List<Contact>()
   for at, own in groups {
     invariant contacts.size == at and every done in 0..at { contacts[done].cards == groups[done] }
@@ -259,11 +275,12 @@ fn combine(cards: [Card], shared_at: Threshold, decided: Decisions) -> Directory
         == groups[..at].sum(each => each.count_of(one))
     }
 
-    contacts.push(Contact(own, shared))
+    contacts.push(Contact(own, shared, numbers[at]))
   }
 
   contacts.sort_by(person => (person.heading.name == "", text_search.fold(person.heading.name)))
-  likely = duplicates.find(contacts, sharing.marked_switchboards(cards), decided.shared)
+  apart = decided.different.map(pair => (joined.person[pair.a], joined.person[pair.b]))
+  likely = duplicates.find(contacts, sharing.marked_switchboards(cards), decided.shared, apart)
   Directory {
     contacts,
     duplicates: likely,
