@@ -187,6 +187,10 @@ fn Office.is_shared(self, thing: Thing, contacts: [Int]) -> Bool {
 
 test "decisions are obeyed in any order, and change nothing else" (seed: u32) {
   var rng = random.new(seed)
+  for _ in 0..10 { check_decisions(edit rng) }
+}
+
+fn check_decisions(edit rng: random.Rng) {
   office = drawn_office(edit rng)
   by_same = office.chains([])
   is_contradiction = office.different.any(((a, b)) => by_same[a] == by_same[b])
