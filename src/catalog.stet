@@ -16,23 +16,58 @@ pub data NotFound { mention: Mention, miss: Miss }
 // Each card is filed both with its line and with none.
 data Entry { book: Text, name: Text, line: Int? }
 
-pub type Catalog { books: Map<Text, Text>, positions: Map<Entry, List<Size>> }
+pub type Catalog {
+  books: Map<Text, Text>,
+  positions: Map<Entry, List<Size>>,
+  pub readonly cards: ProofOnly<List<Card>>,
+}
+  claim every entry, found in @positions { are_filed_under(found, entry, @cards) }
+
+// These are the positions of just the cards that the entry describes.
+spec fn are_filed_under(found: [Size], entry: Entry, cards: [Card]) -> Bool {
+  found.all(at => at < cards.size) and every at in 0..cards.size {
+    found.any(each => each == at) == is_described(cards[at], entry)
+  }
+}
+
+spec fn is_described(one: Card, entry: Entry) -> Bool {
+  one.source.file == entry.book
+    and (entry.line is none or entry.line == one.source.line)
+    and as_seen(one.name) returns _
+    and as_seen(one.name) == entry.name
+}
+
+// There's a card at this position, and no other is just like it.
+pub spec fn is_unique(at: Int, cards: [Card]) -> Bool {
+  0 <= at < cards.size and every other in 0..cards.size { other == at or cards[other] != cards[at] }
+}
 
 // For each name on the command line, `books` has the one that its cards cite, which differs for a
 // copy.
 pub fn Catalog.new(cards: [Card], take books: Map<Text, Text>) -> Catalog {
+  claim result.cards == cards
+
   var positions = Map<Entry, List<Size>>()
   for at, one in cards {
+    invariant every entry, found in positions { are_filed_under(found, entry, cards[..at]) }
+    invariant every entry: Entry {
+      every done in 0..at {
+        if is_described(cards[done], entry) { positions.has(entry) }
+      }
+    }
+
     entry = Entry { book: one.source.file, name: as_seen(one.name), line: none }
     positions.get_or_insert(entry, []).push(at)
     positions.get_or_insert(Entry { ..entry, line: one.source.line }, []).push(at)
   }
 
-  Catalog { books, positions }
+  Catalog { books, positions, cards: proof_only(cards) }
 }
 
 // Returns the card's position.
 pub fn Catalog.find(self, mention: Mention) -> Size {
+  claim if succeeds { is_unique(result, @cards) }
+
   places = readings(mention.card).filter_map(cell => @book_and_line(cell))
   (book, line) = places.first() else fail NotFound { mention, miss: :no_book }
 
@@ -46,6 +81,8 @@ pub fn Catalog.find(self, mention: Mention) -> Size {
 }
 
 fn Catalog.only_card(self, entry: Entry) -> Size? {
+  claim if result is some(at) { is_unique(at, @cards) }
+
   if @positions.get(entry) is some([only]) { only } else { none }
 }
 

@@ -1,7 +1,7 @@
 // Works out which cards, phones and emails the office's decisions are about.
 import csv
 import ./card { Card, Source }
-import ./catalog { Catalog, NotFound }
+import ./catalog { Catalog, NotFound, is_unique }
 import ./decision_rows { Row }
 import ./detail { Detail, Id }
 import ./phone { Country }
@@ -10,6 +10,21 @@ pub data Decisions { same: List<Pair> = [], different: List<Pair> = [], shared: 
 
 // Two cards, by position, and the row that mentions them.
 pub data Pair { a: Size, b: Size, row: Source }
+
+pub spec fn Decisions.are_within(self, card_count: Int) -> Bool {
+  @same.all(pair => pair.a < card_count and pair.b < card_count)
+    and @different.all(pair => pair.a < card_count and pair.b < card_count)
+}
+
+// Each card that a decision mentions is just one of these.
+pub spec fn Decisions.are_about(self, cards: [Card]) -> Bool {
+  @same.all(pair => is_unique(pair.a, cards) and is_unique(pair.b, cards))
+    and @different.all(pair => is_unique(pair.a, cards) and is_unique(pair.b, cards))
+}
+
+pub spec fn none_cross(pairs: [Pair], side: [Int]) -> Bool {
+  every pair in pairs { side.has(pair.a) == side.has(pair.b) }
+}
 
 // Why a decision can't be obeyed.
 pub type Problem =
@@ -34,11 +49,15 @@ pub data BadDecision { row: Source, problem: Problem }
 
 // `books` is as a Catalog takes it.
 pub fn resolve(rows: [Row], cards: [Card], books: Map<Text, Text>, country: Country?) -> Decisions {
+  claim if succeeds { result.are_about(cards) }
+
   var decided = Decisions {}
   if rows.is_empty() { return decided }
 
   known = Catalog(cards, books)
   for row in rows {
+    invariant decided.are_about(cards)
+
     decided.add(row, known, country) catch problem { fail BadDecision { row: row.source, problem } }
   }
 

@@ -1,6 +1,6 @@
 // Puts cards together in contacts, as far as the office's decisions allow.
 import graph { UnionFind }
-import ./decisions { BadDecision, Decisions }
+import ./decisions { BadDecision, Decisions, none_cross }
 
 // A contact is numbered by its first card, where `apart_from` has the cards that it can't take in.
 pub type Grouping {
@@ -11,22 +11,75 @@ pub type Grouping {
   claim every pair in @decided.same { @contact_of(pair.a) == @contact_of(pair.b) }
   claim every pair in @decided.different { @contact_of(pair.a) != @contact_of(pair.b) }
   claim every pair in @decided.different {
-    @keeps_out(pair.a, pair.b) and @keeps_out(pair.b, pair.a)
+    is_kept_out(pair.b, @contact_of(pair.a), @apart_from)
+      and is_kept_out(pair.a, @contact_of(pair.b), @apart_from)
   }
 
 pub spec fn Grouping.contact_of(self, at: Int) -> Int { @sets.smallest_in_set(at) }
 
-spec fn Grouping.keeps_out(self, at: Int, other: Size) -> Bool {
-  @apart_from.get(@contact_of(at)) is some(others) and others.has(other)
+pub spec fn Grouping.card_count(self) -> Int { @apart_from.size }
+
+// No contact has cards both on this side and off it.
+pub spec fn Grouping.keeps_to(self, side: [Int]) -> Bool {
+  every at: Int { side.has(@contact_of(at)) == side.has(at) }
+}
+
+// Some `same` is about this card's contact.
+pub spec fn Grouping.has_same(self, at: Int) -> Bool {
+  @decided.same.any(pair => @contact_of(pair.a) == @contact_of(at))
+}
+
+spec fn is_kept_out(at: Size, contact: Int, apart_from: [List<Size>]) -> Bool {
+  0 <= contact < apart_from.size and apart_from[contact].has(at)
 }
 
 // Starts with just the joins that `same` makes, so that the decisions' order doesn't matter.
 pub fn Grouping.new(card_count: Size, decided: Decisions) -> Grouping {
+  claim if decided.different.is_empty() { succeeds }
+  claim if succeeds {
+    result.decided == decided and result.card_count() == card_count
+  }
+
+  // A card is with another only if `same` links them.
+  claim every side: List<Int> {
+    if succeeds and none_cross(decided.same, side) { result.keeps_to(side) }
+  }
+
+  claim every at: Int {
+    if succeeds { result.contact_of(at) == at or result.has_same(at) }
+  }
+
   var sets = UnionFind.new()
-  for pair in decided.same { _ = sets.union(pair.a, pair.b) }
+  for next, pair in decided.same {
+    invariant every done in decided.same[..next] {
+      sets.smallest_in_set(done.a) == sets.smallest_in_set(done.b)
+    }
+
+    invariant every side: List<Int> {
+      if none_cross(decided.same, side) {
+        every at: Int { side.has(sets.smallest_in_set(at)) == side.has(at) }
+      }
+    }
+
+    invariant every at: Int {
+      sets.smallest_in_set(at) == at
+        or decided.same.any(each => sets.smallest_in_set(each.a) == sets.smallest_in_set(at))
+    }
+
+    _ = sets.union(pair.a, pair.b)
+  }
 
   var apart_from = List.filled(card_count, List<Size>())
-  for pair in decided.different {
+  spec by_same = sets
+  for next, pair in decided.different {
+    invariant apart_from.size == card_count
+    invariant every at: Int { sets.smallest_in_set(at) == by_same.smallest_in_set(at) }
+    invariant every done in decided.different[..next] {
+      by_same.smallest_in_set(done.a) != by_same.smallest_in_set(done.b)
+        and is_kept_out(done.b, by_same.smallest_in_set(done.a), apart_from)
+        and is_kept_out(done.a, by_same.smallest_in_set(done.b), apart_from)
+    }
+
     (a, b) = (sets.find(pair.a), sets.find(pair.b))
     if a == b {
       fail BadDecision {
@@ -44,12 +97,24 @@ pub fn Grouping.new(card_count: Size, decided: Decisions) -> Grouping {
 
 // Returns false, and joins nothing, if a `different` is in the way.
 pub fn Grouping.try_join(edit self, one: Size, other: Size) -> Bool {
+  claim @decided == old @decided and @card_count() == (old self).card_count()
+  spec ours = (old self).contact_of(one)
+  spec theirs = (old self).contact_of(other)
+  claim every at: Int {
+    had = (old self).contact_of(at)
+    @contact_of(at)
+      == if result and (had == ours or had == theirs) { min(ours, theirs) } else { had }
+  }
+
   (a, b) = (@sets.find(one), @sets.find(other))
   if a == b { return true }
 
   // Only the shorter list is read and moved, since one contact may have thousands of decisions.
   (short, long) = if @apart_from[a].size <= @apart_from[b].size { (a, b) } else { (b, a) }
-  for at in @apart_from[short] {
+  for next, at in @apart_from[short] {
+    invariant every each: Int { @contact_of(each) == (old self).contact_of(each) }
+    invariant every done in @apart_from[short][..next] { (old self).contact_of(done) != long }
+
     if @sets.find(at) == long { return false }
   }
 
@@ -61,4 +126,9 @@ pub fn Grouping.try_join(edit self, one: Size, other: Size) -> Bool {
 }
 
 // Returns the contact of each card.
-pub fn Grouping.labels(self) -> List<Size> { @sets.labels(@apart_from.size) }
+pub fn Grouping.labels(self) -> List<Size> {
+  claim result.size == @card_count()
+    and every at in 0..result.size { result[at] == @contact_of(at) }
+
+  @sets.labels(@apart_from.size)
+}

@@ -1,7 +1,7 @@
 // Decides which cards are one person.
 import graph { UnionFind }
 import ./card { Card }
-import ./decisions { Decisions, Pair }
+import ./decisions { Decisions, Pair, none_cross }
 import ./detail { Id }
 import ./grouping { Grouping }
 import ./name { Name, agree }
@@ -11,6 +11,8 @@ import ./sharing { Link, Threshold, is_marked_switchboard, is_shared }
 pub data Joined { person: List<Size>, shared: Set<Id> }
 
 pub fn join(cards: [Card], shared_at: Threshold, decided: Decisions = Decisions {}) -> Joined {
+  proved require decided.are_within(cards.size)
+
   claim if decided.different.is_empty() { succeeds }
   claim if succeeds {
     result.person.size == cards.size and obeys(result.person, decided)
@@ -54,10 +56,6 @@ pub spec fn have_only_shared_details(side: [Int], cards: [Card], shared: Set<Id>
 
 pub spec fn crosses(link: Link, side: [Int]) -> Bool { side.has(link.a) != side.has(link.b) }
 
-pub spec fn none_cross(pairs: [Pair], side: [Int]) -> Bool {
-  every pair in pairs { side.has(pair.a) == side.has(pair.b) }
-}
-
 pub spec fn obeys(person: [Size], decided: Decisions) -> Bool {
   decided.same.all(pair => person.get(pair.a) == person.get(pair.b))
     and decided.different.all(pair => person.get(pair.a) != person.get(pair.b))
@@ -85,6 +83,9 @@ pub spec fn names_agree_within(person: [Size], names: [Name?], same: [Pair]) -> 
 // against a `different`. The names that `same` brings together don't count, so it costs a card none
 // of its other joins.
 fn follow(links: [Link], names: [Name?], decided: Decisions) -> List<Size> {
+  proved require decided.are_within(names.size)
+
+  claim if decided.different.is_empty() { succeeds }
   claim if succeeds {
     names_agree_within(result, names, decided.same) and obeys(result, decided)
   }
@@ -95,20 +96,27 @@ fn follow(links: [Link], names: [Name?], decided: Decisions) -> List<Size> {
     }
   }
 
-  // This is why it's enough to compare two people's names in one direction.
-  prove every one: Name {
-    every other: Name { agree(one, one) and agree(one, other) == agree(other, one) }
-  }
+  prove every one: Name { agree(one, one) }
 
   var joins = Joins {
     people: UnionFind.new(),
     known_as: names.map(as_list),
     contacts: Grouping(names.size, decided),
+    names: proof_only(names),
   }
 
   // All of a detail's links lead to one card. Those that are kept from it may still fit each other.
   var kept_from = Map<(Size, Id), List<Size>>()
   for link in links {
+    invariant joins.names == names and joins.contacts.decided == decided
+    invariant every side: List<Int> {
+      if links.all(each => not crosses(each, side)) and none_cross(decided.same, side) {
+        joins.contacts.keeps_to(side) and every key, others in kept_from {
+          every other in others { side.has(other) == side.has(key.0) }
+        }
+      }
+    }
+
     if joins.try_join(link.a, link.b) is not :kept_apart { continue }
 
     edit others = kept_from.get_or_insert((link.a, link.through), [])
@@ -120,23 +128,79 @@ fn follow(links: [Link], names: [Name?], decided: Decisions) -> List<Size> {
 
 // `people` has the program's own joins, and `contacts` has those and the office's. A person is
 // numbered by their first card, where `known_as` keeps all of their names.
-type Joins { people: UnionFind, known_as: List<List<Name>>, contacts: Grouping }
+type Joins {
+  people: UnionFind,
+  known_as: List<List<Name>>,
+  contacts: Grouping,
+  names: ProofOnly<List<Name?>>,
+}
+  claim @known_as.size == @names.size and @contacts.card_count() == @names.size
+  claim every at in 0..@names.size {
+    if @names[at] is some(own) { @known_as[@people.smallest_in_set(at)].has(own) }
+  }
+  claim every known in @known_as {
+    every one in known {
+      every other in known { agree(one, other) }
+    }
+  }
+
+  // A contact is one person, unless there's a `same` about it.
+  claim every at: Int {
+    @contacts.has_same(at) or @contacts.contact_of(at) == @people.smallest_in_set(at)
+  }
+  claim every at: Int {
+    @contacts.contact_of(@people.smallest_in_set(at)) == @contacts.contact_of(at)
+  }
 
 type Outcome = joined | names_differ | kept_apart
 
 fn Joins.try_join(edit self, one: Size, other: Size) -> Outcome {
+  claim @names == old @names and @contacts.decided == old @contacts.decided
+  claim every side: List<Int> {
+    if (old @contacts).keeps_to(side) and side.has(one) == side.has(other) {
+      @contacts.keeps_to(side)
+    }
+  }
+
+  // This is why it's enough to compare two people's names in one direction.
+  prove every ours: Name {
+    every theirs: Name { agree(ours, theirs) == agree(theirs, ours) }
+  }
+
   (a, b) = (@people.find(one), @people.find(other))
   if a == b { return :joined }
   if not all_agree(@known_as[a], @known_as[b]) { return :names_differ }
   if not @contacts.try_join(one, other) { return :kept_apart }
 
+  spec before = @known_as
+  prove before[a].all(ours => before[b].all(theirs => agree(ours, theirs) and agree(theirs, ours)))
   _ = @people.union(a, b)
   @known_as[min(a, b)] = union(@known_as[a], @known_as[b])
+  prove every at in 0..@names.size {
+    if @names[at] is some(own) { @known_as[@people.smallest_in_set(at)].has(own) }
+  } by {
+    spec had = (old @people).smallest_in_set(at)
+    prove 0 <= had < before.size
+    prove if @names[at] is some(own) { before[had].has(own) }
+    prove @people.smallest_in_set(at) == if had == a or had == b { min(a, b) } else { had }
+  }
+
+  prove every ours in @known_as[min(a, b)] {
+    every theirs in @known_as[min(a, b)] { agree(ours, theirs) }
+  }
+
   :joined
 }
 
 // Joins a card to the first of the others that it can be, if any.
 fn Joins.try_each(edit self, others: [Size], one: Size) -> Bool {
+  claim @names == old @names and @contacts.decided == old @contacts.decided
+  claim every side: List<Int> {
+    if (old @contacts).keeps_to(side) and others.all(other => side.has(other) == side.has(one)) {
+      @contacts.keeps_to(side)
+    }
+  }
+
   for other in others {
     if @try_join(other, one) is :joined { return true }
   }
@@ -153,5 +217,7 @@ fn all_agree(ours: [Name], theirs: [Name]) -> Bool {
 }
 
 fn union(ours: [Name], theirs: [Name]) -> List<Name> {
+  claim every one: Name { result.has(one) == (ours.has(one) or theirs.has(one)) }
+
   ours + theirs.filter(other => not ours.has(other))
 }

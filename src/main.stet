@@ -69,7 +69,13 @@ fn main() -> u8 {
 fn read_and_pool(options: Options) -> Directory {
   // It gives up unless each input was found not to be one of the three output files.
   claim if succeeds {
-    every file in options.files + options.decisions {
+    every file in options.files {
+      any is_output(path, out) returned false { path == file.path() and out == options.out.path() }
+    }
+  }
+
+  claim if succeeds {
+    every file in options.decisions {
       any is_output(path, out) returned false { path == file.path() and out == options.out.path() }
     }
   }

@@ -55,20 +55,15 @@ pub type Directory {
       or @decided.same.any(pair => has_both(person.cards, pair, @cards))
   }
 
+  // Every decision about two cards is obeyed.
+  claim @decided.are_about(@cards)
   claim every pair in @decided.same {
     @contacts.any(person => has_both(person.cards, pair, @cards))
   }
 
-  // Cards are told apart by all that's on them, and by where they start.
   claim every pair in @decided.different {
-    if is_unique(pair.a, @cards) and is_unique(pair.b, @cards) {
-      not @contacts.any(person => has_both(person.cards, pair, @cards))
-    }
+    not @contacts.any(person => has_both(person.cards, pair, @cards))
   }
-
-spec fn is_unique(at: Int, cards: [Card]) -> Bool {
-  0 <= at < cards.size and every other in 0..cards.size { other == at or cards[other] != cards[at] }
-}
 
 spec fn has_both(own: [Card], pair: Pair, cards: [Card]) -> Bool {
   pair.a < cards.size and pair.b < cards.size and own.has(cards[pair.a]) and own.has(cards[pair.b])
@@ -130,7 +125,12 @@ pub fn pool(
   // Everything after this sees the same list, whatever order the files were given in.
   exports.sort()
   books = cited_names(exports)
-  pool_in_order(without_copies(exports), books, settings, decision_files)
+  distinct = without_copies(exports)
+  prove every export: Export {
+    distinct.has(export) == ((old exports).has(export) and is_first_copy(export, old exports))
+  }
+
+  pool_in_order(distinct, books, settings, decision_files)
 }
 
 // Gives each file the name of its first copy.
@@ -170,6 +170,8 @@ fn pool_in_order(
   claim if succeeds { are_read_from(result.cards, exports, settings.country) }
 
   cards = exports.flat_map(export => read_export(export, settings.country))
+  prove are_read_from(cards, exports, settings.country)
+
   rows = decision_files.flat_map(sheet => read_decisions(sheet))
   combine(cards, settings.shared_at, decisions.resolve(rows, cards, books, settings.country))
 }
@@ -224,8 +226,12 @@ fn is_vcard(bytes: [u8]) -> Bool {
 }
 
 fn combine(cards: [Card], shared_at: Threshold, decided: Decisions) -> Directory {
+  proved require decided.are_about(cards)
+
   claim if succeeds {
-    result.cards == cards and result.shared_at == shared_at and result.decided == decided
+    identical(result.cards, cards)
+      and result.shared_at == shared_at
+      and identical(result.decided, decided)
   }
 
   // Cards that were joined are in one contact.
@@ -298,7 +304,7 @@ fn cards_by_person(cards: [Card], person: [Size]) -> List<List<Card>> {
   claim every one in cards { result.any(own => own.has(one)) }
   claim every one: Card { result.sum(own => own.count_of(one)) == cards.count_of(one) }
   claim every own in result {
-    own.size > 0 and any number: Size { have_number(own, number, cards, person) }
+    own.size > 0 and any number: Size { is_group(own, number, cards, person) }
   }
 
   claim every a in 0..cards.size {
@@ -325,6 +331,13 @@ fn cards_by_person(cards: [Card], person: [Size]) -> List<List<Card>> {
   }
 
   groups.values()
+}
+
+// These are the cards with this number.
+spec fn is_group(own: [Card], number: Int, cards: [Card], person: [Size]) -> Bool {
+  have_number(own, number, cards, person) and every at in 0..cards.size {
+    if person.get(at) == number { own.has(cards[at]) }
+  }
 }
 
 spec fn have_number(own: [Card], number: Int, cards: [Card], person: [Size]) -> Bool {

@@ -59,15 +59,60 @@ pub fn survey(cards: [Card], names: [Name?], shared_at: Threshold, decided: Set<
 pub fn still_shared(shared: Set<Id>, decided: Set<Id>, cards: [Card], person: [Size]) -> Set<Id> {
   require person.size == cards.size
 
-  var first_users = Map<Id, Size>(), found = shared.intersection(decided)
+  claim every id: Id {
+    result.has(id) == (shared.has(id) and (decided.has(id) or has_two_users(id, cards, person)))
+  }
+
+  var first_users = Map<Id, Size>(), found = Set<Id>()
   for at, one in cards {
-    for listed in one.details {
-      if not listed.is_valid or not shared.has(listed.id) { continue }
-      if first_users.get_or_insert(listed.id, person[at]) != person[at] { found.add(listed.id) }
+    invariant every id, first in first_users { lists(cards, first, id) }
+    invariant every id in found { shared.has(id) and has_two_users(id, cards, person) }
+    invariant every id in shared {
+      every done in 0..at {
+        if uses(cards[done], id) { is_counted(id, person[done], found, first_users, person) }
+      }
+    }
+
+    for next, listed in one.details {
+      invariant every id, first in first_users { lists(cards, first, id) }
+      invariant every id in found { shared.has(id) and has_two_users(id, cards, person) }
+      invariant every id in shared {
+        every done in 0..at {
+          if uses(cards[done], id) { is_counted(id, person[done], found, first_users, person) }
+        }
+      }
+
+      invariant every seen in one.details[..next] {
+        if seen.is_valid and seen.id.kind is not :address and shared.has(seen.id) {
+          is_counted(seen.id, person[at], found, first_users, person)
+        }
+      }
+
+      if not listed.is_valid or listed.id.kind is :address or not shared.has(listed.id) { continue }
+      first = first_users.get_or_insert(listed.id, at)
+      if person[first] != person[at] { found.add(listed.id) }
     }
   }
 
-  found
+  found.union(shared.intersection(decided))
+}
+
+spec fn has_two_users(id: Id, cards: [Card], person: [Size]) -> Bool {
+  any a in 0..cards.size {
+    any b in 0..cards.size {
+      uses(cards[a], id) and uses(cards[b], id) and person.get(a) != person.get(b)
+    }
+  }
+}
+
+spec fn is_counted(
+  id: Id,
+  user: Size,
+  found: Set<Id>,
+  first_users: Map<Id, Size>,
+  person: [Size],
+) -> Bool {
+  found.has(id) or (first_users.get(id) is some(first) and person.get(first) == user)
 }
 
 pub spec fn is_shared(id: Id, cards: [Card], count: Int, decided: Set<Id>) -> Bool {
