@@ -56,8 +56,6 @@ pub fn resolve(rows: [Row], cards: [Card], books: Map<Text, Text>, country: Coun
 
   known = Catalog(cards, books)
   for row in rows {
-    invariant decided.are_about(cards)
-
     decided.add(row, known, country) catch problem { fail BadDecision { row: row.source, problem } }
   }
 

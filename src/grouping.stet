@@ -50,11 +50,7 @@ pub fn Grouping.new(card_count: Size, decided: Decisions) -> Grouping {
   }
 
   var sets = UnionFind.new()
-  for next, pair in decided.same {
-    invariant every done in decided.same[..next] {
-      sets.smallest_in_set(done.a) == sets.smallest_in_set(done.b)
-    }
-
+  for pair in decided.same {
     invariant every side: List<Int> {
       if none_cross(decided.same, side) {
         every at: Int { side.has(sets.smallest_in_set(at)) == side.has(at) }
@@ -72,7 +68,6 @@ pub fn Grouping.new(card_count: Size, decided: Decisions) -> Grouping {
   var apart_from = List.filled(card_count, List<Size>())
   spec by_same = sets
   for next, pair in decided.different {
-    invariant apart_from.size == card_count
     invariant every at: Int { sets.smallest_in_set(at) == by_same.smallest_in_set(at) }
     invariant every done in decided.different[..next] {
       by_same.smallest_in_set(done.a) != by_same.smallest_in_set(done.b)

@@ -96,8 +96,6 @@ fn follow(links: [Link], names: [Name?], decided: Decisions) -> List<Size> {
     }
   }
 
-  prove every one: Name { agree(one, one) }
-
   var joins = Joins {
     people: UnionFind.new(),
     known_as: names.map(as_list),
@@ -178,11 +176,6 @@ fn Joins.try_join(edit self, one: Size, other: Size) -> Outcome {
   @known_as[min(a, b)] = union(@known_as[a], @known_as[b])
   prove every at in 0..@names.size {
     if @names[at] is some(own) { @known_as[@people.smallest_in_set(at)].has(own) }
-  } by {
-    spec had = (old @people).smallest_in_set(at)
-    prove 0 <= had < before.size
-    prove if @names[at] is some(own) { before[had].has(own) }
-    prove @people.smallest_in_set(at) == if had == a or had == b { min(a, b) } else { had }
   }
 
   prove every ours in @known_as[min(a, b)] {

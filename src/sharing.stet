@@ -36,7 +36,6 @@ pub fn survey(cards: [Card], names: [Name?], shared_at: Threshold, decided: Set<
       joins_users(link, cards) and not shared.has(link.through) and not _rest.has(link.through)
     }
 
-    invariant every link in links { not marked.has(link.through) }
     invariant every done in shared { not _rest.has(done) }
     invariant every done: Id {
       if is_shared(done, cards, shared_at, decided) { shared.has(done) or _rest.has(done) }

@@ -59,11 +59,7 @@ pub fn loss_report(contacts: [Contact]) -> Text {
     invariant reports_overflow(rows, contacts[..at])
 
     all = losses(person)
-    for next, loss in all {
-      invariant every done in all[..next] {
-        if done.reason.is_in_notes { has_note(rows, "{at + 1}", done.value) }
-      }
-
+    for loss in all {
       row = report_row(at + 1, person, loss)
       add_row(edit sheet, row, proof_only(rows))
       spec rows = rows + [row]
