@@ -146,6 +146,7 @@ fn cited_names(sorted: [Export]) -> Map<Text, Text> {
 fn without_copies(take exports: List<Export>) -> List<Export> {
   proved require exports.is_sorted()
 
+  claim result.strictly_sorted((a, b) => a < b)
   claim every export: Export {
     result.has(export) == ((old exports).has(export) and is_first_copy(export, old exports))
   }
