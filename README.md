@@ -12,25 +12,30 @@ That prints
     Pooled 4 cards into 3 contacts.
     Shared numbers and mailboxes: 2
     Phones, emails and addresses pushed into notes: 2
+    Likely duplicates to review: 0
 
-and writes two files:
+and writes three files:
 - **pooled/directory.csv** has a row for each contact, with the slots, their labels and the notes.
   It's for importing, so its cells are exact. A spreadsheet may take one for a formula or a number.
 - **pooled/loss-report.csv** lists everything that was pushed into the notes or left out, with the
   reason and the cards that it came from. It's safe to open in a spreadsheet.
+- **pooled/duplicates.csv** lists the contacts that may be one person, for you to decide on. It's
+  safe to open in a spreadsheet too.
 
 | Option | |
 |-|-|
-| `-o`, `--out FOLDER` | Where to write. An earlier run's two files are replaced. |
+| `-o`, `--out FOLDER` | Where to write. An earlier run's three files are replaced. |
 | `--country NAME` | Where national numbers are from, such as `us` or `gb`. `--help` lists them. Without it, `020 7946 0000` and `+44 20 7946 0000` are two numbers. |
 | `--shared-at N` | How many different names make a phone or an email shared. It's 3 by default, and 2 is the most cautious. |
+| `--decisions FILE` | A CSV file of decisions to obey. It may be repeated. |
 
 Files with the very same bytes are one book, and the report cites the name that sorts first, byte by
 byte. In a CSV file, a row that repeats the header is skipped. Any other row makes the file damaged
 if it has no blank cell, a name heading, and a phone, email or address heading.
 
-It exits with 1 for a damaged export, and 2 for a wrong command line or a file that can't be read.
-Neither writes anything. It exits with 3 if the output can't be saved.
+It exits with 1 for a damaged export or a decision that can't be obeyed, and 2 for a wrong command
+line, a file that can't be read or an input that's one of the outputs. Neither writes anything. It
+exits with 3 if the output can't be saved.
 
 ## Who is joined
 Cards are joined when they have a phone or an email in common and their names agree. Names agree
@@ -48,6 +53,43 @@ A number with no extension also joins nobody if any card labels it main, as Outl
 Phone does, or lists it with an extension. That doesn't make it `shared`, and the number with its
 extension joins as any other does. An unmarked switchboard that too few names use can't be
 recognized, so it can join two people whose names agree.
+
+## Likely duplicates
+A contact has one row at most in duplicates.csv, against the lowest-numbered earlier contact under
+the first of these reasons that finds one. What's in the notes counts.
+
+| Reason | The two contacts have |
+|-|-|
+| `own detail` | a valid phone or email in common that's neither shared nor a marked switchboard, or that both label mobile and no decision calls shared |
+| `same name` | the same name in the directory, ignoring case and accents, or none, and an organization, an address or a valid phone or email in common |
+| `similar name` | the same, with names that only agree |
+
+A row has a blank Decision, each side's name and a card that bears it, one Value that they have in
+common and the Reason. Then come each side's contact number, organization and slots.
+
+## Decisions
+Fill in the Decision column, save the list **somewhere else**, and run again with `--decisions FILE`.
+Keep passing that file, since the program remembers nothing. You can also write rows yourself:
+
+    Decision,Name,Card,Other name,Other card,Value
+    same,Sue Park,priya.vcf,Sue Hart,tom.vcf,
+    different,John Smith,tom.vcf:12,John Smith,tom.vcf:40,
+    shared,,,,,020 7946 0000
+
+| Decision | |
+|-|-|
+| `same` | The two cards go in one contact, whatever their names, with the cards joined to each. |
+| `different` | The two cards never share a contact, and their contacts aren't listed against each other. A card that fits both joins just one, by email before phone. |
+| `shared` | The phone or email in Value joins nobody, and is labeled, ranked and counted as shared. If no card has it, nothing happens. |
+
+Those six columns are found by heading, and any but Decision may be absent. Other columns, and rows
+with a blank Decision, are ignored. Unless it's decided `shared`, a phone or an email that ends up on
+just one contact isn't labeled, ranked or counted as shared.
+
+A card is found by its book, as named on the command line (any copy will do), and its display name.
+The line counts only if the book has several cards of that name, so other decisions survive a fresh
+export. A run stops at an unknown Decision, a card that can't be found or singled out, a `shared`
+Value that isn't valid, or a `different` whose cards are one card or are linked by `same`.
 
 ## What gets a slot
 Each rule settles what those above it leave tied.
@@ -74,12 +116,13 @@ file's copies only under the name that sorts first.
   files that were cut short, copied or concatenated.
 
 **Joining.** It's proved that:
-- A number or a mailbox that `--shared-at` different names use never joins two people, even through
-  other cards. Nor does a number with no extension that some card labels main or lists with one, an
-  address, an invalid value or a name alone.
-- The names on any two cards of one contact agree.
-- Each card goes into exactly one contact. A contact has every phone, email and address on its own
-  cards, and none from any other card.
+- Unless you decide `same`, a number or a mailbox that `--shared-at` different names use, or that's
+  decided `shared`, never joins two people, even through other cards. Nor does a number with no
+  extension that some card labels main or lists with one, an address, an invalid value or a name
+  alone.
+- The names on any two cards of one contact agree, unless it has the two cards of a `same`.
+- Whatever is decided, each card goes into exactly one contact. A contact has every phone, email and
+  address on its own cards, and none from any other card.
 - These take it as given what each card's name is, or that it has none, what a number's label and
   extension are, and which spellings of a name, a number or a mailbox are the same. All of that is
   only tested, with known people and numbers written in many ways. A mistake there can still join
@@ -87,6 +130,17 @@ file's copies only under the name that sorts first.
 - Also only tested: that cards which should be joined are, and that nothing is called shared when
   too few names use it. Both are checked against slow models, with mailboxes, extensions, main
   numbers, nameless cards and a name that fits two people.
+
+**Decisions.** It's proved that in a run that succeeds, the two cards of each `same` are in one
+contact and those of each `different` aren't, in whatever order they come.
+- That takes it as given which cards and values the rows mean. Reading a decisions file, finding its
+  cards and reading a Value are only tested.
+- Only tested, against a slow model: that a contact with a `same` gets just the cards joined to each
+  side; that no more joins give way than have to, and email goes first; what's labeled and counted
+  as shared; that only a real contradiction is refused; and that the decisions' order changes nothing.
+
+**The list** is only tested: its rows against a slow model, its safety in a spreadsheet, and that
+each row can be filled in and handed back.
 
 **Slots.** It's proved that:
 - No contact has more than three phones, two emails and one address in slots, and these are valid.
@@ -100,17 +154,21 @@ file's copies only under the name that sorts first.
 - Read back as CSV, directory.csv has one row for each contact, with its name and each slot's value
   in the right column. Each detail that missed a slot is on a line of that row's notes.
 - Each of those also has a row in loss-report.csv, with its contact's number.
-- Every file on the command line is pooled, with the options given there. These two texts are all
-  that's handed over to be saved, and a run that has pooled them exits with 0 only if that succeeded.
+- Every address book and decisions file on the command line is handed over to be pooled, with the
+  options given there. These two texts and the list are all that's handed over to be saved, and a run
+  that has pooled them exits with 0 only if that succeeded.
 - Only tested: the headers, labels and other columns; birthdays, notes, photos and the like; that
   the notes and the report have nothing extra; and the saving itself, through crashes and failures.
 
-**Order.** Exports that can be pooled are proved to give the same contacts in any order.
+**Order.** Exports that can be pooled are proved to give the same contacts and the same list in any
+order.
 
-**Your address books.** Each input is checked on every run not to be one of the two output files,
-and it's proved that nothing is saved unless they all pass. The check itself is only tested.
+**Your address books and decisions.** Each input is checked on every run not to be one of the three
+output files, and it's proved that nothing is saved unless they all pass. The check itself is only
+tested.
 
 The proofs rely on the claims of Stet's own libraries, such as its CSV reader and writer, and say
 nothing of a run that panics or runs out of memory. The sample exports were written by hand, and not
-by real address books. A script pools 100,000 cards, which takes a second or two. Everything is held
-in memory, at about 3 KB a card.
+by real address books. No real spreadsheet has saved the list, either. Scripts pool 100,000 cards,
+list 100,000 people on one switchboard and obey as many decisions, each of which takes a few seconds.
+Everything is held in memory, at about 3 to 4 KB a card.
