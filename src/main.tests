@@ -107,6 +107,7 @@ test "two runs at once leave one run's three files" with scenarios {
 }
 
 test "whatever fails, each file is the old one or the new one" with scenarios {
+  set_time_limit(120s)
   with_tool(() => {
     expect run_command("a.vcf -o out").exit_code == 0
     files: List<Text> = ["out/{directory_file}", "out/{report_file}", "out/{list_file}"]

@@ -151,7 +151,17 @@ fn without_copies(take exports: List<Export>) -> List<Export> {
     result.has(export) == ((old exports).has(export) and is_first_copy(export, old exports))
   }
 
+  // The first of each run of copies has the name that sorts first.
+  prove every a in 0..exports.size {
+    every b in a..exports.size {
+      exports[a].contents <= exports[b].contents
+        and (exports[a].contents != exports[b].contents or exports[a].file <= exports[b].file)
+    }
+  }
+
   exports.dedup_by(export => export.contents)
+  prove every export in exports { (old exports).has(export) }
+  prove every export in exports { is_first_copy(export, old exports) }
   exports
 }
 
