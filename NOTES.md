@@ -1,12 +1,15 @@
 # Notes
 
 ## Open questions
-- **Is an organization in the notes one of the "details" that count for the list?** Here it is, so
-  namesakes are listed if one used to work where the other does.
-- **Which names have to agree for `similar name`?** Here it's the two in the directory, as for
-  `same name`. A name that's only spelled out in a card's parts, or is in the notes, doesn't count.
-- **May a decision write a display name in another case, or without its accents?** Here it may not,
-  and the run stops, since a guess could join the wrong card.
+- **Should `--join-namesakes` join two cards that have only a switchboard or a team mailbox in
+  common?** The list counts those for `same name`, but rule 1 and SPEC.md forbid the join. Here they
+  stay apart, and are listed. That goes for a value that's shared, decided `shared` or marked as a
+  switchboard.
+- **Should it join two "J. Smith" cards that are already joined to John Smith and to Jane Smith, or
+  are spelled out so?** Rule 2 forbids that, so here they stay apart.
+- **Does the thing in common have to be on the two namesake cards themselves?** Here it does, since
+  the ticket speaks of two cards. If it's only on a card with another display name that one of them
+  is joined to, they stay apart, and may still be listed as `same name`.
 
 ## Rules that must always hold
 1. Unless I decide `same`, a switchboard number or team mailbox never joins two people.
@@ -17,12 +20,13 @@
 6. Reordering the input files changes nothing.
 7. My address books and decisions files are never overwritten.
 8. A run that succeeds obeys every decision, whatever the order of their rows and files.
+9. Cards that share a contact without `--join-namesakes` still share one with it.
 
 ## Other rules
 - Three different names make a phone or an email shared, unless `--shared-at` gives another figure.
 - Cards whose names differ are joined only by `same`, whatever they share, so someone who changed their surname gets two rows until then.
 - A name may leave out a middle or family name and still agree. So if no other name uses their number, "John & Jane Smith" is joined to "John Smith", "Kim Min-jun" to "Kim Jun", and "Ann Lee, Sales" to "Sales".
-- Only phones and emails join cards. An address doesn't, since households and offices share them.
+- Without `--join-namesakes`, only phones and emails join cards. An address doesn't, since households and offices share them.
 - Two short numbers with nothing to tell them from one, such as "555-0100 555-0101" and "123456/654321", are taken for one number.
 - There's one report. All that misses a slot is both in the notes and in the loss report.
 - A card with no name, or only an email or a number for one, is joined only if it has a single detail.
@@ -61,10 +65,13 @@
 - An empty file is an empty address book.
 - Each output file is replaced whole. A crash between them can leave one or two old, until the next run.
 - In the list, Name and Card are the later contact's. Value is a phone if the two have one in common that fits the reason, and else an email, an address or an organization, in that order.
-- In the list, organizations are the same if they differ only in case, and "labeled mobile" goes by the label that the directory gives.
+- `similar name` compares only the two names in the directory, and none that's in the notes or spelled out in a card's parts.
+- In the list, an organization in the notes counts, organizations are the same if they differ only in case, and "labeled mobile" goes by the label that the directory gives.
 - `same` doesn't change how many names use a phone or an email, so one that's shared still joins nobody, even once it's no longer labeled so.
 - Cards that `different` keeps from one user of a phone or an email are still joined to each other by it.
 - `same` for a card and itself does nothing. `same` and `different` ignore Value, and `shared` ignores the names and cards.
-- A blank or absent Name stands for a card with no display name. Spacing and invisible characters in a name don't count.
+- A blank or absent Name stands for a card with no display name. Spacing and invisible characters in a name don't count, but case and accents do.
 - A decisions file may have any separator and character set that a CSV export may. Headings are in any case, the first of two alike counts, a repeated header is skipped, and a short row's missing cells are blank.
 - A decisions file with no Decision heading, even an empty one, or with a stray quote, exits with 1.
+- For `--join-namesakes`, a word stands between spaces and has a letter. So "Dr Lee" and "J. Smith" have two, and "Mary-Jane", "Dave 2" and "王伟" have one. A stand-in such as "No Name" isn't a name.
+- A namesake that fits two people joins one by an email first, then a phone, an address and an organization, and then by the order of the cards.
