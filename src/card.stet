@@ -28,6 +28,13 @@ pub data Card {
 // Who the card is for, going by both of its names.
 pub fn Card.who(self) -> Name? { Name.of(@name, @spelled_name) }
 
+// Returns the one in its heading, which may be blank, and any others.
+pub fn Card.organizations(self) -> List<Text> { [@organization] + organizations_in(@extras) }
+
+pub fn organizations_in(extras: [Extra]) -> List<Text> {
+  extras.filter(extra => extra.field == "Organization").map(extra => extra.value)
+}
+
 // A sort key for revision dates. A card with no date counts as older than any that has one.
 pub fn newest_first(revised: Moment?) -> Int {
   if revised is some(moment) { -moment.micros() } else { Int.max_value() }

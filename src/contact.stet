@@ -1,6 +1,6 @@
 // Merges one person's cards into their entry in the directory.
 import unicode
-import ./card { Card, Extra, Source, newest_first }
+import ./card { Card, Extra, Source, newest_first, organizations_in }
 import ./detail { Id, Kind }
 import ./name { Name }
 import ./slots { Candidate, candidates, fill, has_the_best, holds, is_listed }
@@ -73,8 +73,7 @@ pub fn Contact.slots(self, kind: Kind) -> [Candidate] {
 
 // Returns the one in its heading, which may be blank, and those in its notes.
 pub fn Contact.organizations(self) -> List<Text> {
-  in_notes = @extras.keys().filter(extra => extra.field == "Organization")
-  [@heading.organization] + in_notes.map(extra => extra.value)
+  [@heading.organization] + organizations_in(@extras.keys())
 }
 
 // Takes the fullest name, the newest organization, and the newest job title held there.

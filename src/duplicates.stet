@@ -1,10 +1,9 @@
 // Finds the contacts that may be one person, for the office to decide on.
-import text_search
-import unicode
 import ./contact { Contact }
 import ./detail { Id, Kind, as_seen }
 import ./name { Name, agree }
 import ./name_groups
+import ./namesakes { name_key, organization_key }
 import ./slots { Candidate }
 
 // The strongest comes first.
@@ -38,7 +37,7 @@ pub fn find(
   apart: [(Size, Size)],
 ) -> List<Duplicate> {
   var search = Search {
-    name_keys: contacts.map(person => text_search.fold(as_seen(person.heading.name))),
+    name_keys: contacts.map(person => name_key(person.heading.name)),
     names: contacts.map(person => Name.parse(person.heading.name)),
     apart: by_position(apart, contacts),
     best: List.filled(contacts.size, none),
@@ -84,7 +83,7 @@ fn organizations(contacts: [Contact]) -> List<Holding> {
   var all = List<Holding>()
   for at, person in contacts {
     for value in person.organizations() {
-      key = unicode.name_key(as_seen(value))
+      key = organization_key(value)
       if key != "" { all.push(Holding { contact: at, key, value }) }
     }
   }
