@@ -5,12 +5,18 @@ import ./decisions { Decisions, Pair, none_cross }
 import ./detail { Id }
 import ./grouping { Grouping }
 import ./name { Name, agree }
+import ./namesakes
 import ./sharing { Link, Threshold, is_marked_switchboard, is_shared }
 
 // `person` has a number for each card, which is the same for cards that were joined.
 pub data Joined { person: List<Size>, shared: Set<Id> }
 
-pub fn join(cards: [Card], shared_at: Threshold, decided: Decisions = Decisions {}) -> Joined {
+pub fn join(
+  cards: [Card],
+  shared_at: Threshold,
+  decided: Decisions = Decisions {},
+  join_namesakes: Bool = false,
+) -> Joined {
   proved require decided.are_within(cards.size)
 
   claim if decided.different.is_empty() { succeeds }
@@ -43,7 +49,15 @@ pub fn join(cards: [Card], shared_at: Threshold, decided: Decisions = Decisions 
 
   // A card that could be either of two people goes by its email, which is the better evidence.
   links = found.links.sorted_by(link => (link.through.kind is not :email, link.through.key[..]))
-  Joined { person: follow(links, names, decided), shared: found.shared }
+  var joins = follow(links, names, decided)
+
+  // Namesakes come last, so that they cost no card any of its other joins.
+  if join_namesakes {
+    switchboards = found.shared.union(sharing.marked_switchboards(cards))
+    for group in namesakes.groups(cards, switchboards) { joins.try_all(group) }
+  }
+
+  Joined { person: joins.contacts.labels(), shared: found.shared }
 }
 
 pub spec fn have_only_shared_details(side: [Int], cards: [Card], shared: Set<Id>) -> Bool {
@@ -82,17 +96,15 @@ pub spec fn names_agree_within(person: [Size], names: [Name?], same: [Pair]) -> 
 // Follows each link in turn, unless that would give one person two names that disagree, or go
 // against a `different`. The names that `same` brings together don't count, so it costs a card none
 // of its other joins.
-fn follow(links: [Link], names: [Name?], decided: Decisions) -> List<Size> {
+fn follow(links: [Link], names: [Name?], decided: Decisions) -> Joins {
   proved require decided.are_within(names.size)
 
   claim if decided.different.is_empty() { succeeds }
-  claim if succeeds {
-    names_agree_within(result, names, decided.same) and obeys(result, decided)
-  }
+  claim if succeeds { result.names == names and result.contacts.decided == decided }
 
   claim every side: List<Int> {
     if succeeds and links.all(link => not crosses(link, side)) and none_cross(decided.same, side) {
-      stay_apart(side, result)
+      result.contacts.keeps_to(side)
     }
   }
 
@@ -121,7 +133,7 @@ fn follow(links: [Link], names: [Name?], decided: Decisions) -> List<Size> {
     if not joins.try_each(others, link.b) { others.push(link.b) }
   }
 
-  joins.contacts.labels()
+  joins
 }
 
 // `people` has the program's own joins, and `contacts` has those and the office's. A person is
@@ -199,6 +211,15 @@ fn Joins.try_each(edit self, others: [Size], one: Size) -> Bool {
   }
 
   false
+}
+
+// Joins each two of these cards that can be. A join that's refused once always will be, so it's
+// enough to try one card of each person.
+fn Joins.try_all(edit self, group: [Size]) {
+  var firsts = List<Size>()
+  for one in group {
+    if not @try_each(firsts, one) { firsts.push(one) }
+  }
 }
 
 fn as_list(spelling: Name?) -> List<Name> {

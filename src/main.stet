@@ -21,6 +21,7 @@ data Options {
   country: Country?,          // where numbers with no country code are from
   shared_at: Threshold = 3,   // a phone or email is shared once N different names use it
   decisions: List<cli.File>,  // obey the decisions in this CSV file, and in any others
+  join_namesakes: Bool,       // also join cards with the same full name and something in common
 }
 
 type Files = List<cli.File> where it.size > 0
@@ -30,7 +31,8 @@ Options is cli.Cli {
   out as "-o --out FOLDER",
   country as "--country",
   shared_at as "--shared-at N",
-  decisions as "--decisions FILE"
+  decisions as "--decisions FILE",
+  join_namesakes as "--join-namesakes"
 }
 
 type InputIsOutput { file: Text }
@@ -104,7 +106,12 @@ fn read_and_pool(options: Options) -> Directory {
 
   exports = read_inputs(options.files, options.out.path())
   decision_files = read_inputs(options.decisions, options.out.path())
-  settings = Settings { country: options.country, shared_at: options.shared_at }
+  settings = Settings {
+    country: options.country,
+    shared_at: options.shared_at,
+    join_namesakes: options.join_namesakes,
+  }
+
   pooling.pool(exports, settings, decision_files)
 }
 

@@ -59,6 +59,7 @@ test "a wrong command line or a missing file exits with 2, and writes nothing" w
       "a.vcf",
       "a.vcf -o out --shared-at 1",
       "a.vcf -o out --country xx",
+      "a.vcf -o out --join-namesakes=yes",
       "a.vcf gone -o out",
       "a.vcf --decisions gone -o out",
     )
@@ -119,9 +120,9 @@ test "whatever fails, each file is the old one or the new one" with scenarios {
 
 // Runs the tool on these files, as a British office would, and hands over what it printed. d.csv
 // and e.csv are decisions.
-fn pool_files(files: [(Text, Text)], check: fn(CommandResult)) {
+fn pool_files(files: [(Text, Text)], check: fn(CommandResult), options: Str = "") {
   scenarios.run(main, autostart: false, () => {
-    var command = "--country gb -o out"
+    var command = "--country gb -o out{options}"
     for (name, contents) in files {
       write_file(name, contents)
       command.add(if name is "d.csv" | "e.csv" { " --decisions {name}" } else { " {name}" })
@@ -436,5 +437,135 @@ test "a different whose cards are linked by same exits with 1" with scenarios {
       ran,
       "d.csv:3: these cards can't be different, since \"same\" decisions link them",
     )
+  })
+}
+
+fn pool_namesakes(files: [(Text, Text)], check: fn(CommandResult)) {
+  pool_files(files, check, " --join-namesakes")
+}
+
+test "--join-namesakes joins equal full names with something in common, and no others"
+    with scenarios {
+  ours = vcards([
+    "VERSION:3.0|FN:Ann Lee|ORG:Acme|TEL;TYPE=CELL:07700 900001",
+    "VERSION:3.0|FN:Zoë Park|ADR:;;1 High Street;Leeds;;;|TEL;TYPE=CELL:07700 900002",
+    "VERSION:3.0|FN:Dave|ORG:Acme|TEL;TYPE=CELL:07700 900003",
+    "VERSION:3.0|FN:Robert Ray|ORG:Birch|TEL;TYPE=CELL:07700 900004",
+    "VERSION:3.0|FN:John Smith|ORG:Acme|TEL;TYPE=CELL:07700 900005",
+  ])
+  theirs = vcards([
+    "VERSION:3.0|FN:ANN LEE|ORG:ACME|EMAIL:ann@x.test",
+    "VERSION:3.0|FN:Zoe Park|ADR:;;1 High St;Leeds;;;|EMAIL:zoe@x.test",
+    "VERSION:3.0|FN:Dave|ORG:Acme|EMAIL:dave@x.test",
+    "VERSION:3.0|FN:Bob Ray|ORG:Birch|EMAIL:bob@y.test",
+    "VERSION:3.0|FN:John Smith|ORG:Birch|EMAIL:john@y.test",
+  ])
+  pool_files([("a.vcf", ours), ("b.vcf", theirs)], ran => {
+    expect ran == success("10 cards into 10 contacts", 0, listed: 4)
+    expect run_command("--join-namesakes b.vcf a.vcf --country gb -o out")
+      == success("10 cards into 8 contacts", 0, listed: 2)
+    expect rows_of(directory_file)[0] == "1|ANN LEE|ACME|+447700900001|mobile|ann@x.test"
+    expect listed_rows() == [
+      ",Dave,a.vcf:13,Dave,b.vcf:13,Acme,same name",
+      ",Robert Ray,a.vcf:19,Bob Ray,b.vcf:19,Birch,similar name",
+    ]
+  })
+}
+
+test "namesakes join in a chain, and bring along the cards joined to them" with scenarios {
+  cards = vcards([
+    "VERSION:3.0|FN:Ann Lee|ORG:Acme|TEL;TYPE=CELL:07700 900001",
+    "VERSION:3.0|FN:Ann Lee|ORG:Acme|ADR:;;1 High St;Leeds;;;|TEL;TYPE=CELL:07700 900002",
+    "VERSION:3.0|FN:A. Lee|EMAIL:ann@x.test|TEL;TYPE=CELL:07700 900003",
+  ])
+  sheet = "Name,Phone 1 - Value,E-mail 1 - Value,Address 1 - Formatted\n"
+    + "Ann Lee,0113 496 0001,ann@x.test,\"1 High St, Leeds\"\n"
+  pool_namesakes([("a.vcf", cards), ("b.csv", sheet)], ran => {
+    expect ran == success("4 cards into 1 contact", 1)
+  })
+}
+
+test "blank names, reversed names and a name alone aren't joined as namesakes" with scenarios {
+  cards = vcards([
+    "VERSION:3.0|ORG:Acme|TEL;TYPE=CELL:07700 900001",
+    "VERSION:3.0|ORG:Acme|TEL;TYPE=CELL:07700 900002",
+    "VERSION:3.0|FN:Ann Lee|ORG:Birch|TEL;TYPE=CELL:07700 900003",
+    "VERSION:3.0|FN:Lee\\, Ann|ORG:Birch|TEL;TYPE=CELL:07700 900004",
+    "VERSION:3.0|FN:Wei Wang|TEL;TYPE=CELL:07700 900005",
+    "VERSION:3.0|FN:Wei Wang|TEL;TYPE=CELL:07700 900006",
+  ])
+  pool_namesakes([("a.vcf", cards)], ran => {
+    expect ran == success("6 cards into 6 contacts", 0, listed: 2)
+  })
+}
+
+const pair_header = "Decision,Name,Card,Other name,Other card\n"
+
+test "a namesake that fits two different people joins just one" with scenarios {
+  cards =
+    vcards([1, 2, 3].map(n => "VERSION:3.0|FN:John Smith|ORG:Acme|TEL;TYPE=CELL:07700 90000{n}"))
+  decided = "{pair_header}different,John Smith,a.vcf:1,John Smith,a.vcf:7\n"
+  pool_namesakes([("a.vcf", cards), ("d.csv", decided)], ran => {
+    expect ran == success("3 cards into 2 contacts", 0)
+    expect rows_of(directory_file) == [
+      "1|John Smith|Acme|+447700900001|mobile|+447700900003|mobile",
+      "2|John Smith|Acme|+447700900002|mobile",
+    ]
+  })
+}
+
+test "a namesake never takes a card from the person that it's joined to" with scenarios {
+  (john, cell) = ("VERSION:3.0|FN:John Smith|ORG:Acme", "TEL;TYPE=CELL:07700 90000")
+  cards = vcards(["{john}|{cell}1", "{john}|{cell}2|{cell}3", "{john}|{cell}3|{cell}4|{cell}5"])
+  decided = "{pair_header}different,John Smith,a.vcf:1,John Smith,a.vcf:14\n"
+  pool_namesakes([("a.vcf", cards), ("d.csv", decided)], ran => {
+    expect ran == success("3 cards into 2 contacts", 1)
+    expect rows_of(directory_file)[0] == "1|John Smith|Acme|+447700900001|mobile"
+  })
+}
+
+test "each card of a same is joined by its own namesakes" with scenarios {
+  ours = vcards([
+    "VERSION:3.0|FN:Sue Park|ORG:Acme|TEL;TYPE=CELL:07700 900001",
+    "VERSION:3.0|FN:Sue Hart|ORG:Birch|TEL;TYPE=CELL:07700 900002",
+  ])
+  theirs = vcards([
+    "VERSION:3.0|FN:Sue Park|ORG:Acme|EMAIL:sue@x.test",
+    "VERSION:3.0|FN:Sue Hart|ORG:Birch|EMAIL:sue@y.test",
+  ])
+  decided = "{pair_header}same,Sue Park,a.vcf,Sue Hart,a.vcf\n"
+  pool_namesakes([("a.vcf", ours), ("b.vcf", theirs), ("d.csv", decided)], ran => {
+    expect ran == success("4 cards into 1 contact", 0)
+  })
+}
+
+test "namesakes with only a switchboard or a team mailbox in common stay apart, and are listed"
+    with scenarios {
+  (line, others, shared) = each(
+    ("TEL:100", "TEL:100", 1),
+    ("TEL;CELL:100", "TEL:100", 1),
+    ("EMAIL:sales@x", "EMAIL:sales@x", 1),
+    ("EMAIL:decided@x", "", 1),
+    ("TEL;MAIN:100", "", 0),
+  )
+  cards = vcards(["FN:Ann Lee|{line}", "FN:Ann Lee|{line}", "FN:Bo|{others}", "FN:Cy|{others}"])
+  pool_namesakes([("a.vcf", cards), ("d.csv", "Decision,Value\nshared,decided@x")], ran => {
+    expect ran == success("4 cards into 4 contacts", 0, shared, listed: 1)
+  })
+}
+
+test "namesakes never put different names in one contact" with scenarios {
+  cards = vcards([
+    "FN:John Smith|TEL:1",
+    "FN:J. Smith|ORG:Acme|TEL:1",
+    "FN:J. Smith|ORG:Acme|TEL:2",
+    "FN:Jane Smith|TEL:2",
+    "FN:J. Smith|N:Smith;Jane|ORG:Acme|TEL:3",
+  ])
+  pool_namesakes([("a.vcf", cards)], _ => {
+    expect rows_of(directory_file) == [
+      "1|Jane Smith|Acme|2|3|Name: J. Smith\nName: Jane Smith",
+      "2|John Smith|Acme|1|Name: J. Smith",
+    ]
   })
 }

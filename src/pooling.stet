@@ -20,7 +20,7 @@ pub data Export { contents: List<u8>, file: Text }
 
 Export is Ordered
 
-pub data Settings { country: Country?, shared_at: Threshold }
+pub data Settings { country: Country?, shared_at: Threshold, join_namesakes: Bool = false }
 pub data BadExport { file: Text, damage: Damage }
 
 pub type Directory {
@@ -184,7 +184,8 @@ fn pool_in_order(
   prove are_read_from(cards, exports, settings.country)
 
   rows = decision_files.flat_map(sheet => read_decisions(sheet))
-  combine(cards, settings.shared_at, decisions.resolve(rows, cards, books, settings.country))
+  decided = decisions.resolve(rows, cards, books, settings.country)
+  combine(cards, settings.shared_at, decided, settings.join_namesakes)
 }
 
 spec fn are_read_from(cards: [Card], exports: [Export], country: Country?) -> Bool {
@@ -236,7 +237,12 @@ fn is_vcard(bytes: [u8]) -> Bool {
   start.is_empty() or start.equals_no_case_ascii("begin:")
 }
 
-fn combine(cards: [Card], shared_at: Threshold, decided: Decisions) -> Directory {
+fn combine(
+  cards: [Card],
+  shared_at: Threshold,
+  decided: Decisions,
+  join_namesakes: Bool,
+) -> Directory {
   proved require decided.are_about(cards)
 
   claim if succeeds {
@@ -246,7 +252,7 @@ fn combine(cards: [Card], shared_at: Threshold, decided: Decisions) -> Directory
   }
 
   // Cards that were joined are in one contact.
-  claim if succeeds and joining.join(cards, shared_at, decided) returns joined {
+  claim if succeeds and joining.join(cards, shared_at, decided, join_namesakes) returns joined {
     every a in 0..cards.size {
       every b in 0..cards.size {
         if joined.person[a] == joined.person[b] {
@@ -263,7 +269,7 @@ fn combine(cards: [Card], shared_at: Threshold, decided: Decisions) -> Directory
     }
   }
 
-  joined = joining.join(cards, shared_at, decided)
+  joined = joining.join(cards, shared_at, decided, join_namesakes)
   groups = cards_by_person(cards, joined.person)
   prove every side: List<Card> {
     if have_only_switchboards(side, cards, shared_at, decided.shared)
