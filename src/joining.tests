@@ -184,14 +184,18 @@ fn chains(listings: [Listing], points: [Point], shared_at: Int) -> List<Int> {
       for b, other in listings {
         both_use_it = one.points.has(point) and other.points.has(point)
         if both_use_it and joins(point, one, other, listings, shared_at) {
-          (low, high) = (min(first[a], first[b]), max(first[a], first[b]))
-          first = first.map(number => if number == high { low } else { number })
+          first = merged(first, a, b)
         }
       }
     }
   }
 
   first
+}
+
+fn merged(numbers: [Int], a: Int, b: Int) -> List<Int> {
+  (low, high) = (min(numbers[a], numbers[b]), max(numbers[a], numbers[b]))
+  numbers.map(number => if number == high { low } else { number })
 }
 
 // Counts the people who are sure to be on the cards that have the same number as this one.
@@ -218,6 +222,35 @@ fn check_against_model(listings: [Listing], shared_at: Threshold) {
       if people_with(at, by_email, listings) <= 1 { expect found[at] == found[by_email[at]] }
     }
   }
+
+  check_namesakes(listings, shared_at, found, shared)
+}
+
+// `before` numbers the cards as they're joined without the option. With it, namesakes are joined
+// too, unless that would make one person of two, and nobody else is.
+fn check_namesakes(listings: [Listing], shared_at: Threshold, before: [Int], shared: [Point]) {
+  cards = List.filled_by(listings.size, at => listings[at].card(at % 2 == 1))
+  found = join(cards, shared_at, join_namesakes: true).person.map(person => Int(person))
+  ties = Point.all.filter(point => {
+    point is :office
+      or (point.can_join and not shared.has(point) and not is_marked(listings, point))
+  })
+
+  var expected = copy before
+  for a, one in listings {
+    expect people_with(a, found, listings) <= 1
+    for b, other in listings[..a] {
+      if one.caller != other.caller or one.caller.is_nameless() { continue }
+      if not ties.any(point => one.points.has(point) and other.points.has(point)) { continue }
+      if found[a] == found[b] {
+        expected = merged(expected, a, b)
+      } else {
+        expect people_with(a, merged(found, a, b), listings) == 2
+      }
+    }
+  }
+
+  expect found == expected
 }
 
 // Few callers and few points are picked for each world, so that its cards overlap.
@@ -249,5 +282,22 @@ test "every way for John, Jane and J. Smith to share a phone and a mailbox match
     })
 
     check_against_model(listings, 3)
+  }
+}
+
+test "every way for four J. Smiths at one address to be John, Jane or neither matches the model" {
+  choices: List<List<Point>> = [[:office], [:office, :desk], [:office, :sales]]
+  known: List<Listing> = [
+    Listing { caller: :john, points: Set.of([Point.desk]) },
+    Listing { caller: :jane, points: Set.of([Point.sales]) },
+  ]
+
+  for picks in 0..81 {
+    listings = List.filled_by(4, at => Listing {
+      caller: :john_or_jane,
+      points: Set.of(choices[picks / 3.pow(at) % 3]),
+    })
+
+    check_against_model(listings + known, 3)
   }
 }

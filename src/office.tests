@@ -19,6 +19,8 @@ table Name | text: Str      | plain: Str     | who: Int? {
   blank    | ""             | ""             | none
 }
 
+fn Name.has_two_words(self) -> Bool { self is :robert | :shouted | :bob | :ann | :quoted }
+
 type Sort = phone | email | address | organization | invalid
 
 table Thing | sort: Sort    | property: Str | text: Str {
@@ -45,6 +47,7 @@ data Office {
   same: List<(Int, Int)> = [],
   different: List<(Int, Int)> = [],
   shared: List<Thing> = [],
+  join_namesakes: Bool = false,
 }
 
 fn drawn_office(edit rng: random.Rng) -> Office {
@@ -100,13 +103,12 @@ fn Office.pooled(self, edit rng: random.Rng) -> Directory? {
   for thing in @shared { rows.push(["shared", "", "", "", "", thing.text]) }
   rng.shuffle(edit rows)
   cut = rng.below(rows.size + 1)
-  pooled_with(@book(), [sheet_of(rows[..cut]), sheet_of(rows[cut..])])
+  pooled_with(@book(), [sheet_of(rows[..cut]), sheet_of(rows[cut..])], @join_namesakes)
 }
 
-fn pooled_with(book: Export, decided: [Export]) -> Directory? {
-  pooling.pool([book], Settings { country: none, shared_at: 3 }, decided) catch BadDecision(_) {
-    none
-  }
+fn pooled_with(book: Export, decided: [Export], join_namesakes: Bool = false) -> Directory? {
+  settings = Settings { country: none, shared_at: 3, join_namesakes }
+  pooling.pool([book], settings, decided) catch BadDecision(_) { none }
 }
 
 fn directory_rows(pooled: Directory) -> List<List<Text>> {
@@ -139,10 +141,14 @@ fn Office.is_marked(self, thing: Thing) -> Bool {
   thing.sort is :phone and @users(thing).any(at => @pages[at].label is :main)
 }
 
+fn Office.is_switchboard(self, thing: Thing) -> Bool {
+  thing.can_join() and (@name_count(thing) >= 3 or @is_marked(thing) or @shared.has(thing))
+}
+
 // The pairs of cards that it would join, by README.md's table, if no `different` were in the way.
 fn Office.links(self, thing: Thing) -> List<(Int, Int)> {
   count = @name_count(thing)
-  if not thing.can_join() or count >= 3 or @is_marked(thing) or @shared.has(thing) { return [] }
+  if not thing.can_join() or @is_switchboard(thing) { return [] }
   users = @users(thing).filter(at => {
     detail_count = @pages[at].things.count(each => each.sort is not :organization)
     @pages[at].name.who is not none or (count <= 1 and detail_count == 1)
@@ -150,6 +156,14 @@ fn Office.links(self, thing: Thing) -> List<(Int, Int)> {
 
   pairs = users.flat_map(a => users.map(b => (a, b)))
   pairs.filter(((a, b)) => count <= 1 or @pages[a].name.plain == @pages[b].name.plain)
+}
+
+// The pairs that it would join as namesakes.
+fn Office.namesakes(self, thing: Thing) -> List<(Int, Int)> {
+  if not @join_namesakes or thing.sort is :invalid or @is_switchboard(thing) { return [] }
+  users = @users(thing).filter(at => @pages[at].name.has_two_words())
+  pairs = users.flat_map(a => users.map(b => (a, b)))
+  pairs.filter(((a, b)) => @pages[a].name.plain == @pages[b].name.plain)
 }
 
 // Numbers each card by the first one that a chain of `same` and these links leads to.
@@ -169,8 +183,7 @@ fn Office.separates(self, numbers: [Int], one: Int, other: Int) -> Bool {
 
 // Each of these links was followed, unless a `different` was in the way of the others that were.
 // Returns the chains that they make.
-fn Office.check_links(self, things: [Thing], contacts: [Int]) -> List<Int> {
-  links = things.flat_map(thing => @links(thing))
+fn Office.check_links(self, links: [(Int, Int)], contacts: [Int]) -> List<Int> {
   chains = @chains(links.filter(((a, b)) => contacts[a] == contacts[b]))
   for (a, b) in links {
     expect chains[a] == chains[b] or @separates(chains, chains[a], chains[b])
@@ -187,11 +200,25 @@ fn Office.is_shared(self, thing: Thing, contacts: [Int]) -> Bool {
 
 test "decisions are obeyed in any order, and change nothing else" (seed: u32) {
   var rng = random.new(seed)
-  for _ in 0..10 { check_decisions(edit rng) }
+  for _ in 0..10 { check_decisions(drawn_office(edit rng), edit rng) }
 }
 
-fn check_decisions(edit rng: random.Rng) {
-  office = drawn_office(edit rng)
+test "namesakes are joined as far as the decisions allow, and part no other cards" (seed: u32) {
+  var rng = random.new(seed)
+  for _ in 0..5 {
+    plain = drawn_office(edit rng)
+    office = Office { ..plain, join_namesakes: true }
+    check_decisions(office, edit rng)
+
+    before = plain.contacts(plain.pooled(edit rng) else continue)
+    after = office.contacts(office.pooled(edit rng) else panic("the option refuses nothing"))
+    for a in 0..before.size {
+      for b in 0..a { expect before[a] != before[b] or after[a] == after[b] }
+    }
+  }
+}
+
+fn check_decisions(office: Office, edit rng: random.Rng) {
   by_same = office.chains([])
   is_contradiction = office.different.any(((a, b)) => by_same[a] == by_same[b])
   outcome = office.pooled(edit rng)
@@ -200,8 +227,16 @@ fn check_decisions(edit rng: random.Rng) {
 
   contacts = office.contacts(pooled)
   for (a, b) in office.different { expect contacts[a] != contacts[b] }
-  _ = office.check_links([:box, :other_box], contacts)
-  expect office.check_links(Thing.all, contacts) == contacts.map(row => contacts.find(row) else -1)
+  _ = office.check_links(office.links(:box) + office.links(:other_box), contacts)
+
+  // No join gives way to one that comes later.
+  var links = Thing.all.flat_map(thing => office.links(thing))
+  for sort in [Sort.email, :phone, :address, :organization] {
+    _ = office.check_links(links, contacts)
+    for thing in Thing.all.filter(each => each.sort == sort) { links += office.namesakes(thing) }
+  }
+
+  expect office.check_links(links, contacts) == contacts.map(row => contacts.find(row) else -1)
 
   rows = directory_rows(pooled)
   expect pooled.shared_count == Thing.all.count(thing => office.is_shared(thing, contacts))
@@ -249,7 +284,7 @@ fn Office.in_common(self, a: Int, b: Int, rows: [List<Text>], contacts: [Int]) -
 
 test "the list has each contact's first match under its strongest reason" (seed: u32) {
   var rng = random.new(seed)
-  office = drawn_office(edit rng)
+  office = Office { ..drawn_office(edit rng), join_namesakes: each(false, true) }
   pooled = office.pooled(edit rng) else return
   (contacts, rows) = (office.contacts(pooled), directory_rows(pooled))
   listed = list_rows(pooled)
