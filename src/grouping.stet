@@ -24,6 +24,15 @@ pub spec fn Grouping.keeps_to(self, side: [Int]) -> Bool {
   every at: Int { side.has(@contact_of(at)) == side.has(at) }
 }
 
+// Cards that were in one contact still are.
+pub spec fn Grouping.has_joins_of(self, earlier: Grouping) -> Bool {
+  every a: Int {
+    every b: Int {
+      if earlier.contact_of(a) == earlier.contact_of(b) { @contact_of(a) == @contact_of(b) }
+    }
+  }
+}
+
 // Some `same` is about this card's contact.
 pub spec fn Grouping.has_same(self, at: Int) -> Bool {
   @decided.same.any(pair => @contact_of(pair.a) == @contact_of(at))

@@ -5,7 +5,7 @@ import ./decisions { Decisions, Pair, none_cross }
 import ./detail { Id }
 import ./grouping { Grouping }
 import ./name { Name, agree }
-import ./namesakes
+import ./namesakes { are_namesakes, have_one_place }
 import ./sharing { Link, Threshold, is_marked_switchboard, is_shared }
 
 // `person` has a number for each card, which is the same for cards that were joined.
@@ -25,11 +25,13 @@ pub fn join(
   }
 
   // Split the cards into two sides in any way. If the sides have no valid phone or email in common
-  // but shared ones and marked switchboards, and no `same`, then no person has cards on both.
+  // but shared ones and marked switchboards, and no `same`, then no person has cards on both. With
+  // `join_namesakes`, they also mustn't have namesakes at one organization or address.
   claim every side: List<Int> {
     if succeeds
         and have_only_shared_details(side, cards, result.shared)
-        and none_cross(decided.same, side) {
+        and none_cross(decided.same, side)
+        and (not join_namesakes or splits_no_namesakes(side, cards)) {
       stay_apart(side, result.person)
     }
   }
@@ -44,20 +46,58 @@ pub fn join(
     names_agree_within(result.person, cards.map(one => one.who()), decided.same)
   }
 
+  // The option only adds to the joins that are made without it.
+  claim succeeds == (by_details(cards, shared_at, decided) succeeds)
+  claim if succeeds {
+    first = by_details(cards, shared_at, decided).joins.contacts.labels()
+    stay_together(first, result.person) and (join_namesakes or result.person == first)
+  }
+
+  var found = by_details(cards, shared_at, decided)
+  if join_namesakes { found.joins.add_namesakes(cards, found.shared) }
+  Joined { person: found.joins.labels(), shared: found.shared }
+}
+
+data ByDetails { joins: Joins, shared: Set<Id> }
+
+fn by_details(cards: [Card], shared_at: Threshold, decided: Decisions) -> ByDetails {
+  proved require decided.are_within(cards.size)
+
   names = cards.map(one => one.who())
   found = sharing.survey(cards, names, shared_at, decided.shared)
 
   // A card that could be either of two people goes by its email, which is the better evidence.
   links = found.links.sorted_by(link => (link.through.kind is not :email, link.through.key[..]))
-  var joins = follow(links, names, decided)
+  ByDetails { joins: follow(links, names, decided), shared: found.shared }
+}
 
-  // Namesakes come last, so that they cost no card any of its other joins.
-  if join_namesakes {
-    switchboards = found.shared.union(sharing.marked_switchboards(cards))
-    for group in namesakes.groups(cards, switchboards) { joins.try_all(group) }
+// Cards that are joined without the option still are with it.
+pub proof fn namesakes_part_nobody(cards: [Card], shared_at: Threshold, decided: Decisions) {
+  require decided.are_within(cards.size)
+
+  claim if join(cards, shared_at, decided, false) returns without {
+    if join(cards, shared_at, decided, true) returns with_option {
+      stay_together(without.person, with_option.person)
+    }
   }
+}
 
-  Joined { person: joins.contacts.labels(), shared: found.shared }
+pub spec fn stay_together(before: [Size], after: [Size]) -> Bool {
+  before.size == after.size and every a in 0..before.size {
+    every b in 0..before.size {
+      if before[a] == before[b] { after[a] == after[b] }
+    }
+  }
+}
+
+pub spec fn splits_no_namesakes(side: [Int], cards: [Card]) -> Bool {
+  every a in 0..cards.size {
+    every b in 0..cards.size {
+      if are_namesakes(cards[a], cards[b]) and have_one_place(cards[a], cards[b]) {
+        side.has(a) == side.has(b)
+      }
+    }
+  }
 }
 
 pub spec fn have_only_shared_details(side: [Int], cards: [Card], shared: Set<Id>) -> Bool {
@@ -166,6 +206,7 @@ type Outcome = joined | names_differ | kept_apart
 
 fn Joins.try_join(edit self, one: Size, other: Size) -> Outcome {
   claim @names == old @names and @contacts.decided == old @contacts.decided
+  claim @contacts.has_joins_of(old @contacts)
   claim every side: List<Int> {
     if (old @contacts).keeps_to(side) and side.has(one) == side.has(other) {
       @contacts.keeps_to(side)
@@ -200,6 +241,7 @@ fn Joins.try_join(edit self, one: Size, other: Size) -> Outcome {
 // Joins a card to the first of the others that it can be, if any.
 fn Joins.try_each(edit self, others: [Size], one: Size) -> Bool {
   claim @names == old @names and @contacts.decided == old @contacts.decided
+  claim @contacts.has_joins_of(old @contacts)
   claim every side: List<Int> {
     if (old @contacts).keeps_to(side) and others.all(other => side.has(other) == side.has(one)) {
       @contacts.keeps_to(side)
@@ -213,13 +255,88 @@ fn Joins.try_each(edit self, others: [Size], one: Size) -> Bool {
   false
 }
 
+fn Joins.add_namesakes(edit self, cards: [Card], shared: Set<Id>) {
+  claim @names == old @names and @contacts.decided == old @contacts.decided
+  claim @contacts.has_joins_of(old @contacts)
+  claim every side: List<Int> {
+    if (old @contacts).keeps_to(side)
+        and have_only_shared_details(side, cards, shared)
+        and splits_no_namesakes(side, cards) {
+      @contacts.keeps_to(side)
+    }
+  }
+
+  switchboards = shared.union(sharing.marked_switchboards(cards))
+  groups = namesakes.groups(cards, switchboards)
+  prove every side: List<Int> {
+    if have_only_shared_details(side, cards, shared) and splits_no_namesakes(side, cards) {
+      every group in groups { is_on_one_side(group, side) }
+    }
+  } by {
+    prove every a in 0..cards.size {
+      every b in 0..cards.size {
+        every through: Id {
+          link = Link { a, b, through }
+          if sharing.uses(cards[a], through) and sharing.uses(cards[b], through) {
+            sharing.joins_users(link, cards)
+              and (switchboards.has(through) or not crosses(link, side))
+          }
+        }
+      }
+    }
+  }
+
+  for group in groups {
+    invariant @names == old @names and @contacts.decided == old @contacts.decided
+    invariant @contacts.has_joins_of(old @contacts)
+    invariant every side: List<Int> {
+      if (old @contacts).keeps_to(side) and groups.all(each => is_on_one_side(each, side)) {
+        @contacts.keeps_to(side)
+      }
+    }
+
+    @try_all(group)
+  }
+}
+
 // Joins each two of these cards that can be. A join that's refused once always will be, so it's
 // enough to try one card of each person.
 fn Joins.try_all(edit self, group: [Size]) {
+  claim @names == old @names and @contacts.decided == old @contacts.decided
+  claim @contacts.has_joins_of(old @contacts)
+  claim every side: List<Int> {
+    if (old @contacts).keeps_to(side) and is_on_one_side(group, side) { @contacts.keeps_to(side) }
+  }
+
   var firsts = List<Size>()
   for one in group {
+    invariant every first in firsts { group.has(first) }
+    invariant every side: List<Int> {
+      if (old @contacts).keeps_to(side) and is_on_one_side(group, side) { @contacts.keeps_to(side) }
+    }
+
     if not @try_each(firsts, one) { firsts.push(one) }
   }
+}
+
+spec fn is_on_one_side(group: [Size], side: [Int]) -> Bool {
+  every a in group {
+    every b in group { side.has(a) == side.has(b) }
+  }
+}
+
+// Returns the contact of each card.
+fn Joins.labels(self) -> List<Size> {
+  claim result == @contacts.labels()
+  claim if @contacts.decided.are_within(@names.size) {
+    names_agree_within(result, @names, @contacts.decided.same) and obeys(result, @contacts.decided)
+  }
+
+  claim every side: List<Int> {
+    if @contacts.keeps_to(side) { stay_apart(side, result) }
+  }
+
+  @contacts.labels()
 }
 
 fn as_list(spelling: Name?) -> List<Name> {

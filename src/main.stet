@@ -101,7 +101,9 @@ fn read_and_pool(options: Options) -> Directory {
 
   // They're pooled as the command line says, so the claims about sharing are about its figure.
   claim before pooling.pool(_, settings, _) {
-    settings.shared_at == options.shared_at and settings.country == options.country
+    settings.shared_at == options.shared_at
+      and settings.country == options.country
+      and settings.join_namesakes == options.join_namesakes
   }
 
   exports = read_inputs(options.files, options.out.path())

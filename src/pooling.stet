@@ -11,6 +11,7 @@ import ./duplicates { Duplicate }
 import ./encoding
 import ./joining
 import ./name { Name, agree }
+import ./namesakes { are_namesakes, have_one_place }
 import ./phone { Country }
 import ./sharing { Threshold, is_marked_switchboard, is_shared, uses }
 import ./vcard
@@ -31,6 +32,7 @@ pub type Directory {
   pub readonly cards: ProofOnly<List<Card>>,  // all that were read
   pub readonly shared_at: ProofOnly<Threshold>,
   pub readonly decided: ProofOnly<Decisions>,
+  pub readonly join_namesakes: ProofOnly<Bool>,
 }
   // Each card went into exactly one contact, and no contact was made from anything else.
   claim every one: Card {
@@ -41,10 +43,12 @@ pub type Directory {
 
   // A switchboard or a team mailbox is never enough to join two people. Split the cards into two
   // sides in any way. If those are all that the sides have in common, and no `same` crosses them,
-  // no contact has cards of both.
+  // no contact has cards of both. Namesakes count only if they were asked for, and then only at one
+  // organization or address.
   claim every side: List<Card> {
     if have_only_switchboards(side, @cards, @shared_at, @decided.shared)
-        and splits_no_pair(side, @cards, @decided.same) {
+        and splits_no_pair(side, @cards, @decided.same)
+        and (not @join_namesakes or splits_no_namesakes(side, @cards)) {
       every person in @contacts { is_on_one_side(person.cards, side) }
     }
   }
@@ -74,6 +78,16 @@ spec fn splits_no_pair(side: [Card], cards: [Card], pairs: [Pair]) -> Bool {
     pair.a < cards.size
       and pair.b < cards.size
       and side.has(cards[pair.a]) == side.has(cards[pair.b])
+  }
+}
+
+spec fn splits_no_namesakes(side: [Card], cards: [Card]) -> Bool {
+  every one in cards {
+    every other in cards {
+      if are_namesakes(one, other) and have_one_place(one, other) {
+        side.has(one) == side.has(other)
+      }
+    }
   }
 }
 
@@ -111,6 +125,7 @@ pub fn pool(
   decision_files: [Export] = [],
 ) -> Directory {
   claim if succeeds { result.shared_at == settings.shared_at }
+  claim if succeeds { result.join_namesakes == settings.join_namesakes }
 
   // The directory is made from all the cards of all the exports, and no others. Of those with the
   // same bytes, it reads only the one whose name sorts first.
@@ -178,6 +193,7 @@ fn pool_in_order(
   decision_files: [Export],
 ) -> Directory {
   claim if succeeds { result.shared_at == settings.shared_at }
+  claim if succeeds { result.join_namesakes == settings.join_namesakes }
   claim if succeeds { are_read_from(result.cards, exports, settings.country) }
 
   cards = exports.flat_map(export => read_export(export, settings.country))
@@ -249,6 +265,7 @@ fn combine(
     identical(result.cards, cards)
       and result.shared_at == shared_at
       and identical(result.decided, decided)
+      and result.join_namesakes == join_namesakes
   }
 
   // Cards that were joined are in one contact.
@@ -273,13 +290,15 @@ fn combine(
   groups = cards_by_person(cards, joined.person)
   prove every side: List<Card> {
     if have_only_switchboards(side, cards, shared_at, decided.shared)
-        and splits_no_pair(side, cards, decided.same) {
+        and splits_no_pair(side, cards, decided.same)
+        and (not join_namesakes or splits_no_namesakes(side, cards)) {
       every own in groups { is_on_one_side(own, side) }
     }
   } by {
     spec positions = range_list(0, cards.size).filter(at => side.has(cards[at]))
     prove every at in 0..cards.size { positions.has(at) == side.has(cards[at]) }
     prove joining.have_only_shared_details(positions, cards, joined.shared)
+    prove not join_namesakes or joining.splits_no_namesakes(positions, cards)
     prove joining.stay_apart(positions, joined.person)
   }
 
@@ -312,6 +331,7 @@ fn combine(
     cards: proof_only(cards),
     shared_at: proof_only(shared_at),
     decided: proof_only(decided),
+    join_namesakes: proof_only(join_namesakes),
   }
 }
 
