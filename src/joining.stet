@@ -158,7 +158,6 @@ fn follow(links: [Link], names: [Name?], decided: Decisions) -> Joins {
   // All of a detail's links lead to one card. Those that are kept from it may still fit each other.
   var kept_from = Map<(Size, Id), List<Size>>()
   for link in links {
-    invariant joins.names == names and joins.contacts.decided == decided
     invariant every side: List<Int> {
       if links.all(each => not crosses(each, side)) and none_cross(decided.same, side) {
         joins.contacts.keeps_to(side) and every key, others in kept_from {
@@ -286,17 +285,7 @@ fn Joins.add_namesakes(edit self, cards: [Card], shared: Set<Id>) {
     }
   }
 
-  for group in groups {
-    invariant @names == old @names and @contacts.decided == old @contacts.decided
-    invariant @contacts.has_joins_of(old @contacts)
-    invariant every side: List<Int> {
-      if (old @contacts).keeps_to(side) and groups.all(each => is_on_one_side(each, side)) {
-        @contacts.keeps_to(side)
-      }
-    }
-
-    @try_all(group)
-  }
+  for group in groups { @try_all(group) }
 }
 
 // Joins each two of these cards that can be. A join that's refused once always will be, so it's

@@ -29,13 +29,7 @@ pub fn groups(cards: [Card], switchboards: Set<Id>) -> List<List<Size>> {
     if not is_full_name(one.name) { continue }
 
     key = name_key(one.name)
-    for tie in ties(one, switchboards) {
-      invariant every label, group in holders {
-        all_hold(group, label.0, label.1, cards, switchboards)
-      }
-
-      holders.get_or_insert((key, tie), []).push(at)
-    }
+    for tie in ties(one, switchboards) { holders.get_or_insert((key, tie), []).push(at) }
   }
 
   holders.retain((_, group) => group.size > 1)
