@@ -321,6 +321,10 @@ fn combine(
   }
 
   contacts.sort_by(person => (person.heading.name == "", text_search.fold(person.heading.name)))
+
+  // Sorting loses no group's contact.
+  prove every own in groups { contacts.any(person => person.cards == own) }
+
   apart = decided.different.map(pair => (joined.person[pair.a], joined.person[pair.b]))
   likely = duplicates.find(contacts, sharing.marked_switchboards(cards), decided.shared, apart)
   Directory {
