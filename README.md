@@ -28,6 +28,7 @@ and writes three files:
 | `--country NAME` | Where national numbers are from, such as `us` or `gb`. `--help` lists them. Without it, `020 7946 0000` and `+44 20 7946 0000` are two numbers. |
 | `--shared-at N` | How many different names make a phone or an email shared. It's 3 by default, and 2 is the most cautious. |
 | `--decisions FILE` | A CSV file of decisions to obey. It may be repeated. |
+| `--join-namesakes` | Also join cards that have the same name and something in common. See [Namesakes](#namesakes). |
 
 Files with the very same bytes are one book, and the report cites the name that sorts first, byte by
 byte. In a CSV file, a row that repeats the header is skipped. Any other row makes the file damaged
@@ -53,6 +54,27 @@ A number with no extension also joins nobody if any card labels it main, as Outl
 Phone does, or lists it with an extension. That doesn't make it `shared`, and the number with its
 extension joins as any other does. An unmarked switchboard that too few names use can't be
 recognized, so it can join two people whose names agree.
+
+## Namesakes
+With `--join-namesakes`, two cards are also joined if their display names are equal, ignoring case
+and accents, and those two cards have an organization, an address or a valid phone or email in
+common. The name needs two words or more, so a blank, a number or "Dave" isn't enough. Nor are names
+that only agree, such as "Bob Ray" and "Robert Ray". Each card brings along those that it's joined to.
+
+These joins come after all the others, and undo none. Namesakes still stay apart if:
+- all that they have in common is a switchboard or a team mailbox, whether it's shared or marked
+- joining them would bring different names together, as when one "J. Smith" is joined to John Smith
+  and the other to Jane Smith
+- a `different` is in the way. A card that fits both of its people joins just one.
+
+**The option can join two real people who have one name and work at one firm,** and once they're one
+contact, duplicates.csv doesn't show them. To undo that:
+1. Run without the option, and find their `same name` row in duplicates.csv.
+2. Put `different` in its Decision column, and save the list somewhere else.
+3. Run with both `--join-namesakes` and `--decisions FILE` from then on.
+
+If a third card of that name ends up with the wrong one of the two, decide `same` for it and the
+right one.
 
 ## Likely duplicates
 A contact has one row at most in duplicates.csv, against the lowest-numbered earlier contact under
@@ -118,18 +140,21 @@ file's copies only under the name that sorts first.
 **Joining.** It's proved that:
 - Unless you decide `same`, a number or a mailbox that `--shared-at` different names use, or that's
   decided `shared`, never joins two people, even through other cards. Nor does a number with no
-  extension that some card labels main or lists with one, an address, an invalid value or a name
-  alone.
+  extension that some card labels main or lists with one, an invalid value or a name alone.
+- An address or an organization joins nobody, except that with `--join-namesakes` it may join two
+  cards with the same display name of two words or more.
+- Cards that are joined without `--join-namesakes` are still joined with it.
 - The names on any two cards of one contact agree, unless it has the two cards of a `same`.
 - Whatever is decided, each card goes into exactly one contact. A contact has every phone, email and
   address on its own cards, and none from any other card.
 - These take it as given what each card's name is, or that it has none, what a number's label and
   extension are, and which spellings of a name, a number or a mailbox are the same. All of that is
   only tested, with known people and numbers written in many ways. A mistake there can still join
-  two people.
+  two people. The same goes for counting a name's words, finding a card's organizations, and which
+  spellings of an address or an organization are the same.
 - Also only tested: that cards which should be joined are, and that nothing is called shared when
   too few names use it. Both are checked against slow models, with mailboxes, extensions, main
-  numbers, nameless cards and a name that fits two people.
+  numbers, nameless cards, namesakes and a name that fits two people.
 
 **Decisions.** It's proved that in a run that succeeds, the two cards of each `same` are in one
 contact and those of each `different` aren't, in whatever order they come.
@@ -170,5 +195,7 @@ tested.
 The proofs rely on the claims of Stet's own libraries, such as its CSV reader and writer, and say
 nothing of a run that panics or runs out of memory. The sample exports were written by hand, and not
 by real address books. No real spreadsheet has saved the list, either. Scripts pool 100,000 cards,
-list 100,000 people on one switchboard and obey as many decisions, each of which takes a few seconds.
-Everything is held in memory, at about 3 to 4 KB a card.
+list 100,000 people on one switchboard, obey as many decisions and join as many namesakes, each of
+which takes a few seconds. Namesakes who have to stay apart are compared in pairs, so 20,000
+different people under one display name at one firm take about 15 seconds. Everything is held in
+memory, at about 3 to 4 KB a card.
