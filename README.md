@@ -125,11 +125,12 @@ Each rule settles what those above it leave tied.
 6. The one on more cards wins.
 
 ## What's proved, and what's only tested
-**Reading.** Unless a file is refused, each phone, email and address property of a vCard is proved
-to be on a card. So is each value in a CSV row's phone, email and address columns, unless the row
-repeats the header, though an address's parts may be there as another address with the same words.
-The directory is proved to be made from all the cards that were read, and no others, and to take a
-file's copies only under the name that sorts first.
+**Reading.** Unless a file is refused, it's proved that:
+- Each phone, email and address property of a vCard is on a card.
+- So is each value in a CSV row's phone, email and address columns, unless the row repeats the
+  header. An address that's given in parts may be kept as another with the same words.
+- The directory is made from all the cards that were read, and no others. Of files with the same
+  bytes, only the one whose name sorts first counts.
 - Only tested: telling a file's format and character set; splitting a vCard into properties and
   decoding them; what a CSV heading means, and that a second header is never a contact; splitting a
   cell at `:::`; putting an address's parts together, and when its Formatted text stands for them;
@@ -138,28 +139,30 @@ file's copies only under the name that sorts first.
   files that were cut short, copied or concatenated.
 
 **Joining.** It's proved that:
-- Unless you decide `same`, a number or a mailbox that `--shared-at` different names use, or that's
-  decided `shared`, never joins two people, even through other cards. Nor does a number with no
-  extension that some card labels main or lists with one, an invalid value or a name alone.
+- A switchboard or a team mailbox never joins two people, even through other cards. That means a
+  number or a mailbox that `--shared-at` different names use or that's decided `shared`, and a number
+  with no extension that some card labels main or lists with one.
+- Nor does an invalid value, or a name alone. You can still join any two cards with `same`.
 - An address or an organization joins nobody, except that with `--join-namesakes` it may join two
   cards with the same display name of two words or more.
 - Cards that are joined without `--join-namesakes` are still joined with it.
-- The names on any two cards of one contact agree, unless it has the two cards of a `same`.
+- Only `same` puts people with different names in one contact. What's proved of this is that all the
+  names agree in a contact with no `same`. For a contact that has one, nothing is proved about names,
+  even those of cards that the decision doesn't mention.
 - Whatever is decided, each card goes into exactly one contact. A contact has every phone, email and
   address on its own cards, and none from any other card.
-- These take it as given what each card's name is, or that it has none, what a number's label and
-  extension are, and which spellings of a name, a number or a mailbox are the same. All of that is
-  only tested, with known people and numbers written in many ways. A mistake there can still join
-  two people. The same goes for counting a name's words, finding a card's organizations, and which
-  spellings of an address or an organization are the same.
+- These rely on reading the cards rightly, which is only tested: a card's name and organizations;
+  which names agree, and how many words they have; whether a value is valid; a number's label and
+  extension; and which spellings are the same. A mistake there can still join two people, or take
+  two details for one and keep just one of them.
 - Also only tested: that cards which should be joined are, and that nothing is called shared when
   too few names use it. Both are checked against slow models, with mailboxes, extensions, main
   numbers, nameless cards, namesakes and a name that fits two people.
 
 **Decisions.** It's proved that in a run that succeeds, the two cards of each `same` are in one
 contact and those of each `different` aren't, in whatever order they come.
-- That takes it as given which cards and values the rows mean. Reading a decisions file, finding its
-  cards and reading a Value are only tested.
+- That's for the decisions as they were read. That no row is skipped, and that each is matched to the
+  right cards or Value, is only tested.
 - Only tested, against a slow model: that a contact with a `same` gets just the cards joined to each
   side; that no more joins give way than have to, and email goes first; what's labeled and counted
   as shared; that only a real contradiction is refused; and that the decisions' order changes nothing.
@@ -169,8 +172,8 @@ each row can be filled in and handed back.
 
 **Slots.** It's proved that:
 - No contact has more than three phones, two emails and one address in slots, and these are valid.
-- A valid detail misses out only if all its kind's slots are full, and the six rules put it above
-  none of them.
+- A valid phone, email or address misses out only if all the slots for its kind are full, and none
+  holds one that ranks lower by [the six rules](#what-gets-a-slot).
 - Only tested, against a slow model: working out the facts that those rules compare, which are a
   detail's label, date and number of cards, whether it's marked as shared, and which ones the third
   rule favors; the order within the slots; and ties.
@@ -179,14 +182,15 @@ each row can be filled in and handed back.
 - Read back as CSV, directory.csv has one row for each contact, with its name and each slot's value
   in the right column. Each detail that missed a slot is on a line of that row's notes.
 - Each of those also has a row in loss-report.csv, with its contact's number.
-- Every address book and decisions file on the command line is handed over to be pooled, with the
-  options given there. These two texts and the list are all that's handed over to be saved, and a run
-  that has pooled them exits with 0 only if that succeeded.
+- Every address book and decisions file on the command line is read, and the cards are pooled with
+  the options given there.
+- Only the three output files are saved. Once the cards are pooled, a run exits with 0 only if saving
+  all three reported no error.
 - Only tested: the headers, labels and other columns; birthdays, notes, photos and the like; that
   the notes and the report have nothing extra; and the saving itself, through crashes and failures.
 
-**Order.** Exports that can be pooled are proved to give the same contacts and the same list in any
-order.
+**Order.** If a run succeeds, it's proved that giving the address books in any other order makes the
+same contacts and the same list.
 
 **Your address books and decisions.** Each input is checked on every run not to be one of the three
 output files, and it's proved that nothing is saved unless they all pass. The check itself is only
