@@ -569,3 +569,41 @@ test "namesakes never put different names in one contact" with scenarios {
     ]
   })
 }
+
+test "a title isn't a given name that someone else's initial fits" with scenarios {
+  sheet = "Title,First Name,Last Name,Business Phone,E-mail Address\n"
+    + "Professor,Ann,Smith,020 7946 0000,ann@x.test\n,P.,Smith,020 7946 0000,paul@x.test\n"
+  pool_files([("a.csv", sheet)], ran => {
+    expect ran == success("2 cards into 2 contacts", 0, shared: 1)
+  }, " --shared-at 2")
+}
+
+test "titles and degrees don't split one person, and are still written" with scenarios {
+  sheet = "Title,First Name,Last Name,Suffix,E-mail Address\nProfessor,Ann,Lee,,ann@x.test\n"
+    + ",Ann,Lee,MSc,ann@x.test\n,Ann,Lee,,ann@x.test\nDirector,Tom,Ray,,tom@x.test\n"
+  cards = vcards([
+    "VERSION:3.0|FN:Capt. Tom Ray FRICS|N:Ray;Tom;;Capt.;FRICS|EMAIL:tom@x.test",
+    "VERSION:3.0|FN:Sir Tom Ray|EMAIL:tom@x.test",
+  ])
+  pool_files([("a.csv", sheet), ("b.vcf", cards)], ran => {
+    expect ran == success("6 cards into 2 contacts", 0)
+    expect rows_of(directory_file) == [
+      "1|Capt. Tom Ray FRICS|tom@x.test|Name: Sir Tom Ray\nName: Director Tom Ray",
+      "2|Professor Ann Lee|ann@x.test|Name: Ann Lee MSc\nName: Ann Lee",
+    ]
+  })
+}
+
+test "Rev. and CFA join no two people, and Jr still parts them" with scenarios {
+  cards = vcards([
+    "VERSION:3.0|FN:J. Smith|N:Smith;John;;Rev.;|TEL:020 7946 0001",
+    "VERSION:3.0|FN:Jane Smith|TEL:020 7946 0001",
+    "VERSION:3.0|FN:Ann Park\\, CFA|TEL:020 7946 0002",
+    "VERSION:3.0|FN:C. Park|TEL:020 7946 0002",
+    "VERSION:3.0|FN:Tom Ray|N:Ray;Tom;;;Jr|TEL:020 7946 0003",
+    "VERSION:3.0|FN:Tom Ray|TEL:020 7946 0003",
+  ])
+  pool_files([("a.vcf", cards)], ran => {
+    expect ran == success("6 cards into 6 contacts", 0, listed: 3)
+  })
+}
