@@ -34,8 +34,12 @@
 - One word after a title is a family name, so "Dr Lee" doesn't agree with "Lee" or "Ann Lee".
 - A card that fits two people, as "J. Smith" may, joins one of them at most, by email before phone.
 - Dotted letters after a whole name, as in "Ann Lee, M.D.", are a degree and not initials, unless the name starts with de, van, von, ten or ter.
+- A card's prefix and suffix fields count only for that card. A display name repeats one of their words if it has it as a whole word, with or without dots, more often than the name's other parts do. So John Major keeps his family name with the prefix Major.
+- Single letters repeat a prefix only at the start of a name or after a comma, and a suffix only at the end or before one. So "J.D. Smith" keeps his initials with the suffix J.D.
+- A title also leads a name after other titles or after its first comma, as in "Dr Rev. Ann Lee" and "Lee, Rev. Ann". In "Mr Sir" and "Rev, Ann" the word is a family name.
+- Before BSc, MSc, CFA, MBE or OBE, a whole name is two words besides titles, though not "de Vries,". So "Ann Obe" keeps her family name, and "Ann Marie Obe" is taken for Ann Marie, OBE.
 - Jr and Sr, Mr and Mrs, different degrees and different remarks make names differ. A remark is what's in parentheses, what follows an @, or an email beside the name.
-- A contact gets its fullest display name, newest organization and the newest job title held there. The others go in the notes.
+- A contact gets its fullest display name, not counting titles and degrees, its newest organization and the newest job title held there. The others go in the notes.
 - Contacts are sorted by name as it's written, ignoring case and accents, with the nameless last.
 - A number with an extension is distinct from the number without it.
 - A number that's typed as main and also as a mobile, a pager or a fax without voice has that label, so it isn't marked as a switchboard.
@@ -65,7 +69,7 @@
 - An empty file is an empty address book.
 - Each output file is replaced whole. A crash between them can leave one or two old, until the next run.
 - In the list, Name and Card are the later contact's. Value is a phone if the two have one in common that fits the reason, and else an email, an address or an organization, in that order.
-- `similar name` compares only the two names in the directory, and none that's in the notes or spelled out in a card's parts.
+- `similar name` compares only the two names in the directory, and none that's in the notes or spelled out in a card's parts. Each is read with the prefix and suffix fields of the card that the list cites.
 - In the list, an organization in the notes counts, organizations are the same if they differ only in case, and "labeled mobile" goes by the label that the directory gives.
 - `same` doesn't change how many names use a phone or an email, so one that's shared still joins nobody, even once it's no longer labeled so.
 - Cards that `different` keeps from one user of a phone or an email are still joined to each other by it.

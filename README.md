@@ -40,9 +40,9 @@ exits with 3 if the output can't be saved.
 
 ## Who is joined
 Cards are joined when they have a phone or an email in common and their names agree. Names agree
-despite case, accents, common titles and degrees, initials, common English nicknames, `Smith, John`
-order, and a missing middle or family name. Both a card's display name and the name that it spells
-out in parts count.
+despite case, accents, [titles and degrees](#titles-and-degrees), initials, common English nicknames,
+`Smith, John` order, and a missing middle or family name. Both a card's display name and the name
+that it spells out in parts count.
 
 | Different names that use a phone or an email | It joins |
 |-|-|
@@ -54,6 +54,23 @@ A number with no extension also joins nobody if any card labels it main, as Outl
 Phone does, or lists it with an extension. That doesn't make it `shared`, and the number with its
 extension joins as any other does. An unmarked switchboard that too few names use can't be
 recognized, so it can join two people whose names agree.
+
+## Titles and degrees
+These words are known in any name, in any case. **Any other word passes for part of the name,** so
+"Capt. Tom Ray" agrees with "C. Ray" and not with "Tom Ray", unless its card gives Capt. as a prefix.
+
+| Words | Count as |
+|-|-|
+| Mr, Mrs, Ms, Miss, Mx, Dr, Prof | titles. Mr differs from Mrs, Ms and Miss. |
+| Professor, Rev, Reverend, Sir | titles, if they lead the name |
+| Jr, Sr, II, III, IV | generations, which have to match |
+| PhD, Esq | nothing |
+| BSc, MSc, CFA, MBE, OBE, MD, DDS, RN, MBA, CPA, and dotted letters such as M.D. | degrees, after a whole name. Names with different degrees differ. |
+
+What a card gives in a name's prefix or suffix field is never a given, middle or family name, even
+where its display name repeats it. Those fields are in a vCard's N, and under CSV's Title, Name Prefix,
+Suffix and Name Suffix. Words such as Mrs and Jr keep their meaning there. Any other prefix counts as
+Prof does, and any other suffix as a degree.
 
 ## Namesakes
 With `--join-namesakes`, two cards are also joined if their display names are equal, ignoring case
@@ -151,10 +168,10 @@ Each rule settles what those above it leave tied.
   even those of cards that the decision doesn't mention.
 - Whatever is decided, each card goes into exactly one contact. A contact has every phone, email and
   address on its own cards, and none from any other card.
-- These rely on reading the cards rightly, which is only tested: a card's name and organizations;
-  which names agree, and how many words they have; whether a value is valid; a number's label and
-  extension; and which spellings are the same. A mistake there can still join two people, or take
-  two details for one and keep just one of them.
+- These rely on reading the cards rightly, which is only tested: a card's name, titles, degrees and
+  organizations; which names agree, and how many words they have; whether a value is valid; a
+  number's label and extension; and which spellings are the same. A mistake there can still join two
+  people, or take two details for one and keep just one of them.
 - Also only tested: that cards which should be joined are, and that nothing is called shared when
   too few names use it. Both are checked against slow models, with mailboxes, extensions, main
   numbers, nameless cards, namesakes and a name that fits two people.

@@ -1,5 +1,6 @@
 // A card is one entry in one address book, whatever format it came in.
 import unicode
+import ./affixes { Affixes }
 import ./detail { Detail, Kind, Label, single_spaced }
 import ./name { Name }
 import ./phone { Country }
@@ -16,7 +17,8 @@ pub data Card {
   source: Source,
   revised: Moment? = none,
   name: Text = "",
-  spelled_name: Text = "",  // from its given name, family name and other parts
+  spelled_name: Text = "",      // from its given name, family name and other parts
+  affixes: List<Affixes> = [],  // of each name that it spells out with a prefix or a suffix
   organization: Text = "",
   job_title: Text = "",
   details: List<Detail> = [],
@@ -26,7 +28,10 @@ pub data Card {
 }
 
 // Who the card is for, going by both of its names.
-pub fn Card.who(self) -> Name? { Name.of(@name, @spelled_name) }
+pub fn Card.who(self) -> Name? { Name.of(@name, @spelled_name, @affixes) }
+
+// Who it's for, going by its display name alone.
+pub fn Card.shown_as(self) -> Name? { Name.parse(@name, @affixes) }
 
 // Returns the one in its heading, which may be blank, and any others.
 pub fn Card.organizations(self) -> List<Text> { [@organization] + organizations_in(@extras) }
@@ -67,8 +72,11 @@ pub fn Card.add_extra(edit self, field: Str, written: Str) {
 }
 
 // Takes the name that the card spells out in parts. If the card is already headed by another, such
-// as "Mum", this one is kept for the notes.
-pub fn Card.add_spelled_name(edit self, spelled: Str) {
+// as "Mum", this one is kept for the notes. `own` has its given, middle and family names.
+pub fn Card.add_spelled_name(edit self, prefix: Str, own: Str, suffix: Str) {
+  if prefix != "" or suffix != "" { @affixes.push(Affixes { prefix, own, suffix }) }
+
+  spelled = "{prefix} {own} {suffix}"
   if @spelled_name == "" { @spelled_name = single_spaced(spelled) }
   if @name == "" {
     @name = single_spaced(spelled)

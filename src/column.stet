@@ -5,7 +5,9 @@ import ./detail { Kind, Label }
 // "Home Street" and "Home City". A part's `order` is its place in the name or the address.
 pub type Column =
   | full_name
+  | name_prefix
   | name_part(order: Int)
+  | name_suffix
   | organization
   | job_title
   | notes
@@ -33,11 +35,11 @@ pub fn is_name_heading(written: Str) -> Bool {
 fn name_column(heading: Str) -> Column? {
   match heading {
     "name" | "full name" | "display name" => :full_name
-    "title" | "name prefix" => :name_part(0)
+    "title" | "name prefix" => :name_prefix
     "first name" | "given name" => :name_part(1)
     "middle name" | "additional name" => :name_part(2)
     "last name" | "family name" => :name_part(3)
-    "suffix" | "name suffix" => :name_part(4)
+    "suffix" | "name suffix" => :name_suffix
     else => none
   }
 }

@@ -8,6 +8,7 @@ import ./slots { Candidate, candidates, fill, has_the_best, holds, is_listed }
 pub type Contact {
   pub readonly person: Size,  // the number that joining gave its cards
   pub readonly heading: Heading,
+  pub readonly shown_as: Name?,  // the heading's name, as the card that it cites reads it
   pub readonly source: Source,
   pub readonly phones: List<Candidate>,
   pub readonly emails: List<Candidate>,
@@ -51,6 +52,7 @@ pub fn Contact.new(cards: [Card], shared: Set<Id>, person: Size = 0) -> Contact 
   Contact {
     person,
     heading,
+    shown_as: bearer.shown_as(),
     source: bearer.source,
     phones: phones.slots,
     emails: emails.slots,
@@ -78,15 +80,11 @@ pub fn Contact.organizations(self) -> List<Text> {
 
 // Takes the fullest name, the newest organization, and the newest job title held there.
 fn choose_heading(by_age: [Card]) -> Heading {
-  names = by_age.map(one => one.name).filter(written => written != "")
+  fullest = by_age.min_by(one => (one.name == "", (one.shown_as() else Name {}).fullest_first()))
   organization = by_age.first_where(one => one.organization != "")?.organization else ""
   titled =
     by_age.first_where(one => one.job_title != "" and not differs(one.organization, organization))
-  Heading {
-    name: names.min_by(written => (Name.parse(written) else Name {}).fullest_first()) else "",
-    organization,
-    job_title: titled?.job_title else "",
-  }
+  Heading { name: fullest?.name else "", organization, job_title: titled?.job_title else "" }
 }
 
 // Returns the parts of a card's heading that lost to another card's.

@@ -38,3 +38,7 @@ test "every kind of detail overflows" {
     expect ann.slots(kind).count(kept => kept.detail.id.kind == kind) == kind.slots
   }
 }
+
+test "a prefix or a suffix doesn't make a name fuller" {
+  expect merged(["N:Ray;T.;;Capt.;FRICS", "FN:Tom Ray"]).heading.name == "Tom Ray"
+}

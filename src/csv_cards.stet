@@ -152,12 +152,13 @@ fn build_card(source: Source, cells: [Cell], country: Country?) -> Card {
       :value(group, kind) =>
         add_values(edit built, kind, cell.text, label_of(group, cells), country)
       :notes => built.add_note(cell.text)
-      :label(_) | :bookkeeping => {}
+      :name_prefix | :name_suffix | :label(_) | :bookkeeping => {}
       :full_name | :organization | :job_title | :other => built.add_extra(cell.heading, cell.text)
     }
   }
 
-  built.add_spelled_name(in_order(name_parts).join(" "))
+  (prefix, suffix) = (text_under(:name_prefix, cells), text_under(:name_suffix, cells))
+  built.add_spelled_name(prefix, in_order(name_parts).join(" "), suffix)
   for group, parts in addresses {
     invariant every cell in cells {
       if cell.column is :value(_, kind) { has_values(built, cell.text, kind, country) }
@@ -174,6 +175,10 @@ fn build_card(source: Source, cells: [Cell], country: Country?) -> Card {
   }
 
   built
+}
+
+fn text_under(meaning: Column, cells: [Cell]) -> Text {
+  cells.filter(cell => cell.column == meaning).map(cell => cell.text).join(" ")
 }
 
 fn add_values(edit built: Card, kind: Kind, cell: Str, label: Label, country: Country?) {

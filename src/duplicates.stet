@@ -38,7 +38,7 @@ pub fn find(
 ) -> List<Duplicate> {
   var search = Search {
     name_keys: contacts.map(person => name_key(person.heading.name)),
-    names: contacts.map(person => Name.parse(person.heading.name)),
+    names: contacts.map(person => person.shown_as),
     apart: by_position(apart, contacts),
     best: List.filled(contacts.size, none),
   }

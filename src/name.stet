@@ -1,6 +1,7 @@
 // Decides whether two names could be one person's.
 import text_search
 import unicode
+import ./affixes { Affixes }
 import ./nicknames
 import ./visible { without_invisibles }
 
@@ -19,9 +20,9 @@ pub data Name {
 Name is Ordered
 
 // Combines a card's display name with the one that it spells out in parts. Either may be missing.
-pub fn Name.of(shown: Str, spelled: Str) -> Name? {
-  var name = Name.parse(shown) else return Name.parse(spelled)
-  other = Name.parse(spelled) else return name
+pub fn Name.of(shown: Str, spelled: Str, fields: [Affixes]) -> Name? {
+  var name = Name.parse(shown, fields) else return Name.parse(spelled, fields)
+  other = Name.parse(spelled, fields) else return name
   if name.generation == "" { name.generation = other.generation }
   if name.degrees == "" { name.degrees = other.degrees }
   if name.courtesy == "" { name.courtesy = other.courtesy }
@@ -42,33 +43,39 @@ pub fn Name.of(shown: Str, spelled: Str) -> Name? {
 }
 
 // Returns none if there's no name. Address books fill that gap with a number or an email.
-pub fn Name.parse(written: Str) -> Name? {
-  folded = text_search.fold(without_invisibles(written)).replace("'", "").replace("’", "")
-  (outside, inside) = split_parentheses(folded)
+// `fields` has the prefixes and suffixes that its card gives.
+pub fn Name.parse(written: Str, fields: [Affixes] = []) -> Name? {
+  (outside, inside) = split_parentheses(affixes.without_marks_in_prefix(fold(written), fields))
 
   // The name itself may be in the parentheses, as in "555 0100 (Ann)".
-  with_remark(outside, inside) else with_remark(inside, outside)
+  with_remark(outside, inside, fields) else with_remark(inside, outside, fields)
 }
 
-fn with_remark(folded: Str, remark: Str) -> Name? {
+pub fn fold(written: Str) -> Text {
+  text_search.fold(without_invisibles(written)).replace("'", "").replace("’", "")
+}
+
+fn with_remark(folded: Str, remark: Str, fields: [Affixes]) -> Name? {
   (text, whereabouts) = split_whereabouts(folded)
   if not text.chars.any(unicode.is_letter) { return none }
 
-  (own, letters) = split_letters(text)
+  stripped = affixes.strip(text, fields)
+  (own, known_letters) = split_letters(stripped.text)
+  letters = in_written_order(known_letters + stripped.letters, text)
   all_words = words_in_order(own) + letters.filter(is_suffix)
-  words = all_words.filter(word => not is_title(word) and not is_suffix(word))
+  words = all_words.filter(word => not is_never_a_name(word))
   if words.all(word => word is "unknown" | "unnamed" | "none" | "null") { return none }
 
   var name = Name {
     generation: all_words.filter(is_generation).join(" "),
-    degrees: letters.filter(word => not is_suffix(word)).join(" "),
+    degrees: letters.filter(word => not is_suffix(word)).join(""),  // "M. Sc." is "MSc".
     courtesy: courtesy(all_words),
     remark: words_of("{remark} {whereabouts}").join(" "),
   }
 
   match words {
     ["no", "name"] => return none
-    [only] if all_words.any(is_title) => name.family = only
+    [only] if stripped.has_prefix or all_words.any(is_title) => name.family = only
     [only] => name.given = only
     else => {
       name.given = words[0]
@@ -160,20 +167,44 @@ const separators = ascii_set(" ,")
 // "de Vries, J.P." and "Lee, Ann M.D." they may be initials, and stay.
 fn split_letters(text: Str) -> (Text, List<Text>) {
   var rest = text.trim_chars(separators), letters = List<Text>()
+  var certain: (Text, List<Text>) = (text, [])
   for word in reverse text.split_in(separators).filter(word => word != "") {
-    if not is_degree(word) and not is_suffix(word.trim_suffix(".")) { break }
+    before = rest.trim_chars(separators).trim_suffix(word).trim()
+    is_certain = is_plain_degree(word.trim_suffix(".")) and is_whole(before)
+    if not is_certain and not is_degree(word) and not is_suffix(word.trim_suffix(".")) { break }
     letters.push(word.replace(".", ""))
-    rest = rest.trim_chars(separators).trim_suffix(word).trim()
+    rest = before
+    if is_certain { certain = (rest, letters.reversed()) }
   }
 
-  words = words_of(rest).filter(word => not is_title(word))
-  is_whole = words.size >= 2 and words[0] is not "de" | "van" | "von" | "ten" | "ter"
-  if is_whole and (rest.ends_with(",") or not rest.has(',')) {
-    (rest.trim_suffix(","), letters.reversed())
-  } else {
-    (text, [])
-  }
+  if letters.is_empty() or may_take_initials(rest) { return certain }
+  (rest.trim_suffix(","), letters.reversed())
 }
+
+// "Lee, Ann" and "Van Morrison" are whole, but "de Vries," still lacks its given name.
+fn is_whole(text: Str) -> Bool {
+  words = without_titles(text)
+  words.size >= 2 and not (is_particle(words[0]) and text.cut(',').1 == "")
+}
+
+fn may_take_initials(text: Str) -> Bool {
+  words = without_titles(text)
+  words.size < 2 or is_particle(words[0]) or (text.has(',') and not text.ends_with(","))
+}
+
+fn without_titles(text: Str) -> List<Text> {
+  (before, after) = words_around_comma(text)
+  (before + after).filter(word => not is_title(word))
+}
+
+fn in_written_order(take letters: List<Text>, text: Str) -> List<Text> {
+  if letters.size < 2 { return letters }
+  terms = affixes.terms_of(text)
+  letters.sorted_by(word => terms.find_last_where(term => term == word) else terms.size)
+}
+
+// Unlike "MD", these aren't taken for initials in "Lee, Ann MSc".
+fn is_plain_degree(word: Str) -> Bool { word is "bsc" | "msc" | "cfa" | "mbe" | "obe" }
 
 fn is_degree(word: Str) -> Bool {
   pieces = word.trim_suffix(".").split('.').list()
@@ -184,24 +215,47 @@ fn is_degree(word: Str) -> Bool {
 
 // Turns "Smith, John" around. That's harmless for "John Smith, Jr", as a suffix can be anywhere.
 fn words_in_order(text: Str) -> List<Text> {
-  (before, after) = text.cut(',')
-  words_of(after else "") + words_of(before)
+  (before, after) = words_around_comma(text)
+  after + before
 }
 
-fn words_of(text: Str) -> List<Text> {
+// A title may lead either side, as in "Rev. Lee, Ann" and "Lee, Rev. Ann". In "Mr Sir" and
+// "Rev, Ann" the word is a family name.
+fn words_around_comma(text: Str) -> (List<Text>, List<Text>) {
+  (start, rest) = text.cut(',')
+  var before = words_of(start), after = words_of(rest else "")
+  has_family = before.size > 0 and before.size + after.size > 1
+  mark_leading_titles(edit before[..before.size - Int(has_family)])
+  mark_leading_titles(edit after)
+  (before, after)
+}
+
+fn mark_leading_titles(edit words: [Text]) {
+  for edit word in words {
+    if word is "professor" | "rev" | "reverend" | "sir" { word = "prof" }
+    if not is_title(word) { return }
+  }
+}
+
+pub fn words_of(text: Str) -> List<Text> {
   var words = List<Text>()
-  for word in unicode.split_where(text, c => c.is_space() or unicode.is_punctuation_or_symbol(c)) {
+  for word in unicode.split_where(text, is_break) {
     if not word.is_empty() { words.push(word) }
   }
 
   words
 }
 
+pub fn is_break(c: Char) -> Bool { c.is_space() or unicode.is_punctuation_or_symbol(c) }
+
 fn courtesy(words: [Text]) -> Text {
   if words.has("mr") { return "mr" }
   if words.any(word => word is "mrs" | "ms" | "miss") { "ms" } else { "" }
 }
 
+pub fn is_never_a_name(word: Str) -> Bool { is_title(word) or is_suffix(word) }
+
+fn is_particle(word: Str) -> Bool { word is "de" | "van" | "von" | "ten" | "ter" }
 fn is_title(word: Str) -> Bool { word is "mr" | "mrs" | "ms" | "miss" | "mx" | "dr" | "prof" }
 fn is_generation(word: Str) -> Bool { word is "jr" | "sr" | "ii" | "iii" | "iv" }
 fn is_suffix(word: Str) -> Bool { is_generation(word) or word is "phd" | "esq" }

@@ -82,3 +82,28 @@ test "what can't be seen doesn't make a different name, wherever it is" {
     expect named("{written[..at]}{mark}{written[at..]}") == named(written)
   }
 }
+
+test "a leading Professor, Rev, Reverend or Sir counts as Prof does" {
+  title = each("Professor", "Rev.", "REVEREND", "Sir", "Rev Dr", "Prof.Sir")
+  for form in ["_ Ann Lee", "_ Lee", "Lee, _ Ann", "_ Lee, Ann", "_ Lee, M.D.", "Mrs _ Lee (IT)"] {
+    expect named(form.replace("_", title)) == named(form.replace("_", "Prof"))
+  }
+
+  expect Name.parse("Professor") is none
+}
+
+test "BSc, MSc, CFA, MBE or OBE after a whole name is a degree" {
+  degree = each("BSc", "MSc", "CFA", "MBE", "OBE")
+  for whole in ["Ann Lee", "Ann Lee,", "Lee, Ann", "Lee, A.B.,", "Van Morrison", "de Vries, Jan,"] {
+    expect named("{whole} {degree}") == Name { ..named(whole), degrees: degree.lower_ascii() }
+  }
+}
+
+test "anywhere else those words are names" {
+  word = each("sir", "rev", "obe")
+  for form in ["Ann _", "_, Ann", "Mr _", "Ann _, M.D.", "Ann _ MSc"] {
+    expect named(form.replace("_", word)).family == word
+  }
+
+  expect named(each("Obe Lee", "Lee, Obe", "de Vries, Obe")).given == "obe"
+}

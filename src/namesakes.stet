@@ -3,7 +3,6 @@ import text_search
 import unicode
 import ./card { Card }
 import ./detail { Id, as_seen }
-import ./name { Name }
 import ./sharing { uses }
 
 // What two cards can have in common.
@@ -26,7 +25,7 @@ pub fn groups(cards: [Card], switchboards: Set<Id>) -> List<List<Size>> {
       all_hold(group, label.0, label.1, cards, switchboards)
     }
 
-    if not is_full_name(one.name) { continue }
+    if not is_full_name(one) { continue }
 
     key = name_key(one.name)
     for tie in ties(one, switchboards) { holders.get_or_insert((key, tie), []).push(at) }
@@ -61,8 +60,8 @@ spec fn all_hold(group: [Size], key: Text, tie: Tie, cards: [Card], switchboards
 }
 
 spec fn bears(one: Card, key: Text) -> Bool {
-  is_full_name(one.name) returns _
-    and is_full_name(one.name)
+  is_full_name(one) returns _
+    and is_full_name(one)
     and name_key(one.name) returns _
     and name_key(one.name) == key
 }
@@ -79,9 +78,9 @@ spec fn has_tie(one: Card, tie: Tie) -> Bool {
 pub fn name_key(written: Str) -> Text { text_search.fold(as_seen(written)) }
 pub fn organization_key(written: Str) -> Text { unicode.name_key(as_seen(written)) }
 
-fn is_full_name(written: Str) -> Bool {
-  unicode.words(as_seen(written)).count(word => word.chars.any(unicode.is_letter)) >= 2
-    and Name.parse(written) is not none
+fn is_full_name(one: Card) -> Bool {
+  unicode.words(as_seen(one.name)).count(word => word.chars.any(unicode.is_letter)) >= 2
+    and one.shown_as() is not none
 }
 
 fn ties(one: Card, switchboards: Set<Id>) -> List<Tie> {

@@ -35,6 +35,7 @@ test "a blank, a number, a stand-in or a single word isn't enough" {
     "Dave ❤",
     "Dave|N:Lee;Dave",
     "Mary-Jane",
+    "Managing Director|N:;;;Managing Director",
   )
   expect groups_in(List.filled(2, "FN:{written}|ORG:Acme")) == []
 }

@@ -74,7 +74,7 @@ fn build_card(source: Source, entries: [Property], country: Country?) -> Card {
   labels = entries.filter(entry => entry.name == "x-ablabel" and entry.group != "")
   captions = Map.of(labels, entry => (entry.group, caption_of(entry)))
 
-  var built = Card { source }, names_from_parts = List<Text>()
+  var built = Card { source }, names_in_parts = List<List<Text>>()
   for at, entry in entries {
     // No later line takes a detail off the card.
     invariant every done in entries[..at] { is_on(built, done, country) }
@@ -82,7 +82,7 @@ fn build_card(source: Source, entries: [Property], country: Country?) -> Card {
     label = label_of(entry, captions.get(entry.group) else "")
     match entry.name {
       "fn" if built.name == "" => built.name = single_spaced(entry.text())
-      "n" => names_from_parts.push(full_name(entry.parts()))
+      "n" => names_in_parts.push(entry.parts())
       "org" if built.organization == "" =>
         built.organization = single_spaced(join_parts(entry.parts(), ", "))
       "title" if built.job_title == "" => built.job_title = single_spaced(entry.text())
@@ -97,7 +97,7 @@ fn build_card(source: Source, entries: [Property], country: Country?) -> Card {
     }
   }
 
-  for spelled in names_from_parts { built.add_spelled_name(spelled) }
+  for parts in names_in_parts { add_name(edit built, parts) }
   built
 }
 
@@ -148,9 +148,13 @@ fn field_title(name: Str) -> Text {
 fn caption_of(entry: Property) -> Text { entry.text().trim_prefix("_$!<").trim_suffix(">!$_") }
 
 // The parts are the family name, given name, middle names, prefix and suffix.
-fn full_name(parts: [Text]) -> Text {
-  in_spoken_order: List<Text> = [3, 1, 2, 0, 4].filter_map(at => parts.get(at))
-  in_spoken_order.join(" ").replace(",", " ")
+fn add_name(edit built: Card, parts: [Text]) {
+  built.add_spelled_name(spoken(parts, [3]), spoken(parts, [1, 2, 0]), spoken(parts, [4]))
+}
+
+fn spoken(parts: [Text], positions: [Int]) -> Text {
+  chosen: List<Text> = positions.filter_map(at => parts.get(at))
+  chosen.join(" ").replace(",", " ")
 }
 
 // An address may come with a printable form, which can say more than its parts do.
