@@ -607,3 +607,22 @@ test "Rev. and CFA join no two people, and Jr still parts them" with scenarios {
     expect ran == success("6 cards into 6 contacts", 0, listed: 3)
   })
 }
+
+test "an address with no digit joins no namesakes, but still lists them" with scenarios {
+  sheet = """
+    First Name,Last Name,Company,Mobile Phone,Business Street,Business City,Business Country/Region
+    John,Smith,Acme,07700 900001,,,United States of America
+    John,Smith,Beta,07700 900002,,,United States of America
+    Ann,Lee,Acme,07700 900003,,London,United Kingdom
+    Ann,Lee,Beta,07700 900004,,London,United Kingdom
+    Tom,Ray,Acme,07700 900005,1 High St,Leeds,
+    Tom,Ray,Beta,07700 900006,1 High St,Leeds,
+    """
+  pool_namesakes([("a.csv", sheet)], ran => {
+    expect ran == success("6 cards into 5 contacts", 0, listed: 2)
+    expect listed_rows() == [
+      ",Ann Lee,a.csv:5,Ann Lee,a.csv:4,London, United Kingdom,same name",
+      ",John Smith,a.csv:3,John Smith,a.csv:2,United States of America,same name",
+    ]
+  })
+}
