@@ -46,7 +46,7 @@ pub spec fn are_namesakes(one: Card, other: Card) -> Bool {
   any key: Text { bears(one, key) and bears(other, key) }
 }
 
-// They have an organization or a valid address in common.
+// They have an organization or a valid address with a digit in common.
 pub spec fn have_one_place(one: Card, other: Card) -> Bool {
   any tie: Tie {
     has_tie(one, tie) and has_tie(other, tie) and (if tie is :detail(id) { id.kind is :address })
@@ -68,7 +68,11 @@ spec fn bears(one: Card, key: Text) -> Bool {
 
 spec fn has_tie(one: Card, tie: Tie) -> Bool {
   match tie {
-    :detail(id) => one.details.any(listed => listed.id == id and listed.is_valid)
+    :detail(id) => one.details.any(listed => {
+      listed.id == id
+        and listed.is_valid
+        and (id.kind is not :address or any c in listed.value.char_list() { unicode.is_digit(c) })
+    })
     :organization(key) =>
       key != "" and organization_keys(one) returns _ and organization_keys(one).has(key)
   }

@@ -31,6 +31,7 @@ table Thing | sort: Sort    | property: Str | text: Str {
   box       | :email        | "EMAIL"       | "a@x"
   other_box | :email        | "EMAIL"       | "b@x"
   street    | :address      | "ADR"         | "1 High St"
+  town      | :address      | "ADR"         | "Leeds, UK"
   acme      | :organization | "ORG"         | "Acme"
   zenith    | :organization | "ORG"         | "Zenith"
   garbled   | :invalid      | "TEL"         | "ask Sam"
@@ -160,7 +161,8 @@ fn Office.links(self, thing: Thing) -> List<(Int, Int)> {
 
 // The pairs that it would join as namesakes.
 fn Office.namesakes(self, thing: Thing) -> List<(Int, Int)> {
-  if not @join_namesakes or thing.sort is :invalid or @is_switchboard(thing) { return [] }
+  if not @join_namesakes { return [] }
+  if thing is :town or thing.sort is :invalid or @is_switchboard(thing) { return [] }
   users = @users(thing).filter(at => @pages[at].name.has_two_words())
   pairs = users.flat_map(a => users.map(b => (a, b)))
   pairs.filter(((a, b)) => @pages[a].name.plain == @pages[b].name.plain)
