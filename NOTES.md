@@ -78,4 +78,5 @@
 - A decisions file may have any separator and character set that a CSV export may. Headings are in any case, the first of two alike counts, a repeated header is skipped, and a short row's missing cells are blank.
 - A decisions file with no Decision heading, even an empty one, or with a stray quote, exits with 1.
 - For `--join-namesakes`, a word stands between spaces and has a letter. So "Dr Lee" and "J. Smith" have two, and "Mary-Jane", "Dave 2" and "王伟" have one. A stand-in such as "No Name" isn't a name.
+- For `--join-namesakes`, the digit that an address needs may be of any script.
 - A namesake that fits two people joins one by an email first, then a phone, an address and an organization, and then by the order of the cards.

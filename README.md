@@ -78,6 +78,9 @@ and accents, and those two cards have an organization, an address or a valid pho
 common. The name needs two words or more, so a blank, a number or "Dave" isn't enough. Nor are names
 that only agree, such as "Bob Ray" and "Robert Ray". Each card brings along those that it's joined to.
 
+An address counts here only if it has a digit, so "London, United Kingdom" joins nobody. The list
+still counts any address.
+
 These joins come after all the others, and undo none. Namesakes still stay apart if:
 - all that they have in common is a switchboard or a team mailbox, whether it's shared or marked
 - joining them would bring different names together, as when one "J. Smith" is joined to John Smith
@@ -161,7 +164,7 @@ Each rule settles what those above it leave tied.
   with no extension that some card labels main or lists with one.
 - Nor does an invalid value, or a name alone. You can still join any two cards with `same`.
 - An address or an organization joins nobody, except that with `--join-namesakes` it may join two
-  cards with the same display name of two words or more.
+  cards with the same display name of two words or more. An address with no digit never does.
 - Cards that are joined without `--join-namesakes` are still joined with it.
 - Only `same` puts people with different names in one contact. What's proved of this is that all the
   names agree in a contact with no `same`. For a contact that has one, nothing is proved about names,

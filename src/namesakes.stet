@@ -2,7 +2,7 @@
 import text_search
 import unicode
 import ./card { Card }
-import ./detail { Id, as_seen }
+import ./detail { Detail, Id, as_seen }
 import ./sharing { uses }
 
 // What two cards can have in common.
@@ -90,9 +90,15 @@ fn is_full_name(one: Card) -> Bool {
 fn ties(one: Card, switchboards: Set<Id>) -> List<Tie> {
   claim every tie in result { has_tie(one, tie) and not is_switchboard(tie, switchboards) }
 
-  details = one.details.filter(listed => listed.is_valid and not switchboards.has(listed.id))
+  details = one.details.filter(listed => can_tie(listed) and not switchboards.has(listed.id))
   organizations = organization_keys(one).filter(key => key != "")
   details.map(listed => Tie.detail(listed.id)) + organizations.map(key => Tie.organization(key))
+}
+
+// An address with no digit may be a whole town or country.
+fn can_tie(listed: Detail) -> Bool {
+  listed.is_valid
+    and (listed.id.kind is not :address or listed.value.char_list().any(unicode.is_digit))
 }
 
 spec fn is_switchboard(tie: Tie, switchboards: Set<Id>) -> Bool {

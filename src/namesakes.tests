@@ -45,6 +45,7 @@ test "they need an organization, an address, a phone or an email in common" {
     ("ORG:Acme", "ORG:ACME"),
     ("ORG:Acme", "ORG:Zenith|ORG:Acme"),
     ("ADR:;;1 High Street;Leeds", "ADR:York|ADR:;;1 High St;Leeds"),
+    ("ADR:شارع ٥", "ADR:شارع ٥"),
     ("TEL:1-2", "TEL:12"),
     ("EMAIL:a@x", "EMAIL:A@X"),
   )
@@ -57,6 +58,6 @@ test "a name alone, an invalid value, a job title or a switchboard isn't enough"
 }
 
 test "an email comes first, then a phone, an address and an organization" {
-  lines = ["ORG:Acme", "ADR:Leeds", "TEL:1", "EMAIL:a@x", "ORG:Acme|ADR:Leeds|TEL:1|EMAIL:a@x"]
+  lines = ["ORG:Acme", "ADR:LS1", "TEL:1", "EMAIL:a@x", "ORG:Acme|ADR:LS1|TEL:1|EMAIL:a@x"]
   expect groups_in(lines.map(line => "FN:Ann Lee|{line}")) == [[3, 4], [2, 4], [1, 4], [0, 4]]
 }
