@@ -626,3 +626,17 @@ test "an address with no digit joins no namesakes, but still lists them" with sc
     ]
   })
 }
+
+test "a Leeds number isn't taken for a call abroad from America" with scenarios {
+  ann = vcards([
+    "VERSION:3.0|FN:Ann Lee|TEL:0113 496 0001|TEL:+34960001|TEL:011 234 5678"
+      + "|TEL:011 298 123456|TEL:+298 123456",
+  ])
+  scenarios.run(main, autostart: false, () => {
+    write_file("a.vcf", ann)
+    expect run_command("a.vcf --country {each("us", "ca")} -o out")
+      == success("1 card into 1 contact", 1)
+    expect rows_of(directory_file)
+      == ["1|Ann Lee|01134960001|+34960001|0112345678|Phone: +298123456"]
+  })
+}
