@@ -1,3 +1,5 @@
+import random
+
 test "a number has one spelling, however it's written" {
   written = each(
     "+44 20 7946 0000",
@@ -154,5 +156,28 @@ test "no country's number takes on digits from after a slash" (more: u32, is_spa
     // A slash may still end the area code.
     (area, some(rest)) = sample.abroad.cut(' ') else panic("each has an area code")
     expect normalize("+{sample.code} {area}{slash}{rest}", none) == sample.in_full()
+  }
+}
+
+// It may pass for a number of the office's own country, and then only its trunk prefix goes.
+test "a national number keeps its digits, whichever country it's read in" (seed: u32) {
+  var rng = random.new(seed)
+  for area in 10..100 {
+    digits = "0{area}{rng.below(100_000_000).zero_pad(8)[rng.below(3)..]}"
+    for home in Country.all {
+      kept: List<Text?> = [digits, "+{home.code}{digits.trim_prefix(home.trunk)}"]
+      expect kept.has(normalize(digits, home))
+      expect normalize("{digits} x1234", home) == "{normalize(digits, home) else ""} x1234"
+    }
+  }
+}
+
+test "a national number takes on no digits after a slash, whichever country it's read in" (
+  more: u16,
+) {
+  for sample in Sample.all {
+    for home in Country.all {
+      expect normalize("{sample.inside.replace("/", " ")}/{more}", home) is none
+    }
   }
 }
