@@ -50,7 +50,7 @@
 - Google's Formatted address stands for its own parts if it has the same words, each as many times, in any order. Otherwise both are kept. Order counts between any other two addresses, even on one card.
 - In ranking an address, a digit of any script counts, and a line break is a comma. If cards write it differently, the newest one's spelling is ranked and written.
 - A phone or an email that isn't valid takes no slot and joins nobody. It goes in the notes as written.
-- A phone with more than 15 digits, counting its country code but no zeros before that, isn't valid, since it's likely to be two. Nor is one with more digits after a slash that follows seven or more, or nine with a country code, as in "020 7946 0000/1".
+- A phone with more than 15 digits, counting its country code but no zeros before that, isn't valid, since it's likely to be two. Nor is one with more digits after a slash that follows seven or more, or nine with a country code, as in "020 7946 0000/1". Seven after a leading 011 are enough, as in "011 234 5678/9".
 - A detail's label comes from the newest card that gives it one. A "preferred" mark is ignored.
 - If one card marks a number as both voice and fax, or lists it as a fax and also under another label or none, that card's label for it is the one that it would have without the fax. If that's none, an older card's label counts, even fax. So a number that a card lists as a fax and also with no label, as under Outlook's Other Phone, has none.
 - A revision date in the future is believed, so that the output never depends on the day.

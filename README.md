@@ -25,7 +25,7 @@ and writes three files:
 | Option | |
 |-|-|
 | `-o`, `--out FOLDER` | Where to write. An earlier run's three files are replaced. |
-| `--country NAME` | Where national numbers are from, such as `us` or `gb`. `--help` lists them. Without it, `020 7946 0000` and `+44 20 7946 0000` are two numbers. |
+| `--country NAME` | Where national numbers are from, such as `us` or `gb`. `--help` lists them. Without it, `020 7946 0000` and `+44 20 7946 0000` are two numbers. For `us` and `ca`, a leading 011 means a call abroad only if nine digits or more follow, apart from any extension. Otherwise the number keeps its digits, so Leeds's `0113 496 0001` is `01134960001`. |
 | `--shared-at N` | How many different names make a phone or an email shared. It's 3 by default, and 2 is the most cautious. |
 | `--decisions FILE` | A CSV file of decisions to obey. It may be repeated. |
 | `--join-namesakes` | Also join cards that have the same name and something in common. See [Namesakes](#namesakes). |

@@ -181,3 +181,11 @@ test "a national number takes on no digits after a slash, whichever country it's
     }
   }
 }
+
+test "011 is a call abroad only before nine digits or more, unlike 00" {
+  home = each(Country.us, :ca)
+  expect normalize("011 298 123456", home) == "+298123456"
+  expect normalize("011 298 12345 x6", home) == "01129812345 x6"
+  expect normalize("011 49 6221/123456", home) == "+496221123456"
+  expect normalize("00 298 12345", :gb) == "+29812345"
+}
