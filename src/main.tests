@@ -640,3 +640,14 @@ test "a Leeds number isn't taken for a call abroad from America" with scenarios 
       == ["1|Ann Lee|01134960001|+34960001|0112345678|Phone: +298123456"]
   })
 }
+
+test "a phone under the heading Private is in the notes and the report" with scenarios {
+  sheet = "Name,Mobile,Private\nAnn Lee,07700 900001,0113 496 0001\nTom Ray,07700 900002,False\n"
+  pool_files([("a.csv", sheet)], ran => {
+    expect ran == success("2 cards into 2 contacts", 0)
+    expect rows_of(directory_file)
+      == ["1|Ann Lee|+447700900001|mobile|Private: 0113 496 0001", "2|Tom Ray|+447700900002|mobile"]
+    expect rows_of(report_file)
+      == ["1|Ann Lee|Private|0113 496 0001|in notes|no column for it|a.csv:2"]
+  })
+}
