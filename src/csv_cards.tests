@@ -239,3 +239,28 @@ test "order counts between any other two addresses" {
   ann = read_one([("Name", "Ann"), (whole, "Flat 2, 1 High St"), (street, "Flat 1, 2 High St")])
   expect Set.of(ann.details.map(found => found.id)).size == 2
 }
+
+// None of these is for details, but a sheet that's made by hand may use any of them so.
+const other_headings: List<Text> = [
+  "Private",
+  "PRIVATE",
+  "Priority",
+  "Sensitivity",
+  "Initials",
+  "E-mail Type",
+  "E-mail 2 Type",
+  "Business",
+  "Gender",
+  "Organization 2 - Name",
+  "Website 1 - Value",
+]
+
+test "a phone, an email or an address is kept for the notes under any other heading" (number: u32) {
+  values: List<Text> = ["0113 {number}", "ann@x.test", "{number} High St", "True, 0113 {number}"]
+  for heading in other_headings {
+    for value in values {
+      expect read_one([("Name", "Ann"), (heading, value)]).extras
+        == [Extra { field: heading, value }]
+    }
+  }
+}
