@@ -63,7 +63,9 @@
 - A CSV file's separator is the comma, semicolon, tab or bar that gives the most known headings.
 - A repeated CSV header has the very same cells, quoted or not. One that differs even in case is another header.
 - A byte-order mark at the start of any line of a CSV file is dropped, and the character set is guessed afresh from there.
-- Outlook's "Unspecified" and "0/0/00" count as blank only in a column that we don't know, such as Gender.
+- Outlook's "Unspecified" and "0/0/00" count as blank only in a column that we don't know, such as Gender, and under Private.
+- Under the CSV heading Private, True and False are dropped, in any case. Anything else goes in the notes and the report.
+- A cell under Priority, Sensitivity, Initials or E-mail Type goes in the notes and the report if it has an @ or a digit, and isn't just one digit. Otherwise it's dropped, as is a Google label that has no value.
 - A fold's space stays in the values of a vCard 2.1 card, and is dropped in later versions. A card with no VERSION goes by the card that it's inside, or else by the later versions.
 - BEGIN:VCARD at the end of any line starts a card, so files may be concatenated. If the card before it is unfinished, the file is refused.
 - An empty file is an empty address book.

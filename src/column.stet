@@ -14,6 +14,7 @@ pub type Column =
   | label(group: Text)
   | value(group: Text, kind: Kind)
   | address_part(group: Text, order: Int)
+  | private_flag
   | bookkeeping
   | other
 
@@ -23,7 +24,8 @@ pub fn Column.from_heading(written: Str) -> Column {
     "company" | "organization" | "organization name" | "organization 1 - name" => :organization
     "job title" | "organization title" | "organization 1 - title" => :job_title
     "notes" => :notes
-    "priority" | "private" | "sensitivity" | "initials" => :bookkeeping
+    "private" => :private_flag
+    "priority" | "sensitivity" | "initials" => :bookkeeping
     else => name_column(heading) else google_column(heading) else outlook_column(heading)
   }
 }

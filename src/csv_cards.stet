@@ -4,7 +4,7 @@ import unicode
 import ./card { Card, Source, join_parts }
 import ./column { Column, is_name_heading, label_of_group }
 import ./damage { Damage }
-import ./detail { Kind, Label, have_same_words, single_spaced }
+import ./detail { Kind, Label, as_seen, have_same_words, single_spaced }
 import ./phone { Country }
 
 // A cell that isn't blank.
@@ -124,7 +124,8 @@ fn next_row(edit rows: csv.Reader) -> Bool {
 // Outlook has its own words for no date and no gender. In a column that we know, someone typed
 // them.
 fn is_blank(written: Str, meaning: Column) -> Bool {
-  written.trim() == "" or (meaning is :other and written.trim() is "0/0/00" | "Unspecified")
+  written.trim() == ""
+    or (meaning is :other | :private_flag and written.trim() is "0/0/00" | "Unspecified")
 }
 
 fn build_card(source: Source, cells: [Cell], country: Country?) -> Card {
@@ -152,8 +153,11 @@ fn build_card(source: Source, cells: [Cell], country: Country?) -> Card {
       :value(group, kind) =>
         add_values(edit built, kind, cell.text, label_of(group, cells), country)
       :notes => built.add_note(cell.text)
-      :name_prefix | :name_suffix | :label(_) | :bookkeeping => {}
-      :full_name | :organization | :job_title | :other => built.add_extra(cell.heading, cell.text)
+      :name_prefix | :name_suffix | :label(_) => {}
+      :private_flag if as_seen(cell.text).lower_ascii() is "true" | "false" => {}
+      :bookkeeping if not may_be_detail(cell.text) => {}
+      :full_name | :organization | :job_title | :private_flag | :bookkeeping | :other =>
+        built.add_extra(cell.heading, cell.text)
     }
   }
 
@@ -175,6 +179,12 @@ fn build_card(source: Source, cells: [Cell], country: Country?) -> Card {
   }
 
   built
+}
+
+// A sheet that's made by hand may put one under Outlook's headings. A lone digit is just a
+// priority.
+fn may_be_detail(cell: Str) -> Bool {
+  cell.has('@') or (cell.chars.any(unicode.is_digit) and cell.trim().char_count() > 1)
 }
 
 fn text_under(meaning: Column, cells: [Cell]) -> Text {

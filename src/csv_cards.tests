@@ -264,3 +264,18 @@ test "a phone, an email or an address is kept for the notes under any other head
     }
   }
 }
+
+test "Outlook's bookkeeping is dropped, but any other word under Private is kept" {
+  (heading, value) = each(
+    ("Private", "True"),
+    ("Private", " fALSE "),
+    ("Private", "Unspecified"),
+    ("Priority", "High"),
+    ("Priority", "1"),
+    ("Sensitivity", "Private"),
+    ("Initials", "A.L."),
+    ("E-mail Type", "EX"),
+  )
+  expect read_one([("Name", "Ann"), (heading, value)]).extras.is_empty()
+  expect read_one([("Name", "Ann"), ("Private", "Yes")]).extras.size == 1
+}

@@ -648,6 +648,6 @@ test "a phone under the heading Private is in the notes and the report" with sce
     expect rows_of(directory_file)
       == ["1|Ann Lee|+447700900001|mobile|Private: 0113 496 0001", "2|Tom Ray|+447700900002|mobile"]
     expect rows_of(report_file)
-      == ["1|Ann Lee|Private|0113 496 0001|in notes|no column for it|a.csv:2"]
+      == ["1|Ann Lee|Private|'0113 496 0001|in notes|no column for it|a.csv:2"]
   })
 }
