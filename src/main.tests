@@ -651,3 +651,17 @@ test "a phone under the heading Private is in the notes and the report" with sce
       == ["1|Ann Lee|Private|'0113 496 0001|in notes|no column for it|a.csv:2"]
   })
 }
+
+test "namesakes who are decided to be John and Jane stay apart" with scenarios {
+  ours = "Name,Company,Email\nJ. Smith,Acme,\nJohn Smith,,john@x.test\n"
+  theirs = "Name,Company,Email\nJ. Smith,Acme,\nJane Smith,,jane@x.test\n"
+  decided =
+    "{pair_header}same,J. Smith,a.csv,John Smith,a.csv\nsame,J. Smith,b.csv,Jane Smith,b.csv\n"
+  pool_namesakes([("a.csv", ours), ("b.csv", theirs), ("d.csv", decided)], ran => {
+    expect ran == success("4 cards into 2 contacts", 0)
+    expect rows_of(directory_file) == [
+      "1|Jane Smith|Acme|jane@x.test|Name: J. Smith",
+      "2|John Smith|Acme|john@x.test|Name: J. Smith",
+    ]
+  })
+}
