@@ -53,6 +53,12 @@ pub fn join(
     stay_together(first, result.person) and (join_namesakes or result.person == first)
   }
 
+  // Nor does it bring different names together, whatever is decided.
+  claim if succeeds {
+    first = by_details(cards, shared_at, decided).joins.contacts.labels()
+    mixes_no_names(first, result.person, cards.map(one => one.who()))
+  }
+
   var found = by_details(cards, shared_at, decided)
   if join_namesakes { found.joins.add_namesakes(cards, found.shared) }
   Joined { person: found.joins.labels(), shared: found.shared }
@@ -87,6 +93,23 @@ pub spec fn stay_together(before: [Size], after: [Size]) -> Bool {
     every b in 0..before.size {
       if before[a] == before[b] { after[a] == after[b] }
     }
+  }
+}
+
+// Any two differing names that share a contact afterward already shared one before.
+pub spec fn mixes_no_names(before: [Size], after: [Size], names: [Name?]) -> Bool {
+  every one: Name {
+    every other: Name {
+      if share_a_contact(one, other, after, names) {
+        agree(one, other) or share_a_contact(one, other, before, names)
+      }
+    }
+  }
+}
+
+pub spec fn share_a_contact(one: Name, other: Name, person: [Size], names: [Name?]) -> Bool {
+  any a in 0..names.size {
+    any b in 0..names.size { names[a] == one and names[b] == other and person.get(a) == person.get(b) }
   }
 }
 

@@ -183,12 +183,44 @@ fn Office.separates(self, numbers: [Int], one: Int, other: Int) -> Bool {
   @different.any(((a, b)) => [(one, other), (other, one)].has((numbers[a], numbers[b])))
 }
 
-// Each of these links was followed, unless a `different` was in the way of the others that were.
-// Returns the chains that they make.
-fn Office.check_links(self, links: [(Int, Int)], contacts: [Int]) -> List<Int> {
-  chains = @chains(links.filter(((a, b)) => contacts[a] == contacts[b]))
+// The pairs of differing names among the cards that have one of the `chosen` numbers.
+fn Office.clashes(self, numbers: [Int], chosen: [Int]) -> Set<(Text, Text)> {
+  var names = List<Name>(), pairs = Set<(Text, Text)>()
+  for at, page in @pages {
+    if chosen.has(numbers[at]) and page.name.who is not none { names.push(page.name) }
+  }
+
+  for one in names {
+    for other in names {
+      if one.who != other.who { pairs.put((one.plain, other.plain)) }
+    }
+  }
+
+  pairs
+}
+
+// Joining the two would bring together differing names, and neither has both.
+fn Office.would_mix(self, numbers: [Int], one: Int, other: Int) -> Bool {
+  @clashes(numbers, [one, other]) != @clashes(numbers, [one]).union(@clashes(numbers, [other]))
+}
+
+// Each of these links was followed, unless a `different` was in the way of the others that were, or
+// it's between namesakes and would mix names. Returns the chains that they make.
+fn Office.check_links(
+  self,
+  links: [(Int, Int)],
+  contacts: [Int],
+  namesakes: [(Int, Int)] = [],
+) -> List<Int> {
+  chains = @chains((copy links + namesakes).filter(((a, b)) => contacts[a] == contacts[b]))
   for (a, b) in links {
     expect chains[a] == chains[b] or @separates(chains, chains[a], chains[b])
+  }
+
+  for (a, b) in namesakes {
+    expect chains[a] == chains[b]
+      or @separates(chains, chains[a], chains[b])
+      or @would_mix(chains, chains[a], chains[b])
   }
 
   chains
@@ -207,15 +239,37 @@ test "decisions are obeyed in any order, and change nothing else" (seed: u32) {
 
 test "namesakes are joined as far as the decisions allow, and part no other cards" (seed: u32) {
   var rng = random.new(seed)
-  for _ in 0..5 {
-    plain = drawn_office(edit rng)
-    office = Office { ..plain, join_namesakes: true }
-    check_decisions(office, edit rng)
+  for _ in 0..5 { check_namesakes(drawn_office(edit rng), edit rng) }
+}
 
-    before = plain.contacts(plain.pooled(edit rng) else continue)
-    after = office.contacts(office.pooled(edit rng) else panic("the option refuses nothing"))
-    for a in 0..before.size {
-      for b in 0..a { expect before[a] != before[b] or after[a] == after[b] }
+// Nothing but `same` and the option joins these cards, so contacts of several names often meet.
+test "namesakes bring no differing names together, and are joined wherever they wouldn't" (
+  seed: u32,
+) {
+  var rng = random.new(seed), office = Office {}
+  for at in 0..12 {
+    office.pages.push(Page {
+      name: Name.all[rng.below(Name.all.size)],
+      things: [Thing.acme, :zenith].filter(_ => rng.below(2) == 0),
+      label: :work,
+    })
+
+    if at > 0 and rng.below(3) > 0 { office.same.push((at - 1, at)) }
+  }
+
+  check_namesakes(office, edit rng)
+}
+
+fn check_namesakes(plain: Office, edit rng: random.Rng) {
+  office = Office { ..plain, join_namesakes: true }
+  check_decisions(office, edit rng)
+
+  before = plain.contacts(plain.pooled(edit rng) else return)
+  after = office.contacts(office.pooled(edit rng) else panic("the option refuses nothing"))
+  for a in 0..before.size {
+    for b in 0..a { expect before[a] != before[b] or after[a] == after[b] }
+    for pair in office.clashes(after, [after[a]]) {
+      expect before.any(row => plain.clashes(before, [row]).has(pair))
     }
   }
 }
@@ -232,13 +286,17 @@ fn check_decisions(office: Office, edit rng: random.Rng) {
   _ = office.check_links(office.links(:box) + office.links(:other_box), contacts)
 
   // No join gives way to one that comes later.
-  var links = Thing.all.flat_map(thing => office.links(thing))
+  links = Thing.all.flat_map(thing => office.links(thing))
+  var namesakes = List<(Int, Int)>()
   for sort in [Sort.email, :phone, :address, :organization] {
-    _ = office.check_links(links, contacts)
-    for thing in Thing.all.filter(each => each.sort == sort) { links += office.namesakes(thing) }
+    _ = office.check_links(links, contacts, namesakes)
+    for thing in Thing.all.filter(each => each.sort == sort) {
+      namesakes += office.namesakes(thing)
+    }
   }
 
-  expect office.check_links(links, contacts) == contacts.map(row => contacts.find(row) else -1)
+  expect office.check_links(links, contacts, namesakes)
+    == contacts.map(row => contacts.find(row) else -1)
 
   rows = directory_rows(pooled)
   expect pooled.shared_count == Thing.all.count(thing => office.is_shared(thing, contacts))
