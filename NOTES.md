@@ -21,6 +21,7 @@
 7. My address books and decisions files are never overwritten.
 8. A run that succeeds obeys every decision, whatever the order of their rows and files.
 9. Cards that share a contact without `--join-namesakes` still share one with it.
+10. A namesake join never brings together two differing names, unless one of its two sides already has both.
 
 ## Other rules
 - Three different names make a phone or an email shared, unless `--shared-at` gives another figure.
@@ -82,3 +83,4 @@
 - For `--join-namesakes`, a word stands between spaces and has a letter. So "Dr Lee" and "J. Smith" have two, and "Mary-Jane", "Dave 2" and "王伟" have one. A stand-in such as "No Name" isn't a name.
 - For `--join-namesakes`, the digit that an address needs may be of any script.
 - A namesake that fits two people joins one by an email first, then a phone, an address and an organization, and then by the order of the cards.
+- Namesakes that only the names from a `same` keep apart are joined after all, if other namesake joins give one side both names.

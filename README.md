@@ -84,7 +84,8 @@ still counts any address.
 These joins come after all the others, and undo none. Namesakes still stay apart if:
 - all that they have in common is a switchboard or a team mailbox, whether it's shared or marked
 - joining them would bring different names together, as when one "J. Smith" is joined to John Smith
-  and the other to Jane Smith
+  and the other to Jane Smith, even by `same`. Two names that one side already has don't count, so a
+  second Sue Hart still joins the one whom you decided is Sue Park.
 - a `different` is in the way. A card that fits both of its people joins just one.
 
 **The option can join two real people who have one name and work at one firm,** and once they're one

@@ -129,6 +129,14 @@ pub fn Grouping.try_join(edit self, one: Size, other: Size) -> Bool {
   true
 }
 
+pub fn Grouping.find(edit self, one: Size) -> Size {
+  claim @decided == old @decided and @card_count() == (old self).card_count()
+  claim result == @contact_of(one)
+    and every at: Int { @contact_of(at) == (old self).contact_of(at) }
+
+  @sets.find(one)
+}
+
 // Returns the contact of each card.
 pub fn Grouping.labels(self) -> List<Size> {
   claim result.size == @card_count()

@@ -6,6 +6,7 @@ import ./detail { Id }
 import ./grouping { Grouping }
 import ./name { Name, agree }
 import ./namesakes { are_namesakes, have_one_place }
+import ./rosters { Rosters, share_a_contact }
 import ./sharing { Link, Threshold, is_marked_switchboard, is_shared }
 
 // `person` has a number for each card, which is the same for cards that were joined.
@@ -60,11 +61,11 @@ pub fn join(
   }
 
   var found = by_details(cards, shared_at, decided)
-  if join_namesakes { found.joins.add_namesakes(cards, found.shared) }
+  if join_namesakes { found.joins.add_namesakes(cards, found.names, found.shared) }
   Joined { person: found.joins.labels(), shared: found.shared }
 }
 
-data ByDetails { joins: Joins, shared: Set<Id> }
+data ByDetails { joins: Joins, names: List<Name?>, shared: Set<Id> }
 
 fn by_details(cards: [Card], shared_at: Threshold, decided: Decisions) -> ByDetails {
   proved require decided.are_within(cards.size)
@@ -74,7 +75,7 @@ fn by_details(cards: [Card], shared_at: Threshold, decided: Decisions) -> ByDeta
 
   // A card that could be either of two people goes by its email, which is the better evidence.
   links = found.links.sorted_by(link => (link.through.kind is not :email, link.through.key[..]))
-  ByDetails { joins: follow(links, names, decided), shared: found.shared }
+  ByDetails { joins: follow(links, names, decided), names, shared: found.shared }
 }
 
 // Cards that are joined without the option still are with it.
@@ -104,12 +105,6 @@ pub spec fn mixes_no_names(before: [Size], after: [Size], names: [Name?]) -> Boo
         agree(one, other) or share_a_contact(one, other, before, names)
       }
     }
-  }
-}
-
-pub spec fn share_a_contact(one: Name, other: Name, person: [Size], names: [Name?]) -> Bool {
-  any a in 0..names.size {
-    any b in 0..names.size { names[a] == one and names[b] == other and person.get(a) == person.get(b) }
   }
 }
 
@@ -224,7 +219,8 @@ type Joins {
     @contacts.contact_of(@people.smallest_in_set(at)) == @contacts.contact_of(at)
   }
 
-type Outcome = joined | names_differ | kept_apart
+// Namesakes are a `misfit` if just the names that `same` brought are in the way.
+type Outcome = joined | names_differ | kept_apart | misfit
 
 fn Joins.try_join(edit self, one: Size, other: Size) -> Outcome {
   claim @names == old @names and @contacts.decided == old @contacts.decided
@@ -233,6 +229,17 @@ fn Joins.try_join(edit self, one: Size, other: Size) -> Outcome {
     if (old @contacts).keeps_to(side) and side.has(one) == side.has(other) {
       @contacts.keeps_to(side)
     }
+  }
+
+  claim every at: Int {
+    had = (old @contacts).contact_of(at)
+    (first, second) = ((old @contacts).contact_of(one), (old @contacts).contact_of(other))
+    @contacts.contact_of(at)
+      == if result is :joined and (had == first or had == second) {
+        min(first, second)
+      } else {
+        had
+      }
   }
 
   // This is why it's enough to compare two people's names in one direction.
@@ -277,7 +284,10 @@ fn Joins.try_each(edit self, others: [Size], one: Size) -> Bool {
   false
 }
 
-fn Joins.add_namesakes(edit self, cards: [Card], shared: Set<Id>) {
+fn Joins.add_namesakes(edit self, cards: [Card], names: [Name?], shared: Set<Id>) {
+  proved require names == @names
+
+  claim mixes_no_names((old @contacts).labels(), @contacts.labels(), names)
   claim @names == old @names and @contacts.decided == old @contacts.decided
   claim @contacts.has_joins_of(old @contacts)
   claim every side: List<Int> {
@@ -308,27 +318,85 @@ fn Joins.add_namesakes(edit self, cards: [Card], shared: Set<Id>) {
     }
   }
 
-  for group in groups { @try_all(group) }
+  // Two contacts whose names don't fit may do so later, once one has taken in the other's names.
+  var known = Rosters(@contacts.labels(), names)
+  loop {
+    invariant known.first == (old @contacts).labels() and @is_listed_in(known)
+
+    merge_count = known.merge_count
+    var has_misfits = false
+    for group in groups {
+      invariant known.first == (old @contacts).labels() and @is_listed_in(known)
+
+      if @try_all(group, edit known) { has_misfits = true }
+    }
+
+    if not has_misfits or known.merge_count == merge_count { break }
+  }
 }
 
-// Joins each two of these cards that can be. A join that's refused once always will be, so it's
-// enough to try one card of each person.
-fn Joins.try_all(edit self, group: [Size]) {
+spec fn Joins.is_listed_in(self, known: Rosters) -> Bool {
+  known.names == @names and every at in 0..@names.size {
+    if @names[at] is some(own) { known.has(@contacts.contact_of(at), own) }
+  }
+}
+
+// Joins each two of these cards that can be, for which it's enough to try one card of each person.
+// Returns true if it met a misfit.
+fn Joins.try_all(edit self, group: [Size], edit known: Rosters) -> Bool {
+  proved require @is_listed_in(known)
+
+  claim @is_listed_in(known) and known.first == old known.first
   claim @names == old @names and @contacts.decided == old @contacts.decided
   claim @contacts.has_joins_of(old @contacts)
   claim every side: List<Int> {
     if (old @contacts).keeps_to(side) and is_on_one_side(group, side) { @contacts.keeps_to(side) }
   }
 
-  var firsts = List<Size>()
+  var firsts = List<Size>(), has_misfits = false
   for one in group {
     invariant every first in firsts { group.has(first) }
     invariant every side: List<Int> {
       if (old @contacts).keeps_to(side) and is_on_one_side(group, side) { @contacts.keeps_to(side) }
     }
 
-    if not @try_each(firsts, one) { firsts.push(one) }
+    var is_joined = false
+    for first in firsts {
+      outcome = @try_namesakes(first, one, edit known)
+      if outcome is :misfit { has_misfits = true }
+      is_joined = outcome is :joined
+      if is_joined { break }
+    }
+
+    if not is_joined { firsts.push(one) }
   }
+
+  has_misfits
+}
+
+// Unlike other joins, this one also counts the names that `same` has brought to each side.
+fn Joins.try_namesakes(edit self, one: Size, other: Size, edit known: Rosters) -> Outcome {
+  proved require @is_listed_in(known)
+
+  claim @is_listed_in(known) and known.first == old known.first
+  claim @names == old @names and @contacts.decided == old @contacts.decided
+  claim @contacts.has_joins_of(old @contacts)
+  claim every side: List<Int> {
+    if (old @contacts).keeps_to(side) and side.has(one) == side.has(other) {
+      @contacts.keeps_to(side)
+    }
+  }
+
+  // This is much quicker than the rosters, and its refusal is final.
+  (ours, theirs) = (@people.find(one), @people.find(other))
+  if ours != theirs and not all_agree(@known_as[ours], @known_as[theirs]) { return :names_differ }
+
+  (a, b) = (@contacts.find(one), @contacts.find(other))
+  if a != b and not known.fit(a, b) { return :misfit }
+
+  outcome = @try_join(one, other)
+  if a != b and outcome is :joined { known.merge(a, b) }
+  outcome
 }
 
 spec fn is_on_one_side(group: [Size], side: [Int]) -> Bool {

@@ -665,3 +665,18 @@ test "namesakes who are decided to be John and Jane stay apart" with scenarios {
     ]
   })
 }
+
+test "namesakes whose other names differ are joined once a third has both" with scenarios {
+  (hart, park, lee) = ("FN:Sue Hart|ORG:Acme", "FN:Sue Park", "FN:Sue Lee")
+  books: List<(Text, Text)> = [("a.vcf", vcards([hart, park])), ("b.vcf", vcards([hart, lee]))]
+  decided = "{pair_header}same,Sue Hart,a.vcf,Sue Park,a.vcf\nsame,Sue Hart,b.vcf,Sue Lee,b.vcf\n"
+  pool_namesakes(books + [("d.csv", decided)], ran => {
+    expect ran == success("4 cards into 2 contacts", 0, listed: 1)
+
+    write_file("c.vcf", vcards([park, lee, hart]))
+    write_file("e.csv", decided.replace("a.vcf", "c.vcf").replace("b.vcf", "c.vcf"))
+    expect run_command(
+      "a.vcf b.vcf c.vcf --decisions d.csv --decisions e.csv --join-namesakes -o out"
+    ) == success("7 cards into 1 contact", 0)
+  })
+}
