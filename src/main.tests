@@ -680,3 +680,21 @@ test "namesakes whose other names differ are joined once a third has both" with 
     ) == success("7 cards into 1 contact", 0)
   })
 }
+
+test "a second organization, or a firm with a department, is one in common" with scenarios {
+  lines = ["ORG:Acme", "ORG:Beta|ORG;TYPE=work:Acme", "ORG:Acme;Sales", "ORG:Delta;Sales"]
+  cards = vcards(lines.map(line => "VERSION:3.0|FN:Ann Lee|{line}"))
+  sheet = "Name,Organization 1 - Name,Organization 2 - Name\nAnn Lee,Cedar,Acme\n"
+  pool_namesakes([("a.vcf", cards), ("b.csv", sheet)], ran => {
+    expect ran == success("5 cards into 2 contacts", 0)
+    expect run_command("a.vcf b.csv -o out") == success("5 cards into 5 contacts", 0, listed: 3)
+    expect listed_rows().all(row => row.ends_with(",a.vcf:1,Acme,same name"))
+    expect rows_of(directory_file) == [
+      "1|Ann Lee|Acme",
+      "2|Ann Lee|Beta|Organization (work): Acme",
+      "3|Ann Lee|Acme, Sales",
+      "4|Ann Lee|Delta, Sales",
+      "5|Ann Lee|Cedar|Organization 2 - Name: Acme",
+    ]
+  })
+}
