@@ -73,7 +73,7 @@ fn Office.book(self) -> Export {
   bodies: List<Text> = List.filled_by(@pages.size, at => {
     page = @pages[at]
     lines: List<Text> = Thing.all.map(thing => if page.things.has(thing) {
-      "{thing.property};{page.label}:{thing.text}".replace("ORG;{page.label}", "ORG")
+      "{thing.property};{page.label}:{thing.text}"
     } else {
       ""
     })
