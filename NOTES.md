@@ -64,7 +64,7 @@
 - A CSV file's separator is the comma, semicolon, tab or bar that gives the most known headings.
 - A repeated CSV header has the very same cells, quoted or not. One that differs even in case is another header.
 - A byte-order mark at the start of any line of a CSV file is dropped, and the character set is guessed afresh from there.
-- Outlook's "Unspecified" and "0/0/00" count as blank only in a column that we don't know, such as Gender, and under Private.
+- Outlook's "Unspecified" and "0/0/00" count as blank only in a column that we don't know, such as Gender, and under Private and Google's later organizations.
 - Under the CSV heading Private, True and False are dropped, in any case. Anything else goes in the notes and the report.
 - A cell under Priority, Sensitivity, Initials or E-mail Type goes in the notes and the report if it has an @ or a digit, and isn't just one digit. Otherwise it's dropped, as is a Google label that has no value.
 - A fold's space stays in the values of a vCard 2.1 card, and is dropped in later versions. A card with no VERSION goes by the card that it's inside, or else by the later versions.
@@ -74,6 +74,7 @@
 - In the list, Name and Card are the later contact's. Value is a phone if the two have one in common that fits the reason, and else an email, an address or an organization, in that order.
 - `similar name` compares only the two names in the directory, and none that's in the notes or spelled out in a card's parts. Each is read with the prefix and suffix fields of the card that the list cites.
 - In the list, an organization in the notes counts, organizations are the same if they differ only in case, and "labeled mobile" goes by the label that the directory gives.
+- A CSV cell counts for each organization that `:::` parts in it. A comma parts nothing, so "Acme, Sales" there isn't Acme.
 - `same` doesn't change how many names use a phone or an email, so one that's shared still joins nobody, even once it's no longer labeled so.
 - Cards that `different` keeps from one user of a phone or an email are still joined to each other by it.
 - `same` for a card and itself does nothing. `same` and `different` ignore Value, and `shared` ignores the names and cards.

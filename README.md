@@ -81,6 +81,9 @@ that only agree, such as "Bob Ray" and "Robert Ray". Each card brings along thos
 An address counts here only if it has a digit, so "London, United Kingdom" joins nobody. The list
 still counts any address.
 
+Here and in the list, each of a card's organizations counts, and a vCard's also counts by its firm
+alone. So `ORG:Acme;Sales` has Acme in common with `ORG:Acme;IT`, and nothing with `ORG:Beta;Sales`.
+
 These joins come after all the others, and undo none. Namesakes still stay apart if:
 - all that they have in common is a switchboard or a team mailbox, whether it's shared or marked
 - joining them would bring different names together, as when one "J. Smith" is joined to John Smith

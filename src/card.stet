@@ -20,6 +20,8 @@ pub data Card {
   spelled_name: Text = "",      // from its given name, family name and other parts
   affixes: List<Affixes> = [],  // of each name that it spells out with a prefix or a suffix
   organization: Text = "",
+  other_organizations: List<Text> = [],  // These are among the extras too.
+  firms: List<Text> = [],  // what else its organizations count as, such as "Acme" for "Acme, Sales"
   job_title: Text = "",
   details: List<Detail> = [],
   notes: List<Text> = [],
@@ -34,11 +36,7 @@ pub fn Card.who(self) -> Name? { Name.of(@name, @spelled_name, @affixes) }
 pub fn Card.shown_as(self) -> Name? { Name.parse(@name, @affixes) }
 
 // Returns the one in its heading, which may be blank, and any others.
-pub fn Card.organizations(self) -> List<Text> { [@organization] + organizations_in(@extras) }
-
-pub fn organizations_in(extras: [Extra]) -> List<Text> {
-  extras.filter(extra => extra.field == "Organization").map(extra => extra.value)
-}
+pub fn Card.organizations(self) -> List<Text> { [@organization] + @other_organizations }
 
 // A sort key for revision dates. A card with no date counts as older than any that has one.
 pub fn newest_first(revised: Moment?) -> Int {

@@ -9,6 +9,7 @@ pub type Column =
   | name_part(order: Int)
   | name_suffix
   | organization
+  | other_organization
   | job_title
   | notes
   | label(group: Text)
@@ -49,6 +50,10 @@ fn name_column(heading: Str) -> Column? {
 // As in "phone 1 - value".
 fn google_column(heading: Str) -> Column? {
   (group, some(part)) = heading.cut_text(" - ") else return none
+  if part == "name" and group.strip_prefix("organization ")?.to_int() is not none {
+    return :other_organization
+  }
+
   kind = Kind.from_name(group.cut(' ').0) else return :other
   match part {
     "label" | "type" => :label(group)

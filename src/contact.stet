@@ -1,6 +1,6 @@
 // Merges one person's cards into their entry in the directory.
 import unicode
-import ./card { Card, Extra, Source, newest_first, organizations_in }
+import ./card { Card, Extra, Source, newest_first }
 import ./detail { Id, Kind }
 import ./name { Name }
 import ./slots { Candidate, candidates, fill, has_the_best, holds, is_listed }
@@ -14,6 +14,8 @@ pub type Contact {
   pub readonly emails: List<Candidate>,
   pub readonly addresses: List<Candidate>,
   pub readonly overflow: List<Candidate>,
+  pub readonly organizations: List<Text>,  // its heading's, and then all of its cards'
+  pub readonly firms: List<Text>,          // what else those count as
   pub readonly notes: List<Text>,
   pub readonly extras: Map<Extra, List<Source>>,
   pub readonly attachments: Map<Text, List<Source>>,
@@ -58,6 +60,9 @@ pub fn Contact.new(cards: [Card], shared: Set<Id>, person: Size = 0) -> Contact 
     emails: emails.slots,
     addresses: addresses.slots,
     overflow: phones.overflow + emails.overflow + addresses.overflow,
+    organizations: Set.of([heading.organization] + by_age.flat_map(one => one.organizations()))
+      .into_list(),
+    firms: Set.of(by_age.flat_map(one => one.firms)).into_list(),
     notes: Set.of(by_age.flat_map(one => one.notes)).keys(),
     extras: with_sources(by_age, one => displaced(one, heading) + one.extras),
     attachments: with_sources(by_age, one => one.attachments),
@@ -71,11 +76,6 @@ pub fn Contact.slots(self, kind: Kind) -> [Candidate] {
     :email => @emails
     :address => @addresses
   }
-}
-
-// Returns the one in its heading, which may be blank, and those in its notes.
-pub fn Contact.organizations(self) -> List<Text> {
-  [@heading.organization] + organizations_in(@extras.keys())
 }
 
 // Takes the fullest name, the newest organization, and the newest job title held there.

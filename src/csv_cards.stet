@@ -121,11 +121,12 @@ fn next_row(edit rows: csv.Reader) -> Bool {
   rows.next() catch e { fail Damage { line: e.line, reason: :bad_row } }
 }
 
-// Outlook has its own words for no date and no gender. In a column that we know, someone typed
-// them.
+// Outlook has its own words for no date and no gender. In a name, a detail or the like, someone
+// typed them.
 fn is_blank(written: Str, meaning: Column) -> Bool {
   written.trim() == ""
-    or (meaning is :other | :private_flag and written.trim() is "0/0/00" | "Unspecified")
+    or (meaning is :other | :other_organization | :private_flag
+      and written.trim() is "0/0/00" | "Unspecified")
 }
 
 fn build_card(source: Source, cells: [Cell], country: Country?) -> Card {
@@ -146,7 +147,7 @@ fn build_card(source: Source, cells: [Cell], country: Country?) -> Card {
 
     match cell.column {
       :full_name if built.name == "" => built.name = single_spaced(cell.text)
-      :organization if built.organization == "" => built.organization = single_spaced(cell.text)
+      :organization | :other_organization => add_organization(edit built, cell)
       :job_title if built.job_title == "" => built.job_title = single_spaced(cell.text)
       :name_part(order) => name_parts.push((order, cell.text))
       :address_part(group, order) => addresses.get_or_insert(group, []).push((order, cell.text))
@@ -156,7 +157,7 @@ fn build_card(source: Source, cells: [Cell], country: Country?) -> Card {
       :name_prefix | :name_suffix | :label(_) => {}
       :private_flag if as_seen(cell.text).lower_ascii() is "true" | "false" => {}
       :bookkeeping if not may_be_detail(cell.text) => {}
-      :full_name | :organization | :job_title | :private_flag | :bookkeeping | :other =>
+      :full_name | :job_title | :private_flag | :bookkeeping | :other =>
         built.add_extra(cell.heading, cell.text)
     }
   }
@@ -185,6 +186,17 @@ fn build_card(source: Source, cells: [Cell], country: Country?) -> Card {
 // priority.
 fn may_be_detail(cell: Str) -> Bool {
   cell.has('@') or (cell.chars.any(unicode.is_digit) and cell.trim().char_count() > 1)
+}
+
+fn add_organization(edit built: Card, cell: Cell) {
+  if cell.column is :organization and built.organization == "" {
+    built.organization = single_spaced(cell.text)
+  } else {
+    built.add_extra(cell.heading, cell.text)
+    built.other_organizations.push(single_spaced(cell.text))
+  }
+
+  if cell.text.contains(value_separator) { built.firms += values_in(cell.text).map(single_spaced) }
 }
 
 fn text_under(meaning: Column, cells: [Cell]) -> Text {

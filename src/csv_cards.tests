@@ -279,3 +279,8 @@ test "Outlook's bookkeeping is dropped, but any other word under Private is kept
   expect read_one([("Name", "Ann"), (heading, value)]).extras.is_empty()
   expect read_one([("Name", "Ann"), ("Private", "Yes")]).extras.size == 1
 }
+
+test "each organization in a cell counts, and a later column's never heads the card" {
+  ann = read_one([("Name", "Ann"), ("Organization 2 - Name", "Acme ::: Beta")])
+  expect ann.organizations() == ["", "Acme ::: Beta"] and ann.firms == ["Acme", "Beta"]
+}

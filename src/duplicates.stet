@@ -82,12 +82,15 @@ fn is_own(one: Candidate, marked: Set<Id>, decided: Set<Id>) -> Bool {
 fn organizations(contacts: [Contact]) -> List<Holding> {
   var all = List<Holding>()
   for at, person in contacts {
-    for value in person.organizations() {
+    for value in person.organizations + person.firms {
       key = organization_key(value)
       if key != "" { all.push(Holding { contact: at, key, value }) }
     }
   }
 
+  // A department in common says more than its firm alone, so it's found first.
+  firms = Set.of(contacts.flat_map(person => person.firms.map(organization_key)))
+  all.sort_by_int(one => Int(firms.has(one.key)))
   all
 }
 

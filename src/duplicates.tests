@@ -50,3 +50,10 @@ test "names that only agree are listed last" {
     == ["2 1 similar name: Acme", "3 2 same name: Acme"]
   expect listed(["FN:Bob Smith|ORG:Acme", "ORG:Acme", "FN:Robert Smith|ORG:Zenith"]) == []
 }
+
+test "a department in common is cited before its firm, and a blank ORG is nothing in common" {
+  sales = each("ORG:Acme;Sales", "ORG:Zenith|ORG;WORK:Acme;Sales")
+  expect listed(["FN:Ann|ORG:Acme;IT", "FN:Bo|ORG:Acme;Sales", "FN:Bo|{sales}"])
+    == ["3 2 same name: Acme, Sales"]
+  expect listed(["FN:Ann|ORG:;IT|ORG:;", "FN:Ann|ORG:;Sales|ORG:;"]) == []
+}

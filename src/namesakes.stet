@@ -105,7 +105,9 @@ spec fn is_switchboard(tie: Tie, switchboards: Set<Id>) -> Bool {
   tie is :detail(id) and switchboards.has(id)
 }
 
-fn organization_keys(one: Card) -> List<Text> { one.organizations().map(organization_key) }
+fn organization_keys(one: Card) -> List<Text> {
+  (one.organizations() + one.firms).map(organization_key)
+}
 
 fn rank(tie: Tie) -> Int {
   match tie {

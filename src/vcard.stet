@@ -83,8 +83,7 @@ fn build_card(source: Source, entries: [Property], country: Country?) -> Card {
     match entry.name {
       "fn" if built.name == "" => built.name = single_spaced(entry.text())
       "n" => names_in_parts.push(entry.parts())
-      "org" if built.organization == "" =>
-        built.organization = single_spaced(join_parts(entry.parts(), ", "))
+      "org" => add_organization(edit built, entry, label)
       "title" if built.job_title == "" => built.job_title = single_spaced(entry.text())
       "rev" if parse_revision(entry.text()) is some(moment) => built.revised = moment
       "tel" | "x-ms-tel" => built.add_detail(:phone, entry.text(), label, country)
@@ -109,6 +108,24 @@ fn label_of(entry: Property, caption: Str) -> Label {
   }
 
   Label.from_words(entry.types())
+}
+
+// The first part is the firm, and any others are its departments.
+fn add_organization(edit built: Card, entry: Property, label: Label) {
+  parts = entry.parts()
+  (whole, firm) = (single_spaced(join_parts(parts, ", ")), single_spaced(parts[0]))
+  if built.organization == "" {
+    built.organization = whole
+  } else {
+    add_other(edit built, entry, label)
+    if whole == "" { return }
+
+    // The notes keep its semicolons, where a heading has commas.
+    built.other_organizations.push(single_spaced(entry.text()))
+    if parts.size > 1 { built.other_organizations.push(whole) }
+  }
+
+  if firm != whole { built.firms.push(firm) }
 }
 
 fn add_other(edit built: Card, entry: Property, label: Label) {

@@ -29,6 +29,7 @@ test "a card's fields are sorted into columns, notes, extras and attachments" {
     source: Source { file: "a.vcf", line: 1 },
     name: "Ann Lee",
     organization: "Acme, Sales",
+    firms: ["Acme"],
     job_title: "Buyer",
     notes: ["Met in\nLeeds"],
     extras: [
