@@ -171,8 +171,9 @@ Each rule settles what those above it leave tied.
   cards with the same display name of two words or more. An address with no digit never does.
 - Cards that are joined without `--join-namesakes` are still joined with it.
 - Only `same` puts people with different names in one contact. What's proved of this is that all the
-  names agree in a contact with no `same`. For a contact that has one, nothing is proved about names,
-  even those of cards that the decision doesn't mention.
+  names agree in a contact with no `same`, and that two differing names share a contact with
+  `--join-namesakes` only if they share one without it. Nothing else is proved about the names in a
+  contact that has a `same`, even those of cards that the decision doesn't mention.
 - Whatever is decided, each card goes into exactly one contact. A contact has every phone, email and
   address on its own cards, and none from any other card.
 - These rely on reading the cards rightly, which is only tested: a card's name, titles, degrees and

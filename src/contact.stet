@@ -48,9 +48,22 @@ pub fn Contact.new(cards: [Card], shared: Set<Id>, person: Size = 0) -> Contact 
 
   all = candidates(cards, shared)
   (phones, emails, addresses) = (fill(all, :phone), fill(all, :email), fill(all, :address))
+  spec pushed = phones.overflow + emails.overflow + addresses.overflow
+  prove every one in all {
+    phones.slots.has(one) or emails.slots.has(one) or addresses.slots.has(one) or pushed.has(one)
+  } by {
+    cases one.detail.id.kind
+  }
+
+  prove every one in phones.slots + phones.overflow { all.has(one) }
+  prove every one in emails.slots + emails.overflow { all.has(one) }
+  prove every one in addresses.slots + addresses.overflow { all.has(one) }
+  prove every one in phones.slots + emails.slots + addresses.slots + pushed { all.has(one) }
+
   by_age = cards.sorted_by(one => newest_first(one.revised))
   heading = choose_heading(by_age)
   bearer = by_age.first_where(one => one.name == heading.name) else panic("a card has its name")
+  organizations = [heading.organization] + by_age.flat_map(one => one.organizations())
   Contact {
     person,
     heading,
@@ -60,9 +73,8 @@ pub fn Contact.new(cards: [Card], shared: Set<Id>, person: Size = 0) -> Contact 
     emails: emails.slots,
     addresses: addresses.slots,
     overflow: phones.overflow + emails.overflow + addresses.overflow,
-    organizations: Set.of([heading.organization] + by_age.flat_map(one => one.organizations()))
-      .into_list(),
-    firms: Set.of(by_age.flat_map(one => one.firms)).into_list(),
+    organizations: Set.of(organizations).keys(),
+    firms: Set.of(by_age.flat_map(one => one.firms)).keys(),
     notes: Set.of(by_age.flat_map(one => one.notes)).keys(),
     extras: with_sources(by_age, one => displaced(one, heading) + one.extras),
     attachments: with_sources(by_age, one => one.attachments),

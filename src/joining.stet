@@ -333,6 +333,17 @@ fn Joins.add_namesakes(edit self, cards: [Card], names: [Name?], shared: Set<Id>
 
     if not has_misfits or known.merge_count == merge_count { break }
   }
+
+  proof listed_names_are_unmixed(@contacts.labels(), known)
+}
+
+proof fn listed_names_are_unmixed(person: [Size], known: Rosters) {
+  require person.size == known.names.size
+  require every at in 0..person.size {
+    if known.names[at] is some(own) { known.has(person[at], own) }
+  }
+
+  claim mixes_no_names(known.first, person, known.names)
 }
 
 spec fn Joins.is_listed_in(self, known: Rosters) -> Bool {

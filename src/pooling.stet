@@ -279,6 +279,13 @@ fn combine(
     }
   }
 
+  // No other cards are.
+  claim if succeeds and joining.join(cards, shared_at, decided, join_namesakes) returns joined {
+    every person in result.contacts {
+      any number: Size { have_number(person.cards, number, cards, joined.person) }
+    }
+  }
+
   // Every phone, email and address is in some contact's slots or overflow.
   claim every one in cards {
     every listed in one.details {
