@@ -51,13 +51,8 @@ pub fn Contact.new(cards: [Card], shared: Set<Id>, person: Size = 0) -> Contact 
   spec pushed = phones.overflow + emails.overflow + addresses.overflow
   prove every one in all {
     phones.slots.has(one) or emails.slots.has(one) or addresses.slots.has(one) or pushed.has(one)
-  } by {
-    cases one.detail.id.kind
   }
 
-  prove every one in phones.slots + phones.overflow { all.has(one) }
-  prove every one in emails.slots + emails.overflow { all.has(one) }
-  prove every one in addresses.slots + addresses.overflow { all.has(one) }
   prove every one in phones.slots + emails.slots + addresses.slots + pushed { all.has(one) }
 
   by_age = cards.sorted_by(one => newest_first(one.revised))

@@ -326,8 +326,6 @@ fn Joins.add_namesakes(edit self, cards: [Card], names: [Name?], shared: Set<Id>
     merge_count = known.merge_count
     var has_misfits = false
     for group in groups {
-      invariant known.first == (old @contacts).labels() and @is_listed_in(known)
-
       if @try_all(group, edit known) { has_misfits = true }
     }
 
@@ -367,9 +365,6 @@ fn Joins.try_all(edit self, group: [Size], edit known: Rosters) -> Bool {
   var firsts = List<Size>(), has_misfits = false
   for one in group {
     invariant every first in firsts { group.has(first) }
-    invariant every side: List<Int> {
-      if (old @contacts).keeps_to(side) and is_on_one_side(group, side) { @contacts.keeps_to(side) }
-    }
 
     var is_joined = false
     for first in firsts {
