@@ -1,15 +1,14 @@
 # Notes
 
 ## Open questions
-- **Should `--join-namesakes` join two cards that have only a switchboard or a team mailbox in
-  common?** The list counts those for `same name`, but rule 1 and SPEC.md forbid the join. Here they
-  stay apart, and are listed. That goes for a value that's shared, decided `shared` or marked as a
-  switchboard.
-- **Should it join two "J. Smith" cards that are already joined to John Smith and to Jane Smith, or
-  are spelled out so?** Rule 2 forbids that, so here they stay apart.
-- **Does the thing in common have to be on the two namesake cards themselves?** Here it does, since
-  the ticket speaks of two cards. If it's only on a card with another display name that one of them
-  is joined to, they stay apart, and may still be listed as `same name`.
+- **Should a phone or an email still join two "J. Smith" cards that are decided to be John and Jane?**
+  Here it does, as before, so all four make one contact until a `different` parts them. The ticket
+  limits only namesake joins, and README.md says that `same` brings along the cards joined to each.
+- **When does a side "already have" a name, in rule 10?** Here it takes that very name, apart from
+  case, accents and titles such as Dr. So a second Sue Hart joins the one who's decided to be Sue Park,
+  but not if she's spelled out as Mrs Sue Hart, or brings along an "S. Hart".
+- **Is Obe a degree even in a card's family name field?** Here it is, after a whole name, since the
+  ticket says "in any name". So Ann Marie Obe is read as Ann Marie, OBE, and isn't joined to Ann Obe.
 
 ## Rules that must always hold
 1. Unless I decide `same`, a switchboard number or team mailbox never joins two people.
@@ -38,7 +37,7 @@
 - A card's prefix and suffix fields count only for that card. A display name repeats one of their words if it has it as a whole word, with or without dots, more often than the name's other parts do. So John Major keeps his family name with the prefix Major.
 - Single letters repeat a prefix only at the start of a name or after a comma, and a suffix only at the end or before one. So "J.D. Smith" keeps his initials with the suffix J.D.
 - A title also leads a name after other titles or after its first comma, as in "Dr Rev. Ann Lee" and "Lee, Rev. Ann". In "Mr Sir" and "Rev, Ann" the word is a family name.
-- Before BSc, MSc, CFA, MBE or OBE, a whole name is two words besides titles, though not "de Vries,". So "Ann Obe" keeps her family name, and "Ann Marie Obe" is taken for Ann Marie, OBE.
+- Before BSc, MSc, CFA, MBE or OBE, a whole name is two words besides titles, though not "de Vries,". So "Ann Obe" keeps her family name.
 - Jr and Sr, Mr and Mrs, different degrees and different remarks make names differ. A remark is what's in parentheses, what follows an @, or an email beside the name.
 - A contact gets its fullest display name, not counting titles and degrees, its newest organization and the newest job title held there. The others go in the notes.
 - Contacts are sorted by name as it's written, ignoring case and accents, with the nameless last.
@@ -83,5 +82,7 @@
 - A decisions file with no Decision heading, even an empty one, or with a stray quote, exits with 1.
 - For `--join-namesakes`, a word stands between spaces and has a letter. So "Dr Lee" and "J. Smith" have two, and "Mary-Jane", "Dave 2" and "王伟" have one. A stand-in such as "No Name" isn't a name.
 - For `--join-namesakes`, the digit that an address needs may be of any script.
+- Namesakes who are spelled out as different people, as two "J. Smith" cards may be, stay apart.
+- What namesakes have in common has to be on those two cards, and not just on a card with another display name that one of them is joined to.
 - A namesake that fits two people joins one by an email first, then a phone, an address and an organization, and then by the order of the cards.
 - Namesakes that only the names from a `same` keep apart are joined after all, if other namesake joins give one side both names.

@@ -226,5 +226,5 @@ nothing of a run that panics or runs out of memory. The sample exports were writ
 by real address books. No real spreadsheet has saved the list, either. Scripts pool 100,000 cards,
 list 100,000 people on one switchboard, obey as many decisions and join as many namesakes, each of
 which takes a few seconds. Namesakes who have to stay apart are compared in pairs, so 20,000
-different people under one display name at one firm take about 15 seconds. Everything is held in
-memory, at about 3 to 4 KB a card.
+different people under one display name at one firm take about 15 seconds, or 30 if it's `same` that
+tells them apart. Everything is held in memory, at about 3 to 4 KB a card.

@@ -1,4 +1,6 @@
 # Reviews
+Fixed since: the first review's bugs 1, 4 and 5, and the second's 1, 2 and 3. So are two of the gaps, a
+country alone and a vCard's department, and a job title under Title no longer counts as a name.
 
 ## 2027-01-06, at dbee78b
 Tried on the built program: about 100 hand-written cases of namesakes, decisions, names in several
