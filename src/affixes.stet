@@ -25,8 +25,10 @@ pub fn strip(take folded: Text, all: [Affixes]) -> Stripped {
   var found = Stripped { text: folded }
   for given in all {
     own = fold(given.own)
-    for term in terms_of(given.prefix) { found.take_prefix(term, own) }
+
+    // If both fields have a word, the last place is the suffix's, even after a comma.
     for term in reverse terms_of(given.suffix) { found.take_suffix(term, own) }
+    for term in terms_of(given.prefix) { found.take_prefix(term, own) }
   }
 
   found

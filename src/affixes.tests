@@ -28,3 +28,7 @@ test "a name or initials that only look like the prefix or the suffix stay" {
   expect_same_name("FN:Jean M. Roy|N:Roy;Jean;;M.", "Jean M. Roy")
   expect_same_name("FN:D.R. Smith|N:Smith;David;;Dr", "David R. Smith")
 }
+
+test "one word may be both the prefix and the suffix" {
+  expect_same_name("FN:H.E. Ann Lee, HE|N:Lee;Ann;;H.E.;HE", "Ann Lee, H.E.")
+}
