@@ -284,3 +284,8 @@ test "each organization in a cell counts, and a later column's never heads the c
   ann = read_one([("Name", "Ann"), ("Organization 2 - Name", "Acme ::: Beta")])
   expect ann.organizations() == ["", "Acme ::: Beta"] and ann.firms == ["Acme", "Beta"]
 }
+
+test "a row of Outlook's blanks isn't a card, but one of its bookkeeping is" {
+  text = "Name,Gender,Private,Priority\n,Unspecified,0/0/00,\n,,False,\n,,,Normal\n"
+  expect read_cards("a", text, none).map(one => one.source.line) == [3, 4]
+}

@@ -57,3 +57,13 @@ test "a department in common is cited before its firm, and a blank ORG is nothin
     == ["3 2 same name: Acme, Sales"]
   expect listed(["FN:Ann|ORG:;IT|ORG:;", "FN:Ann|ORG:;Sales|ORG:;"]) == []
 }
+
+test "a second ORG counts both as the notes write it and as a heading would" {
+  second = "FN:Ann|ORG:Zenith|ORG:Acme;Sales"
+  expect listed([second, `FN:Ann|ORG:Acme\;Sales`]) == ["2 1 same name: Acme;Sales"]
+  expect listed([second, "FN:Ann|ORG:Acme, Sales"]) == ["2 1 same name: Acme, Sales"]
+}
+
+test "a firm is cited as it's written alone, if the contact has it so" {
+  expect listed(["FN:Ann|ORG:acme", "FN:Ann|ORG:Acme;IT|ORG:ACME"]) == ["2 1 same name: ACME"]
+}

@@ -698,3 +698,64 @@ test "a second organization, or a firm with a department, is one in common" with
     ]
   })
 }
+
+test "an organization that ::: parts is one in common, and one before a comma isn't"
+    with scenarios {
+  sheet = "Name,Company\nAnn Lee,Acme ::: Beta\nAnn Lee,BETA\nAnn Lee,\"Beta, Sales\"\n"
+  pool_namesakes([("a.csv", sheet)], ran => { expect ran == success("3 cards into 2 contacts", 0) })
+}
+
+test "Major, Rev. and MBE split nobody, and Obe is a family name after one word" with scenarios {
+  cards = vcards([
+    "VERSION:3.0|FN:Major John Major|N:Major;John;;Major;|EMAIL:john@x.test",
+    "VERSION:3.0|FN:John Major|EMAIL:john@x.test",
+    "VERSION:3.0|FN:Lee\\, Rev. Mary|EMAIL:mary@x.test",
+    "VERSION:3.0|FN:Mary Lee MBE|EMAIL:mary@x.test",
+    "VERSION:3.0|FN:Ann Obe|TEL:020 7946 0001",
+    "VERSION:3.0|FN:Ann Ray|TEL:020 7946 0001",
+  ])
+  pool_files([("a.vcf", cards)], ran => {
+    expect ran == success("6 cards into 4 contacts", 0, listed: 1)
+  })
+}
+
+test "after 011, a slash may end a foreign area code, but not a Leeds number" with scenarios {
+  cards = vcards([
+    "VERSION:3.0|FN:Ann Lee|TEL:0113 496 0001/2|TEL:011 49 6221/123456",
+    "VERSION:3.0|FN:Ann Lee|TEL:+49 6221 123456",
+  ])
+  scenarios.run(main, autostart: false, () => {
+    write_file("a.vcf", cards)
+    expect run_command("a.vcf --country ca -o out") == success("2 cards into 1 contact", 1)
+    expect rows_of(directory_file) == ["1|Ann Lee|+496221123456|Phone: 0113 496 0001/2"]
+  })
+}
+
+test "a phone under Priority is kept, and Outlook's own words are dropped" with scenarios {
+  sheet = "Name\tMobile Phone\tPriority\tPrivate\tGender\n"
+    + "Park, Sue\t07700 900001\tNormal\tFALSE\tUnspecified\n"
+    + "Sue Hart\t07700 900002\t0113 496 0001\tTrue\tUnspecified\n"
+  decided = "CARD|name|Decision|Other card|Other name\na.csv|Park, Sue|Same|a.csv|Sue Hart\n"
+  pool_files([("a.csv", sheet), ("d.csv", decided)], ran => {
+    expect ran == success("2 cards into 1 contact", 0)
+    expect rows_of(directory_file) == [
+      "1|Park, Sue|+447700900001|mobile|+447700900002|mobile|Name: Sue Hart\nPriority: 0113 496 0001",
+    ]
+    expect rows_of(report_file) == [
+      "1|Park, Sue|Name|Sue Hart|in notes|no column for it|a.csv:3",
+      "1|Park, Sue|Priority|'0113 496 0001|in notes|no column for it|a.csv:3",
+    ]
+  })
+}
+
+test "decisions with no Decision column stop a run that has cards" with scenarios {
+  (sheet, decided) = ("Name,Phone\nAnn Lee,020 7946 0001\n", "Name,Card\nAnn Lee,a.csv\n")
+  pool_files([("a.csv", sheet), ("d.csv", decided)], ran => {
+    expect_refusal(ran, "d.csv:1: expected a CSV header with a Decision column")
+  })
+}
+
+test "a book that's cut short after a whole card exits with 1, and writes nothing" with scenarios {
+  cut = vcards(["VERSION:3.0|FN:Ann Lee"]) + "BEGIN:VCARD\nVERSION:3.0\nFN:Bob Ray\nTEL:020 79"
+  pool_files([("a.vcf", cut)], ran => expect_refusal(ran, "a.vcf:5: this card has no END:VCARD"))
+}

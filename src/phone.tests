@@ -189,3 +189,8 @@ test "011 is a call abroad only before nine digits or more, unlike 00" {
   expect normalize("011 49 6221/123456", home) == "+496221123456"
   expect normalize("00 298 12345", :gb) == "+29812345"
 }
+
+test "a slash ends a number once seven digits follow 011" {
+  expect normalize("011 49 6221/123", :us) == "+496221123"
+  expect normalize("011 49 62211/23", :us) is none
+}
