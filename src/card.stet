@@ -3,6 +3,7 @@ import unicode
 import ./affixes { Affixes }
 import ./detail { Detail, Kind, Label, single_spaced }
 import ./name { Name }
+import ./organization { Organization }
 import ./phone { Country }
 
 // Where a card starts.
@@ -17,11 +18,9 @@ pub data Card {
   source: Source,
   revised: Moment? = none,
   name: Text = "",
-  spelled_name: Text = "",      // from its given name, family name and other parts
+  spelled_name: Text = "",  // from its given name, family name and other parts
   affixes: List<Affixes> = [],  // of each name that it spells out with a prefix or a suffix
-  organization: Text = "",
-  other_organizations: List<Text> = [],  // These are among the extras too.
-  firms: List<Text> = [],  // what else its organizations count as, such as "Acme" for "Acme, Sales"
+  organizations: List<Organization> = [],  // If one heads the card, it comes first.
   job_title: Text = "",
   details: List<Detail> = [],
   notes: List<Text> = [],
@@ -35,8 +34,10 @@ pub fn Card.who(self) -> Name? { Name.of(@name, @spelled_name, @affixes) }
 // Who it's for, going by its display name alone.
 pub fn Card.shown_as(self) -> Name? { Name.parse(@name, @affixes) }
 
-// Returns the one in its heading, which may be blank, and any others.
-pub fn Card.organizations(self) -> List<Text> { [@organization] + @other_organizations }
+// Returns the organization in its heading, which may be blank.
+pub fn Card.organization(self) -> Str {
+  if @organizations.first() is some(first) and first.role is :heading { first.name } else { "" }
+}
 
 // A sort key for revision dates. A card with no date counts as older than any that has one.
 pub fn newest_first(revised: Moment?) -> Int {
@@ -67,6 +68,38 @@ pub fn Card.add_note(edit self, written: Str) {
 pub fn Card.add_extra(edit self, field: Str, written: Str) {
   value = single_spaced(written)
   if value != "" { @extras.push(Extra { field, value }) }
+}
+
+// The first organization that may head the card does, and any other goes in the notes as `note`.
+pub fn Card.add_organization(
+  edit self,
+  written: Str,
+  firms: [Str],
+  note: Extra,
+  may_head: Bool = true,
+) {
+  whole = single_spaced(written)
+  if may_head and @organization() == "" {
+    if whole != "" {
+      @organizations.insert(0, Organization { name: whole, role: :heading })
+    }
+  } else {
+    @add_extra(note.field, note.value)
+    if whole == "" { return }
+
+    // A vCard's note keeps its semicolons, where a heading has commas. Both spellings count.
+    if note.value != written {
+      @organizations.push(Organization { name: single_spaced(note.value), role: :noted })
+    }
+
+    @organizations.push(Organization { name: whole, role: :noted })
+  }
+
+  for firm in firms {
+    if firm == written { continue }
+    name = single_spaced(firm)
+    if name != whole { @organizations.push(Organization { name, role: :firm }) }
+  }
 }
 
 // Takes the name that the card spells out in parts. If the card is already headed by another, such

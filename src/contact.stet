@@ -3,6 +3,7 @@ import unicode
 import ./card { Card, Extra, Source, newest_first }
 import ./detail { Id, Kind }
 import ./name { Name }
+import ./organization { Organization, firms_last }
 import ./slots { Candidate, candidates, fill, has_the_best, holds, is_listed }
 
 pub type Contact {
@@ -14,8 +15,7 @@ pub type Contact {
   pub readonly emails: List<Candidate>,
   pub readonly addresses: List<Candidate>,
   pub readonly overflow: List<Candidate>,
-  pub readonly organizations: List<Text>,  // its heading's, and then all of its cards'
-  pub readonly firms: List<Text>,          // what else those count as
+  pub readonly organizations: List<Organization>,  // all of its cards'
   pub readonly notes: List<Text>,
   pub readonly extras: Map<Extra, List<Source>>,
   pub readonly attachments: Map<Text, List<Source>>,
@@ -58,7 +58,6 @@ pub fn Contact.new(cards: [Card], shared: Set<Id>, person: Size = 0) -> Contact 
   by_age = cards.sorted_by(one => newest_first(one.revised))
   heading = choose_heading(by_age)
   bearer = by_age.first_where(one => one.name == heading.name) else panic("a card has its name")
-  organizations = [heading.organization] + by_age.flat_map(one => one.organizations())
   Contact {
     person,
     heading,
@@ -68,8 +67,7 @@ pub fn Contact.new(cards: [Card], shared: Set<Id>, person: Size = 0) -> Contact 
     emails: emails.slots,
     addresses: addresses.slots,
     overflow: phones.overflow + emails.overflow + addresses.overflow,
-    organizations: Set.of(organizations).keys(),
-    firms: Set.of(by_age.flat_map(one => one.firms)).keys(),
+    organizations: organizations_of(by_age, heading),
     notes: Set.of(by_age.flat_map(one => one.notes)).keys(),
     extras: with_sources(by_age, one => displaced(one, heading) + one.extras),
     attachments: with_sources(by_age, one => one.attachments),
@@ -88,18 +86,33 @@ pub fn Contact.slots(self, kind: Kind) -> [Candidate] {
 // Takes the fullest name, the newest organization, and the newest job title held there.
 fn choose_heading(by_age: [Card]) -> Heading {
   fullest = by_age.min_by(one => (one.name == "", (one.shown_as() else Name {}).fullest_first()))
-  organization = by_age.first_where(one => one.organization != "")?.organization else ""
+  employer = by_age.first_where(one => one.organization() != "")?.organization() else ""
   titled =
-    by_age.first_where(one => one.job_title != "" and not differs(one.organization, organization))
-  Heading { name: fullest?.name else "", organization, job_title: titled?.job_title else "" }
+    by_age.first_where(one => one.job_title != "" and not differs(one.organization(), employer))
+  Heading {
+    name: fullest?.name else "",
+    organization: employer,
+    job_title: titled?.job_title else "",
+  }
+}
+
+// The heading's comes first, so that the list cites it as the directory writes it.
+fn organizations_of(by_age: [Card], chosen: Heading) -> List<Organization> {
+  var all = Set<Organization>()
+  if chosen.organization != "" {
+    all.add(Organization { name: chosen.organization, role: :heading })
+  }
+
+  for one in by_age { all.extend(one.organizations) }
+  firms_last(all.keys())
 }
 
 // Returns the parts of a card's heading that lost to another card's.
 fn displaced(one: Card, chosen: Heading) -> List<Extra> {
   var extras = List<Extra>()
   if differs(one.name, chosen.name) { extras.push(Extra { field: "Name", value: one.name }) }
-  if differs(one.organization, chosen.organization) {
-    extras.push(Extra { field: "Organization", value: one.organization })
+  if differs(one.organization(), chosen.organization) {
+    extras.push(Extra { field: "Organization", value: one.organization() })
   }
 
   if differs(one.job_title, chosen.job_title) {

@@ -1,7 +1,7 @@
 // Turns the rows of a CSV export into cards.
 import csv
 import unicode
-import ./card { Card, Source, join_parts }
+import ./card { Card, Extra, Source, join_parts }
 import ./column { Column, is_name_heading, label_of_group }
 import ./damage { Damage }
 import ./detail { Kind, Label, as_seen, have_same_words, single_spaced }
@@ -189,14 +189,13 @@ fn may_be_detail(cell: Str) -> Bool {
 }
 
 fn add_organization(edit built: Card, cell: Cell) {
-  if cell.column is :organization and built.organization == "" {
-    built.organization = single_spaced(cell.text)
-  } else {
-    built.add_extra(cell.heading, cell.text)
-    built.other_organizations.push(single_spaced(cell.text))
-  }
-
-  if cell.text.contains(value_separator) { built.firms += values_in(cell.text).map(single_spaced) }
+  note = Extra { field: cell.heading, value: cell.text }
+  built.add_organization(
+    cell.text,
+    values_in(cell.text),
+    note,
+    may_head: cell.column is :organization,
+  )
 }
 
 fn text_under(meaning: Column, cells: [Cell]) -> Text {

@@ -1,5 +1,4 @@
 import random
-import ./card { Extra }
 import ./detail { Detail, Kind }
 import ./samples { Caption, Value }
 
@@ -30,7 +29,7 @@ test "Google's columns are read" {
     ("Address 1 - Street", " ::: 1 High St"),
     ("Website 1 - Value", "x.test"),
   ])
-  expect (ann.name, ann.organization, ann.source.line) == ("Ann Lee", "Acme", 2)
+  expect (ann.name, ann.organization(), ann.source.line) == ("Ann Lee", "Acme", 2)
   expect listed(ann) == ["work|a@x", "work|b@x", "fax|1", "home|Leeds", "home|1 High St, York"]
   expect ann.extras == [Extra { field: "Website 1 - Value", value: "x.test" }]
 }
@@ -282,7 +281,9 @@ test "Outlook's bookkeeping is dropped, but any other word under Private is kept
 
 test "each organization in a cell counts, and a later column's never heads the card" {
   ann = read_one([("Name", "Ann"), ("Organization 2 - Name", "Acme ::: Beta")])
-  expect ann.organizations() == ["", "Acme ::: Beta"] and ann.firms == ["Acme", "Beta"]
+  expect ann.organization() == ""
+  expect ann.organizations.map(one => "{one.role} {one.name}")
+    == ["noted Acme ::: Beta", "firm Acme", "firm Beta"]
 }
 
 test "a row of Outlook's blanks isn't a card, but one of its bookkeeping is" {

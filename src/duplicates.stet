@@ -3,7 +3,7 @@ import ./contact { Contact }
 import ./detail { Id, Kind, as_seen }
 import ./name { Name, agree }
 import ./name_groups
-import ./namesakes { name_key, organization_key }
+import ./namesakes { name_key }
 import ./slots { Candidate }
 
 // The strongest comes first.
@@ -80,16 +80,17 @@ fn is_own(one: Candidate, marked: Set<Id>, decided: Set<Id>) -> Bool {
 }
 
 fn organizations(contacts: [Contact]) -> List<Holding> {
-  var all = List<Holding>()
+  var all = List<Holding>(), firms = Set<Text>()
   for at, person in contacts {
-    for value in person.organizations + person.firms {
-      key = organization_key(value)
-      if key != "" { all.push(Holding { contact: at, key, value }) }
+    for one in person.organizations {
+      key = one.key()
+      if key == "" { continue }
+      if one.role is :firm { firms.add(key) }
+      all.push(Holding { contact: at, key, value: one.name })
     }
   }
 
   // A department in common says more than its firm alone, so it's found first.
-  firms = Set.of(contacts.flat_map(person => person.firms.map(organization_key)))
   all.sort_by_int(one => Int(firms.has(one.key)))
   all
 }

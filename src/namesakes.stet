@@ -3,6 +3,7 @@ import text_search
 import unicode
 import ./card { Card }
 import ./detail { Detail, Id, as_seen }
+import ./organization { firms_last }
 import ./sharing { uses }
 
 // What two cards can have in common.
@@ -78,9 +79,8 @@ spec fn has_tie(one: Card, tie: Tie) -> Bool {
   }
 }
 
-// Names with one key are the same, here and in the list of duplicates. So are organizations.
+// Names with one key are the same, here and in the list of duplicates.
 pub fn name_key(written: Str) -> Text { text_search.fold(as_seen(written)) }
-pub fn organization_key(written: Str) -> Text { unicode.name_key(as_seen(written)) }
 
 fn is_full_name(one: Card) -> Bool {
   unicode.words(as_seen(one.name)).count(word => word.chars.any(unicode.is_letter)) >= 2
@@ -106,7 +106,7 @@ spec fn is_switchboard(tie: Tie, switchboards: Set<Id>) -> Bool {
 }
 
 fn organization_keys(one: Card) -> List<Text> {
-  (one.organizations() + one.firms).map(organization_key)
+  firms_last(one.organizations).map(each => each.key())
 }
 
 fn rank(tie: Tie) -> Int {

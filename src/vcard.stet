@@ -1,6 +1,6 @@
 // Turns a vCard file's properties into cards.
 import time
-import ./card { Card, Source, join_parts }
+import ./card { Card, Extra, Source, join_parts }
 import ./damage { Damage }
 import ./detail { Label, single_spaced }
 import ./phone { Country }
@@ -113,31 +113,16 @@ fn label_of(entry: Property, caption: Str) -> Label {
 // The first part is the firm, and any others are its departments.
 fn add_organization(edit built: Card, entry: Property, label: Label) {
   parts = entry.parts()
-  (whole, firm) = (single_spaced(join_parts(parts, ", ")), single_spaced(parts[0]))
-  if built.organization == "" {
-    built.organization = whole
-  } else {
-    add_other(edit built, entry, label)
-    if whole == "" { return }
-
-    // The notes keep its semicolons, where a heading has commas.
-    built.other_organizations.push(single_spaced(entry.text()))
-    if parts.size > 1 { built.other_organizations.push(whole) }
-  }
-
-  if firm != whole { built.firms.push(firm) }
+  note = Extra { field: labeled_title(entry.name, label), value: entry.text() }
+  built.add_organization(join_parts(parts, ", "), [parts[0]], note)
 }
 
 fn add_other(edit built: Card, entry: Property, label: Label) {
   if is_bookkeeping(entry.name) { return }
-  title = field_title(entry.name)
   if entry.name is "photo" | "logo" | "sound" | "key" | "x-ms-cardpicture" {
-    built.attachments.push(title)
+    built.attachments.push(field_title(entry.name))
   } else {
-    built.add_extra(
-      if label is :unlabeled { title } else { "{title} ({label.caption()})" },
-      entry.text(),
-    )
+    built.add_extra(labeled_title(entry.name, label), entry.text())
   }
 }
 
@@ -145,6 +130,11 @@ fn add_other(edit built: Card, entry: Property, label: Label) {
 fn is_bookkeeping(name: Str) -> Bool {
   name is "version" | "prodid" | "uid" | "x-abuid" | "x-ablabel" | "x-abadr" | "x-abshowas"
     or name.starts_with("x-ms-ol-")
+}
+
+fn labeled_title(name: Str, label: Label) -> Text {
+  title = field_title(name)
+  if label is :unlabeled { title } else { "{title} ({label.caption()})" }
 }
 
 fn field_title(name: Str) -> Text {

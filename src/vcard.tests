@@ -1,6 +1,6 @@
 import random
-import ./card { Extra }
 import ./detail { Detail, Kind }
+import ./organization { Organization }
 import ./samples { Caption, Value }
 
 fn read_one(body: Str) -> Card {
@@ -28,8 +28,10 @@ test "a card's fields are sorted into columns, notes, extras and attachments" {
   expect read_one(body) == Card {
     source: Source { file: "a.vcf", line: 1 },
     name: "Ann Lee",
-    organization: "Acme, Sales",
-    firms: ["Acme"],
+    organizations: [
+      Organization { name: "Acme, Sales", role: :heading },
+      Organization { name: "Acme", role: :firm },
+    ],
     job_title: "Buyer",
     notes: ["Met in\nLeeds"],
     extras: [
