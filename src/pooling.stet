@@ -12,6 +12,7 @@ import ./encoding
 import ./joining
 import ./name { Name, agree }
 import ./namesakes { are_namesakes, have_one_place }
+import ./people
 import ./phone { Country }
 import ./sharing { Threshold, is_marked_switchboard, is_shared, uses }
 import ./vcard
@@ -304,9 +305,9 @@ fn combine(
   } by {
     spec positions = range_list(0, cards.size).filter(at => side.has(cards[at]))
     prove every at in 0..cards.size { positions.has(at) == side.has(cards[at]) }
-    prove joining.have_only_shared_details(positions, cards, joined.shared)
-    prove not join_namesakes or joining.splits_no_namesakes(positions, cards)
-    prove joining.stay_apart(positions, joined.person)
+    prove sharing.have_only_shared_details(positions, cards, joined.shared)
+    prove not join_namesakes or namesakes.splits_no_namesakes(positions, cards)
+    prove people.stay_apart(positions, joined.person)
   }
 
   prove every one: Name { agree(one, one) } by { name.agreement_is_mutual(one, one) }

@@ -155,6 +155,17 @@ pub spec fn joins_users(link: Link, cards: [Card]) -> Bool {
   lists(cards, link.a, link.through) and lists(cards, link.b, link.through)
 }
 
+// The two sides have no valid phone or email in common but shared ones and marked switchboards.
+pub spec fn have_only_shared_details(side: [Int], cards: [Card], shared: Set<Id>) -> Bool {
+  every link: Link {
+    if joins_users(link, cards) and crosses(link, side) {
+      shared.has(link.through) or is_marked_switchboard(link.through, cards)
+    }
+  }
+}
+
+pub spec fn crosses(link: Link, side: [Int]) -> Bool { side.has(link.a) != side.has(link.b) }
+
 pub spec fn lists(cards: [Card], at: Int, id: Id) -> Bool {
   0 <= at < cards.size and uses(cards[at], id)
 }
