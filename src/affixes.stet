@@ -1,12 +1,12 @@
 // Finds where a name repeats what its card gives in a prefix or a suffix field.
 import unicode
-import ./name { fold, is_break, is_initial, is_never_a_name, words_of }
+import ./name_words { fold, is_break, is_initial, is_never_a_name, words_of }
 
 // `own` has the given, middle and family names that stand between the two fields.
 pub data Affixes { prefix: Text, own: Text, suffix: Text }
 
-// A folded name with its affixes taken out. `letters` are the words of the suffix that it had.
-pub data Stripped { text: Text, has_prefix: Bool = false, letters: List<Text> = [] }
+// A folded name with its affixes taken out. `suffix_terms` are those that it had from the suffix.
+pub data Stripped { text: Text, has_prefix: Bool = false, suffix_terms: List<Text> = [] }
 
 const remark_marks = ascii_set("()@")
 
@@ -47,10 +47,10 @@ fn Stripped.take_suffix(edit self, term: Str, own: Str) {
   places = repeats(term, @text, own)
   place = places.last_where(one => not one.may_be_initials or one.is_last()) else return
   @text = place.rest()
-  @letters.insert(0, term)
+  @suffix_terms.insert(0, term)
 }
 
-// Returns a field's words without their dots. Those such as Mrs and Jr are left for Name to read.
+// Returns a field's words without their dots. Those such as Mrs and Jr are left for titles.stet.
 pub fn terms_of(field: Str) -> List<Text> {
   unicode.split_where(fold(field), c => c != '.' and is_break(c)).flat_map(word => {
     words_of(

@@ -1,9 +1,9 @@
 // Decides whether two names could be one person's.
-import text_search
 import unicode
 import ./affixes { Affixes }
+import ./name_words { fold, is_initial, words_of }
 import ./nicknames
-import ./visible { without_invisibles }
+import ./titles { Untitled }
 
 // Each part is in lower case without accents, and is empty if the name leaves it out.
 pub data Name {
@@ -48,34 +48,27 @@ pub fn Name.parse(written: Str, fields: [Affixes] = []) -> Name? {
   (outside, inside) = split_parentheses(affixes.without_marks_in_prefix(fold(written), fields))
 
   // The name itself may be in the parentheses, as in "555 0100 (Ann)".
-  with_remark(outside, inside, fields) else with_remark(inside, outside, fields)
+  parse_folded(outside, inside, fields) else parse_folded(inside, outside, fields)
 }
 
-pub fn fold(written: Str) -> Text {
-  text_search.fold(without_invisibles(written)).replace("'", "").replace("’", "")
-}
-
-fn with_remark(folded: Str, remark: Str, fields: [Affixes]) -> Name? {
+// Reads a folded name, once its parentheses have been split off as the remark.
+fn parse_folded(folded: Str, remark: Str, fields: [Affixes]) -> Name? {
   (text, whereabouts) = split_whereabouts(folded)
   if not text.chars.any(unicode.is_letter) { return none }
 
-  stripped = affixes.strip(text, fields)
-  (own, known_letters) = split_letters(stripped.text)
-  letters = in_written_order(known_letters + stripped.letters, text)
-  all_words = words_in_order(own) + letters.filter(is_suffix)
-  words = all_words.filter(word => not is_never_a_name(word))
+  Untitled { words, has_title, courtesy, generation, degrees } = titles.take_off(text, fields)
   if words.all(word => word is "unknown" | "unnamed" | "none" | "null") { return none }
 
   var name = Name {
-    generation: all_words.filter(is_generation).join(" "),
-    degrees: letters.filter(word => not is_suffix(word)).join(""),  // "M. Sc." is "MSc".
-    courtesy: courtesy(all_words),
+    generation,
+    degrees,
+    courtesy,
     remark: words_of("{remark} {whereabouts}").join(" "),
   }
 
   match words {
     ["no", "name"] => return none
-    [only] if stripped.has_prefix or all_words.any(is_title) => name.family = only
+    [only] if has_title => name.family = only
     [only] => name.given = only
     else => {
       name.given = words[0]
@@ -139,9 +132,6 @@ fn is_initial_of(initial: Str, word: Str) -> Bool {
   word.starts_with(initial) and is_initial(initial)
 }
 
-// In a script with no capitals, such as Chinese, one character may be a whole name.
-pub fn is_initial(word: Str) -> Bool { word.char_count() == 1 and word.chars.all(unicode.is_lower) }
-
 fn split_parentheses(text: Str) -> (Text, Text) {
   (before, some(rest)) = text.cut('(') else return (text, "")
   (remark, after) = rest.cut_last(')')
@@ -160,105 +150,6 @@ fn split_whereabouts(text: Str) -> (Text, Text) {
 fn is_email(word: Str) -> Bool {
   word.cut('@') is (user, some(domain)) and user != "" and domain.has('.')
 }
-
-const separators = ascii_set(" ,")
-
-// Takes the letters off the end of "Ann Lee, M.D.", and drops their dots. In "Lee, M.D.",
-// "de Vries, J.P." and "Lee, Ann M.D." they may be initials, and stay.
-fn split_letters(text: Str) -> (Text, List<Text>) {
-  var rest = text.trim_chars(separators), letters = List<Text>()
-  var certain: (Text, List<Text>) = (text, [])
-  for word in reverse text.split_in(separators).filter(word => word != "") {
-    before = rest.trim_chars(separators).trim_suffix(word).trim()
-    is_certain = is_plain_degree(word.trim_suffix(".")) and is_whole(before)
-    if not is_certain and not is_degree(word) and not is_suffix(word.trim_suffix(".")) { break }
-    letters.push(word.replace(".", ""))
-    rest = before
-    if is_certain { certain = (rest, letters.reversed()) }
-  }
-
-  if letters.is_empty() or may_take_initials(rest) { return certain }
-  (rest.trim_suffix(","), letters.reversed())
-}
-
-// "Lee, Ann" and "Van Morrison" are whole, but "de Vries," still lacks its given name.
-fn is_whole(text: Str) -> Bool {
-  words = without_titles(text)
-  words.size >= 2 and not (is_particle(words[0]) and text.cut(',').1 == "")
-}
-
-fn may_take_initials(text: Str) -> Bool {
-  words = without_titles(text)
-  words.size < 2 or is_particle(words[0]) or (text.has(',') and not text.ends_with(","))
-}
-
-fn without_titles(text: Str) -> List<Text> {
-  (before, after) = words_around_comma(text)
-  (before + after).filter(word => not is_title(word))
-}
-
-fn in_written_order(take letters: List<Text>, text: Str) -> List<Text> {
-  if letters.size < 2 { return letters }
-  terms = affixes.terms_of(text)
-  letters.sorted_by(word => terms.find_last_where(term => term == word) else terms.size)
-}
-
-// Unlike "MD", these aren't taken for initials in "Lee, Ann MSc".
-fn is_plain_degree(word: Str) -> Bool { word is "bsc" | "msc" | "cfa" | "mbe" | "obe" }
-
-fn is_degree(word: Str) -> Bool {
-  pieces = word.trim_suffix(".").split('.').list()
-  word is "md" | "dds" | "rn" | "mba" | "cpa"
-    or (pieces.size >= 2
-      and pieces.all(piece => piece.size <= 2 and piece.bytes.all(b => b.is_letter())))
-}
-
-// Turns "Smith, John" around. That's harmless for "John Smith, Jr", as a suffix can be anywhere.
-fn words_in_order(text: Str) -> List<Text> {
-  (before, after) = words_around_comma(text)
-  after + before
-}
-
-// A title may lead either side, as in "Rev. Lee, Ann" and "Lee, Rev. Ann". In "Mr Sir" and
-// "Rev, Ann" the word is a family name.
-fn words_around_comma(text: Str) -> (List<Text>, List<Text>) {
-  (start, rest) = text.cut(',')
-  var before = words_of(start), after = words_of(rest else "")
-  has_family = before.size > 0 and before.size + after.size > 1
-  mark_leading_titles(edit before[..before.size - Int(has_family)])
-  mark_leading_titles(edit after)
-  (before, after)
-}
-
-fn mark_leading_titles(edit words: [Text]) {
-  for edit word in words {
-    if word is "professor" | "rev" | "reverend" | "sir" { word = "prof" }
-    if not is_title(word) { return }
-  }
-}
-
-pub fn words_of(text: Str) -> List<Text> {
-  var words = List<Text>()
-  for word in unicode.split_where(text, is_break) {
-    if not word.is_empty() { words.push(word) }
-  }
-
-  words
-}
-
-pub fn is_break(c: Char) -> Bool { c.is_space() or unicode.is_punctuation_or_symbol(c) }
-
-fn courtesy(words: [Text]) -> Text {
-  if words.has("mr") { return "mr" }
-  if words.any(word => word is "mrs" | "ms" | "miss") { "ms" } else { "" }
-}
-
-pub fn is_never_a_name(word: Str) -> Bool { is_title(word) or is_suffix(word) }
-
-fn is_particle(word: Str) -> Bool { word is "de" | "van" | "von" | "ten" | "ter" }
-fn is_title(word: Str) -> Bool { word is "mr" | "mrs" | "ms" | "miss" | "mx" | "dr" | "prof" }
-fn is_generation(word: Str) -> Bool { word is "jr" | "sr" | "ii" | "iii" | "iv" }
-fn is_suffix(word: Str) -> Bool { is_generation(word) or word is "phd" | "esq" }
 
 pub proof fn agreement_is_mutual(a: Name, b: Name) {
   claim agree(a, a)

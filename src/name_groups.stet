@@ -1,7 +1,8 @@
 // Sorts names into groups that may agree, so that a switchboard's thousands needn't all be compared
 // with each other. Agreement isn't transitive, so no one key will do. For each part of a name, it's
 // filed under some keys, and seeks under those where the names that agree with it are filed.
-import ./name { Name, is_initial }
+import ./name { Name }
+import ./name_words { is_initial }
 import ./nicknames
 
 // Both are positions in the list of names, in rising order.
