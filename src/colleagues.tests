@@ -1,7 +1,9 @@
 // The claims about joining take Name's word for what a card is called. These tests know who is
 // behind each card, and go through the readers.
 import csv
-import ./pooling { Directory, Export, Settings }
+import ./directory { Directory }
+import ./input { Input }
+import ./pooling { Settings }
 import ./samples { vcards }
 
 table Colleague | given: Str | family: Str {
@@ -58,7 +60,7 @@ fn Entry.display_name(self, who: Colleague) -> Text {
   }
 }
 
-fn Entry.export(self, who: Colleague, number: Str, file: Str) -> Export {
+fn Entry.export(self, who: Colleague, number: Str, file: Str) -> Input {
   shown = @display_name(who)
   (given, family) = if @has_parts or @display is not :whole {
     (who.given, who.family)
@@ -68,16 +70,16 @@ fn Entry.export(self, who: Colleague, number: Str, file: Str) -> Export {
 
   if not @is_sheet {
     card = "FN:{shown}|N:{family};{given}|TEL:{number}"
-    return Export { contents: vcards([card]).into_bytes(), file }
+    return Input { contents: vcards([card]).into_bytes(), file }
   }
 
   var sheet = csv.Writer.for_programs(',')
   sheet.write_row(["Name", "First Name", "Last Name", "Phone"])
   sheet.write_row([shown, given, family, number])
-  Export { contents: sheet.take_text().into_bytes(), file }
+  Input { contents: sheet.take_text().into_bytes(), file }
 }
 
-fn pooled(exports: [Export]) -> Directory {
+fn pooled(exports: [Input]) -> Directory {
   pooling.pool(copy exports, Settings { country: none, shared_at: 2 })
 }
 
@@ -141,18 +143,18 @@ fn Honored.display_name(self, who: Colleague) -> Text {
   }
 }
 
-fn Honored.export(self, who: Colleague, number: Str, file: Str) -> Export {
+fn Honored.export(self, who: Colleague, number: Str, file: Str) -> Input {
   (shown, prefix, suffix) = (@display_name(who), @prefix.text, @suffix.text)
   if not @is_sheet {
     parts = "{who.family};{who.given};;{prefix};{suffix}"
     card = "FN:{shown}|N:{parts}|TEL:{number}|ORG:Acme"
-    return Export { contents: vcards([card]).into_bytes(), file }
+    return Input { contents: vcards([card]).into_bytes(), file }
   }
 
   var sheet = csv.Writer.for_programs(',')
   sheet.write_row(["Name", "Suffix", "Title", "First Name", "Last Name", "Phone", "Company"])
   sheet.write_row([shown, suffix, prefix, who.given, who.family, number, "Acme"])
-  Export { contents: sheet.take_text().into_bytes(), file }
+  Input { contents: sheet.take_text().into_bytes(), file }
 }
 
 test "no prefix or suffix changes whom a card is joined to or listed against" (one: Honored) {

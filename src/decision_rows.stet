@@ -4,6 +4,7 @@ import unicode
 import ./card { Source }
 import ./damage { Damage }
 import ./encoding
+import ./input { BadInput, Input }
 
 // The cells are as they were written, with any marks that the list has for a spreadsheet.
 pub data Row { source: Source, decision: Text, one: Mention, other: Mention, value: Text }
@@ -12,7 +13,15 @@ pub data Mention { name: Text, card: Text }
 const known_headings: List<Text> = ["decision", "name", "card", "other name", "other card", "value"]
 
 // Returns the rows whose Decision isn't blank.
-pub fn read_rows(file: Str, contents: [u8]) -> List<Row> {
+pub fn read_all(sheets: [Input]) -> List<Row> {
+  sheets.flat_map(sheet => {
+    read_rows(sheet.file, sheet.contents) catch damage {
+      fail BadInput { file: sheet.file, damage }
+    }
+  })
+}
+
+fn read_rows(file: Str, contents: [u8]) -> List<Row> {
   text = encoding.sheet_text(contents)
   separators: [csv.Separator; 4] = [',', ';', '\t', '|']
   separator = separators.max_by(choice => known_count(text, choice)) else ','

@@ -1,4 +1,6 @@
-import ./pooling { Directory, Export, Settings }
+import ./directory { Directory }
+import ./input { Input }
+import ./pooling { Settings }
 import ./samples { vcards }
 import ./sheets
 
@@ -6,9 +8,9 @@ import ./sheets
 fn pooled(bodies: [Text], rows: [Text]) -> Directory {
   sheet = "Decision,Name,Card,Other name,Other card,Value\n{rows.join("\n")}"
   pooling.pool(
-    [Export { contents: vcards(bodies).into_bytes(), file: "a.vcf" }],
+    [Input { contents: vcards(bodies).into_bytes(), file: "a.vcf" }],
     Settings { country: :gb, shared_at: 3 },
-    [Export { contents: sheet.into_bytes(), file: "d.csv" }],
+    [Input { contents: sheet.into_bytes(), file: "d.csv" }],
   )
 }
 

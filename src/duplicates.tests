@@ -1,9 +1,10 @@
-import ./pooling { Export, Settings }
+import ./input { Input }
+import ./pooling { Settings }
 import ./samples { vcards }
 
 // Shows each row with the numbers that the directory gives its contacts.
 fn listed(bodies: [Text]) -> List<Text> {
-  book = Export { contents: vcards(bodies).into_bytes(), file: "a.vcf" }
+  book = Input { contents: vcards(bodies).into_bytes(), file: "a.vcf" }
   found = pooling.pool([book], Settings { country: none, shared_at: 3 }).duplicates
   found.map(row => "{row.contact + 1} {row.other + 1} {row.reason.text}: {row.value}")
 }

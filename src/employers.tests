@@ -1,5 +1,6 @@
 // These tests know where each card's person works, and go through the readers.
-import ./pooling { Export, Settings }
+import ./input { Input }
+import ./pooling { Settings }
 import ./samples { vcards }
 
 // A comma in a firm's own name doesn't start a department.
@@ -23,7 +24,7 @@ data Career { jobs: [(Firm, Field)?; 3], is_sheet: Bool }
 
 fn Career.firms(self) -> Set<Firm> { Set.of(@jobs.filter_map(job => job.map(held => held.0))) }
 
-fn Career.export(self, file: Str) -> Export {
+fn Career.export(self, file: Str) -> Input {
   var card = "FN:Ann Lee|NOTE:{file}", header = "Name,Notes", row = "Ann Lee,{file}"
   for (firm, field) in @jobs.filter_map(job => job) {
     card.add("|{field.before}{firm.text}{field.after}")
@@ -32,14 +33,14 @@ fn Career.export(self, file: Str) -> Export {
   }
 
   text: Text = if @is_sheet { "{header}\n{row}\n" } else { vcards([card]) }
-  Export { contents: text.into_bytes(), file }
+  Input { contents: text.into_bytes(), file }
 }
 
 test "namesakes are listed, or joined, just if they have a firm in common, however it's written" (
   one: Career,
   other: Career,
 ) {
-  exports: List<Export> = [one.export("a"), other.export("b")]
+  exports: List<Input> = [one.export("a"), other.export("b")]
   in_common = Int(one.firms().has_any(other.firms()))
   usual = Settings { country: none, shared_at: 3 }
   expect pooling.pool(exports, usual).duplicates.size == in_common

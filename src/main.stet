@@ -4,8 +4,10 @@ import file_changes { SaveBatch, SaveOptions }
 import io
 import system
 import ./decisions { BadDecision }
+import ./directory { Directory }
+import ./input { BadInput, Input }
 import ./phone { Country }
-import ./pooling { BadExport, Directory, Export, Settings }
+import ./pooling { Settings }
 import ./sharing { Threshold }
 import ./sheets
 
@@ -56,7 +58,7 @@ fn main() -> u8 {
   options = cli.read<Options>("contact-slots") catch e { return cli.report(e) }
   pooled = read_and_pool(options) catch e {
     return match e {
-      BadExport(bad) => complain(1, "{bad.file}:{bad.damage.line}: {bad.damage.reason.message}")
+      BadInput(bad) => complain(1, "{bad.file}:{bad.damage.line}: {bad.damage.reason.message}")
       BadDecision(bad) => complain(1, "{bad.row.file}:{bad.row.line}: {bad.problem.message()}")
       InputIsOutput(input) => complain(2, "{input.file} is an input, and would be overwritten")
       io.Error(reason) => complain(2, "{reason}")
@@ -117,10 +119,10 @@ fn read_and_pool(options: Options) -> Directory {
   pooling.pool(exports, settings, decision_files)
 }
 
-fn read_inputs(files: [cli.File], out: Path) -> List<Export> {
-  var inputs = List<Export>()
+fn read_inputs(files: [cli.File], out: Path) -> List<Input> {
+  var inputs = List<Input>()
   for file in files.sorted_by(file => file.text()) {
-    inputs.push(Export { contents: io.read(file.path()), file: file.text() })
+    inputs.push(Input { contents: io.read(file.path()), file: file.text() })
     if is_output(file.path(), out) { fail InputIsOutput { file: file.text() } }
   }
 

@@ -3,7 +3,9 @@
 import csv
 import random
 import ./decisions { BadDecision }
-import ./pooling { Directory, Export, Settings }
+import ./directory { Directory }
+import ./input { Input }
+import ./pooling { Settings }
 import ./samples { vcards }
 import ./sheets
 
@@ -69,7 +71,7 @@ fn drawn_office(edit rng: random.Rng) -> Office {
 }
 
 // Each card's note is its position, and each has as many lines as any other.
-fn Office.book(self) -> Export {
+fn Office.book(self) -> Input {
   bodies: List<Text> = List.filled_by(@pages.size, at => {
     page = @pages[at]
     lines: List<Text> = Thing.all.map(thing => if page.things.has(thing) {
@@ -81,7 +83,7 @@ fn Office.book(self) -> Export {
     "FN:{page.name.text}|NOTE:{at}|{lines.join("|")}"
   })
 
-  Export { contents: vcards(bodies).into_bytes(), file: "=a.vcf" }
+  Input { contents: vcards(bodies).into_bytes(), file: "=a.vcf" }
 }
 
 fn cited(at: Int) -> Text { "=a.vcf:{at * (Thing.all.size + 4) + 1}" }
@@ -91,11 +93,11 @@ fn Office.row(self, decision: Str, pair: (Int, Int)) -> List<Text> {
   [decision, @pages[a].name.text, cited(a), @pages[b].name.text, cited(b)]
 }
 
-fn sheet_of(rows: [List<Text>]) -> Export {
+fn sheet_of(rows: [List<Text>]) -> Input {
   var sheet = csv.Writer.for_people(',')
   sheet.write_row(["Decision", "Name", "Card", "Other name", "Other card", "Value"])
   for row in rows { sheet.write_row(row) }
-  Export { contents: sheet.take_text().into_bytes(), file: "d.csv" }
+  Input { contents: sheet.take_text().into_bytes(), file: "d.csv" }
 }
 
 // Returns none if the decisions are refused. They're shuffled, and dealt into two files.
@@ -107,7 +109,7 @@ fn Office.pooled(self, edit rng: random.Rng) -> Directory? {
   pooled_with(@book(), [sheet_of(rows[..cut]), sheet_of(rows[cut..])], @join_namesakes)
 }
 
-fn pooled_with(book: Export, decided: [Export], join_namesakes: Bool = false) -> Directory? {
+fn pooled_with(book: Input, decided: [Input], join_namesakes: Bool = false) -> Directory? {
   settings = Settings { country: none, shared_at: 3, join_namesakes }
   pooling.pool([book], settings, decided) catch BadDecision(_) { none }
 }
@@ -380,7 +382,7 @@ test "a row of the list can be filled in and handed back" (seed: u32) {
   for found in pooled.duplicates {
     line = sheets.duplicate_list([found], pooled.contacts).lines()[1].trim_prefix("\"\"")
     for decision in ["same", "different"] {
-      sheet = Export { contents: concat([header, decision, line]), file: "d.csv" }
+      sheet = Input { contents: concat([header, decision, line]), file: "d.csv" }
       after = pooled_with(office.book(), [sheet]) else panic("its cards are found")
       if decision == "same" {
         expect after.contacts.size == pooled.contacts.size - 1

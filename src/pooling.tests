@@ -1,14 +1,16 @@
 import csv
 import random
 import tasks
-import ./card { Source }
-import ./samples { vcards }
+import ./books { read_all }
+import ./damage { Damage }
+import ./input { BadInput }
+import ./samples { encoded, vcards }
 import ./sheets
 
 const usual = Settings { country: :us, shared_at: 3 }
 
-fn export_of(file: Str, bodies: [Text]) -> Export {
-  Export { contents: vcards(bodies).into_bytes(), file }
+fn export_of(file: Str, bodies: [Text]) -> Input {
+  Input { contents: vcards(bodies).into_bytes(), file }
 }
 
 test "cards are joined across files, and contacts are sorted by name" {
@@ -24,14 +26,14 @@ test "cards are joined across files, and contacts are sorted by name" {
 }
 
 test "a file's contents say what format it's in" {
-  sheet = Export { contents: copy "\u{feff}Name,Phone\nAnn Lee,1\n".bytes, file: "a" }
+  sheet = Input { contents: copy "\u{feff}Name,Phone\nAnn Lee,1\n".bytes, file: "a" }
   pooled = pool([sheet, export_of("b", ["FN:Ann Lee|TEL:1"]), export_of("empty", [])], usual)
   expect (pooled.card_count, pooled.contacts.size) == (2, 1)
 }
 
 test "a sheet that's marked as UTF-8 is refused if it isn't" {
-  sheet = Export { contents: concat(["\u{feff}Name\nZoë Park\nRen", [0xc3]]), file: "a" }
-  expect pool([sheet], usual) fails BadExport {
+  sheet = Input { contents: concat(["\u{feff}Name\nZoë Park\nRen", [0xc3]]), file: "a" }
+  expect pool([sheet], usual) fails BadInput {
     file: "a",
     damage: Damage { line: 3, reason: :bad_encoding },
   }
@@ -118,10 +120,10 @@ fn Entry.values(self) -> Set<Text> {
   values
 }
 
-fn exports_of(entries: [Entry]) -> List<Export> {
+fn exports_of(entries: [Entry]) -> List<Input> {
   entries
     .group_by(entry => (entry.file, entry.format))
-    .map((key, own) => Export { contents: contents_of(own, key.1), file: "{key.0}.{key.1}" })
+    .map((key, own) => Input { contents: contents_of(own, key.1), file: "{key.0}.{key.1}" })
 }
 
 test "a card's name and details are written once in one row, and reported if in its notes" (
@@ -177,13 +179,13 @@ test "copies of files change nothing, but which name the report cites" (
   for (pick, start) in copies {
     at = Int(pick) % books.size
     file = "{start}/{at}"  // Two different books can't have one path.
-    all.push(Export { ..books[at], file })
+    all.push(Input { ..books[at], file })
     if file.bytes < first_named[at].file.bytes { first_named[at].file = file }
   }
 
   rng.shuffle(edit all)
   pooled = pool(all, usual)
-  expect pooled.card_count == books.sum(book => read_cards(book, none).size)
+  expect pooled.card_count == books.sum(book => read_all([book], none).size)
   expect sheets.directory(pooled.contacts) == sheets.directory(pool(books, usual).contacts)
   expect sheets.loss_report(pooled.contacts)
     == sheets.loss_report(pool(first_named, usual).contacts)
@@ -202,11 +204,11 @@ test "a damaged export is read or refused, with no panic or hang" (
   new_byte: u8?,
 ) {
   text: Text = if is_sheet { rich_sheet } else { vcards([rich_card]) }
-  var export = Export { contents: text.into_bytes(), file: "a" }
+  var export = Input { contents: text.into_bytes(), file: "a" }
   at = Int(position) % export.contents.size
   if new_byte is some(byte) { export.contents[at] = byte } else { export.contents.truncate(at) }
   tasks.isolated(limits: tasks.Limits { cpu: :total(1s), memory: 1 << 28 }, () => {
-    _ = pool([export], usual) catch BadExport { .. } {}
+    _ = pool([export], usual) catch BadInput { .. } {}
   })
 }
 
@@ -219,139 +221,7 @@ test "damage to one row of a marked sheet never changes the name in another" (
   var contents = encoded(last_row, is_utf16)
   at = Int(position) % contents.size
   if new_byte is some(byte) { contents[at] = byte } else { contents.truncate(at) }
-  sheet = Export { contents: encoded(intact, is_utf16) + contents, file: "a" }
-  pooled = pool([sheet], usual) catch BadExport { .. } { return }
+  sheet = Input { contents: encoded(intact, is_utf16) + contents, file: "a" }
+  pooled = pool([sheet], usual) catch BadInput { .. } { return }
   expect pooled.contacts.any(person => person.heading.name == "Zoë Park")
-}
-
-fn encoded(text: Str, is_utf16: Bool) -> List<u8> {
-  if is_utf16 {
-    text.to_utf16().flat_map(unit => copy unit.le_bytes()[..])
-  } else {
-    copy text.bytes
-  }
-}
-
-// Each has its own cell for the row under it.
-table Heading | text: Str         | cell: Str {
-  name        | "Name"            | "Zoë Park"
-  last_name   | "Last Name"       | "Roy"
-  mobile      | "Mobile Phone"    | "1"
-  fax         | "Business Fax"    | "2"
-  email       | "E-mail Address"  | "a@x.test"
-  city        | "Home City"       | "Orléans"
-  google      | "Phone 1 - Value" | "3"
-  notes       | "Notes"           | "Mobile\nName"
-  blank       | ""                | "Name"
-}
-
-type Charset = utf8 | marked_utf8 | windows_1252 | utf16
-data Sheet { headings: [Heading; 3], is_quoted: Bool, charset: Charset }
-
-fn Sheet.contents(self) -> List<u8> {
-  header = @headings.map(heading => if @is_quoted { "\"{heading.text}\"" } else { heading.text })
-  row = @headings.map(heading => "\"{heading.cell}\"")
-  text = "{header.join(",")}\r\n{row.join(",")}\r\n"
-  match @charset {
-    :utf8 => text.into_bytes()
-    :marked_utf8 | :utf16 => encoded("\u{feff}{text}", @charset is :utf16)
-    :windows_1252 => text.char_list().map(c => u8(Int(c)))
-  }
-}
-
-// Leaves out where each card starts.
-fn cards_in(contents: [u8]) -> List<Card> {
-  read_cards(Export { contents: copy contents, file: "a" }, none)
-    .map(one => Card { ..one, source: Source { file: "a", line: 1 } })
-}
-
-test "sheets that are put end to end read as they do apart, or are refused if their headers differ" (
-  others: [Heading; 2],
-  name_at: u8,
-  second_headings: [Heading; 3],
-  is_quoted: (Bool, Bool),
-) {
-  var headings = [Heading.name, others[0], others[1]]
-  headings.swap(0, name_at % 3)
-  pairs: List<(Charset, Charset)> = [
-    (:utf8, :utf8),
-    (:utf8, :marked_utf8),
-    (:marked_utf8, :utf8),
-    (:marked_utf8, :marked_utf8),
-    (:windows_1252, :windows_1252),
-    (:windows_1252, :marked_utf8),
-    (:utf16, :utf16),
-  ]
-
-  for (ours, theirs) in pairs {
-    first = Sheet { headings, is_quoted: is_quoted.0, charset: ours }.contents()
-    same = Sheet { headings, is_quoted: is_quoted.1, charset: theirs }
-    expect cards_in(first + same.contents()) == cards_in(first) + cards_in(same.contents())
-
-    if second_headings == headings { continue }
-    together = first + Sheet { ..same, headings: second_headings }.contents()
-    is_header = not second_headings.has(:blank)
-      and second_headings.any(heading => heading is :name | :last_name)
-      and second_headings.any(heading => heading is not :name | :last_name | :notes)
-    if is_header {
-      line = 3 + headings.count(heading => heading is :notes)
-      expect (cards_in(together).size catch damage { -damage.line }) == -line
-    } else if second_headings.any(heading => heading is not :blank) {
-      expect cards_in(together).size == 3
-    }
-  }
-}
-
-test "a marked vCard isn't decoded again by the character set that it names" {
-  file = encoded("\u{feff}{vcards(["FN;CHARSET=Windows-1252:José Núñez"])}", each(true, false))
-  expect cards_in(file).map(one => one.name) == ["José Núñez"]
-}
-
-test "a marked vCard and one in Windows-1252 read end to end as they do apart" {
-  text = vcards(["FN{each("", ";CHARSET=Windows-1252")}:José"])
-  (marked, unmarked) = (concat(["\u{feff}", text]), text.char_list().map(c => u8(Int(c))))
-  together = each(marked + unmarked, unmarked + marked, concat([unmarked.trim(), marked]))
-  expect cards_in(together).map(one => one.name) == ["José", "José"]
-}
-
-test "a vCard with no mark goes by the character set that it names" {
-  file = vcards(["NOTE:a\u{feff}b|FN;CHARSET=Windows-1252:é"])
-  expect cards_in(file).map(one => one.name) == ["Ã©"]
-}
-
-// `escape` is how quoted-printable writes é in it.
-table Declared | parameter: Str          | escape: Str? {
-  nothing      | ""                      | "=C3=A9"
-  guessed      | ""                      | "=E9"
-  utf8         | ";CHARSET=UTF-8"        | "=C3=A9"
-  windows      | ";CHARSET=Windows-1252" | "=E9"
-  latin        | ";charset=iso-8859-1"   | "=E9"
-  utf16        | ";CHARSET=UTF-16"       | none
-  japanese     | ";CHARSET=Shift_JIS"    | none
-}
-
-// An escaped é is written as quoted-printable, if the property can be.
-table Letter | text: Str {
-  plain      | "a"
-  accent     | "é"
-  escaped    | "é"
-  euro       | "€"
-  chinese    | "王"
-  emoji      | "😀"
-}
-
-test "a marked vCard's text is kept, and only its escapes go by the character set that it names" (
-  letters: List<Letter>,
-  declared: Declared,
-  is_quoted_printable: Bool,
-  is_big_endian: Bool,
-) {
-  escape = if is_quoted_printable { declared.escape } else { none }
-  written = letters.map(letter => (if letter is :escaped { escape } else { none }) else letter.text)
-  head = "{declared.parameter}{if is_quoted_printable { ";QUOTED-PRINTABLE" } else { "" }}"
-  text = "\u{feff}{vcards(["FN{head}:{written.join("")}"])}"
-  file = text.to_utf16()
-    .flat_map(unit => copy (if is_big_endian { unit.be_bytes() } else { unit.le_bytes() })[..])
-  expect cards_in(file).map(one => one.name) == [letters.map(letter => letter.text).join("")]
-  expect cards_in(text) == cards_in(file)
 }

@@ -49,3 +49,11 @@ pub table Caption | text: Str | label: Label {
   fax             | "Fax"     | :fax
   other           | "Other"   | :unlabeled
 }
+
+pub fn encoded(text: Str, is_utf16: Bool) -> List<u8> {
+  if is_utf16 {
+    text.to_utf16().flat_map(unit => copy unit.le_bytes()[..])
+  } else {
+    copy text.bytes
+  }
+}
