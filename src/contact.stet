@@ -44,7 +44,7 @@ pub spec fn Contact.keeps(self, id: Id) -> Bool {
 }
 
 pub fn Contact.new(cards: [Card], shared: Set<Id>, person: Size = 0) -> Contact {
-  claim result.cards == cards
+  claim result.cards == cards and result.person == person
 
   all = candidates(cards, shared)
   (phones, emails, addresses) = (fill(all, :phone), fill(all, :email), fill(all, :address))
