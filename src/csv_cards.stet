@@ -3,6 +3,7 @@ import csv
 import unicode
 import ./card { Card, Extra, Source, join_parts }
 import ./column { Column, is_name_heading, label_of_group }
+import ./csv_rows { best_separator, next_row }
 import ./damage { Damage }
 import ./detail { Kind, Label, as_seen, have_same_words, single_spaced }
 import ./phone { Country }
@@ -105,20 +106,8 @@ fn read_row(
   if cells.is_empty() { none } else { build_card(source, cells, country) }
 }
 
-// Goes by the header alone, since the cells below it may be full of other separators.
 fn separator_of(text: Str) -> csv.Separator {
-  choices: [csv.Separator; 4] = [',', ';', '\t', '|']
-  choices.max_by(separator => known_headings(text, separator)) else ','
-}
-
-fn known_headings(text: Str, separator: csv.Separator) -> Int {
-  var rows = csv.reader(text, separator)
-  _ = rows.next() catch csv.ParseError { .. } { return 0 }
-  rows.row.count(heading => Column.from_heading(heading) is not :other)
-}
-
-fn next_row(edit rows: csv.Reader) -> Bool {
-  rows.next() catch e { fail Damage { line: e.line, reason: :bad_row } }
+  best_separator(text, heading => Column.from_heading(heading) is not :other)
 }
 
 // Outlook has its own words for no date and no gender. In a name, a detail or the like, someone

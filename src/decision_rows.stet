@@ -2,6 +2,7 @@
 import csv
 import unicode
 import ./card { Source }
+import ./csv_rows { best_separator, next_row }
 import ./damage { Damage }
 import ./encoding
 import ./input { BadInput, Input }
@@ -23,12 +24,10 @@ pub fn read_all(sheets: [Input]) -> List<Row> {
 
 fn read_rows(file: Str, contents: [u8]) -> List<Row> {
   text = encoding.sheet_text(contents)
-  separators: [csv.Separator; 4] = [',', ';', '\t', '|']
-  separator = separators.max_by(choice => known_count(text, choice)) else ','
-
+  separator = best_separator(text, cell => known_headings.has(as_heading(cell)))
   var reader = csv.reader(text, separator), rows = List<Row>()
   _ = next_row(edit reader)
-  headings = as_headings(reader.row)
+  headings = reader.row.map(as_heading)
   if not headings.has("decision") { fail Damage { line: 1, reason: :no_decisions } }
 
   header = reader.row
@@ -52,17 +51,7 @@ fn read_rows(file: Str, contents: [u8]) -> List<Row> {
   rows
 }
 
-fn known_count(text: Str, separator: csv.Separator) -> Int {
-  var reader = csv.reader(text, separator)
-  _ = reader.next() catch csv.ParseError { .. } { return 0 }
-  as_headings(reader.row).count(heading => known_headings.has(heading))
-}
-
-fn as_headings(cells: [Text]) -> List<Text> { cells.map(cell => unicode.trim(cell).lower_ascii()) }
-
-fn next_row(edit reader: csv.Reader) -> Bool {
-  reader.next() catch e { fail Damage { line: e.line, reason: :bad_row } }
-}
+fn as_heading(cell: Str) -> Text { unicode.trim(cell).lower_ascii() }
 
 // A cell is blank if its column is absent, or its row stops short of it.
 fn under(heading: Str, headings: [Text], cells: [Text]) -> Text {
