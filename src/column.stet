@@ -1,5 +1,6 @@
 // What the columns of Google's and Outlook's CSV exports mean.
-import ./detail { Kind, Label }
+import unicode
+import ./detail { Kind, Label, as_seen }
 
 // Columns in one group belong together, as "Phone 1 - Label" and "Phone 1 - Value" do, or
 // "Home Street" and "Home City". A part's `order` is its place in the name or the address.
@@ -89,6 +90,28 @@ fn address_part(group: Str, part: Str) -> Column {
   }
 
   :address_part(group, order)
+}
+
+// A `dropped` cell is Outlook's own bookkeeping. Unlike a blank, it still makes its row a card.
+pub type Content = blank | dropped | kept
+
+// Outlook has its own words for no date and no gender. In a name, a detail or the like, someone
+// typed them.
+pub fn Column.content_of(self, cell: Str) -> Content {
+  text = cell.trim()
+  if text == "" { return :blank }
+  match self {
+    :other | :other_organization | :private_flag if text is "0/0/00" | "Unspecified" => :blank
+    :private_flag if as_seen(text).lower_ascii() is "true" | "false" => :dropped
+    :bookkeeping if not may_be_detail(text) => :dropped
+    else => :kept
+  }
+}
+
+// A sheet that's made by hand may put one under Outlook's headings. A lone digit is just a
+// priority.
+fn may_be_detail(text: Str) -> Bool {
+  text.has('@') or (text.chars.any(unicode.is_digit) and text.char_count() > 1)
 }
 
 // Outlook has no label columns, and says it in the heading.

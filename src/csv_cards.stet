@@ -5,10 +5,10 @@ import ./card { Card, Extra, Source, join_parts }
 import ./column { Column, is_name_heading, label_of_group }
 import ./csv_rows { best_separator, next_row }
 import ./damage { Damage }
-import ./detail { Kind, Label, as_seen, have_same_words, single_spaced }
+import ./detail { Kind, Label, have_same_words, single_spaced }
 import ./phone { Country }
 
-// A cell that isn't blank.
+// A cell that's kept.
 data Cell { heading: Text, column: Column, text: Text }
 
 // Google puts this between several values in one cell.
@@ -67,7 +67,7 @@ fn is_header(row: [Text], columns: [Column]) -> Bool {
   require row.size == columns.size
 
   for at, written in row {
-    if is_blank(written, columns[at]) { return false }
+    if columns[at].content_of(written) is :blank { return false }
   }
 
   row.any(written => is_name_heading(written))
@@ -90,32 +90,27 @@ fn read_row(
     has_no_details(row, columns)
   }
 
-  var cells = List<Cell>()
+  var cells = List<Cell>(), is_blank = true
   for at, written in row {
+    invariant not is_blank or cells.is_empty()
     invariant every done in 0..at {
       if is_detail(row[done], columns[done]) {
         cells.any(cell => cell.text == row[done] and cell.column == columns[done])
       }
     }
 
-    if not is_blank(written, columns[at]) {
+    content = columns[at].content_of(written)
+    if content is not :blank { is_blank = false }
+    if content is :kept {
       cells.push(Cell { heading: headings[at], column: columns[at], text: written })
     }
   }
 
-  if cells.is_empty() { none } else { build_card(source, cells, country) }
+  if is_blank { none } else { build_card(source, cells, country) }
 }
 
 fn separator_of(text: Str) -> csv.Separator {
   best_separator(text, heading => Column.from_heading(heading) is not :other)
-}
-
-// Outlook has its own words for no date and no gender. In a name, a detail or the like, someone
-// typed them.
-fn is_blank(written: Str, meaning: Column) -> Bool {
-  written.trim() == ""
-    or (meaning is :other | :other_organization | :private_flag
-      and written.trim() is "0/0/00" | "Unspecified")
 }
 
 fn build_card(source: Source, cells: [Cell], country: Country?) -> Card {
@@ -144,8 +139,6 @@ fn build_card(source: Source, cells: [Cell], country: Country?) -> Card {
         add_values(edit built, kind, cell.text, label_of(group, cells), country)
       :notes => built.add_note(cell.text)
       :name_prefix | :name_suffix | :label(_) => {}
-      :private_flag if as_seen(cell.text).lower_ascii() is "true" | "false" => {}
-      :bookkeeping if not may_be_detail(cell.text) => {}
       :full_name | :job_title | :private_flag | :bookkeeping | :other =>
         built.add_extra(cell.heading, cell.text)
     }
@@ -169,12 +162,6 @@ fn build_card(source: Source, cells: [Cell], country: Country?) -> Card {
   }
 
   built
-}
-
-// A sheet that's made by hand may put one under Outlook's headings. A lone digit is just a
-// priority.
-fn may_be_detail(cell: Str) -> Bool {
-  cell.has('@') or (cell.chars.any(unicode.is_digit) and cell.trim().char_count() > 1)
 }
 
 fn add_organization(edit built: Card, cell: Cell) {
