@@ -33,7 +33,6 @@ const extension_marks: List<Text> = [";ext=", "extension", "ext.", "ext", "x", "
 
 // No phone number has more, by E.164. Longer ones are two, as in "020 7946 0000 020 7946 0001".
 const max_total_digits = 15
-const min_foreign_digits = 9
 const padding = ascii_set("+0")
 
 // Returns a number such as "+442079460000 x12", or none if the text isn't just one phone number.
@@ -68,17 +67,21 @@ fn has_alternative(text: Str, exit: Str) -> Bool {
   pieces.first_items(max(pieces.size - 1, 0)).any(piece => looks_whole(piece, exit))
 }
 
-// A whole number is taken to have seven digits or more, or nine with its country's code. Ten
-// that start with 011 may be a national number, as in Johannesburg.
+// A whole number is taken to have seven digits or more, or nine with its country's code.
 fn looks_whole(number: Str, exit: Str) -> Bool {
-  if number.starts_with("011") and number.size >= 10 { return true }
-
-  foreign = number.strip_prefix("+") else number.strip_prefix(exit)
+  foreign = number.strip_prefix("+") else after_exit(number, exit)
   if foreign is some(digits) {
-    digits.size >= min_foreign_digits
+    digits.size >= 9
   } else {
     number.size - number.skip(0, padding) >= 7
   }
+}
+
+// Returns the rest of the number, if it starts as a call abroad does. North America's 011 also
+// starts national numbers of ten or eleven digits, such as Johannesburg's and Leeds's.
+fn after_exit(number: Str, exit: Str) -> Str? {
+  if number.starts_with("011") and number.size is 10 | 11 { return none }
+  number.strip_prefix(exit)
 }
 
 // The 0 in "+44 (0)20" is only dialed from inside the country. Italy's landlines keep theirs.
@@ -109,10 +112,7 @@ fn is_digits(text: Str) -> Bool { not text.is_empty() and text.bytes.all(b => b.
 // Returns the number with its country code, or as it is if there's no telling what that would be.
 fn Country.international(self, number: Str) -> Text {
   if number.starts_with("+") or number.size < @min_digits { return number }
-  if number.strip_prefix(@exit) is some(foreign) {
-    // North America's 011 also starts national numbers elsewhere, such as Leeds's 0113 496 0001.
-    return if @exit == "011" and foreign.size < min_foreign_digits { number } else { "+{foreign}" }
-  }
+  if after_exit(number, @exit) is some(foreign) { return "+{foreign}" }
 
   // North Americans usually leave their trunk prefix out.
   national = number.trim_prefix(@trunk)
