@@ -1,5 +1,5 @@
 import ./card { Source }
-import ./samples { encoded, vcards }
+import ./samples { Charset, vcards }
 
 // Each has its own cell for the row under it.
 table Heading | text: Str         | cell: Str {
@@ -14,18 +14,12 @@ table Heading | text: Str         | cell: Str {
   blank       | ""                | "Name"
 }
 
-type Charset = utf8 | marked_utf8 | windows_1252 | utf16
 data Sheet { headings: [Heading; 3], is_quoted: Bool, charset: Charset }
 
 fn Sheet.contents(self) -> List<u8> {
   header = @headings.map(heading => if @is_quoted { "\"{heading.text}\"" } else { heading.text })
   row = @headings.map(heading => "\"{heading.cell}\"")
-  text = "{header.join(",")}\r\n{row.join(",")}\r\n"
-  match @charset {
-    :utf8 => text.into_bytes()
-    :marked_utf8 | :utf16 => encoded("\u{feff}{text}", @charset is :utf16)
-    :windows_1252 => text.char_list().map(c => u8(Int(c)))
-  }
+  @charset.file_of("{header.join(",")}\r\n{row.join(",")}\r\n")
 }
 
 // Leaves out where each card starts.
@@ -72,13 +66,13 @@ test "sheets that are put end to end read as they do apart, or are refused if th
 }
 
 test "a marked vCard isn't decoded again by the character set that it names" {
-  file = encoded("\u{feff}{vcards(["FN;CHARSET=Windows-1252:José Núñez"])}", each(true, false))
+  file = each(Charset.utf16, :marked_utf8).file_of(vcards(["FN;CHARSET=Windows-1252:José Núñez"]))
   expect cards_in(file).map(one => one.name) == ["José Núñez"]
 }
 
 test "a marked vCard and one in Windows-1252 read end to end as they do apart" {
   text = vcards(["FN{each("", ";CHARSET=Windows-1252")}:José"])
-  (marked, unmarked) = (concat(["\u{feff}", text]), text.char_list().map(c => u8(Int(c))))
+  (marked, unmarked) = (Charset.marked_utf8.file_of(text), Charset.windows_1252.file_of(text))
   together = each(marked + unmarked, unmarked + marked, concat([unmarked.trim(), marked]))
   expect cards_in(together).map(one => one.name) == ["José", "José"]
 }

@@ -4,7 +4,7 @@ import csv
 import ./directory { Directory }
 import ./input { Input }
 import ./pooling { Settings }
-import ./samples { vcards }
+import ./samples { book_of, input_of }
 
 table Colleague | given: Str | family: Str {
   ann_lee       | "Ann"      | "Lee"
@@ -70,13 +70,13 @@ fn Entry.export(self, who: Colleague, number: Str, file: Str) -> Input {
 
   if not @is_sheet {
     card = "FN:{shown}|N:{family};{given}|TEL:{number}"
-    return Input { contents: vcards([card]).into_bytes(), file }
+    return book_of([card], file)
   }
 
   var sheet = csv.Writer.for_programs(',')
   sheet.write_row(["Name", "First Name", "Last Name", "Phone"])
   sheet.write_row([shown, given, family, number])
-  Input { contents: sheet.take_text().into_bytes(), file }
+  input_of(sheet.take_text(), file)
 }
 
 fn pooled(exports: [Input]) -> Directory {
@@ -148,13 +148,13 @@ fn Honored.export(self, who: Colleague, number: Str, file: Str) -> Input {
   if not @is_sheet {
     parts = "{who.family};{who.given};;{prefix};{suffix}"
     card = "FN:{shown}|N:{parts}|TEL:{number}|ORG:Acme"
-    return Input { contents: vcards([card]).into_bytes(), file }
+    return book_of([card], file)
   }
 
   var sheet = csv.Writer.for_programs(',')
   sheet.write_row(["Name", "Suffix", "Title", "First Name", "Last Name", "Phone", "Company"])
   sheet.write_row([shown, suffix, prefix, who.given, who.family, number, "Acme"])
-  Input { contents: sheet.take_text().into_bytes(), file }
+  input_of(sheet.take_text(), file)
 }
 
 test "no prefix or suffix changes whom a card is joined to or listed against" (one: Honored) {

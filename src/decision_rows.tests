@@ -1,4 +1,5 @@
 import random
+import ./samples { Charset }
 
 fn shown(contents: [u8]) -> List<Text> {
   read_rows("d.csv", contents).map(row => {
@@ -23,8 +24,6 @@ test "a file that has no Decision column, or can't be read as CSV, is refused" {
   expect shown("Decision,Name\n,Ann\nsame,\"Bo\n") fails Damage { line: 3, reason: :bad_row }
 }
 
-type Charset = utf8 | marked_utf8 | windows_1252 | utf16
-
 test "a row reads the same, however a spreadsheet saves it" (seed: u32, charset: Charset) {
   var columns: List<(Text, Text)> = [
     ("Decision", "same"),
@@ -42,13 +41,6 @@ test "a row reads the same, however a spreadsheet saves it" (seed: u32, charset:
   var sheet = csv.Writer.for_programs(separators[rng.below(4)])
   sheet.write_row(columns.map(column => column.0))
   sheet.write_row(columns.map(column => column.1))
-  text = sheet.take_text()
-  contents: List<u8> = match charset {
-    :utf8 => text.into_bytes()
-    :marked_utf8 => concat(["\u{feff}", text])
-    :windows_1252 => text.char_list().map(c => u8(Int(c)))
-    :utf16 => "\u{feff}{text}".to_utf16().flat_map(unit => copy unit.le_bytes()[..])
-  }
-
-  expect shown(contents) == ["2: same|Lee, Zoë|a;b.vcf:1|\"Bo\" | Ek|c.csv|'+44"]
+  expect shown(charset.file_of(sheet.take_text()))
+    == ["2: same|Lee, Zoë|a;b.vcf:1|\"Bo\" | Ek|c.csv|'+44"]
 }

@@ -1,24 +1,18 @@
 import ./directory { Directory }
-import ./input { Input }
 import ./pooling { Settings }
-import ./samples { vcards }
+import ./samples { book_of, input_of, shown_rows }
 import ./sheets
 
 // Pools one book, a.vcf, with these rows of decisions.
 fn pooled(bodies: [Text], rows: [Text]) -> Directory {
   sheet = "Decision,Name,Card,Other name,Other card,Value\n{rows.join("\n")}"
-  pooling.pool(
-    [Input { contents: vcards(bodies).into_bytes(), file: "a.vcf" }],
-    Settings { country: :gb, shared_at: 3 },
-    [Input { contents: sheet.into_bytes(), file: "d.csv" }],
-  )
+  pooling.pool([book_of(bodies)], Settings { country: :gb, shared_at: 3 }, [
+    input_of(sheet, "d.csv"),
+  ])
 }
 
-// Each row of the directory, with | between the cells that aren't empty.
-fn Directory.rows(self) -> List<Text> {
-  csv.rows(sheets.directory(@contacts), ',')[1..]
-    .map(row => row[1..].filter(cell => cell != "").join("|"))
-}
+// Leaves out the contacts' numbers.
+fn Directory.rows(self) -> List<Text> { shown_rows(sheets.directory(@contacts), first_column: 1) }
 
 // Returns the line and the message.
 fn refusal(bodies: [Text], rows: [Text]) -> Text {

@@ -1,11 +1,9 @@
-import ./input { Input }
 import ./pooling { Settings }
-import ./samples { vcards }
+import ./samples { book_of }
 
 // Shows each row with the numbers that the directory gives its contacts.
 fn listed(bodies: [Text]) -> List<Text> {
-  book = Input { contents: vcards(bodies).into_bytes(), file: "a.vcf" }
-  found = pooling.pool([book], Settings { country: none, shared_at: 3 }).duplicates
+  found = pooling.pool([book_of(bodies)], Settings { country: none, shared_at: 3 }).duplicates
   found.map(row => "{row.contact + 1} {row.other + 1} {row.reason.text}: {row.value}")
 }
 

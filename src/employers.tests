@@ -1,7 +1,7 @@
 // These tests know where each card's person works, and go through the readers.
 import ./input { Input }
 import ./pooling { Settings }
-import ./samples { vcards }
+import ./samples { book_of, input_of }
 
 // A comma in a firm's own name doesn't start a department.
 table Firm | text: Str {
@@ -32,8 +32,7 @@ fn Career.export(self, file: Str) -> Input {
     row.add(",\"{firm.text}\"")
   }
 
-  text: Text = if @is_sheet { "{header}\n{row}\n" } else { vcards([card]) }
-  Input { contents: text.into_bytes(), file }
+  if @is_sheet { input_of("{header}\n{row}\n", file) } else { book_of([card], file) }
 }
 
 test "namesakes are listed, or joined, just if they have a firm in common, however it's written" (

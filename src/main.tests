@@ -3,7 +3,7 @@ import csv
 import server/scenarios {
   CommandResult, check_all_or_nothing, check_concurrent, read_file, run_command, write_file,
 }
-import ./samples { vcards }
+import ./samples { shown_rows, vcards }
 
 fn with_tool(scene: fn()) {
   scenarios.run(main, autostart: false, () => {
@@ -142,10 +142,8 @@ fn success(pooled: Str, pushed: Int, shared: Int = 0, listed: Int = 0) -> Comman
   }
 }
 
-// Each row of an output file below its header, with | between the cells that aren't empty.
 fn rows_of(file: Str) -> List<Text> {
-  text = read_file("out/{file}") else panic("it was written")
-  csv.rows(text, ',')[1..].map(row => row.filter(cell => cell != "").join("|"))
+  shown_rows(read_file("out/{file}") else panic("it was written"))
 }
 
 test "a main number, or one that has extensions, joins nobody" with scenarios {

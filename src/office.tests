@@ -6,7 +6,7 @@ import ./decisions { BadDecision }
 import ./directory { Directory }
 import ./input { Input }
 import ./pooling { Settings }
-import ./samples { vcards }
+import ./samples { book_of, input_of }
 import ./sheets
 
 // Names agree if they have the same `who`, and are equal if they have the same `plain`.
@@ -83,7 +83,7 @@ fn Office.book(self) -> Input {
     "FN:{page.name.text}|NOTE:{at}|{lines.join("|")}"
   })
 
-  Input { contents: vcards(bodies).into_bytes(), file: "=a.vcf" }
+  book_of(bodies, "=a.vcf")
 }
 
 fn cited(at: Int) -> Text { "=a.vcf:{at * (Thing.all.size + 4) + 1}" }
@@ -97,7 +97,7 @@ fn sheet_of(rows: [List<Text>]) -> Input {
   var sheet = csv.Writer.for_people(',')
   sheet.write_row(["Decision", "Name", "Card", "Other name", "Other card", "Value"])
   for row in rows { sheet.write_row(row) }
-  Input { contents: sheet.take_text().into_bytes(), file: "d.csv" }
+  input_of(sheet.take_text(), "d.csv")
 }
 
 // Returns none if the decisions are refused. They're shuffled, and dealt into two files.
@@ -382,7 +382,7 @@ test "a row of the list can be filled in and handed back" (seed: u32) {
   for found in pooled.duplicates {
     line = sheets.duplicate_list([found], pooled.contacts).lines()[1].trim_prefix("\"\"")
     for decision in ["same", "different"] {
-      sheet = Input { contents: concat([header, decision, line]), file: "d.csv" }
+      sheet = input_of("{header}{decision}{line}", "d.csv")
       after = pooled_with(office.book(), [sheet]) else panic("its cards are found")
       if decision == "same" {
         expect after.contacts.size == pooled.contacts.size - 1

@@ -4,20 +4,16 @@ import tasks
 import ./books { read_all }
 import ./damage { Damage }
 import ./input { BadInput }
-import ./samples { encoded, vcards }
+import ./samples { Charset, book_of, input_of, vcards }
 import ./sheets
 
 const usual = Settings { country: :us, shared_at: 3 }
 
-fn export_of(file: Str, bodies: [Text]) -> Input {
-  Input { contents: vcards(bodies).into_bytes(), file }
-}
-
 test "cards are joined across files, and contacts are sorted by name" {
   pooled = pool(
     [
-      export_of("a", ["TEL:9", "FN:Zoe Ek|TEL:202 555 0101"]),
-      export_of("b", ["FN:Z. Ek|TEL:+12025550101", "FN:émile Roy"]),
+      book_of(["TEL:9", "FN:Zoe Ek|TEL:202 555 0101"], "a"),
+      book_of(["FN:Z. Ek|TEL:+12025550101", "FN:émile Roy"], "b"),
     ],
     usual,
   )
@@ -26,8 +22,8 @@ test "cards are joined across files, and contacts are sorted by name" {
 }
 
 test "a file's contents say what format it's in" {
-  sheet = Input { contents: copy "\u{feff}Name,Phone\nAnn Lee,1\n".bytes, file: "a" }
-  pooled = pool([sheet, export_of("b", ["FN:Ann Lee|TEL:1"]), export_of("empty", [])], usual)
+  sheet = input_of("\u{feff}Name,Phone\nAnn Lee,1\n", "a")
+  pooled = pool([sheet, book_of(["FN:Ann Lee|TEL:1"], "b"), book_of([], "empty")], usual)
   expect (pooled.card_count, pooled.contacts.size) == (2, 1)
 }
 
@@ -40,21 +36,21 @@ test "a sheet that's marked as UTF-8 is refused if it isn't" {
 }
 
 test "a file that's named twice is read once" {
-  book = export_of("a", ["FN:Ann Lee"])
+  book = book_of(["FN:Ann Lee"], "a")
   expect pool([book, book], usual).card_count == 1
 }
 
 test "a name with an @ or in parentheses still tells people apart" {
   (before, after) = each(("", " @ Acme"), ("", " <sales@x.test>"), ("(", ")"))
   bodies: List<Text> = ["Ann", "Bo", "Cy"].map(who => "FN:{before}{who}{after}|TEL:100")
-  pooled = pool([export_of("a", bodies)], usual)
+  pooled = pool([book_of(bodies, "a")], usual)
   expect (pooled.contacts.size, pooled.shared_count) == (3, 1)
 }
 
 test "names that are spelled out tell people apart, whatever heads their cards" {
   shown = each("Ann", "Acme", "sales@x.test")
   bodies: List<Text> = ["Lee", "Ek", "Po"].map(family => "FN:{shown}|N:{family};Ann|TEL:100")
-  pooled = pool([export_of("a", bodies)], usual)
+  pooled = pool([book_of(bodies, "a")], usual)
   expect (pooled.contacts.size, pooled.shared_count) == (3, 1)
 }
 
@@ -103,14 +99,14 @@ fn sheet_of(entries: [Entry]) -> Text {
   var sheet = csv.Writer.for_programs(',')
   sheet.write_row(["Name", "Phone 1 - Value", "E-mail 1 - Value", "Address 1 - Formatted"])
   for entry in entries { sheet.write_row(entry.row()) }
-  "\u{feff}{sheet.take_text()}"
+  sheet.take_text()
 }
 
 fn contents_of(entries: [Entry], format: Format) -> List<u8> {
   match format {
     :vcard => vcards(entries.map(entry => entry.body())).into_bytes()
-    :sheet => sheet_of(entries).into_bytes()
-    :utf16_sheet => sheet_of(entries).to_utf16().flat_map(unit => copy unit.le_bytes()[..])
+    :sheet => Charset.marked_utf8.file_of(sheet_of(entries))
+    :utf16_sheet => Charset.utf16.file_of(sheet_of(entries))
   }
 }
 
@@ -203,8 +199,7 @@ test "a damaged export is read or refused, with no panic or hang" (
   position: u16,
   new_byte: u8?,
 ) {
-  text: Text = if is_sheet { rich_sheet } else { vcards([rich_card]) }
-  var export = Input { contents: text.into_bytes(), file: "a" }
+  var export = if is_sheet { input_of(rich_sheet, "a") } else { book_of([rich_card], "a") }
   at = Int(position) % export.contents.size
   if new_byte is some(byte) { export.contents[at] = byte } else { export.contents.truncate(at) }
   tasks.isolated(limits: tasks.Limits { cpu: :total(1s), memory: 1 << 28 }, () => {
@@ -217,11 +212,11 @@ test "damage to one row of a marked sheet never changes the name in another" (
   position: u8,
   new_byte: u8?,
 ) {
-  (intact, last_row) = ("\u{feff}Name\nZoë Park\n", "René 王 😀")
-  var contents = encoded(last_row, is_utf16)
+  charset: Charset = if is_utf16 { :utf16 } else { :marked_utf8 }
+  var contents = charset.encode("René 王 😀")
   at = Int(position) % contents.size
   if new_byte is some(byte) { contents[at] = byte } else { contents.truncate(at) }
-  sheet = Input { contents: encoded(intact, is_utf16) + contents, file: "a" }
+  sheet = Input { contents: charset.file_of("Name\nZoë Park\n") + contents, file: "a" }
   pooled = pool([sheet], usual) catch BadInput { .. } { return }
   expect pooled.contacts.any(person => person.heading.name == "Zoë Park")
 }

@@ -1,6 +1,8 @@
-// Cards for other tests to use.
+// Cards, files and helpers for other tests to use.
+import csv
 import ./card { Card, Source }
 import ./detail { Detail, Label }
+import ./input { Input }
 import ./vcard
 
 // A value with an @ is an email, and any other is a phone.
@@ -14,6 +16,10 @@ pub fn card_with(name: Str, values: [Text]) -> Card {
 pub fn vcards(bodies: [Text]) -> Text {
   bodies.map(body => "BEGIN:VCARD\n{body.replace("|", "\n")}\nEND:VCARD\n").join("")
 }
+
+pub fn input_of(text: Str, file: Str) -> Input { Input { contents: copy text.bytes, file } }
+
+pub fn book_of(bodies: [Text], file: Str = "a.vcf") -> Input { input_of(vcards(bodies), file) }
 
 pub fn cards_from(bodies: [Text]) -> List<Card> { vcard.read_cards("a.vcf", vcards(bodies), none) }
 
@@ -50,10 +56,23 @@ pub table Caption | text: Str | label: Label {
   other           | "Other"   | :unlabeled
 }
 
-pub fn encoded(text: Str, is_utf16: Bool) -> List<u8> {
-  if is_utf16 {
-    text.to_utf16().flat_map(unit => copy unit.le_bytes()[..])
-  } else {
-    copy text.bytes
+// Windows-1252 has only Latin-1's letters here.
+pub type Charset = utf8 | marked_utf8 | windows_1252 | utf16
+
+// Returns a whole file, which starts with a byte-order mark if its character set has one.
+pub fn Charset.file_of(self, text: Str) -> List<u8> {
+  @encode(if self is :marked_utf8 | :utf16 { "\u{feff}{text}" } else { text })
+}
+
+pub fn Charset.encode(self, text: Str) -> List<u8> {
+  match self {
+    :utf8 | :marked_utf8 => copy text.bytes
+    :windows_1252 => text.char_list().map(c => u8(Int(c)))
+    :utf16 => text.to_utf16().flat_map(unit => copy unit.le_bytes()[..])
   }
+}
+
+// Each row of an output file below its header, with | between the cells that aren't empty.
+pub fn shown_rows(sheet: Str, first_column: Int = 0) -> List<Text> {
+  csv.rows(sheet, ',')[1..].map(row => row[first_column..].filter(cell => cell != "").join("|"))
 }
