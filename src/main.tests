@@ -118,21 +118,23 @@ test "whatever fails, each file is the old one or the new one" with scenarios {
   })
 }
 
-// Runs the tool on these files, as a British office would, and hands over what it printed. d.csv
-// and e.csv are decisions.
-fn pool_files(files: [(Text, Text)], check: fn(CommandResult), options: Str = "") {
+// Runs the tool on these books and files of decisions, each a name and its text, and hands over
+// what it printed. By default it's run as a British office would.
+fn pool_files(
+  books: [(Text, Text)],
+  decisions: [(Text, Text)] = [],
+  options: Str = "",
+  country: Str = "gb",
+  check: fn(CommandResult),
+) {
   scenarios.run(main, autostart: false, () => {
-    var command = "--country gb -o out{options}"
-    for (name, contents) in files {
-      write_file(name, contents)
-      command.add(if name is "d.csv" | "e.csv" { " --decisions {name}" } else { " {name}" })
-    }
-
-    check(run_command(command))
+    for (name, text) in copy books + decisions { write_file(name, text) }
+    words = books.map(file => file.0) + decisions.map(file => "--decisions {file.0}")
+    check(run_command("{words.join(" ")} --country {country} -o out {options}".trim()))
   })
 }
 
-fn book(bodies: [Text]) -> Text { vcards(bodies).replace("\n", "\r\n") }
+fn crlf_vcards(bodies: [Text]) -> Text { vcards(bodies).replace("\n", "\r\n") }
 
 fn success(pooled: Str, pushed: Int, shared: Int = 0, listed: Int = 0) -> CommandResult {
   CommandResult {
@@ -147,7 +149,7 @@ fn rows_of(file: Str) -> List<Text> {
 }
 
 test "a main number, or one that has extensions, joins nobody" with scenarios {
-  cards = book([
+  cards = crlf_vcards([
     "VERSION:3.0|FN:John Smith|TEL;TYPE=MAIN:020 7946 0000|TEL;TYPE=CELL:07700 900001",
     "VERSION:3.0|FN:John|TEL;TYPE=WORK:020 7946 0000|TEL;TYPE=CELL:07700 900002",
     "VERSION:3.0|FN:Mary Ray|TEL;TYPE=WORK:020 7946 0100|EMAIL:mary@x.test",
@@ -195,7 +197,7 @@ test "a different header further down exits with 1, and writes nothing" with sce
 }
 
 test "a copy of a book counts once, under the name that sorts first" with scenarios {
-  cards = book([
+  cards = crlf_vcards([
     "VERSION:3.0|FN:Ann Lee|ADR:;;1 High St;Leeds;;;",
     "VERSION:3.0|FN:Bob Ray|TEL:07700 900001",
   ])
@@ -203,7 +205,7 @@ test "a copy of a book counts once, under the name that sorts first" with scenar
     expect run_command("copy.vcf a.vcf ./a.vcf -o out") == success("2 cards into 2 contacts", 0)
   })
 
-  noted = book(["FN:Ann Lee|BDAY:May"])
+  noted = crlf_vcards(["FN:Ann Lee|BDAY:May"])
   pool_files([("a.vcf", noted), ("Z.vcf", noted), ("é.vcf", noted)], _ => {
     expect rows_of(report_file) == ["1|Ann Lee|Birthday|May|in notes|no column for it|Z.vcf:1"]
   })
@@ -239,7 +241,7 @@ test "Google's formatted address and its parts are one address" with scenarios {
 }
 
 test "a number that's both a phone and a fax is filed as a phone" with scenarios {
-  ann = book([
+  ann = crlf_vcards([
     "VERSION:3.0|FN:Ann Lee|TEL;TYPE=work,voice,fax:020 7946 0001|TEL;TYPE=cell:07700 900001"
       + "|TEL;TYPE=home:0113 496 0001|TEL;TYPE=pager:07700 900009",
   ])
@@ -255,10 +257,10 @@ test "a number that's both a phone and a fax is filed as a phone" with scenarios
 }
 
 test "a fold keeps its space in vCard 2.1, and not in 3.0" with scenarios {
-  older = book([
+  older = crlf_vcards([
     "VERSION:2.1|FN:Ann| Lee|TEL;CELL:07700 900001|ADR;WORK:;;1 High| Street;Leeds;;LS1 1AA;",
   ])
-  newer = book([
+  newer = crlf_vcards([
     "VERSION:3.0|FN:Ann Lee|TEL;TYPE=CELL:07700 900001|ADR;TYPE=WORK:;;1 High Str| eet;Leeds;;LS1 1AA;",
   ])
   pool_files([("old.vcf", older), ("new.vcf", newer)], ran => {
@@ -315,7 +317,7 @@ test "a number that's decided shared joins nobody" with scenarios {
     "VERSION:3.0|FN:John|TEL;TYPE=WORK:020 7946 0000|TEL;TYPE=CELL:07700 900002",
   ])
   decided = "Value,Decision\n+44 (0)20 7946 0000,shared\nnobody@x.test,shared\n"
-  pool_files([("a.vcf", cards), ("d.csv", decided)], ran => {
+  pool_files([("a.vcf", cards)], decisions: [("d.csv", decided)], ran => {
     expect ran == success("2 cards into 2 contacts", 0, shared: 1, listed: 1)
   })
 }
@@ -330,7 +332,11 @@ test "a decisions file that can't be obeyed exits with 1, and writes nothing" wi
     ("Name\nAnn\n", "1: expected a CSV header with a Decision column"),
     ("Decision\n\nyes\n", "3: expected same, different or shared, and not \"yes\""),
   )
-  pool_files([("a.vcf", ""), ("d.csv", decided)], ran => expect_refusal(ran, "d.csv:{message}"))
+  pool_files(
+    [("a.vcf", "")],
+    decisions: [("d.csv", decided)],
+    ran => expect_refusal(ran, "d.csv:{message}"),
+  )
 }
 
 test "decisions may come from several files, with or without lines" with scenarios {
@@ -343,17 +349,21 @@ test "decisions may come from several files, with or without lines" with scenari
   saved = "\u{feff}Decision;Name;Card;Other name;Other card\r\n"
     + "SAME;Sue Park;a.csv:2;Sue Hart;a.csv:3\r\n"
   typed = "Decision,Name,Card,Other name,Other card,Value\nsame,Mum,b.vcf,Sue Park,a.csv,\n"
-  pool_files([("a.csv", sheet), ("b.vcf", cards), ("d.csv", saved), ("e.csv", typed)], ran => {
-    expect ran == success("5 cards into 2 contacts", 1)
-  })
+  pool_files(
+    [("a.csv", sheet), ("b.vcf", cards)],
+    decisions: [("d.csv", saved), ("e.csv", typed)],
+    ran => { expect ran == success("5 cards into 2 contacts", 1) },
+  )
 }
 
 test "a decision may name any copy of a book" with scenarios {
   cards = vcards(["FN:Ann", "FN:Bo"])
   decided = "Decision,Name,Card,Other name,Other card\nsame,Ann,z.vcf:1,Bo,a.vcf:4\n"
-  pool_files([("z.vcf", cards), ("m.vcf", ""), ("a.vcf", cards), ("d.csv", decided)], ran => {
-    expect ran == success("2 cards into 1 contact", 0)
-  })
+  pool_files(
+    [("z.vcf", cards), ("m.vcf", ""), ("a.vcf", cards)],
+    decisions: [("d.csv", decided)],
+    ran => { expect ran == success("2 cards into 1 contact", 0) },
+  )
 }
 
 test "a card that can't be singled out exits with 1" with scenarios {
@@ -364,7 +374,7 @@ test "a card that can't be singled out exits with 1" with scenarios {
   ])
   decided = "Decision,Name,Card,Other name,Other card,Value\n"
     + "same,John Smith,a.vcf:6,John Smith,a.vcf:11,\n"
-  pool_files([("a.vcf", cards), ("d.csv", decided)], ran => {
+  pool_files([("a.vcf", cards)], decisions: [("d.csv", decided)], ran => {
     expect_refusal(
       ran,
       "d.csv:2: can't find \"John Smith\" in \"a.vcf:6\": "
@@ -409,7 +419,7 @@ test "different cards aren't joined through another" with scenarios {
   ])
   decided = "Decision,Name,Card,Other name,Other card,Value\n"
     + "different,John Smith,a.vcf:1,John Smith,a.vcf:13,\n"
-  pool_files([("a.vcf", cards), ("d.csv", decided)], ran => {
+  pool_files([("a.vcf", cards)], decisions: [("d.csv", decided)], ran => {
     expect ran == success("3 cards into 2 contacts", 0)
     expect rows_of(directory_file) == [
       "1|John Smith|+447700900001|mobile|+441134960001|home|john@x.test",
@@ -430,7 +440,7 @@ test "a different whose cards are linked by same exits with 1" with scenarios {
     different,Ann Dunn,a.vcf:11,Ann Lee,a.vcf:1,
     same,Ann Ray,a.vcf:6,Ann Dunn,a.vcf:11,
     """
-  pool_files([("a.vcf", cards), ("d.csv", decided)], ran => {
+  pool_files([("a.vcf", cards)], decisions: [("d.csv", decided)], ran => {
     expect_refusal(
       ran,
       "d.csv:3: these cards can't be different, since \"same\" decisions link them",
@@ -438,8 +448,8 @@ test "a different whose cards are linked by same exits with 1" with scenarios {
   })
 }
 
-fn pool_namesakes(files: [(Text, Text)], check: fn(CommandResult)) {
-  pool_files(files, check, " --join-namesakes")
+fn pool_namesakes(books: [(Text, Text)], decisions: [(Text, Text)] = [], check: fn(CommandResult)) {
+  pool_files(books, decisions, options: "--join-namesakes", check)
 }
 
 test "--join-namesakes joins equal full names with something in common, and no others"
@@ -503,7 +513,7 @@ test "a namesake that fits two different people joins just one" with scenarios {
   cards =
     vcards([1, 2, 3].map(n => "VERSION:3.0|FN:John Smith|ORG:Acme|TEL;TYPE=CELL:07700 90000{n}"))
   decided = "{pair_header}different,John Smith,a.vcf:1,John Smith,a.vcf:7\n"
-  pool_namesakes([("a.vcf", cards), ("d.csv", decided)], ran => {
+  pool_namesakes([("a.vcf", cards)], decisions: [("d.csv", decided)], ran => {
     expect ran == success("3 cards into 2 contacts", 0)
     expect rows_of(directory_file) == [
       "1|John Smith|Acme|+447700900001|mobile|+447700900003|mobile",
@@ -516,7 +526,7 @@ test "a namesake never takes a card from the person that it's joined to" with sc
   (john, cell) = ("VERSION:3.0|FN:John Smith|ORG:Acme", "TEL;TYPE=CELL:07700 90000")
   cards = vcards(["{john}|{cell}1", "{john}|{cell}2|{cell}3", "{john}|{cell}3|{cell}4|{cell}5"])
   decided = "{pair_header}different,John Smith,a.vcf:1,John Smith,a.vcf:14\n"
-  pool_namesakes([("a.vcf", cards), ("d.csv", decided)], ran => {
+  pool_namesakes([("a.vcf", cards)], decisions: [("d.csv", decided)], ran => {
     expect ran == success("3 cards into 2 contacts", 1)
     expect rows_of(directory_file)[0] == "1|John Smith|Acme|+447700900001|mobile"
   })
@@ -532,7 +542,7 @@ test "each card of a same is joined by its own namesakes" with scenarios {
     "VERSION:3.0|FN:Sue Hart|ORG:Birch|EMAIL:sue@y.test",
   ])
   decided = "{pair_header}same,Sue Park,a.vcf,Sue Hart,a.vcf\n"
-  pool_namesakes([("a.vcf", ours), ("b.vcf", theirs), ("d.csv", decided)], ran => {
+  pool_namesakes([("a.vcf", ours), ("b.vcf", theirs)], decisions: [("d.csv", decided)], ran => {
     expect ran == success("4 cards into 1 contact", 0)
   })
 }
@@ -547,9 +557,13 @@ test "namesakes with only a switchboard or a team mailbox in common stay apart, 
     ("TEL;MAIN:100", "", 0),
   )
   cards = vcards(["FN:Ann Lee|{line}", "FN:Ann Lee|{line}", "FN:Bo|{others}", "FN:Cy|{others}"])
-  pool_namesakes([("a.vcf", cards), ("d.csv", "Decision,Value\nshared,decided@x")], ran => {
-    expect ran == success("4 cards into 4 contacts", 0, shared, listed: 1)
-  })
+  pool_namesakes(
+    [("a.vcf", cards)],
+    decisions: [("d.csv", "Decision,Value\nshared,decided@x")],
+    ran => {
+      expect ran == success("4 cards into 4 contacts", 0, shared, listed: 1)
+    },
+  )
 }
 
 test "namesakes never put different names in one contact" with scenarios {
@@ -571,9 +585,9 @@ test "namesakes never put different names in one contact" with scenarios {
 test "a title isn't a given name that someone else's initial fits" with scenarios {
   sheet = "Title,First Name,Last Name,Business Phone,E-mail Address\n"
     + "Professor,Ann,Smith,020 7946 0000,ann@x.test\n,P.,Smith,020 7946 0000,paul@x.test\n"
-  pool_files([("a.csv", sheet)], ran => {
+  pool_files([("a.csv", sheet)], options: "--shared-at 2", ran => {
     expect ran == success("2 cards into 2 contacts", 0, shared: 1)
-  }, " --shared-at 2")
+  })
 }
 
 test "titles and degrees don't split one person, and are still written" with scenarios {
@@ -630,10 +644,8 @@ test "a Leeds number isn't taken for a call abroad from America" with scenarios 
     "VERSION:3.0|FN:Ann Lee|TEL:0113 496 0001|TEL:+34960001|TEL:011 234 5678"
       + "|TEL:011 298 123456|TEL:+298 123456",
   ])
-  scenarios.run(main, autostart: false, () => {
-    write_file("a.vcf", ann)
-    expect run_command("a.vcf --country {each("us", "ca")} -o out")
-      == success("1 card into 1 contact", 1)
+  pool_files([("a.vcf", ann)], country: each("us", "ca"), ran => {
+    expect ran == success("1 card into 1 contact", 1)
     expect rows_of(directory_file)
       == ["1|Ann Lee|01134960001|+34960001|0112345678|Phone: +298123456"]
   })
@@ -655,7 +667,7 @@ test "namesakes who are decided to be John and Jane stay apart" with scenarios {
   theirs = "Name,Company,Email\nJ. Smith,Acme,\nJane Smith,,jane@x.test\n"
   decided =
     "{pair_header}same,J. Smith,a.csv,John Smith,a.csv\nsame,J. Smith,b.csv,Jane Smith,b.csv\n"
-  pool_namesakes([("a.csv", ours), ("b.csv", theirs), ("d.csv", decided)], ran => {
+  pool_namesakes([("a.csv", ours), ("b.csv", theirs)], decisions: [("d.csv", decided)], ran => {
     expect ran == success("4 cards into 2 contacts", 0)
     expect rows_of(directory_file) == [
       "1|Jane Smith|Acme|jane@x.test|Name: J. Smith",
@@ -668,7 +680,7 @@ test "namesakes whose other names differ are joined once a third has both" with 
   (hart, park, lee) = ("FN:Sue Hart|ORG:Acme", "FN:Sue Park", "FN:Sue Lee")
   books: List<(Text, Text)> = [("a.vcf", vcards([hart, park])), ("b.vcf", vcards([hart, lee]))]
   decided = "{pair_header}same,Sue Hart,a.vcf,Sue Park,a.vcf\nsame,Sue Hart,b.vcf,Sue Lee,b.vcf\n"
-  pool_namesakes(books + [("d.csv", decided)], ran => {
+  pool_namesakes(books, decisions: [("d.csv", decided)], ran => {
     expect ran == success("4 cards into 2 contacts", 0, listed: 1)
 
     write_file("c.vcf", vcards([park, lee, hart]))
@@ -722,9 +734,8 @@ test "after 011, a slash may end a foreign area code, but not a Leeds number" wi
     "VERSION:3.0|FN:Ann Lee|TEL:0113 496 0001/2|TEL:011 49 6221/123456",
     "VERSION:3.0|FN:Ann Lee|TEL:+49 6221 123456",
   ])
-  scenarios.run(main, autostart: false, () => {
-    write_file("a.vcf", cards)
-    expect run_command("a.vcf --country ca -o out") == success("2 cards into 1 contact", 1)
+  pool_files([("a.vcf", cards)], country: "ca", ran => {
+    expect ran == success("2 cards into 1 contact", 1)
     expect rows_of(directory_file) == ["1|Ann Lee|+496221123456|Phone: 0113 496 0001/2"]
   })
 }
@@ -734,7 +745,7 @@ test "a phone under Priority is kept, and Outlook's own words are dropped" with 
     + "Park, Sue\t07700 900001\tNormal\tFALSE\tUnspecified\n"
     + "Sue Hart\t07700 900002\t0113 496 0001\tTrue\tUnspecified\n"
   decided = "CARD|name|Decision|Other card|Other name\na.csv|Park, Sue|Same|a.csv|Sue Hart\n"
-  pool_files([("a.csv", sheet), ("d.csv", decided)], ran => {
+  pool_files([("a.csv", sheet)], decisions: [("d.csv", decided)], ran => {
     expect ran == success("2 cards into 1 contact", 0)
     expect rows_of(directory_file) == [
       "1|Park, Sue|+447700900001|mobile|+447700900002|mobile|Name: Sue Hart\nPriority: 0113 496 0001",
@@ -748,7 +759,7 @@ test "a phone under Priority is kept, and Outlook's own words are dropped" with 
 
 test "decisions with no Decision column stop a run that has cards" with scenarios {
   (sheet, decided) = ("Name,Phone\nAnn Lee,020 7946 0001\n", "Name,Card\nAnn Lee,a.csv\n")
-  pool_files([("a.csv", sheet), ("d.csv", decided)], ran => {
+  pool_files([("a.csv", sheet)], decisions: [("d.csv", decided)], ran => {
     expect_refusal(ran, "d.csv:1: expected a CSV header with a Decision column")
   })
 }
