@@ -1,9 +1,59 @@
-// These tests run the real main on a simulated machine.
+// These tests run the real main on a simulated machine. Those here are about its command line and
+// its files. The others are in main_*.tests, by subject, and use the helpers at the top.
 import csv
 import server/scenarios {
   CommandResult, check_all_or_nothing, check_concurrent, read_file, run_command, write_file,
 }
 import ./samples { shown_rows, vcards }
+
+// Runs the tool on these books and files of decisions, each a name and its text, and hands over
+// what it printed. By default it's run as a British office would.
+pub fn pool_files(
+  books: [(Text, Text)],
+  decisions: [(Text, Text)] = [],
+  options: Str = "",
+  country: Str = "gb",
+  check: fn(CommandResult),
+) {
+  scenarios.run(main, autostart: false, () => {
+    for (name, text) in copy books + decisions { write_file(name, text) }
+    words = books.map(file => file.0) + decisions.map(file => "--decisions {file.0}")
+    check(run_command("{words.join(" ")} --country {country} -o out {options}".trim()))
+  })
+}
+
+pub fn crlf_vcards(bodies: [Text]) -> Text { vcards(bodies).replace("\n", "\r\n") }
+
+pub fn success(pooled: Str, pushed: Int, shared: Int = 0, listed: Int = 0) -> CommandResult {
+  CommandResult {
+    stdout: "Pooled {pooled}.\nShared numbers and mailboxes: {shared}\n"
+      + "Phones, emails and addresses pushed into notes: {pushed}\n"
+      + "Likely duplicates to review: {listed}\n",
+  }
+}
+
+pub fn expect_refusal(ran: CommandResult, message: Str) {
+  expect ran == CommandResult { exit_code: 1, stderr: "contact-slots: {message}\n" }
+  expect outputs() == (none, none, none)
+}
+
+pub fn outputs() -> (Text?, Text?, Text?) {
+  (
+    read_file("out/directory.csv"),
+    read_file("out/loss-report.csv"),
+    read_file("out/duplicates.csv"),
+  )
+}
+
+fn written(file: Str) -> Text { read_file("out/{file}") else panic("it was written") }
+
+pub fn directory_rows() -> List<Text> { shown_rows(written(directory_file)) }
+pub fn report_rows() -> List<Text> { shown_rows(written(report_file)) }
+
+// The first seven columns of each row of the list.
+pub fn listed_rows() -> List<Text> {
+  csv.rows(written(list_file), ',')[1..].map(row => row[..7].join(","))
+}
 
 fn with_tool(scene: fn()) {
   scenarios.run(main, autostart: false, () => {
@@ -14,14 +64,6 @@ fn with_tool(scene: fn()) {
     write_file("b.vcf", vcards(["FN:Ann Lee|TEL:+1 202 555 0101|ADR:Leeds"]))
     scene()
   })
-}
-
-fn outputs() -> (Text?, Text?, Text?) {
-  (
-    read_file("out/directory.csv"),
-    read_file("out/loss-report.csv"),
-    read_file("out/duplicates.csv"),
-  )
 }
 
 test "it writes its three files, in whichever order the files come" with scenarios {
@@ -118,36 +160,6 @@ test "whatever fails, each file is the old one or the new one" with scenarios {
   })
 }
 
-// Runs the tool on these books and files of decisions, each a name and its text, and hands over
-// what it printed. By default it's run as a British office would.
-fn pool_files(
-  books: [(Text, Text)],
-  decisions: [(Text, Text)] = [],
-  options: Str = "",
-  country: Str = "gb",
-  check: fn(CommandResult),
-) {
-  scenarios.run(main, autostart: false, () => {
-    for (name, text) in copy books + decisions { write_file(name, text) }
-    words = books.map(file => file.0) + decisions.map(file => "--decisions {file.0}")
-    check(run_command("{words.join(" ")} --country {country} -o out {options}".trim()))
-  })
-}
-
-fn crlf_vcards(bodies: [Text]) -> Text { vcards(bodies).replace("\n", "\r\n") }
-
-fn success(pooled: Str, pushed: Int, shared: Int = 0, listed: Int = 0) -> CommandResult {
-  CommandResult {
-    stdout: "Pooled {pooled}.\nShared numbers and mailboxes: {shared}\n"
-      + "Phones, emails and addresses pushed into notes: {pushed}\n"
-      + "Likely duplicates to review: {listed}\n",
-  }
-}
-
-fn rows_of(file: Str) -> List<Text> {
-  shown_rows(read_file("out/{file}") else panic("it was written"))
-}
-
 test "a main number, or one that has extensions, joins nobody" with scenarios {
   cards = crlf_vcards([
     "VERSION:3.0|FN:John Smith|TEL;TYPE=MAIN:020 7946 0000|TEL;TYPE=CELL:07700 900001",
@@ -159,7 +171,7 @@ test "a main number, or one that has extensions, joins nobody" with scenarios {
   ])
   pool_files([("a.vcf", cards)], ran => {
     expect ran == success("6 cards into 5 contacts", 0, listed: 2)
-    expect rows_of(directory_file) == [
+    expect directory_rows() == [
       "1|Bob Dunn|+442079460100 x12|work|bob@x.test",
       "2|John|+447700900002|mobile|+442079460000|work",
       "3|John Smith|+447700900001|mobile|+442079460000|main",
@@ -173,100 +185,6 @@ test "Outlook's Company Main Phone joins nobody" with scenarios {
   sheet = "Name,Business Phone,Company Main Phone\nJohn Smith,100,100\nJohn,100,\n"
   pool_files([("a.csv", sheet)], ran => {
     expect ran == success("2 cards into 2 contacts", 0, listed: 1)
-  })
-}
-
-test "a row that repeats the header is skipped" with scenarios {
-  header = "First Name,Last Name,Mobile Phone\n"
-  sheet = "\u{feff}{header}Ann,Lee,07700 900001\n\u{feff}{header}Bob,Ray,07700 900002\n"
-    + "{header}Cy,Dunn,07700 900003\n"
-  pool_files([("a.csv", sheet)], ran => { expect ran == success("3 cards into 3 contacts", 0) })
-}
-
-test "a different header further down exits with 1, and writes nothing" with scenarios {
-  sheet = "First Name,Last Name,Mobile Phone,E-mail Address\nAnn,Lee,07700 900001,ann@x.test\n"
-    + "Last Name,First Name,Business Fax,Business Phone\nRay,Bob,020 7946 0002,020 7946 0003\n"
-  pool_files([("a.csv", sheet)], ran => {
-    expect ran == CommandResult {
-      exit_code: 1,
-      stderr: "contact-slots: a.csv:3: this row is a header, and isn't the same as the first\n",
-    }
-
-    expect outputs() == (none, none, none)
-  })
-}
-
-test "a copy of a book counts once, under the name that sorts first" with scenarios {
-  cards = crlf_vcards([
-    "VERSION:3.0|FN:Ann Lee|ADR:;;1 High St;Leeds;;;",
-    "VERSION:3.0|FN:Bob Ray|TEL:07700 900001",
-  ])
-  pool_files([("copy.vcf", cards), ("a.vcf", cards)], _ => {
-    expect run_command("copy.vcf a.vcf ./a.vcf -o out") == success("2 cards into 2 contacts", 0)
-  })
-
-  noted = crlf_vcards(["FN:Ann Lee|BDAY:May"])
-  pool_files([("a.vcf", noted), ("Z.vcf", noted), ("é.vcf", noted)], _ => {
-    expect rows_of(report_file) == ["1|Ann Lee|Birthday|May|in notes|no column for it|Z.vcf:1"]
-  })
-}
-
-test "a country alone loses the address slot to a whole address, and takes a free one"
-    with scenarios {
-  sheet = "First Name,Last Name,Business Street,Business City,Business Country/Region,"
-    + "Home Street,Home City,Home Postal Code\n"
-    + "Ann,Lee,,,United Kingdom,1 High St,Leeds,LS1 1AA\nBob,Ray,,,United Kingdom,,,\n"
-  pool_files([("a.csv", sheet)], ran => {
-    expect ran == success("2 cards into 2 contacts", 1)
-    expect rows_of(directory_file) == [
-      "1|Ann Lee|1 High St, Leeds, LS1 1AA|home|Address (work): United Kingdom",
-      "2|Bob Ray|United Kingdom|work",
-    ]
-    expect rows_of(report_file)
-      == ["1|Ann Lee|Address|work|United Kingdom|in notes|no slot left|a.csv:2"]
-  })
-}
-
-test "Google's formatted address and its parts are one address" with scenarios {
-  parts = [
-    "Label", "Formatted", "Street", "City", "PO Box", "Region", "Postal Code", "Country",
-    "Extended Address",
-  ]
-  sheet = "First Name,Last Name,{parts.map(part => "Address 1 - {part}").join(",")}\n"
-    + "Ann,Lee,Home,\"1 High St\nFlat 2\nLeeds LS1 1AA\nGB\",1 High St,Leeds,,,LS1 1AA,GB,Flat 2\n"
-  pool_files([("a.csv", sheet)], ran => {
-    expect ran == success("1 card into 1 contact", 0)
-    expect rows_of(directory_file) == ["1|Ann Lee|1 High St, Flat 2, Leeds LS1 1AA, GB|home"]
-  })
-}
-
-test "a number that's both a phone and a fax is filed as a phone" with scenarios {
-  ann = crlf_vcards([
-    "VERSION:3.0|FN:Ann Lee|TEL;TYPE=work,voice,fax:020 7946 0001|TEL;TYPE=cell:07700 900001"
-      + "|TEL;TYPE=home:0113 496 0001|TEL;TYPE=pager:07700 900009",
-  ])
-  bob = "First Name,Last Name,Business Fax,Business Phone\nBob,Ray,020 7946 0002,020 7946 0002\n"
-  pool_files([("a.vcf", ann), ("b.csv", bob)], ran => {
-    expect ran == success("2 cards into 2 contacts", 1)
-    expect rows_of(directory_file) == [
-      "1|Ann Lee|+447700900001|mobile|+442079460001|work|+441134960001|home"
-        + "|Phone (pager): +447700900009",
-      "2|Bob Ray|+442079460002|work",
-    ]
-  })
-}
-
-test "a fold keeps its space in vCard 2.1, and not in 3.0" with scenarios {
-  older = crlf_vcards([
-    "VERSION:2.1|FN:Ann| Lee|TEL;CELL:07700 900001|ADR;WORK:;;1 High| Street;Leeds;;LS1 1AA;",
-  ])
-  newer = crlf_vcards([
-    "VERSION:3.0|FN:Ann Lee|TEL;TYPE=CELL:07700 900001|ADR;TYPE=WORK:;;1 High Str| eet;Leeds;;LS1 1AA;",
-  ])
-  pool_files([("old.vcf", older), ("new.vcf", newer)], ran => {
-    expect ran == success("2 cards into 1 contact", 0)
-    expect rows_of(directory_file)
-      == ["1|Ann Lee|+447700900001|mobile|1 High Street, Leeds, LS1 1AA|work"]
   })
 }
 
@@ -293,12 +211,6 @@ fn three_anns() -> List<(Text, Text)> {
   ]
 }
 
-// The first seven columns of each row of the list.
-fn listed_rows() -> List<Text> {
-  text = read_file("out/{list_file}") else panic("it was written")
-  csv.rows(text, ',')[1..].map(row => row[..7].join(","))
-}
-
 test "likely duplicates are listed, each against the first of its kind" with scenarios {
   pool_files(three_anns(), ran => {
     expect ran == success("8 cards into 8 contacts", 0, shared: 1, listed: 4)
@@ -320,11 +232,6 @@ test "a number that's decided shared joins nobody" with scenarios {
   pool_files([("a.vcf", cards)], decisions: [("d.csv", decided)], ran => {
     expect ran == success("2 cards into 2 contacts", 0, shared: 1, listed: 1)
   })
-}
-
-fn expect_refusal(ran: CommandResult, message: Str) {
-  expect ran == CommandResult { exit_code: 1, stderr: "contact-slots: {message}\n" }
-  expect outputs() == (none, none, none)
 }
 
 test "a decisions file that can't be obeyed exits with 1, and writes nothing" with scenarios {
@@ -397,7 +304,7 @@ test "the list is filled in and obeyed, but not from where it would be overwritt
     )
     expect run_command("b.vcf a.vcf --decisions d.csv --country gb -o out")
       == success("8 cards into 6 contacts", 1, listed: 1)
-    expect rows_of(directory_file)[0].starts_with("1|Ann Lee-Jones|+447700900001|mobile|")
+    expect directory_rows()[0].starts_with("1|Ann Lee-Jones|+447700900001|mobile|")
     expect listed_rows() == [",John Smith,b.vcf:13,John Smith,a.vcf:7,'+442079460000,same name"]
 
     before = outputs()
@@ -421,7 +328,7 @@ test "different cards aren't joined through another" with scenarios {
     + "different,John Smith,a.vcf:1,John Smith,a.vcf:13,\n"
   pool_files([("a.vcf", cards)], decisions: [("d.csv", decided)], ran => {
     expect ran == success("3 cards into 2 contacts", 0)
-    expect rows_of(directory_file) == [
+    expect directory_rows() == [
       "1|John Smith|+447700900001|mobile|+441134960001|home|john@x.test",
       "2|John Smith|+447700900002|mobile|+441134960001|home",
     ]
@@ -472,7 +379,7 @@ test "--join-namesakes joins equal full names with something in common, and no o
     expect ran == success("10 cards into 10 contacts", 0, listed: 4)
     expect run_command("--join-namesakes b.vcf a.vcf --country gb -o out")
       == success("10 cards into 8 contacts", 0, listed: 2)
-    expect rows_of(directory_file)[0] == "1|ANN LEE|ACME|+447700900001|mobile|ann@x.test"
+    expect directory_rows()[0] == "1|ANN LEE|ACME|+447700900001|mobile|ann@x.test"
     expect listed_rows() == [
       ",Dave,a.vcf:13,Dave,b.vcf:13,Acme,same name",
       ",Robert Ray,a.vcf:19,Bob Ray,b.vcf:19,Birch,similar name",
@@ -515,7 +422,7 @@ test "a namesake that fits two different people joins just one" with scenarios {
   decided = "{pair_header}different,John Smith,a.vcf:1,John Smith,a.vcf:7\n"
   pool_namesakes([("a.vcf", cards)], decisions: [("d.csv", decided)], ran => {
     expect ran == success("3 cards into 2 contacts", 0)
-    expect rows_of(directory_file) == [
+    expect directory_rows() == [
       "1|John Smith|Acme|+447700900001|mobile|+447700900003|mobile",
       "2|John Smith|Acme|+447700900002|mobile",
     ]
@@ -528,7 +435,7 @@ test "a namesake never takes a card from the person that it's joined to" with sc
   decided = "{pair_header}different,John Smith,a.vcf:1,John Smith,a.vcf:14\n"
   pool_namesakes([("a.vcf", cards)], decisions: [("d.csv", decided)], ran => {
     expect ran == success("3 cards into 2 contacts", 1)
-    expect rows_of(directory_file)[0] == "1|John Smith|Acme|+447700900001|mobile"
+    expect directory_rows()[0] == "1|John Smith|Acme|+447700900001|mobile"
   })
 }
 
@@ -575,7 +482,7 @@ test "namesakes never put different names in one contact" with scenarios {
     "FN:J. Smith|N:Smith;Jane|ORG:Acme|TEL:3",
   ])
   pool_namesakes([("a.vcf", cards)], _ => {
-    expect rows_of(directory_file) == [
+    expect directory_rows() == [
       "1|Jane Smith|Acme|2|3|Name: J. Smith\nName: Jane Smith",
       "2|John Smith|Acme|1|Name: J. Smith",
     ]
@@ -599,7 +506,7 @@ test "titles and degrees don't split one person, and are still written" with sce
   ])
   pool_files([("a.csv", sheet), ("b.vcf", cards)], ran => {
     expect ran == success("6 cards into 2 contacts", 0)
-    expect rows_of(directory_file) == [
+    expect directory_rows() == [
       "1|Capt. Tom Ray FRICS|tom@x.test|Name: Sir Tom Ray\nName: Director Tom Ray",
       "2|Professor Ann Lee|ann@x.test|Name: Ann Lee MSc\nName: Ann Lee",
     ]
@@ -639,29 +546,6 @@ test "an address with no digit joins no namesakes, but still lists them" with sc
   })
 }
 
-test "a Leeds number isn't taken for a call abroad from America" with scenarios {
-  ann = vcards([
-    "VERSION:3.0|FN:Ann Lee|TEL:0113 496 0001|TEL:+34960001|TEL:011 234 5678"
-      + "|TEL:011 298 123456|TEL:+298 123456",
-  ])
-  pool_files([("a.vcf", ann)], country: each("us", "ca"), ran => {
-    expect ran == success("1 card into 1 contact", 1)
-    expect rows_of(directory_file)
-      == ["1|Ann Lee|01134960001|+34960001|0112345678|Phone: +298123456"]
-  })
-}
-
-test "a phone under the heading Private is in the notes and the report" with scenarios {
-  sheet = "Name,Mobile,Private\nAnn Lee,07700 900001,0113 496 0001\nTom Ray,07700 900002,False\n"
-  pool_files([("a.csv", sheet)], ran => {
-    expect ran == success("2 cards into 2 contacts", 0)
-    expect rows_of(directory_file)
-      == ["1|Ann Lee|+447700900001|mobile|Private: 0113 496 0001", "2|Tom Ray|+447700900002|mobile"]
-    expect rows_of(report_file)
-      == ["1|Ann Lee|Private|'0113 496 0001|in notes|no column for it|a.csv:2"]
-  })
-}
-
 test "namesakes who are decided to be John and Jane stay apart" with scenarios {
   ours = "Name,Company,Email\nJ. Smith,Acme,\nJohn Smith,,john@x.test\n"
   theirs = "Name,Company,Email\nJ. Smith,Acme,\nJane Smith,,jane@x.test\n"
@@ -669,7 +553,7 @@ test "namesakes who are decided to be John and Jane stay apart" with scenarios {
     "{pair_header}same,J. Smith,a.csv,John Smith,a.csv\nsame,J. Smith,b.csv,Jane Smith,b.csv\n"
   pool_namesakes([("a.csv", ours), ("b.csv", theirs)], decisions: [("d.csv", decided)], ran => {
     expect ran == success("4 cards into 2 contacts", 0)
-    expect rows_of(directory_file) == [
+    expect directory_rows() == [
       "1|Jane Smith|Acme|jane@x.test|Name: J. Smith",
       "2|John Smith|Acme|john@x.test|Name: J. Smith",
     ]
@@ -699,7 +583,7 @@ test "a second organization, or a firm with a department, is one in common" with
     expect ran == success("5 cards into 2 contacts", 0)
     expect run_command("a.vcf b.csv -o out") == success("5 cards into 5 contacts", 0, listed: 3)
     expect listed_rows().all(row => row.ends_with(",a.vcf:1,Acme,same name"))
-    expect rows_of(directory_file) == [
+    expect directory_rows() == [
       "1|Ann Lee|Acme",
       "2|Ann Lee|Beta|Organization (work): Acme",
       "3|Ann Lee|Acme, Sales",
@@ -729,42 +613,9 @@ test "Major, Rev. and MBE split nobody, and Obe is a family name after one word"
   })
 }
 
-test "after 011, a slash may end a foreign area code, but not a Leeds number" with scenarios {
-  cards = vcards([
-    "VERSION:3.0|FN:Ann Lee|TEL:0113 496 0001/2|TEL:011 49 6221/123456",
-    "VERSION:3.0|FN:Ann Lee|TEL:+49 6221 123456",
-  ])
-  pool_files([("a.vcf", cards)], country: "ca", ran => {
-    expect ran == success("2 cards into 1 contact", 1)
-    expect rows_of(directory_file) == ["1|Ann Lee|+496221123456|Phone: 0113 496 0001/2"]
-  })
-}
-
-test "a phone under Priority is kept, and Outlook's own words are dropped" with scenarios {
-  sheet = "Name\tMobile Phone\tPriority\tPrivate\tGender\n"
-    + "Park, Sue\t07700 900001\tNormal\tFALSE\tUnspecified\n"
-    + "Sue Hart\t07700 900002\t0113 496 0001\tTrue\tUnspecified\n"
-  decided = "CARD|name|Decision|Other card|Other name\na.csv|Park, Sue|Same|a.csv|Sue Hart\n"
-  pool_files([("a.csv", sheet)], decisions: [("d.csv", decided)], ran => {
-    expect ran == success("2 cards into 1 contact", 0)
-    expect rows_of(directory_file) == [
-      "1|Park, Sue|+447700900001|mobile|+447700900002|mobile|Name: Sue Hart\nPriority: 0113 496 0001",
-    ]
-    expect rows_of(report_file) == [
-      "1|Park, Sue|Name|Sue Hart|in notes|no column for it|a.csv:3",
-      "1|Park, Sue|Priority|'0113 496 0001|in notes|no column for it|a.csv:3",
-    ]
-  })
-}
-
 test "decisions with no Decision column stop a run that has cards" with scenarios {
   (sheet, decided) = ("Name,Phone\nAnn Lee,020 7946 0001\n", "Name,Card\nAnn Lee,a.csv\n")
   pool_files([("a.csv", sheet)], decisions: [("d.csv", decided)], ran => {
     expect_refusal(ran, "d.csv:1: expected a CSV header with a Decision column")
   })
-}
-
-test "a book that's cut short after a whole card exits with 1, and writes nothing" with scenarios {
-  cut = vcards(["VERSION:3.0|FN:Ann Lee"]) + "BEGIN:VCARD\nVERSION:3.0\nFN:Bob Ray\nTEL:020 79"
-  pool_files([("a.vcf", cut)], ran => expect_refusal(ran, "a.vcf:5: this card has no END:VCARD"))
 }
