@@ -1,42 +1,175 @@
 # contact-slots
 
-Pools address books into one directory that gives each contact three phones, two emails and one
-address. It reads vCard files (2.1, 3.0 and 4.0), and Google's and Outlook's CSV exports with
-English headings.
+This command pools an office's address books into one directory, which has room for three phones,
+two emails and one address for each contact. It joins the cards that are one person's, and tells a
+switchboard or a team mailbox from someone's own by how many names use it. Whatever doesn't fit in
+a slot goes in the contact's notes, and is reported.
+
+It reads vCard files (2.1, 3.0 and 4.0), and Google's and Outlook's CSV exports with English
+headings.
+
+## Pooling address books
+**First, build the program and run it on the books.** `--country` says where the numbers that have
+no country code are from.
 
     stet build
     tmp/main example/priya.vcf example/tom.vcf --country gb --out pooled
 
 That prints
 
-    Pooled 4 cards into 3 contacts.
+    Pooled 8 cards into 7 contacts.
     Shared numbers and mailboxes: 2
     Phones, emails and addresses pushed into notes: 2
-    Likely duplicates to review: 0
+    Likely duplicates to review: 2
 
 and writes three files:
 - **pooled/directory.csv** has a row for each contact, with the slots, their labels and the notes.
   It's for importing, so its cells are exact. A spreadsheet may take one for a formula or a number.
-- **pooled/loss-report.csv** lists everything that was pushed into the notes or left out, with the
-  reason and the cards that it came from. It's safe to open in a spreadsheet.
+- **pooled/loss-report.csv** lists what was pushed into the notes or left out, with the reason and
+  the cards that it came from. It's safe to open in a spreadsheet.
 - **pooled/duplicates.csv** lists the contacts that may be one person, for you to decide on. It's
   safe to open in a spreadsheet too.
 
-| Option | |
+**Next, decide on the duplicates.** Robert Smith and Bob Smith were joined, since their names agree
+and they have an email in common. Two other pairs have a phone in common, but their names differ, so
+they're only listed. Open duplicates.csv, and write `same` or `different` in its first column. Here
+Sue has changed her surname, and the Rays share a home phone:
+
+| Decision | Name | Card | Other name | Other card |
+|-|-|-|-|-|
+| same | Sue Park | example/tom.vcf:17 | Sue Hart | example/priya.vcf:20 |
+| different | Will Ray | example/tom.vcf:22 | Tess Ray | example/priya.vcf:27 |
+
+Save it **somewhere else**, since each run replaces duplicates.csv. The file example/decided.csv is
+this list, filled in and saved.
+
+**Then run again with your decisions.**
+
+    tmp/main example/priya.vcf example/tom.vcf --country gb --decisions example/decided.csv --out pooled
+
+That prints
+
+    Pooled 8 cards into 6 contacts.
+    Shared numbers and mailboxes: 2
+    Phones, emails and addresses pushed into notes: 2
+    Likely duplicates to review: 0
+
+Sue is now one contact, with her old name in the notes, and the Rays are no longer listed. The
+directory is ready to import. Pass the decisions on every later run, since the program remembers
+nothing.
+
+## What's proved, and what's only tested
+What's proved holds for every input, and `stet prove` checks it. What's only tested was tried on
+written or randomly drawn cases, which `stet test --scripts` runs. Some of those tests compare the
+program with a slow model, which is a second, plainer version of its rules.
+
+The proofs are about the cards as the program reads them, and reading them rightly is mostly just
+tested.
+
+**Reading.** Unless a file is refused, it's proved that:
+- Each phone, email and address property that's found in a vCard is on a card.
+- So is each value in a CSV row's phone, email and address columns, unless the row repeats the
+  header. An address that's given in parts may be kept as another with the same words.
+- The directory is made from all the cards that were read, and no others. Of files with the same
+  bytes, only the one whose name sorts first counts.
+
+The rest of reading is only tested. That includes telling a file's format and character set, finding
+and decoding a vCard's properties, knowing what a CSV heading means, and never taking a second
+header for a contact. It also includes splitting a cell at `:::`, putting an address's parts together
+or letting its Formatted text stand for them, reading labels and dates, normalizing values, and
+putting each detail on the right card of its file. Drawn exports try each version's folds,
+quoted-printable, UTF-16, grouped labels, several values in a cell, and files that were cut short,
+copied or concatenated.
+
+**Joining.** It's proved that:
+- A switchboard or a team mailbox never joins two people, even through other cards. That means a
+  number or a mailbox that `--shared-at` different names use or that's decided `shared`, and a number
+  with no extension that some card labels main or lists with an extension that the program can read.
+- Nor does an invalid value, or a name alone. You can still join any two cards with `same`.
+- An address or an organization joins nobody, except that with `--join-namesakes` it may join two
+  cards with the same display name of two words or more. An address with no digit never does.
+- Cards that are joined without `--join-namesakes` are still joined with it.
+- All the names [agree](#who-is-joined) in a contact that has no `same`. Two names that don't agree
+  share a contact with `--join-namesakes` only if they share one without it. Nothing else is proved
+  about the names in a contact that has a `same`, even those of cards that it doesn't mention.
+- Whatever is decided, each card goes into exactly one contact. A contact has every phone, email and
+  address on its own cards, and none from any other card.
+
+These rely on work that's only tested. The program has to read a card's name, titles, degrees and
+organizations, and a number's label and extension. It has to tell which names agree, how many words
+they have, whether a value is valid, and which spellings are the same. A mistake there can still
+join two people, or take two details for one and keep just one of them.
+
+It's also only tested that cards which should be joined are, and that nothing is called shared when
+too few names use it. Both are checked against slow models, with mailboxes, extensions, main numbers,
+nameless cards, namesakes and a name that fits two people.
+
+**Decisions.** It's proved that in a run that succeeds, the two cards of each `same` are in one
+contact and those of each `different` aren't, in whatever order they come.
+
+That's for the decisions as they were read. It's only tested that no row is skipped, and that each is
+matched to the right cards or Value. A slow model tests that a contact with a `same` gets just the
+cards joined to each side, that no more joins give way than have to, and that email goes first. It
+also tests what's labeled and counted as shared, that only a real contradiction is refused, and that
+the decisions' order changes nothing.
+
+**The list of duplicates** is only tested. The tests compare its rows with a slow model's, and check
+that it's safe in a spreadsheet and that each row can be filled in and handed back.
+
+**Slots.** It's proved that:
+- No contact has more than three phones, two emails and one address in slots, and these are valid.
+- A valid phone, email or address misses out only if all the slots for its kind are full, and none
+  holds one that ranks lower by [the six rules](#what-gets-a-slot).
+
+Working out the facts that those rules compare is only tested, against a slow model. They are a
+detail's label, date and number of cards, whether it's marked as shared, and whether the third rule
+favors it. The order within the slots is only tested too, and so are ties.
+
+**Writing.** It's proved that:
+- Read back as CSV, directory.csv has one row for each contact, with its name and each slot's value
+  in the right column. Each detail that missed a slot is on a line of that row's notes.
+- Each of those also has a row in loss-report.csv, with its contact's number.
+- Every address book and decisions file on the command line is read, and the cards are pooled with
+  the options given there.
+- Only the three output files are saved. Once the cards are pooled, a run exits with 0 only if saving
+  all three reported no error.
+
+The headers, labels and other columns are only tested, and so are birthdays, notes, photos and the
+like. It's only tested that the notes and the report have nothing extra, and that saving survives
+crashes and failures.
+
+**Order.** If a run succeeds, it's proved that giving the address books in any other order makes the
+same contacts and the same list.
+
+**Your address books and decisions.** Each input is checked on every run not to be one of the three
+output files, and it's proved that nothing is saved unless they all pass. The check itself is only
+tested.
+
+The proofs rely on the claims of Stet's own libraries, such as its CSV reader and writer, and say
+nothing of a run that panics or runs out of memory. The sample exports were written by hand, and not
+by real address books. No real spreadsheet has saved the list, either.
+
+Scripts pool 100,000 cards, list 100,000 people on one switchboard, obey as many decisions and join
+as many namesakes, each of which takes a few seconds. Namesakes who have to stay apart are compared
+in pairs, so 20,000 different people under one display name at one firm take about 15 seconds, or 30
+if it's `same` that tells them apart. Everything is held in memory, at about 3 to 4 KB a card.
+
+## The command line
+| Option | What it does |
 |-|-|
-| `-o`, `--out FOLDER` | Where to write. An earlier run's three files are replaced. |
-| `--country NAME` | Where national numbers are from, such as `us` or `gb`. `--help` lists them. Without it, `020 7946 0000` and `+44 20 7946 0000` are two numbers. For `us` and `ca`, a leading 011 means a call abroad only if nine digits or more follow, apart from any extension. Otherwise the number keeps its digits, so Leeds's `0113 496 0001` is `01134960001`. |
-| `--shared-at N` | How many different names make a phone or an email shared. It's 3 by default, and 2 is the most cautious. |
-| `--decisions FILE` | A CSV file of decisions to obey. It may be repeated. |
-| `--join-namesakes` | Also join cards that have the same name and something in common. See [Namesakes](#namesakes). |
+| `-o`, `--out FOLDER` | The three files go in this folder, and replace an earlier run's. |
+| `--country NAME` | National numbers are from this country, such as `us` or `gb`. `--help` lists them. Without it, `020 7946 0000` and `+44 20 7946 0000` are two numbers. For `us` and `ca`, a leading 011 means a call abroad only if nine digits or more follow, apart from any extension. Otherwise the number keeps its digits, so Leeds's `0113 496 0001` is `01134960001`. |
+| `--shared-at N` | A phone or an email is shared once this many different names use it. It's 3 by default, and 2 is the most cautious. |
+| `--decisions FILE` | The run obeys the [decisions](#decisions) in this CSV file. The option may be repeated. |
+| `--join-namesakes` | Cards that have the same name and something in common are joined too. See [Namesakes](#namesakes). |
 
 Files with the very same bytes are one book, and the report cites the name that sorts first, byte by
 byte. In a CSV file, a row that repeats the header is skipped. Any other row makes the file damaged
 if it has no blank cell, a name heading, and a phone, email or address heading.
 
-It exits with 1 for a damaged export or a decision that can't be obeyed, and 2 for a wrong command
-line, a file that can't be read or an input that's one of the outputs. Neither writes anything. It
-exits with 3 if the output can't be saved.
+The program exits with 1 for a damaged export or a decision that can't be obeyed, and 2 for a wrong
+command line, a file that can't be read or an input that's one of the outputs. Neither writes
+anything. It exits with 3 if the output can't be saved.
 
 ## Who is joined
 Cards are joined when they have a phone or an email in common and their names agree. Names agree
@@ -114,13 +247,13 @@ A row has a blank Decision, each side's name and a card that bears it, one Value
 common and the Reason. Then come each side's contact number, organization and slots.
 
 ## Decisions
-Fill in the Decision column, save the list **somewhere else**, and run again with `--decisions FILE`.
-Keep passing that file, since the program remembers nothing. You can also write rows yourself:
+You can fill in the list, as [above](#pooling-address-books), or write rows yourself. These work with
+the books in example/:
 
     Decision,Name,Card,Other name,Other card,Value
-    same,Sue Park,priya.vcf,Sue Hart,tom.vcf,
-    different,John Smith,tom.vcf:12,John Smith,tom.vcf:40,
-    shared,,,,,020 7946 0000
+    same,Sue Park,example/tom.vcf,Sue Hart,example/priya.vcf,
+    different,Will Ray,example/tom.vcf,Tess Ray,example/priya.vcf,
+    shared,,,,,0113 496 0001
 
 | Decision | |
 |-|-|
@@ -133,9 +266,11 @@ with a blank Decision, are ignored. Unless it's decided `shared`, a phone or an 
 just one contact isn't labeled, ranked or counted as shared.
 
 A card is found by its book, as named on the command line (any copy will do), and its display name.
-The line counts only if the book has several cards of that name, so other decisions survive a fresh
-export. A run stops at an unknown Decision, a card that can't be found or singled out, a `shared`
-Value that isn't valid, or a `different` whose cards are one card or are linked by `same`.
+A line, as in `tom.vcf:12`, counts only if the book has several cards of that name, so other decisions
+survive a fresh export.
+
+A run stops at an unknown Decision, a card that can't be found or singled out, a `shared` Value that
+isn't valid, or a `different` whose cards are one card or are linked by `same`.
 
 ## What gets a slot
 Each rule settles what those above it leave tied.
@@ -147,84 +282,3 @@ Each rule settles what those above it leave tied.
 4. Labels go in this order: mobile, work, home, main, none, any other, pager and fax.
 5. The one on the most recently revised card wins. An undated card, as all from CSV are, is oldest.
 6. The one on more cards wins.
-
-## What's proved, and what's only tested
-**Reading.** Unless a file is refused, it's proved that:
-- Each phone, email and address property of a vCard is on a card.
-- So is each value in a CSV row's phone, email and address columns, unless the row repeats the
-  header. An address that's given in parts may be kept as another with the same words.
-- The directory is made from all the cards that were read, and no others. Of files with the same
-  bytes, only the one whose name sorts first counts.
-- Only tested: telling a file's format and character set; splitting a vCard into properties and
-  decoding them; what a CSV heading means, and that a second header is never a contact; splitting a
-  cell at `:::`; putting an address's parts together, and when its Formatted text stands for them;
-  labels and dates; normalizing; and that a detail is on the right card of its file. Drawn exports
-  try each version's folds, quoted-printable, UTF-16, grouped labels, several values in a cell, and
-  files that were cut short, copied or concatenated.
-
-**Joining.** It's proved that:
-- A switchboard or a team mailbox never joins two people, even through other cards. That means a
-  number or a mailbox that `--shared-at` different names use or that's decided `shared`, and a number
-  with no extension that some card labels main or lists with one.
-- Nor does an invalid value, or a name alone. You can still join any two cards with `same`.
-- An address or an organization joins nobody, except that with `--join-namesakes` it may join two
-  cards with the same display name of two words or more. An address with no digit never does.
-- Cards that are joined without `--join-namesakes` are still joined with it.
-- Only `same` puts people with different names in one contact. What's proved of this is that all the
-  names agree in a contact with no `same`, and that two differing names share a contact with
-  `--join-namesakes` only if they share one without it. Nothing else is proved about the names in a
-  contact that has a `same`, even those of cards that the decision doesn't mention.
-- Whatever is decided, each card goes into exactly one contact. A contact has every phone, email and
-  address on its own cards, and none from any other card.
-- These rely on reading the cards rightly, which is only tested: a card's name, titles, degrees and
-  organizations; which names agree, and how many words they have; whether a value is valid; a
-  number's label and extension; and which spellings are the same. A mistake there can still join two
-  people, or take two details for one and keep just one of them.
-- Also only tested: that cards which should be joined are, and that nothing is called shared when
-  too few names use it. Both are checked against slow models, with mailboxes, extensions, main
-  numbers, nameless cards, namesakes and a name that fits two people.
-
-**Decisions.** It's proved that in a run that succeeds, the two cards of each `same` are in one
-contact and those of each `different` aren't, in whatever order they come.
-- That's for the decisions as they were read. That no row is skipped, and that each is matched to the
-  right cards or Value, is only tested.
-- Only tested, against a slow model: that a contact with a `same` gets just the cards joined to each
-  side; that no more joins give way than have to, and email goes first; what's labeled and counted
-  as shared; that only a real contradiction is refused; and that the decisions' order changes nothing.
-
-**The list** is only tested: its rows against a slow model, its safety in a spreadsheet, and that
-each row can be filled in and handed back.
-
-**Slots.** It's proved that:
-- No contact has more than three phones, two emails and one address in slots, and these are valid.
-- A valid phone, email or address misses out only if all the slots for its kind are full, and none
-  holds one that ranks lower by [the six rules](#what-gets-a-slot).
-- Only tested, against a slow model: working out the facts that those rules compare, which are a
-  detail's label, date and number of cards, whether it's marked as shared, and which ones the third
-  rule favors; the order within the slots; and ties.
-
-**Writing.** It's proved that:
-- Read back as CSV, directory.csv has one row for each contact, with its name and each slot's value
-  in the right column. Each detail that missed a slot is on a line of that row's notes.
-- Each of those also has a row in loss-report.csv, with its contact's number.
-- Every address book and decisions file on the command line is read, and the cards are pooled with
-  the options given there.
-- Only the three output files are saved. Once the cards are pooled, a run exits with 0 only if saving
-  all three reported no error.
-- Only tested: the headers, labels and other columns; birthdays, notes, photos and the like; that
-  the notes and the report have nothing extra; and the saving itself, through crashes and failures.
-
-**Order.** If a run succeeds, it's proved that giving the address books in any other order makes the
-same contacts and the same list.
-
-**Your address books and decisions.** Each input is checked on every run not to be one of the three
-output files, and it's proved that nothing is saved unless they all pass. The check itself is only
-tested.
-
-The proofs rely on the claims of Stet's own libraries, such as its CSV reader and writer, and say
-nothing of a run that panics or runs out of memory. The sample exports were written by hand, and not
-by real address books. No real spreadsheet has saved the list, either. Scripts pool 100,000 cards,
-list 100,000 people on one switchboard, obey as many decisions and join as many namesakes, each of
-which takes a few seconds. Namesakes who have to stay apart are compared in pairs, so 20,000
-different people under one display name at one firm take about 15 seconds, or 30 if it's `same` that
-tells them apart. Everything is held in memory, at about 3 to 4 KB a card.

@@ -14,3 +14,13 @@ FN;CHARSET=UTF-8;ENCODING=QUOTED-PRINTABLE:Zo=C3=AB Park
 TEL;WORK:+44 20 7946 0000
 EMAIL;WORK:sales@acme.example
 END:VCARD
+BEGIN:VCARD
+VERSION:2.1
+N:Park;Sue
+TEL;CELL:+44 7700 900789
+END:VCARD
+BEGIN:VCARD
+VERSION:2.1
+N:Ray;Will
+TEL;HOME:0113 496 0001
+END:VCARD
