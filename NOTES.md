@@ -23,6 +23,7 @@ A card that's misread can still break rules 1, 2, 3, 5 and 10. README.md lists t
 - Each output file is replaced whole. A crash between them can leave one or two old, until the next run.
 
 ### vCards
+- A line ends at LF, with or without CRs before it.
 - BEGIN:VCARD at the end of any line starts a card, so files may be concatenated. If the card before it is unfinished, the file is refused.
 - A fold's space stays in the values of a vCard 2.1 card, and is dropped in later versions. A card with no VERSION goes by the card that it's inside, or else by the later versions.
 
@@ -37,7 +38,7 @@ A card that's misread can still break rules 1, 2, 3, 5 and 10. README.md lists t
 
 ### Names
 - A card's display name is filled out from its spelled-out name, so "Ann" with the family name Lee is Ann Lee, and two "J. Smith" cards that are spelled out as John and Jane differ. If a card's two names don't agree, as "Mum" and Ann Lee don't, it goes by the display name. It then differs from another such "Mum" only if the first or the last word of their spelled-out names does, not counting titles and degrees.
-- A name agrees with its reverse, as "Wang Wei" does with "Wei Wang".
+- A name agrees with its reverse, as "Wang Wei" does with "Wei Wang", even if each card says which is the family name.
 - Two names differ if both have a remark, and the remarks differ. A remark is what's in parentheses, what follows an @, or an email beside the name.
 - Invisible characters, such as direction marks, never make two names or details differ.
 
@@ -83,7 +84,7 @@ A card that's misread can still break rules 1, 2, 3, 5 and 10. README.md lists t
 - Cards that `different` keeps from one user of a phone or an email are still joined to each other by it.
 
 ### Labels and slots
-- A detail's label comes from the newest card that gives it one. A "preferred" mark is ignored.
+- A detail's label comes from the newest card that gives it one. A "preferred" mark is ignored, and so is any vCard type that we don't know.
 - A number that's typed as main and also as a mobile, a pager or a fax without voice has that label, so it isn't marked as a switchboard.
 - If one card marks a number as both voice and fax, or lists it as a fax and also under another label or none, that card's label for it is the one that it would have without the fax. If that's none, an older card's label counts, even fax. So a number that a card lists as a fax and also with no label, as under Outlook's Other Phone, has none.
 - In ranking an address, a digit of any script counts, and a line break is a comma. If cards write it differently, the newest one's spelling is ranked and written.

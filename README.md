@@ -64,7 +64,7 @@ written or randomly drawn cases, which `stet test --scripts` runs. Some of those
 program with a slow model, which is a second, plainer version of its rules.
 
 The proofs are about the cards as the program reads them, and reading them rightly is mostly just
-tested.
+tested. The [limits](#limits) below include the cards that it's known to misread.
 
 **Reading.** Unless a file is refused, it's proved that:
 - Each phone, email and address property that's found in a vCard is on a card.
@@ -154,6 +154,46 @@ as many namesakes, each of which takes a few seconds. Namesakes who have to stay
 in pairs, so 20,000 different people under one display name at one firm take about 15 seconds, or 30
 if it's `same` that tells them apart. Everything is held in memory, at about 3 to 4 KB a card.
 
+## Limits
+These are the known bugs and gaps, worst first. None of them gives a warning.
+
+1. **A bare CR inside a vCard can lose a phone.** It doesn't end a line, so what follows is read as
+   part of the line before. After VERSION, that's in none of the three files. A file that has only
+   CRs is refused.
+2. **Some extensions aren't understood,** such as "(ext. 12)", "ext: 12", "Extn 12", ",,12" and
+   ",12#". Such a number goes in the notes as not valid, and doesn't mark its switchboard, which can
+   then join two John Smiths.
+3. **One display name can join people who are spelled out differently.** One phone, even a
+   switchboard, joins Min-jun and Min-seo Kim if both cards are headed "Acme Sales". It joins John
+   and Jane Smith if both are headed "John Smith". So does `--join-namesakes`.
+4. **Only the label "main" marks a switchboard.** "Switchboard", "Company Main" and
+   `X-MS-TEL;COMPANY` don't, nor does `TYPE=main` under a caption such as "Reception". Such a number
+   joins John Smith to J. Smith if few names use it, as do a little-used sales@ mailbox and a
+   stand-in such as "000-000-0000".
+5. **Names that agree may be two people's.** One phone joins "Kim Min-jun" to "Kim Jun", "John & Jane
+   Smith" or "John Smith (wife)" to "John Smith", "Ann Lee, Sales" to "Sales", James Thomas to Thomas
+   James, Miss Jones to Mrs Jones, and "Ann Lee, Ph.D." to "Ann Lee, M.D."
+6. **`--join-namesakes` takes more than full names,** such as "Dave (plumber)", "Front Desk" and
+   "Unknown Caller". Its wrong joins can also take [several rounds](#namesakes) to find.
+7. **Decisions can go astray.** After a fresh export, a line can point at another card of the same
+   name. A `shared` Value does nothing once a spreadsheet has dropped its leading 0. A decisions file
+   that's given as an address book, as by `*.csv`, is read as cards that mix two people's details.
+8. **"Capt. Tom Ray" with a prefix field isn't joined to the same name without one,** even by
+   `--join-namesakes`. The two are listed if they have something in common.
+9. **Values that can't be used can take slots from good ones.** "555-0100 555-0101" and
+   "+44 20 7946 0000 (12)" each become one long number, and `--country it` puts +39 before any 8 to
+   11 digits. `ann@x.test.`, `mailto:ann@x.test?subject=Hi` and an address of only invisible
+   characters all count as valid.
+10. **Some labels and headings aren't understood.** A vCard's own types, such as ASSISTANT and
+    `TYPE=wife`, are dropped, so an assistant's phone passes for the person's own. "Work Mobile" and
+    "Work Pager" rank as any other label. Thunderbird's Primary Email and Mobile Number go in the
+    notes, and its street and town are two addresses.
+11. **A contact can get the wrong heading.** A newer card with only a firm and a phone gives the
+    person that firm, and takes away their job title. A number as the display name beats a name
+    that's spelled out. A job title in a CSV column headed Title is written as part of the name.
+12. **Some text is garbled.** Backslashes in a vCard 2.1 note, as in `\\srv\new`, are read as escapes.
+    If a Windows-1252 CSV file is added to a UTF-8 one with no byte-order mark, "Zoë" becomes "ZoÃ«".
+
 ## The command line
 | Option | What it does |
 |-|-|
@@ -174,8 +214,9 @@ anything. It exits with 3 if the output can't be saved.
 ## Who is joined
 Cards are joined when they have a phone or an email in common and their names agree. Names agree
 despite case, accents, [titles and degrees](#titles-and-degrees), initials, common English nicknames,
-`Smith, John` order, and a missing middle or family name. Both a card's display name and the name
-that it spells out in parts count.
+`Smith, John` order, and a missing middle or family name. A card goes by its display name, filled out
+from the name that it spells out in parts. Where those two differ, the spelled-out name doesn't
+always keep people apart, as the third [limit](#limits) says.
 
 | Different names that use a phone or an email | It joins |
 |-|-|
@@ -184,9 +225,9 @@ that it spells out in parts count.
 | `--shared-at` or more: a switchboard or a team mailbox | nobody, and is labeled `shared` |
 
 A number with no extension also joins nobody if any card labels it main, as Outlook's Company Main
-Phone does, or lists it with an extension. That doesn't make it `shared`, and the number with its
-extension joins as any other does. An unmarked switchboard that too few names use can't be
-recognized, so it can join two people whose names agree.
+Phone does, or lists it with an extension such as "x12", "ext. 12", "#12" or ",12". That doesn't make
+it `shared`, and the number with its extension joins as any other does. An unmarked switchboard that
+too few names use can't be recognized, so it can join two people whose names agree.
 
 ## Titles and degrees
 These words are known in any name, in any case. **Any other word passes for part of the name,** so
@@ -197,13 +238,13 @@ These words are known in any name, in any case. **Any other word passes for part
 | Mr, Mrs, Ms, Miss, Mx, Dr, Prof | titles. Mr differs from Mrs, Ms and Miss. |
 | Professor, Rev, Reverend, Sir | titles, if they lead the name |
 | Jr, Sr, II, III, IV | generations, which have to match |
-| PhD, Esq | nothing |
-| BSc, MSc, CFA, MBE, OBE, MD, DDS, RN, MBA, CPA, and dotted letters such as M.D. | degrees, after a whole name. Names with different degrees differ. |
+| PhD, Ph.D., Esq | nothing |
+| BSc, MSc, CFA, MBE, OBE, MD, DDS, RN, MBA, CPA, and other dotted letters such as M.D. | degrees, after a whole name. Two names differ if both have these, and not the same ones. |
 
-What a card gives in a name's prefix or suffix field is never a given, middle or family name, even
-where its display name repeats it. Those fields are in a vCard's N, and under CSV's Title, Name Prefix,
-Suffix and Name Suffix. Words such as Mrs and Jr keep their meaning there. Any other prefix counts as
-Prof does, and any other suffix as a degree.
+What a card gives in a name's prefix or suffix field is never a given, middle or family name on that
+card, even where its display name repeats it. Those fields are in a vCard's N, and under CSV's Title,
+Name Prefix, Suffix and Name Suffix. Words such as Mrs and Jr keep their meaning there. Any other
+prefix counts as Prof does, and any other suffix as a degree.
 
 ## Namesakes
 With `--join-namesakes`, two cards are also joined if their display names are equal, ignoring case
@@ -221,7 +262,8 @@ These joins come after all the others, and undo none. Namesakes still stay apart
 - all that they have in common is a switchboard or a team mailbox, whether it's shared or marked
 - joining them would bring different names together, as when one "J. Smith" is joined to John Smith
   and the other to Jane Smith, even by `same`. Two names that one side already has don't count, so a
-  second Sue Hart still joins the one whom you decided is Sue Park.
+  second Sue Hart still joins the one whom you decided is Sue Park. Equal display names can differ
+  too, if only one card gives a word such as Capt. as a prefix.
 - a `different` is in the way. A card that fits both of its people joins just one.
 
 **The option can join two real people who have one name and work at one firm,** and once they're one
@@ -230,8 +272,10 @@ contact, duplicates.csv doesn't show them. To undo that:
 2. Put `different` in its Decision column, and save the list somewhere else.
 3. Run with both `--join-namesakes` and `--decisions FILE` from then on.
 
-If a third card of that name ends up with the wrong one of the two, decide `same` for it and the
-right one.
+Those steps can miss people, since a contact has only one row. Three John Smiths get two rows, and
+the option still joins the second to the third. So repeat the first two steps, with your decisions,
+until no such row is left. A contact that's listed for `own detail` has no `same name` row until you
+decide that one. If a card ends up with the wrong person, decide `same` for it and the right one.
 
 ## Likely duplicates
 A contact has one row at most in duplicates.csv, against the lowest-numbered earlier contact under
