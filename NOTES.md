@@ -37,7 +37,7 @@ A card that's misread can still break rules 1, 2, 3, 5 and 10. README.md lists t
 - A Google label that has no value is dropped.
 
 ### Names
-- A card's display name is filled out from its spelled-out name, so "Ann" with the family name Lee is Ann Lee, and two "J. Smith" cards that are spelled out as John and Jane differ. If a card's two names don't agree, as "Mum" and Ann Lee don't, it goes by the display name. It then differs from another such "Mum" only if the first or the last word of their spelled-out names does, not counting titles and degrees.
+- A card's display name is filled out from its spelled-out name, so "Ann" with the family name Lee is Ann Lee, and two "J. Smith" cards that are spelled out as John and Jane differ. If a card's two names don't agree, as "Mum" and Ann Lee don't, it goes by the display name. The spelled-out name still gives it any Mr, Jr, degree or remark. Of that name's other words, only the first and the last count, and only against another "Mum" whose two names don't agree either.
 - A name agrees with its reverse, as "Wang Wei" does with "Wei Wang", even if each card says which is the family name.
 - Two names differ if both have a remark, and the remarks differ. A remark is what's in parentheses, what follows an @, or an email beside the name.
 - Invisible characters, such as direction marks, never make two names or details differ.
