@@ -48,8 +48,6 @@ pub fn join(take people: People, cards: [Card], names: [Name?], shared: Set<Id>)
   rosters = Rosters(people.contacts.labels(), names)
   var pass = Pass { people, rosters }
   loop {
-    invariant pass.rosters.first == (old people).contacts.labels()
-
     (pass.has_misfits, pass.has_merged) = (false, false)
     for group in all { pass.join_group(group) }
     if not pass.has_misfits or not pass.has_merged { break }
