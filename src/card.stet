@@ -71,6 +71,7 @@ pub fn Card.add_extra(edit self, field: Str, written: Str) {
 }
 
 // The first organization that may head the card does, and any other goes in the notes as `note`.
+// `firms` are the parts of it that count alone, unless one is the whole of it.
 pub fn Card.add_organization(
   edit self,
   written: Str,

@@ -54,6 +54,7 @@ fn sides_of(text: Str) -> Sides {
   Sides { titles, before, after }
 }
 
+// A word such as Sir counts only among the first `max_leading`, and with just titles before it.
 fn move_titles(edit words: List<Text>, edit titles: List<Text>, max_leading: Int) {
   leading = words[..max_leading].find_where(
     word => meaning_of(word) is not :title(_) | :leading_title
