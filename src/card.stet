@@ -70,13 +70,14 @@ pub fn Card.add_extra(edit self, field: Str, written: Str) {
   if value != "" { @extras.push(Extra { field, value }) }
 }
 
-// The first organization that may head the card does, and any other goes in the notes as `note`.
-// `firms` are the parts of it that count alone, unless one is the whole of it.
+// The first organization that may head the card does, and any other goes in the notes, as `noted`
+// under `field`. `firms` are the parts of it that count alone, unless one is the whole of it.
 pub fn Card.add_organization(
   edit self,
   written: Str,
   firms: [Str],
-  note: Extra,
+  field: Str,
+  noted: Str,
   may_head: Bool = true,
 ) {
   whole = single_spaced(written)
@@ -85,19 +86,18 @@ pub fn Card.add_organization(
       @organizations.insert(0, Organization { name: whole, role: :heading })
     }
   } else {
-    @add_extra(note.field, note.value)
+    @add_extra(field, noted)
     if whole == "" { return }
 
     // A vCard's note keeps its semicolons, where a heading has commas. Both spellings count.
-    if note.value != written {
-      @organizations.push(Organization { name: single_spaced(note.value), role: :noted })
+    if noted != written {
+      @organizations.push(Organization { name: single_spaced(noted), role: :noted })
     }
 
     @organizations.push(Organization { name: whole, role: :noted })
   }
 
   for firm in firms {
-    if firm == written { continue }
     name = single_spaced(firm)
     if name != whole { @organizations.push(Organization { name, role: :firm }) }
   }

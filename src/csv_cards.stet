@@ -1,7 +1,7 @@
 // Turns the rows of a CSV export into cards.
 import csv
 import unicode
-import ./card { Card, Extra, Source, join_parts }
+import ./card { Card, Source, join_parts }
 import ./column { Column, is_name_heading, label_of_group }
 import ./csv_rows { best_separator, next_row }
 import ./damage { Damage }
@@ -165,13 +165,9 @@ fn build_card(source: Source, cells: [Cell], country: Country?) -> Card {
 }
 
 fn add_organization(edit built: Card, cell: Cell) {
-  note = Extra { field: cell.heading, value: cell.text }
-  built.add_organization(
-    cell.text,
-    values_in(cell.text),
-    note,
-    may_head: cell.column is :organization,
-  )
+  firms: List<Str> = if cell.text.contains(value_separator) { values_in(cell.text) } else { [] }
+  may_head = cell.column is :organization
+  built.add_organization(cell.text, firms, field: cell.heading, noted: cell.text, may_head)
 }
 
 fn text_under(meaning: Column, cells: [Cell]) -> Text {

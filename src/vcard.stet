@@ -1,6 +1,6 @@
 // Turns a vCard file's properties into cards.
 import time
-import ./card { Card, Extra, Source, join_parts }
+import ./card { Card, Source, join_parts }
 import ./damage { Damage }
 import ./detail { Label, single_spaced }
 import ./phone { Country }
@@ -113,8 +113,9 @@ fn label_of(entry: Property, caption: Str) -> Label {
 // The first part is the firm, and any others are its departments.
 fn add_organization(edit built: Card, entry: Property, label: Label) {
   parts = entry.parts()
-  note = Extra { field: labeled_title(entry.name, label), value: entry.text() }
-  built.add_organization(join_parts(parts, ", "), [parts[0]], note)
+  firms: List<Str> = if parts.size > 1 { [parts[0]] } else { [] }
+  field = labeled_title(entry.name, label)
+  built.add_organization(join_parts(parts, ", "), firms, field, noted: entry.text())
 }
 
 fn add_other(edit built: Card, entry: Property, label: Label) {

@@ -1,4 +1,5 @@
 import random
+import ./card { Extra }
 import ./detail { Detail, Kind }
 import ./organization { Organization }
 import ./samples { Caption, Value }
